@@ -1,0 +1,46 @@
+// Tells a wave's upward crossings of a level from those of a ripple.
+//
+// A crossing counts only if the signal comes from below the dead band and goes on to leave it at
+// the top. If it crosses the level several times on the way, the last crossing is the one.
+
+// The dead band, which includes its edges.
+pub data Band { center: F64, reach: F64 }
+
+pub fn Band.top(self) -> F64 { @center + @reach }
+
+pub fn Band.bottom(self) -> F64 { @center - @reach }
+
+// While it awaits a rise, the trigger counts the latest run of samples above the center.
+pub type Stage = awaiting_trough | awaiting_rise(Size)
+
+pub type Trigger { pub readonly band: Band, pub readonly stage: Stage }
+
+pub fn Trigger.new(band: Band) -> Trigger { Trigger { band, stage: :awaiting_trough } }
+
+// How many samples have followed a crossing that isn't confirmed yet, or 0 if there's none.
+pub fn Trigger.climbed(self) -> Size {
+  if @stage is :awaiting_rise(count) { count } else { 0 }
+}
+
+// If this sample confirms a crossing, returns how many samples follow it, including this one.
+pub fn Trigger.step(edit self, sample: F64) -> Size? {
+  claim identical(@band, old @band)
+  claim (result is not none) == (old @stage is :awaiting_rise(_) and sample > @band.top())
+  claim if @stage is :awaiting_rise(_) {
+    old @stage is :awaiting_rise(_) or sample < @band.bottom()
+  }
+
+  match @stage {
+    :awaiting_trough => if sample < @band.bottom() { @stage = :awaiting_rise(0) }
+    :awaiting_rise(count) => {
+      if sample > @band.top() {
+        @stage = :awaiting_trough
+        return count + 1
+      }
+
+      @stage = :awaiting_rise(if sample > @band.center { count + 1 } else { 0 })
+    }
+  }
+
+  none
+}
