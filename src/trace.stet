@@ -1,0 +1,91 @@
+// Measures the stretch of a signal between two crossings. Times here are in sample intervals.
+//
+// A crossing falls between two samples, so averages follow the trapezoid rule, with the first and
+// last intervals cut at the crossings. Averaging whole samples would make a steady wave's values
+// jump whenever a cycle held one sample more than the last.
+
+// The first and last samples lie just outside the stretch. `start` and `end` say how far through
+// the first and last intervals the crossings are, from 0 to 1.
+pub data Trace { samples: [F64], start: F64, end: F64 } where samples.size >= 4
+
+// The trace whose first and last intervals both rise through this level.
+pub fn Trace.between_crossings(samples: [F64], level: F64) -> Trace {
+  require samples.size >= 4
+
+  Trace {
+    samples,
+    start: crossing_fraction(samples[0], samples[1], level),
+    end: crossing_fraction(samples[samples.size - 2], samples[samples.size - 1], level),
+  }
+}
+
+// How far along the line between two samples it meets a level that lies between them.
+pub fn crossing_fraction(before: F64, after: F64, level: F64) -> F64 {
+  (level - before) / (after - before)
+}
+
+pub fn Trace.length(self) -> F64 { F64(@samples.size - 2) - @start + @end }
+
+// The lowest and highest of the samples inside the stretch.
+pub fn Trace.extremes(self) -> (F64, F64) { extremes(@samples[1..@samples.size - 1]) }
+
+pub fn extremes(samples: [F64]) -> (F64, F64) {
+  require samples.size > 0
+
+  var low = F64.infinity(), high = -F64.infinity()
+  for sample in samples {
+    if sample < low { low = sample }
+    if sample > high { high = sample }
+  }
+
+  (low, high)
+}
+
+pub fn Trace.mean(self) -> F64 { @average(index => @samples[index]) }
+
+// The root mean square of the signal's distance from a level.
+pub fn Trace.rms_about(self, level: F64) -> F64 {
+  @average(index => (@samples[index] - level) * (@samples[index] - level)).sqrt()
+}
+
+// The share of the time, from 0 to 1, for which the lines joining the samples are above a level.
+pub fn Trace.share_above(self, level: F64) -> F64 {
+  last = @samples.size - 2
+
+  // The whole is summed in the same way as the part, so that rounding can't make it the smaller.
+  var above = 0.0, whole = 0.0
+  for index in 0..=last {
+    from = if index == 0 { @start } else { 0.0 }
+    to = if index == last { @end } else { 1.0 }
+    above += time_above(@samples[index], @samples[index + 1], level, from, to)
+    whole += to - from
+  }
+
+  above / whole
+}
+
+// How much of from..to, within one interval, the line between two samples spends above a level.
+fn time_above(before: F64, after: F64, level: F64, from: F64, to: F64) -> F64 {
+  match (before > level, after > level) {
+    (true, true) => to - from
+    (false, false) => 0.0
+    (false, true) => max(to - max(from, crossing_fraction(before, after, level)), 0.0)
+    (true, false) => max(min(to, crossing_fraction(before, after, level)) - from, 0.0)
+  }
+}
+
+// The average over time of a quantity that has a value at each sample.
+fn Trace.average(self, value_at: fn(Int) -> F64) -> F64 {
+  var total = 0.0
+  for index in 0..@samples.size { total += @weight(index) * value_at(index) }
+  total / @length()
+}
+
+// How much of the stretch a sample stands for. The weights add up to its length.
+fn Trace.weight(self, index: Int) -> F64 {
+  if index == 0 { return (1.0 - @start) * (1.0 - @start) / 2.0 }
+  if index == 1 { return 1.0 - @start * @start / 2.0 }
+  if index == @samples.size - 2 { return 1.0 - (1.0 - @end) * (1.0 - @end) / 2.0 }
+  if index == @samples.size - 1 { return @end * @end / 2.0 }
+  1.0
+}
