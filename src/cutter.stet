@@ -1,0 +1,119 @@
+// Cuts a stream of samples into cycles and gaps, one sample at a time.
+
+import ./events { Boundary, Cycle, Event, Gap, GapReason }
+import ./settings { InvalidSetting, Patience, Settings, is_readable }
+import ./trace { Trace, crossing_fraction }
+import ./trigger { Band, Trigger }
+
+// What the samples since the last boundary amount to so far. A cycle has the fraction of an
+// interval at which its first crossing fell.
+type Span = cycle(F64) | gap(GapReason)
+
+pub type Cutter {
+  settings: Settings,
+  patience: Patience,
+  trigger: Trigger,
+  span: Span = :gap(:partial),
+
+  // Everything before this has been reported.
+  pub readonly start: Boundary = Boundary { sample: 0, time: 0.0 },
+  pub readonly sample_count: Int = 0,
+
+  // The latest samples, from the one before the earliest crossing that may still start a cycle.
+  kept: List<F64> = [],
+}
+
+pub fn Cutter.new(settings: Settings) -> Cutter fails InvalidSetting {
+  settings.validate()
+  trigger = Trigger(Band { center: settings.center, reach: settings.dead_band })
+  Cutter { settings, patience: settings.patience(), trigger }
+}
+
+pub fn Cutter.is_lost(self) -> Bool { @span is :gap(:stopped | :unreadable) }
+
+pub fn Cutter.push(edit self, sample: F64) -> Event? {
+  @sample_count += 1
+  if not is_readable(sample) {
+    @forget()
+    return @lose(:unreadable)
+  }
+
+  @kept.push(sample)
+  if @trigger.step(sample) is some(climbed) { return @cut(climbed) }
+
+  event = if @is_overdue() { @lose(:stopped) } else { none }
+  if @span is :gap(_) { @keep_last(@trigger.climbed() + 1) }
+
+  // A signal that stalls just past a crossing has stopped, so no cycle may start from there.
+  if @trigger.climbed() >= @patience { @forget() }
+  event
+}
+
+// Reports the samples that are left as a gap. No cycle will span this point.
+pub fn Cutter.finish(edit self) -> Event? {
+  if @start.sample == @sample_count { return none }
+  end = Boundary { sample: @sample_count, time: @seconds(F64(@sample_count)) }
+  reason: GapReason = if @span is :gap(known) { known } else { :partial }
+  gap = Gap { start: @start, end, reason }
+  @start = end
+  @span = :gap(:partial)
+  @forget()
+  :gap(gap)
+}
+
+fn Cutter.is_overdue(self) -> Bool { @sample_count - @start.sample > @patience }
+
+// Ends the open span at the crossing that came `climbed` samples ago, and starts a cycle there.
+fn Cutter.cut(edit self, climbed: Size) -> Event {
+  after = @kept.size - climbed
+  fraction = crossing_fraction(@kept[after - 1], @kept[after], @trigger.band.center)
+  sample = @sample_count - climbed
+  end = Boundary { sample, time: @seconds(F64(sample - 1) + fraction) }
+  event: Event = match @span {
+    :gap(reason) => :gap(Gap { start: @start, end, reason })
+    :cycle(start) =>
+      :cycle(@measure(Trace { samples: @kept[..after + 1], start, end: fraction }, end))
+  }
+
+  @start = end
+  @span = :cycle(fraction)
+  @keep_last(climbed + 1)
+  event
+}
+
+fn Cutter.measure(self, wave: Trace, end: Boundary) -> Cycle {
+  center = @trigger.band.center
+  (low, high) = wave.extremes()
+  mean = wave.mean()
+  Cycle {
+    start: @start,
+    end,
+    period: @seconds(wave.length()),
+    center,
+    low,
+    high,
+    mean,
+    rms: wave.rms_about(0.0),
+    ac_rms: wave.rms_about(mean),
+    duty: wave.share_above(center),
+  }
+}
+
+// Turns the open span into a gap, and announces the loss, unless that's been done already.
+fn Cutter.lose(edit self, reason: GapReason) -> Event? {
+  if @is_lost() { return none }
+  @span = :gap(reason)
+  :lost(@seconds(F64(@sample_count - 1)))
+}
+
+// After this, the next crossing is found from later samples alone.
+fn Cutter.forget(edit self) {
+  @trigger = Trigger(@trigger.band)
+  @kept.clear()
+}
+
+fn Cutter.keep_last(edit self, count: Int) {
+  if @kept.size > count { @kept.remove_range(0, @kept.size - count) }
+}
+
+fn Cutter.seconds(self, intervals: F64) -> F64 { intervals / @settings.sample_rate }

@@ -1,0 +1,54 @@
+// What a meter reports. Times are in seconds, and the first sample is number 0, at time 0.
+
+// Where one cycle or gap ends and the next starts.
+pub data Boundary {
+  // The number of the first sample that belongs to what starts here.
+  sample: Int,
+
+  // At a crossing, this is interpolated between that sample and the one before it.
+  time: F64,
+}
+
+// A wave from one upward crossing to the next. It has the samples `start.sample..end.sample`.
+pub data Cycle {
+  start: Boundary,
+  end: Boundary,
+  period: F64,
+
+  // The level of the center line during this cycle.
+  center: F64,
+
+  // The lowest and highest samples.
+  low: F64,
+  high: F64,
+  mean: F64,
+
+  // The effective value, measured from zero.
+  rms: F64,
+
+  // The effective value measured from the cycle's mean, which leaves out any offset.
+  ac_rms: F64,
+
+  // The share of the period that was spent above the center, from 0 to 1.
+  duty: F64,
+}
+
+// From trough to crest.
+pub fn Cycle.height(self) -> F64 { @high - @low }
+
+pub fn Cycle.frequency(self) -> F64 { 1.0 / @period }
+
+pub fn Cycle.time_above(self) -> F64 { @duty * @period }
+
+// Why a gap isn't a cycle. If a signal is lost in both ways, the first is given.
+// - partial: the samples began or ended partway through a cycle.
+// - stopped: no cycle finished in time.
+// - unreadable: a sample was a NaN, an infinity, or beyond `max_magnitude`.
+pub type GapReason = partial | stopped | unreadable
+
+// The samples `start.sample..end.sample`, which belong to no cycle.
+pub data Gap { start: Boundary, end: Boundary, reason: GapReason }
+
+// `lost` has the time at which a loss was noticed. It comes at once, and the gap that covers the
+// loss follows when its end is known.
+pub type Event = cycle(Cycle) | gap(Gap) | lost(F64)

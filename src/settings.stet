@@ -1,0 +1,54 @@
+// What a caller tells a meter about its signal.
+
+// A sample beyond this size is unreadable. It leaves room to add up squares in an F64.
+pub const max_magnitude = 1e100
+
+pub data Settings {
+  // Samples per second.
+  sample_rate: F64,
+
+  // How far the signal must go below the center, and then above it, for a crossing to count. Make
+  // it larger than the noise, and smaller than the weakest wave's amplitude.
+  dead_band: F64,
+
+  // The signal is lost if a cycle is still unfinished this many seconds after it began. A cycle
+  // only finishes when the next rises out of the dead band, so allow 1.5 times the longest period.
+  lost_after: F64,
+
+  // The level whose crossings are found.
+  center: F64 = 0.0,
+}
+
+// Names the setting that was refused.
+pub type InvalidSetting = sample_rate | dead_band | lost_after | center
+
+pub InvalidSetting is Shown {
+  fn text(self) -> Text {
+    match self {
+      :sample_rate => "sample_rate must be from 1e-100 to 1e100"
+      :dead_band => "dead_band must be from 0 to 1e100"
+      :lost_after => "lost_after must last from 2 to 2^53 samples"
+      :center => "the center must be from -1e100 to 1e100"
+    }
+  }
+}
+
+// Beyond this, an F64 can't tell one sample's time from the next.
+const max_patience = 1 << 53
+
+// `lost_after` in whole samples, which is the most that a cycle can hold.
+pub type Patience = Int where 2 <= it <= max_patience
+
+pub fn Settings.patience(self) -> Patience fails InvalidSetting {
+  (@lost_after * @sample_rate).round().to_int(2, max_patience) else fail :lost_after
+}
+
+pub fn Settings.validate(self) fails InvalidSetting {
+  if not (1.0 / max_magnitude <= @sample_rate <= max_magnitude) { fail :sample_rate }
+  if not (0.0 <= @dead_band <= max_magnitude) { fail :dead_band }
+  _ = @patience()
+  if not is_readable(@center) { fail :center }
+}
+
+// False for a NaN or an infinity too.
+pub fn is_readable(sample: F64) -> Bool { -max_magnitude <= sample <= max_magnitude }

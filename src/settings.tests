@@ -1,0 +1,17 @@
+const mains = Settings { sample_rate: 4000.0, dead_band: 10.0, lost_after: 0.03 }
+
+test "a setting that makes no sense is refused by name" {
+  bad = each(-1.0, 1e101, F64.infinity(), F64.nan())
+  expect Settings { ..mains, sample_rate: bad }.validate() fails :sample_rate
+  expect Settings { ..mains, dead_band: bad }.validate() fails :dead_band
+  expect Settings { ..mains, lost_after: bad }.validate() fails :lost_after
+}
+
+test "the edges of each setting's range" {
+  expect mains.patience() == 120
+  expect Settings { ..mains, sample_rate: 0.0 }.validate() fails :sample_rate
+  expect Settings { ..mains, dead_band: 0.0 }.validate() succeeds
+  expect Settings { ..mains, lost_after: 0.0005 }.validate() succeeds
+  expect Settings { ..mains, lost_after: 0.00025 }.validate() fails :lost_after
+  expect Settings { ..mains, center: F64.nan() }.validate() fails :center
+}
