@@ -45,7 +45,8 @@ pub fn Cutter.push(edit self, sample: F64) -> Event? {
   if @span is :gap(_) { @keep_last(@trigger.climbed() + 1) }
 
   // A signal that stalls just past a crossing has stopped, so no cycle may start from there.
-  if @trigger.climbed() >= @patience { @forget() }
+  climbed = @trigger.climbed()
+  if climbed >= @patience or (climbed > 0 and event is not none) { @forget() }
   event
 }
 

@@ -42,6 +42,11 @@ test "no cycle starts from a crossing after which the signal stalled" {
     == "lost at 6, stopped 0..9, partial 9..10"
 }
 
+test "no cycle spans the moment at which the signal was lost" {
+  expect outline([-2.0, 2.0, 2.0, -2.0, -2.0, 0.5, 0.5, 0.5, 2.0, -2.0, 2.0])
+    == "partial 0..1, lost at 7, stopped 1..10, partial 10..11"
+}
+
 test "no cycle or crossing spans an unreadable sample" {
   bad = each(F64.nan(), F64.infinity(), -1e101)
   expect outline([-2.0, 2.0, -2.0, bad, 2.0, -2.0, 2.0, -2.0, 2.0])
