@@ -42,11 +42,11 @@ pub fn Cutter.push(edit self, sample: F64) -> Event? {
   if @trigger.step(sample) is some(climbed) { return @cut(climbed) }
 
   event = if @is_overdue() { @lose(:stopped) } else { none }
-  if @span is :gap(_) { @keep_last(@trigger.climbed() + 1) }
 
-  // A signal that stalls just past a crossing has stopped, so no cycle may start from there.
-  climbed = @trigger.climbed()
-  if climbed >= @patience or (climbed > 0 and event is not none) { @forget() }
+  // A stopped signal may come back with a jump to the middle of a wave. Taking that jump for a
+  // crossing would invent a short cycle.
+  if event is not none or @trigger.since_crest >= @patience { @trigger.disarm() }
+  if @span is :gap(_) { @keep_last(@trigger.climbed() + 1) }
   event
 }
 

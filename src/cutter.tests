@@ -29,8 +29,8 @@ test "samples between a crossing and the top of the band go to the new cycle" {
 test "a cycle may last until the deadline, and no longer" {
   expect outline([-2.0, 2.0, 2.0, 2.0, 2.0, 2.0, -2.0, 2.0])
     == "partial 0..1, cycle 1..7 of 6, partial 7..8"
-  expect outline([-2.0, 2.0, 2.0, 2.0, 2.0, 2.0, 2.0, -2.0, 2.0])
-    == "partial 0..1, lost at 7, stopped 1..8, partial 8..9"
+  expect outline([-2.0, 2.0, 2.0, 2.0, 2.0, 2.0, 2.0, -2.0, 2.0, -2.0, 2.0])
+    == "partial 0..1, lost at 7, stopped 1..10, partial 10..11"
 }
 
 test "a long silence is one loss and one gap" {
@@ -40,6 +40,12 @@ test "a long silence is one loss and one gap" {
 test "no cycle starts from a crossing after which the signal stalled" {
   expect outline([-2.0, 0.5, 0.5, 0.5, 0.5, 0.5, 0.5, 2.0, -2.0, 2.0])
     == "lost at 6, stopped 0..9, partial 9..10"
+}
+
+test "the jump with which a stopped signal comes back isn't a crossing" {
+  silence = List.filled(8, each(-2.0, 0.0, 0.5))
+  expect outline([-2.0, 2.0, -2.0] + silence + [2.0, -2.0, 2.0])
+    == "partial 0..1, lost at 7, stopped 1..13, partial 13..14"
 }
 
 test "no cycle spans the moment at which the signal was lost" {

@@ -37,13 +37,13 @@ pub InvalidSetting is Shown {
 const max_patience = 1 << 53
 
 // `lost_after` in whole samples, which is the most that a cycle can hold.
-pub type Patience = Int where 2 <= it <= max_patience
+internal type Patience = Int where 2 <= it <= max_patience
 
-pub fn Settings.patience(self) -> Patience fails InvalidSetting {
+internal fn Settings.patience(self) -> Patience fails InvalidSetting {
   (@lost_after * @sample_rate).round().to_int(2, max_patience) else fail :lost_after
 }
 
-pub fn Settings.validate(self) fails InvalidSetting {
+internal fn Settings.validate(self) fails InvalidSetting {
   if not (1.0 / max_magnitude <= @sample_rate <= max_magnitude) { fail :sample_rate }
   if not (0.0 <= @dead_band <= max_magnitude) { fail :dead_band }
   _ = @patience()

@@ -11,15 +11,26 @@ pub fn Band.top(self) -> F64 { @center + @reach }
 pub fn Band.bottom(self) -> F64 { @center - @reach }
 
 // While it awaits a rise, the trigger counts the latest run of samples above the center.
-pub type Stage = awaiting_trough | awaiting_rise(Size)
+pub type Stage = awaiting_crest | awaiting_trough | awaiting_rise(Size)
 
-pub type Trigger { pub readonly band: Band, pub readonly stage: Stage }
+pub type Trigger {
+  pub readonly band: Band,
+  pub readonly stage: Stage = :awaiting_trough,
 
-pub fn Trigger.new(band: Band) -> Trigger { Trigger { band, stage: :awaiting_trough } }
+  // How many samples have followed the last one that was above the band.
+  pub readonly since_crest: Size = 0,
+}
+
+pub fn Trigger.new(band: Band) -> Trigger { Trigger { band } }
 
 // How many samples have followed a crossing that isn't confirmed yet, or 0 if there's none.
 pub fn Trigger.climbed(self) -> Size {
   if @stage is :awaiting_rise(count) { count } else { 0 }
+}
+
+// Abandons the swing that's under way. No crossing counts until the signal has made a whole one.
+pub fn Trigger.disarm(edit self) {
+  if @since_crest > 0 { @stage = :awaiting_crest }
 }
 
 // If this sample confirms a crossing, returns how many samples follow it, including this one.
@@ -30,14 +41,17 @@ pub fn Trigger.step(edit self, sample: F64) -> Size? {
     old @stage is :awaiting_rise(_) or sample < @band.bottom()
   }
 
+  if sample > @band.top() {
+    @since_crest = 0
+    :awaiting_rise(count) = replace(edit @stage, :awaiting_trough) else return none
+    return count + 1
+  }
+
+  @since_crest += 1
   match @stage {
+    :awaiting_crest => {}
     :awaiting_trough => if sample < @band.bottom() { @stage = :awaiting_rise(0) }
     :awaiting_rise(count) => {
-      if sample > @band.top() {
-        @stage = :awaiting_trough
-        return count + 1
-      }
-
       @stage = :awaiting_rise(if sample > @band.center { count + 1 } else { 0 })
     }
   }

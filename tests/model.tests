@@ -1,0 +1,112 @@
+// A slow model that sees the whole recording at once, and calls nothing of the package's. Its
+// center is 0, its dead band is from -1 to 1, and a sample takes a second.
+
+import cycles { Boundary, GapReason, Settings }
+import random
+
+// A rise passes the center just before the sample `crossed`, and leaves the band at `confirmed`.
+// Its swing began at `crest`, the last sample before it that was above the band or missing.
+data Rise { crest: Int, crossed: Int, confirmed: Int }
+
+// A cycle if it has no reason, and otherwise a gap.
+data Piece { from: Int, to: Int, reason: GapReason? }
+
+fn rises(samples: [F64]) -> List<Rise> {
+  var found = List<Rise>()
+  for confirmed, sample in samples {
+    earlier = samples[..confirmed]
+    outside = earlier.last_where(value => not (value.abs() <= 1.0)) else continue
+    below = earlier.find_last_where(value => value <= 0.0) else continue
+    crest = earlier.find_last_where(value => not (value <= 1.0)) else -1
+    if outside < -1.0 and sample > 1.0 { found.push(Rise { crest, crossed: below + 1, confirmed }) }
+  }
+
+  found
+}
+
+// When and why the signal is lost, if no rise is confirmed between these two samples.
+fn loss(samples: [F64], from: Int, to: Int, patience: Int) -> (Int, GapReason)? {
+  for index in from..to {
+    if samples[index].is_nan() { return (index, :unreadable) }
+    if index - from >= patience { return (index, :stopped) }
+  }
+
+  none
+}
+
+fn pieces(samples: [F64], patience: Int) -> List<Piece> {
+  var found = List<Piece>(), from = 0
+  for rise in rises(samples) {
+    if rise.confirmed - rise.crest > patience { continue }
+    var reason: GapReason? = if from == 0 { :partial } else { none }
+    if loss(samples, from, rise.confirmed, patience) is some((moment, cause)) {
+      if moment > rise.crest { continue }
+      reason = cause
+    }
+
+    found.push(Piece { from, to: rise.crossed, reason })
+    from = rise.crossed
+  }
+
+  last: GapReason = loss(samples, from, samples.size, patience)?.1 else :partial
+  if from < samples.size { found.push(Piece { from, to: samples.size, reason: last }) }
+  found
+}
+
+fn crossing_time(samples: [F64], after: Int) -> F64 {
+  F64(after) - samples[after] / (samples[after] - samples[after - 1])
+}
+
+// Many evenly spaced points on the lines that join these values.
+fn resampled(values: [F64], start: F64, end: F64) -> List<F64> {
+  List.filled_by(500, step => {
+    time = start + (end - start) * (F64(step) + 0.5) / 500.0
+    index = time.floor().to_int() else panic("a time is finite")
+    values[index] + (values[index + 1] - values[index]) * (time - F64(index))
+  })
+}
+
+// Levels that often tie with the center and the band's edges, with some stalls and NaNs.
+fn rough_signal(seed: u64) -> List<F64> {
+  var rng = random.new(seed), samples = List<F64>()
+  for _ in 0..rng.below(100) {
+    level = if rng.chance(0.03) { F64.nan() } else { F64(rng.between(-6, 6)) / 2.0 }
+    samples.grow_by(if rng.chance(0.1) { rng.below(20) } else { 1 }, level)
+  }
+
+  samples
+}
+
+fn Piece.new(start: Boundary, end: Boundary, reason: GapReason?) -> Piece {
+  Piece { from: start.sample, to: end.sample, reason }
+}
+
+type Patience = Int where 2 <= it <= 24
+
+test "cuts, gaps and measurements agree with the model" (seed: u64, patience: Patience) {
+  samples = rough_signal(seed)
+  settings = Settings { sample_rate: 1.0, dead_band: 1.0, lost_after: F64(patience), center: 0.0 }
+  report = cycles.measure(samples, settings)
+  expected = pieces(samples, patience)
+  expect report.gaps.map(gap => Piece(gap.start, gap.end, gap.reason))
+    == expected.filter(piece => piece.reason is not none)
+  expect report.cycles.map(cycle => Piece(cycle.start, cycle.end, none))
+    == expected.filter(piece => piece.reason is none)
+
+  squares = samples.map(sample => sample * sample)
+  for cycle in report.cycles {
+    start = crossing_time(samples, cycle.start.sample)
+    end = crossing_time(samples, cycle.end.sample)
+    expect cycle.start.time.is_near(start, 1e-9) and cycle.end.time.is_near(end, 1e-9)
+    expect cycle.period.is_near(end - start, 1e-9)
+
+    own = samples[cycle.start.sample..cycle.end.sample]
+    expect own.min() == cycle.low and own.max() == cycle.high
+
+    points = resampled(samples, start, end)
+    expect cycle.mean.is_near(points.sum() / 500.0, 1e-3)
+    expect cycle.rms.is_near((resampled(squares, start, end).sum() / 500.0).sqrt(), 1e-3)
+    above = F64(points.count(point => point > 0.0)) / 500.0
+    expect cycle.duty.is_near(above, F64(own.size) / 1000.0)
+  }
+}

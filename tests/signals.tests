@@ -1,0 +1,18 @@
+// Signals that the tests share.
+
+import cycles { Settings }
+import math { tau }
+
+pub const sample_rate = 4000.0
+
+// For waves of about 50 Hz, with an amplitude of 1 or more.
+pub const usual = Settings { sample_rate, dead_band: 0.2, lost_after: 0.035 }
+
+// Samples a function of time.
+pub fn record(seconds: F64, signal: fn(F64) -> F64) -> List<F64> {
+  size = (seconds * sample_rate).round().to_int(0, 1_000_000) else panic("too long for a test")
+  List.filled_by(size, index => signal(F64(index) / sample_rate))
+}
+
+// A sine with a period of 1.
+pub fn sine(turns: F64) -> F64 { (tau * turns).sin() }
