@@ -7,8 +7,10 @@ pub module
 import ./src/cutter { Cutter }
 import ./src/events
 import ./src/settings as options
+import ./src/survey
 
 pub type Settings = options.Settings
+pub type Center = options.Center
 pub type InvalidSetting = options.InvalidSetting
 pub type Event = events.Event
 pub type Cycle = events.Cycle
@@ -44,7 +46,12 @@ fn Report.of(reported: [Event]) -> Report {
 }
 
 // Measures a stream of evenly spaced samples.
-pub type Meter { cutter: Cutter }
+pub type Meter {
+  cutter: Cutter,
+
+  // Samples that wait while the center is looked for, so that their cycles are measured too.
+  held: List<F64> = [],
+}
 
 pub fn Meter.new(settings: Settings) -> Meter fails InvalidSetting {
   Meter { cutter: Cutter(settings) }
@@ -53,10 +60,7 @@ pub fn Meter.new(settings: Settings) -> Meter fails InvalidSetting {
 // Takes the next samples, and returns what they complete. Pass a NaN for one that's missing.
 pub fn Meter.push(edit self, samples: [F64]) -> List<Event> {
   var reported = List<Event>()
-  for sample in samples {
-    if @cutter.push(sample) is some(event) { reported.push(event) }
-  }
-
+  for sample in samples { @accept(sample, edit reported) }
   reported
 }
 
@@ -64,6 +68,37 @@ pub fn Meter.push(edit self, samples: [F64]) -> List<Event> {
 // their numbers carry on, but no cycle spans the break.
 pub fn Meter.finish(edit self) -> List<Event> {
   var reported = List<Event>()
+  if not @held.is_empty() {
+    @cutter.recenter(survey.find_center(@cutter, @held))
+    @release(@held.size, edit reported)
+  }
+
   if @cutter.finish() is some(event) { reported.push(event) }
   reported
+}
+
+fn Meter.accept(edit self, sample: F64, edit reported: List<Event>) {
+  if @held.is_empty() and not @cutter.needs_center() {
+    if @cutter.push(sample) is some(event) { reported.push(event) }
+    return
+  }
+
+  // A swing up to a crossing takes at most `patience` samples, and so does the cycle after it. So
+  // if three times that many have no cycle, none will ever need the first third.
+  @held.push(sample)
+  if @held.size < 3 * @cutter.patience { return }
+  center = survey.find_center(@cutter, @held)
+  @cutter.recenter(center)
+  @release(if center is none { @cutter.patience } else { @held.size }, edit reported)
+}
+
+// Passes the oldest of the held samples to the cutter.
+fn Meter.release(edit self, count: Size, edit reported: List<Event>) {
+  require count <= @held.size
+
+  for index in 0..count {
+    if @cutter.push(@held[index]) is some(event) { reported.push(event) }
+  }
+
+  @held.remove_range(0, count)
 }

@@ -9,11 +9,17 @@ import ./trigger { Band, Trigger }
 // interval at which its first crossing fell.
 type Span = cycle(F64) | gap(GapReason)
 
+// A center that was averaged over this many cycles.
+pub data Estimate { level: F64, cycle_count: Int }
+
 pub type Cutter {
-  settings: Settings,
-  patience: Patience,
+  pub readonly settings: Settings,
+  pub readonly patience: Patience,
   trigger: Trigger,
   span: Span = :gap(:partial),
+
+  // How many cycles a tracked center stands for. It's 0 while the center isn't known.
+  cycles_averaged: Int = 0,
 
   // Everything before this has been reported.
   pub readonly start: Boundary = Boundary { sample: 0, time: 0.0 },
@@ -25,11 +31,32 @@ pub type Cutter {
 
 pub fn Cutter.new(settings: Settings) -> Cutter fails InvalidSetting {
   settings.validate()
-  trigger = Trigger(Band { center: settings.center, reach: settings.dead_band })
+  center = if settings.center is :fixed(level) { level } else { F64.nan() }
+  trigger = Trigger(Band { center, reach: settings.dead_band })
   Cutter { settings, patience: settings.patience(), trigger }
 }
 
 pub fn Cutter.is_lost(self) -> Bool { @span is :gap(:stopped | :unreadable) }
+
+// Whether a tracked center has yet to be found, or is out of date because nothing crosses it.
+pub fn Cutter.needs_center(self) -> Bool {
+  @settings.center is not :fixed(_) and (@cycles_averaged == 0 or @is_overdue())
+}
+
+// Starts tracking from a new center. With none, it's a NaN, which no sample can cross.
+pub fn Cutter.recenter(edit self, estimate: Estimate?) {
+  @cycles_averaged = estimate?.cycle_count else 0
+  @trigger.move_to(estimate?.level else F64.nan())
+  if not @is_lost() { @forget() }
+}
+
+// A cutter that would carry on from here with a fixed center.
+pub fn Cutter.fixed_at(self, level: F64) -> Cutter {
+  var trial = copy self
+  trial.recenter(Estimate { level, cycle_count: 0 })
+  trial.settings.center = :fixed(level)
+  trial
+}
 
 pub fn Cutter.push(edit self, sample: F64) -> Event? {
   @sample_count += 1
@@ -39,7 +66,11 @@ pub fn Cutter.push(edit self, sample: F64) -> Event? {
   }
 
   @kept.push(sample)
-  if @trigger.step(sample) is some(climbed) { return @cut(climbed) }
+  if @trigger.step(sample) is some(climbed) {
+    finished = @cut(climbed)
+    if finished is :cycle(cycle) { @track(cycle, sample) }
+    return finished
+  }
 
   event = if @is_overdue() { @lose(:stopped) } else { none }
 
@@ -98,6 +129,15 @@ fn Cutter.measure(self, wave: Trace, end: Boundary) -> Cycle {
     ac_rms: wave.rms_about(mean),
     duty: wave.share_above(center),
   }
+}
+
+// Moves the center toward that of the cycle which the latest sample finished. It holds still within
+// a cycle, since a center that followed each sample would ripple, and shift the crossings.
+fn Cutter.track(edit self, cycle: Cycle, latest: F64) {
+  @cycles_averaged = min(@cycles_averaged + 1, @settings.tracking_cycles)
+  target = @settings.center.level_of(cycle)
+  @trigger.move_to(cycle.center + (target - cycle.center) / F64(@cycles_averaged))
+  _ = @trigger.step(latest)  // It may be a crest for the new band too.
 }
 
 // Turns the open span into a gap, and announces the loss, unless that's been done already.

@@ -1,6 +1,8 @@
-// What's reported for these samples, if the dead band is from -1 to 1 and a cycle may have six.
+// The dead band is from -1 to 1, and a cycle may have six samples.
+const brief = Settings { sample_rate: 1.0, dead_band: 1.0, lost_after: 6.0, center: :fixed(0.0) }
+
 fn outline(samples: [F64]) -> Text {
-  var cutter = Cutter(Settings { sample_rate: 1.0, dead_band: 1.0, lost_after: 6.0 })
+  var cutter = Cutter(brief)
   var reported = samples.filter_map(sample => cutter.push(sample))
   if cutter.finish() is some(event) { reported.push(event) }
   reported.map(describe).join(", ")
@@ -60,7 +62,7 @@ test "no cycle or crossing spans an unreadable sample" {
 }
 
 test "a signal that stops at any level takes no more memory as time passes" {
-  var cutter = Cutter(Settings { sample_rate: 1.0, dead_band: 1.0, lost_after: 6.0 })
+  var cutter = Cutter(brief)
   level = each(-2.0, -0.5, 0.5, 2.0)
   for sample in [-2.0, 2.0, -2.0] { _ = cutter.push(sample) }
   for _ in 0..100 {

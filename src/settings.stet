@@ -1,5 +1,7 @@
 // What a caller tells a meter about its signal.
 
+import ./events { Cycle }
+
 // A sample beyond this size is unreadable. It leaves room to add up squares in an F64.
 pub const max_magnitude = 1e100
 
@@ -15,12 +17,27 @@ pub data Settings {
   // only finishes when the next rises out of the dead band, so allow 1.5 times the longest period.
   lost_after: F64,
 
-  // The level whose crossings are found.
-  center: F64 = 0.0,
+  center: Center = :mean,
+
+  // After each cycle, a tracked center moves toward that cycle's own by one part in this many.
+  tracking_cycles: Int = 16,
+}
+
+// What the center line follows. `midrange` is halfway between a cycle's extremes. It suits narrow
+// pulses, whose mean is so near to their base that the dead band would cover it.
+pub type Center = mean | midrange | fixed(F64)
+
+// Where the center would be if every cycle were like this one.
+internal fn Center.level_of(self, cycle: Cycle) -> F64 {
+  match self {
+    :mean => cycle.mean
+    :midrange => (cycle.low + cycle.high) / 2.0
+    :fixed(level) => level
+  }
 }
 
 // Names the setting that was refused.
-pub type InvalidSetting = sample_rate | dead_band | lost_after | center
+pub type InvalidSetting = sample_rate | dead_band | lost_after | center | tracking_cycles
 
 pub InvalidSetting is Shown {
   fn text(self) -> Text {
@@ -28,7 +45,8 @@ pub InvalidSetting is Shown {
       :sample_rate => "sample_rate must be from 1e-100 to 1e100"
       :dead_band => "dead_band must be from 0 to 1e100"
       :lost_after => "lost_after must last from 2 to 2^53 samples"
-      :center => "the center must be from -1e100 to 1e100"
+      :center => "a fixed center must be from -1e100 to 1e100"
+      :tracking_cycles => "tracking_cycles must be at least 1"
     }
   }
 }
@@ -47,7 +65,8 @@ internal fn Settings.validate(self) fails InvalidSetting {
   if not (1.0 / max_magnitude <= @sample_rate <= max_magnitude) { fail :sample_rate }
   if not (0.0 <= @dead_band <= max_magnitude) { fail :dead_band }
   _ = @patience()
-  if not is_readable(@center) { fail :center }
+  if @center is :fixed(level) and not is_readable(level) { fail :center }
+  if @tracking_cycles < 1 { fail :tracking_cycles }
 }
 
 // False for a NaN or an infinity too.

@@ -33,6 +33,13 @@ pub fn Trigger.disarm(edit self) {
   if @since_crest > 0 { @stage = :awaiting_crest }
 }
 
+// Moves the band. It then awaits a crest, or else raising the band past a climbing signal would
+// look like a trough.
+pub fn Trigger.move_to(edit self, center: F64) {
+  @band.center = center
+  @stage = :awaiting_crest
+}
+
 // If this sample confirms a crossing, returns how many samples follow it, including this one.
 pub fn Trigger.step(edit self, sample: F64) -> Size? {
   claim identical(@band, old @band)

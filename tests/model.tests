@@ -85,7 +85,13 @@ type Patience = Int where 2 <= it <= 24
 
 test "cuts, gaps and measurements agree with the model" (seed: u64, patience: Patience) {
   samples = rough_signal(seed)
-  settings = Settings { sample_rate: 1.0, dead_band: 1.0, lost_after: F64(patience), center: 0.0 }
+  settings = Settings {
+    sample_rate: 1.0,
+    dead_band: 1.0,
+    lost_after: F64(patience),
+    center: :fixed(0.0),
+  }
+
   report = cycles.measure(samples, settings)
   expected = pieces(samples, patience)
   expect report.gaps.map(gap => Piece(gap.start, gap.end, gap.reason))

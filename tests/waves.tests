@@ -1,13 +1,13 @@
 // Waves whose measurements are known from their formulas.
 
-import cycles { Settings }
+import cycles
 import random
 
 import ./signals { record, sine, usual }
 
 test "a sine on an offset" {
   samples = record(0.2, time => 4.0 + 3.0 * sine(49.7 * time - 0.3))
-  report = cycles.measure(samples, Settings { ..usual, center: 4.0 })
+  report = cycles.measure(samples, usual)
   expect report.cycles.size == 9
   expect report.gaps.map(gap => gap.reason) == [:partial, :partial]
   for index, cycle in report.cycles {
@@ -24,7 +24,7 @@ test "a sine on an offset" {
 
 test "a small wave on a huge offset keeps its effective value" {
   samples = record(0.2, time => 1e9 + sine(49.7 * time - 0.3))
-  report = cycles.measure(samples, Settings { ..usual, center: 1e9 })
+  report = cycles.measure(samples, usual)
   expect report.cycles.size == 9
   expect report.cycles.all(cycle => cycle.ac_rms.is_near(0.5.sqrt(), 1e-4))
 }

@@ -1,0 +1,82 @@
+// Finding the center, and following it.
+
+import cycles { Settings }
+
+import ./signals { record, sine, usual }
+
+fn pulse(turns: F64, duty: F64) -> F64 {
+  if turns.floor_mod(1.0) < duty { 1.0 } else { 0.0 }
+}
+
+test "the very first cycle has the true center, wherever the recording starts" {
+  phase = F64(each(0..16)) / 16.0
+  lost_after = each(0.03, 10.0)
+  samples = record(0.2, time => 2048.0 + sine(49.7 * time + phase))
+  report = cycles.measure(samples, Settings { ..usual, lost_after })
+  expect report.gaps.map(gap => gap.reason) == [:partial, :partial]
+  expect report.cycles[0].start.time < 0.021
+  expect report.cycles.all(cycle => cycle.center.is_near(2048.0, 1e-5))
+  expect report.cycles.all(cycle => cycle.frequency().is_near(49.7, 1e-3))
+}
+
+test "the center follows a drift that ends far beyond the wave's height" {
+  report = cycles.measure(record(10.0, time => 0.5 * time + sine(50.0 * time - 0.5)), usual)
+  expect report.cycles.size == 499
+  expect report.cycles.all(cycle => cycle.frequency().is_near(50.0, 0.15))
+
+  // It drifts by 0.01 in a cycle, and the center is 16 cycles behind.
+  expect (report.cycles[498].mean - report.cycles[498].center).is_near(0.16, 1e-4)
+}
+
+test "a wave that jumps clear of the center is lost, and then found again" {
+  jump = each(-30.0, 30.0)
+  samples = record(1.0, time => sine(50.0 * time - 0.5) + if time < 0.495 { 0.0 } else { jump })
+  report = cycles.measure(samples, usual)
+  expect report.gaps.map(gap => gap.reason) == [:partial, :stopped, :partial]
+  expect report.cycles.size == 46
+  for cycle in report.cycles {
+    expect cycle.period.is_near(0.02, 1e-9)
+    expect cycle.center.is_near(if cycle.start.time < 0.495 { 0.0 } else { jump }, 1e-9)
+  }
+}
+
+test "a signal that's switched on late, at another level, gets no false first cycle" {
+  switched_on = 0.3 + 0.003 * F64(each(0..20))
+  samples = record(0.6, time => if time < switched_on { 0.0 } else { 9.0 + sine(50.0 * time) })
+  report = cycles.measure(samples, usual)
+  expect report.gaps.map(gap => gap.reason) == [:stopped, :partial]
+  expect report.cycles[0].start.time < switched_on + 2.0 * usual.lost_after
+  expect report.cycles.all(cycle => cycle.period.is_near(0.02, 1e-9))
+}
+
+test "a center that leaps past a climbing signal doesn't cut an extra cycle" {
+  samples =
+    record(1.0, time => 5.0 * sine(50.0 * time - 0.5) + if time < 0.495 { 0.0 } else { 3.0 })
+  report = cycles.measure(samples, Settings { ..usual, tracking_cycles: 1 })
+  expect report.cycles.size == 49
+  expect report.cycles[48].center.is_near(3.0, 1e-6)
+}
+
+test "the midrange gives the duty of pulses of any width" {
+  duty = each(0.025, 0.5, 0.975)
+  samples = record(0.5, time => pulse(50.0 * time - 0.506, duty))
+  report = cycles.measure(samples, Settings { ..usual, center: :midrange })
+  expect report.cycles.size == 24
+  expect report.cycles.all(cycle => cycle.center == 0.5 and cycle.duty.is_near(duty, 1e-12))
+}
+
+test "a fixed center stays where it's put" {
+  samples = record(0.5, time => sine(50.0 * time - 0.5))
+  report = cycles.measure(samples, Settings { ..usual, center: :fixed(0.5) })
+  expect report.cycles.size == 24
+  expect report.cycles.all(cycle => cycle.center == 0.5 and cycle.duty.is_near(1.0 / 3.0, 1e-3))
+}
+
+test "a missing sample costs one cycle, even while the center is looked for" {
+  var samples = record(0.5, time => 7.0 + sine(50.0 * time - 0.5))
+  samples[each(140, 940)] = F64.nan()
+  report = cycles.measure(samples, usual)
+  expect report.gaps.map(gap => gap.reason) == [:partial, :unreadable, :partial]
+  expect report.cycles.size == 23
+  expect report.cycles.all(cycle => cycle.center.is_near(7.0, 1e-9))
+}
