@@ -8,6 +8,7 @@ import ./src/cutter { Cutter }
 import ./src/events
 import ./src/settings as options
 import ./src/survey
+import ./src/totals as running
 
 pub type Settings = options.Settings
 pub type Center = options.Center
@@ -17,12 +18,14 @@ pub type Cycle = events.Cycle
 pub type Gap = events.Gap
 pub type GapReason = events.GapReason
 pub type Boundary = events.Boundary
+pub type Totals = running.Totals
+pub type Regularity = running.Regularity
 
 // A sample beyond this size is unreadable, like a NaN.
 pub const max_magnitude = options.max_magnitude
 
 // Everything that was found in a recording. Each list is in order of time.
-pub data Report { cycles: List<Cycle>, gaps: List<Gap> }
+pub data Report { cycles: List<Cycle>, gaps: List<Gap>, totals: Totals }
 
 // Measures a whole recording.
 pub fn measure(samples: [F64], settings: Settings) -> Report fails InvalidSetting {
@@ -33,8 +36,9 @@ pub fn measure(samples: [F64], settings: Settings) -> Report fails InvalidSettin
 }
 
 fn Report.of(reported: [Event]) -> Report {
-  var report = Report { cycles: [], gaps: [] }
+  var report = Report { cycles: [], gaps: [], totals: Totals() }
   for event in reported {
+    report.totals.add(event)
     match event {
       :cycle(cycle) => report.cycles.push(cycle)
       :gap(gap) => report.gaps.push(gap)
@@ -47,6 +51,8 @@ fn Report.of(reported: [Event]) -> Report {
 
 // Measures a stream of evenly spaced samples.
 pub type Meter {
+  // The totals of every event that has been returned.
+  pub readonly totals: Totals = Totals(),
   cutter: Cutter,
 
   // Samples that wait while the center is looked for, so that their cycles are measured too.
@@ -61,6 +67,7 @@ pub fn Meter.new(settings: Settings) -> Meter fails InvalidSetting {
 pub fn Meter.push(edit self, samples: [F64]) -> List<Event> {
   var reported = List<Event>()
   for sample in samples { @accept(sample, edit reported) }
+  @totals.add_all(reported)
   reported
 }
 
@@ -74,6 +81,7 @@ pub fn Meter.finish(edit self) -> List<Event> {
   }
 
   if @cutter.finish() is some(event) { reported.push(event) }
+  @totals.add_all(reported)
   reported
 }
 

@@ -128,6 +128,7 @@ fn Cutter.measure(self, wave: Trace, end: Boundary) -> Cycle {
     rms: wave.rms_about(0.0),
     ac_rms: wave.rms_about(mean),
     duty: wave.share_above(center),
+    is_weak: high - low < @settings.weak_below,
   }
 }
 

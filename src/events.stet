@@ -31,6 +31,9 @@ pub data Cycle {
 
   // The share of the period that was spent above the center, from 0 to 1.
   duty: F64,
+
+  // Whether its height is less than the settings' `weak_below`.
+  is_weak: Bool,
 }
 
 // From trough to crest.

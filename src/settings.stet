@@ -17,6 +17,9 @@ pub data Settings {
   // only finishes when the next rises out of the dead band, so allow 1.5 times the longest period.
   lost_after: F64,
 
+  // A cycle is weak if its height, from trough to crest, is less than this. By default none is.
+  weak_below: F64 = 0.0,
+
   center: Center = :mean,
 
   // After each cycle, a tracked center moves toward that cycle's own by one part in this many.
@@ -37,7 +40,13 @@ internal fn Center.level_of(self, cycle: Cycle) -> F64 {
 }
 
 // Names the setting that was refused.
-pub type InvalidSetting = sample_rate | dead_band | lost_after | center | tracking_cycles
+pub type InvalidSetting =
+  | sample_rate
+  | dead_band
+  | lost_after
+  | weak_below
+  | center
+  | tracking_cycles
 
 pub InvalidSetting is Shown {
   fn text(self) -> Text {
@@ -45,6 +54,7 @@ pub InvalidSetting is Shown {
       :sample_rate => "sample_rate must be from 1e-100 to 1e100"
       :dead_band => "dead_band must be from 0 to 1e100"
       :lost_after => "lost_after must last from 2 to 2^53 samples"
+      :weak_below => "weak_below must be at least 0"
       :center => "a fixed center must be from -1e100 to 1e100"
       :tracking_cycles => "tracking_cycles must be at least 1"
     }
@@ -65,6 +75,7 @@ internal fn Settings.validate(self) fails InvalidSetting {
   if not (1.0 / max_magnitude <= @sample_rate <= max_magnitude) { fail :sample_rate }
   if not (0.0 <= @dead_band <= max_magnitude) { fail :dead_band }
   _ = @patience()
+  if not (@weak_below >= 0.0) { fail :weak_below }
   if @center is :fixed(level) and not is_readable(level) { fail :center }
   if @tracking_cycles < 1 { fail :tracking_cycles }
 }

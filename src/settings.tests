@@ -13,6 +13,7 @@ test "the edges of each setting's range" {
   expect Settings { ..mains, dead_band: 0.0 }.validate() succeeds
   expect Settings { ..mains, lost_after: 0.0005 }.validate() succeeds
   expect Settings { ..mains, lost_after: 0.00025 }.validate() fails :lost_after
+  expect Settings { ..mains, weak_below: each(-1.0, F64.nan()) }.validate() fails :weak_below
   expect Settings { ..mains, center: :fixed(F64.nan()) }.validate() fails :center
   expect Settings { ..mains, tracking_cycles: 1 }.validate() succeeds
   expect Settings { ..mains, tracking_cycles: 0 }.validate() fails :tracking_cycles

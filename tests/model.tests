@@ -2,7 +2,8 @@
 // center is 0, its dead band is from -1 to 1, and a sample takes a second.
 
 import cycles { Boundary, GapReason, Settings }
-import random
+
+import ./signals { rough_signal }
 
 // A rise passes the center just before the sample `crossed`, and leaves the band at `confirmed`.
 // Its swing began at `crest`, the last sample before it that was above the band or missing.
@@ -64,17 +65,6 @@ fn resampled(values: [F64], start: F64, end: F64) -> List<F64> {
     index = time.floor().to_int() else panic("a time is finite")
     values[index] + (values[index + 1] - values[index]) * (time - F64(index))
   })
-}
-
-// Levels that often tie with the center and the band's edges, with some stalls and NaNs.
-fn rough_signal(seed: u64) -> List<F64> {
-  var rng = random.new(seed), samples = List<F64>()
-  for _ in 0..rng.below(100) {
-    level = if rng.chance(0.03) { F64.nan() } else { F64(rng.between(-6, 6)) / 2.0 }
-    samples.grow_by(if rng.chance(0.1) { rng.below(20) } else { 1 }, level)
-  }
-
-  samples
 }
 
 fn Piece.new(start: Boundary, end: Boundary, reason: GapReason?) -> Piece {

@@ -2,6 +2,7 @@
 
 import cycles { Settings }
 import math { tau }
+import random
 
 pub const sample_rate = 4000.0
 
@@ -16,3 +17,14 @@ pub fn record(seconds: F64, signal: fn(F64) -> F64) -> List<F64> {
 
 // A sine with a period of 1.
 pub fn sine(turns: F64) -> F64 { (tau * turns).sin() }
+
+// Levels that often tie with a dead band from -1 to 1, with some stalls and NaNs.
+pub fn rough_signal(seed: u64) -> List<F64> {
+  var rng = random.new(seed), samples = List<F64>()
+  for _ in 0..rng.below(100) {
+    level = if rng.chance(0.03) { F64.nan() } else { F64(rng.between(-6, 6)) / 2.0 }
+    samples.grow_by(if rng.chance(0.1) { rng.below(20) } else { 1 }, level)
+  }
+
+  samples
+}

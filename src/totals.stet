@@ -1,0 +1,69 @@
+// Running totals of a meter's events, in constant memory.
+
+import ./events { Cycle, Event }
+
+// A meter keeps totals since its start. For any other stretch, add its events to a new `Totals`.
+pub type Totals {
+  pub readonly cycles: Int = 0,
+  pub readonly weak_cycles: Int = 0,
+  pub readonly gaps: Int = 0,
+  pub readonly losses: Int = 0,
+  pub readonly samples_in_cycles: Int = 0,
+  pub readonly samples_in_gaps: Int = 0,
+  mean_period: F64 = 0.0,
+  squared_deviations: F64 = 0.0,
+  shortest: F64 = F64.infinity(),
+  longest: F64 = 0.0,
+}
+
+// How steady the periods were, in seconds.
+pub data Regularity {
+  mean_period: F64,
+  shortest: F64,
+  longest: F64,
+
+  // The periods' standard deviation, taking them as the whole population.
+  deviation: F64,
+}
+
+// The deviation as a share of the mean period. It's 0 for a perfectly steady pace.
+pub fn Regularity.variation(self) -> F64 { @deviation / @mean_period }
+
+pub fn Totals.new() -> Totals { Totals {} }
+
+pub fn Totals.add(edit self, event: Event) {
+  match event {
+    :cycle(cycle) => @add_cycle(cycle)
+    :gap(gap) => {
+      @gaps += 1
+      @samples_in_gaps += gap.end.sample - gap.start.sample
+    }
+    :lost(_) => @losses += 1
+  }
+}
+
+pub fn Totals.add_all(edit self, reported: [Event]) {
+  for event in reported { @add(event) }
+}
+
+// Returns none until there has been a cycle.
+pub fn Totals.regularity(self) -> Regularity? {
+  claim (result is none) == (@cycles == 0)
+
+  if @cycles == 0 { return none }
+  deviation = (@squared_deviations / F64(@cycles)).sqrt()
+  Regularity { mean_period: @mean_period, shortest: @shortest, longest: @longest, deviation }
+}
+
+fn Totals.add_cycle(edit self, cycle: Cycle) {
+  @cycles += 1
+  if cycle.is_weak { @weak_cycles += 1 }
+  @samples_in_cycles += cycle.end.sample - cycle.start.sample
+  @shortest = min(@shortest, cycle.period)
+  @longest = max(@longest, cycle.period)
+
+  // This is Welford's method. A sum of squares would lose the tiny spread of a steady signal.
+  surprise = cycle.period - @mean_period
+  @mean_period += surprise / F64(@cycles)
+  @squared_deviations += surprise * (cycle.period - @mean_period)
+}

@@ -1,0 +1,41 @@
+// A meter that gets its samples a few at a time.
+
+import cycles { Center, Event, Meter, Settings }
+
+import ./signals { record, rough_signal, sine, usual }
+
+type BatchSize = Int where 1 <= it <= 30
+
+test "the size of the batches changes nothing" (seed: u64, batch_size: BatchSize) {
+  samples = rough_signal(seed)
+  center: Center = each(:mean, :midrange, :fixed(0.0))
+  settings = Settings { sample_rate: 1.0, dead_band: 1.0, lost_after: 9.0, weak_below: 5.0, center }
+  var whole = Meter(settings), split = Meter(settings), reported = List<Event>()
+  for batch in samples.chunks(batch_size) { reported.append(split.push(batch)) }
+  expect reported == whole.push(samples)
+  expect split.finish() == whole.finish()
+  expect split.totals == cycles.measure(samples, settings).totals
+  expect split.totals.samples_in_cycles + split.totals.samples_in_gaps == samples.size
+}
+
+test "a loss is announced once, as soon as the deadline passes" {
+  var meter = Meter(usual)
+  _ = meter.push(record(0.2, time => sine(50.0 * time - 0.49)))
+
+  // The last cycle began at sample 760, and may have 140.
+  expect meter.push(List.filled(100, 0.0)).is_empty()
+  expect meter.push([0.0]) == [:lost(0.225)]
+  expect meter.push(List.filled(5000, 0.0)).is_empty()
+  expect meter.finish() is [:gap(gap)] and gap.reason == :stopped and gap.end.sample == 5901
+}
+
+test "a meter carries on after finish, with no cycle across the break" {
+  var meter = Meter(usual)
+  for _ in 0..2 {
+    _ = meter.push(record(0.2, time => sine(50.0 * time - 0.49)))
+    expect meter.finish().size == 1
+    expect meter.finish().is_empty()
+  }
+
+  expect (meter.totals.cycles, meter.totals.gaps, meter.totals.losses) == (18, 4, 0)
+}
