@@ -8,6 +8,7 @@ import ./src/cutter { Cutter }
 import ./src/events
 import ./src/settings as options
 import ./src/survey
+import ./src/tape { Tape }
 import ./src/totals as running
 
 pub type Settings = options.Settings
@@ -15,6 +16,7 @@ pub type Center = options.Center
 pub type InvalidSetting = options.InvalidSetting
 pub type Event = events.Event
 pub type Cycle = events.Cycle
+pub type Comparison = events.Comparison
 pub type Gap = events.Gap
 pub type GapReason = events.GapReason
 pub type Boundary = events.Boundary
@@ -24,6 +26,13 @@ pub type Regularity = running.Regularity
 // A sample beyond this size is unreadable, like a NaN.
 pub const max_magnitude = options.max_magnitude
 
+// Two channels were given different numbers of samples.
+pub data UnequalChannels { first_size: Int, second_size: Int }
+
+pub UnequalChannels is Shown {
+  fn text(self) -> Text { "the channels have {@first_size} and {@second_size} samples" }
+}
+
 // Everything that was found in a recording. Each list is in order of time.
 pub data Report { cycles: List<Cycle>, gaps: List<Gap>, totals: Totals }
 
@@ -31,6 +40,15 @@ pub data Report { cycles: List<Cycle>, gaps: List<Gap>, totals: Totals }
 pub fn measure(samples: [F64], settings: Settings) -> Report fails InvalidSetting {
   var meter = Meter(settings)
   var reported = meter.push(samples)
+  reported.append(meter.finish())
+  Report.of(reported)
+}
+
+// Measures a whole recording of two channels. It's cut at the first channel's crossings.
+pub fn measure_pair(first: [F64], second: [F64], settings: Settings) -> Report
+    fails InvalidSetting | UnequalChannels {
+  var meter = Meter(settings)
+  var reported = meter.push_pair(first, second)
   reported.append(meter.finish())
   Report.of(reported)
 }
@@ -56,7 +74,7 @@ pub type Meter {
   cutter: Cutter,
 
   // Samples that wait while the center is looked for, so that their cycles are measured too.
-  held: List<F64> = [],
+  held: Tape = Tape(),
 }
 
 pub fn Meter.new(settings: Settings) -> Meter fails InvalidSetting {
@@ -66,7 +84,23 @@ pub fn Meter.new(settings: Settings) -> Meter fails InvalidSetting {
 // Takes the next samples, and returns what they complete. Pass a NaN for one that's missing.
 pub fn Meter.push(edit self, samples: [F64]) -> List<Event> {
   var reported = List<Event>()
-  for sample in samples { @accept(sample, edit reported) }
+  for sample in samples { @accept(sample, F64.nan(), edit reported) }
+  @totals.add_all(reported)
+  reported
+}
+
+// Like `push`, for two channels that were sampled at the same moments.
+pub fn Meter.push_pair(edit self, first: [F64], second: [F64]) -> List<Event>
+    fails UnequalChannels {
+  claim fails == (first.size != second.size)
+  claim if fails { identical(self, old self) }
+
+  if first.size != second.size {
+    fail UnequalChannels { first_size: first.size, second_size: second.size }
+  }
+
+  var reported = List<Event>()
+  for index, sample in first { @accept(sample, second[index], edit reported) }
   @totals.add_all(reported)
   reported
 }
@@ -75,9 +109,9 @@ pub fn Meter.push(edit self, samples: [F64]) -> List<Event> {
 // their numbers carry on, but no cycle spans the break.
 pub fn Meter.finish(edit self) -> List<Event> {
   var reported = List<Event>()
-  if not @held.is_empty() {
-    @cutter.recenter(survey.find_center(@cutter, @held))
-    @release(@held.size, edit reported)
+  if @held.size() > 0 {
+    @cutter.recenter(survey.find_center(@cutter, @held.first))
+    @release(@held.size(), edit reported)
   }
 
   if @cutter.finish() is some(event) { reported.push(event) }
@@ -85,28 +119,28 @@ pub fn Meter.finish(edit self) -> List<Event> {
   reported
 }
 
-fn Meter.accept(edit self, sample: F64, edit reported: List<Event>) {
-  if @held.is_empty() and not @cutter.needs_center() {
-    if @cutter.push(sample) is some(event) { reported.push(event) }
+fn Meter.accept(edit self, sample: F64, second: F64, edit reported: List<Event>) {
+  if @held.size() == 0 and not @cutter.needs_center() {
+    if @cutter.push(sample, second) is some(event) { reported.push(event) }
     return
   }
 
   // A swing up to a crossing takes at most `patience` samples, and so does the cycle after it. So
   // if three times that many have no cycle, none will ever need the first third.
-  @held.push(sample)
-  if @held.size < 3 * @cutter.patience { return }
-  center = survey.find_center(@cutter, @held)
+  @held.push(sample, second)
+  if @held.size() < 3 * @cutter.patience { return }
+  center = survey.find_center(@cutter, @held.first)
   @cutter.recenter(center)
-  @release(if center is none { @cutter.patience } else { @held.size }, edit reported)
+  @release(if center is none { @cutter.patience } else { @held.size() }, edit reported)
 }
 
 // Passes the oldest of the held samples to the cutter.
 fn Meter.release(edit self, count: Size, edit reported: List<Event>) {
-  require count <= @held.size
+  require count <= @held.size()
 
   for index in 0..count {
-    if @cutter.push(@held[index]) is some(event) { reported.push(event) }
+    if @cutter.push(@held.first[index], @held.second[index]) is some(event) { reported.push(event) }
   }
 
-  @held.remove_range(0, count)
+  @held.keep_last(@held.size() - count)
 }

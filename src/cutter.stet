@@ -1,7 +1,9 @@
 // Cuts a stream of samples into cycles and gaps, one sample at a time.
 
+import ./comparison { compare }
 import ./events { Boundary, Cycle, Event, Gap, GapReason }
 import ./settings { InvalidSetting, Patience, Settings, is_readable }
+import ./tape { Tape }
 import ./trace { Trace, crossing_fraction }
 import ./trigger { Band, Trigger }
 
@@ -26,7 +28,7 @@ pub type Cutter {
   pub readonly sample_count: Int = 0,
 
   // The latest samples, from the one before the earliest crossing that may still start a cycle.
-  kept: List<F64> = [],
+  kept: Tape = Tape(),
 }
 
 pub fn Cutter.new(settings: Settings) -> Cutter fails InvalidSetting {
@@ -58,14 +60,14 @@ pub fn Cutter.fixed_at(self, level: F64) -> Cutter {
   trial
 }
 
-pub fn Cutter.push(edit self, sample: F64) -> Event? {
+pub fn Cutter.push(edit self, sample: F64, second: F64 = F64.nan()) -> Event? {
   @sample_count += 1
   if not is_readable(sample) {
     @forget()
     return @lose(:unreadable)
   }
 
-  @kept.push(sample)
+  @kept.push(sample, second)
   if @trigger.step(sample) is some(climbed) {
     finished = @cut(climbed)
     if finished is :cycle(cycle) { @track(cycle, sample) }
@@ -77,7 +79,7 @@ pub fn Cutter.push(edit self, sample: F64) -> Event? {
   // A stopped signal may come back with a jump to the middle of a wave. Taking that jump for a
   // crossing would invent a short cycle.
   if event is not none or @trigger.since_crest >= @patience { @trigger.disarm() }
-  if @span is :gap(_) { @keep_last(@trigger.climbed() + 1) }
+  if @span is :gap(_) { @kept.keep_last(@trigger.climbed() + 1) }
   event
 }
 
@@ -97,19 +99,19 @@ fn Cutter.is_overdue(self) -> Bool { @sample_count - @start.sample > @patience }
 
 // Ends the open span at the crossing that came `climbed` samples ago, and starts a cycle there.
 fn Cutter.cut(edit self, climbed: Size) -> Event {
-  after = @kept.size - climbed
-  fraction = crossing_fraction(@kept[after - 1], @kept[after], @trigger.band.center)
+  after = @kept.size() - climbed
+  fraction = crossing_fraction(@kept.first[after - 1], @kept.first[after], @trigger.band.center)
   sample = @sample_count - climbed
   end = Boundary { sample, time: @seconds(F64(sample - 1) + fraction) }
   event: Event = match @span {
     :gap(reason) => :gap(Gap { start: @start, end, reason })
     :cycle(start) =>
-      :cycle(@measure(Trace { samples: @kept[..after + 1], start, end: fraction }, end))
+      :cycle(@measure(Trace { samples: @kept.first[..after + 1], start, end: fraction }, end))
   }
 
   @start = end
   @span = :cycle(fraction)
-  @keep_last(climbed + 1)
+  @kept.keep_last(climbed + 1)
   event
 }
 
@@ -129,6 +131,7 @@ fn Cutter.measure(self, wave: Trace, end: Boundary) -> Cycle {
     ac_rms: wave.rms_about(mean),
     duty: wave.share_above(center),
     is_weak: high - low < @settings.weak_below,
+    second: compare(wave, @kept.second[..wave.samples.size]),
   }
 }
 
@@ -151,11 +154,7 @@ fn Cutter.lose(edit self, reason: GapReason) -> Event? {
 // After this, the next crossing is found from later samples alone.
 fn Cutter.forget(edit self) {
   @trigger = Trigger(@trigger.band)
-  @kept.clear()
-}
-
-fn Cutter.keep_last(edit self, count: Int) {
-  if @kept.size > count { @kept.remove_range(0, @kept.size - count) }
+  @kept.keep_last(0)
 }
 
 fn Cutter.seconds(self, intervals: F64) -> F64 { intervals / @settings.sample_rate }

@@ -67,6 +67,6 @@ test "a signal that stops at any level takes no more memory as time passes" {
   for sample in [-2.0, 2.0, -2.0] { _ = cutter.push(sample) }
   for _ in 0..100 {
     _ = cutter.push(level)
-    expect cutter.kept.size <= 7
+    expect cutter.kept.size() <= 7
   }
 }

@@ -34,6 +34,10 @@ pub data Cycle {
 
   // Whether its height is less than the settings' `weak_below`.
   is_weak: Bool,
+
+  // It's none without a second channel, or if that has an unreadable sample in or next to the
+  // cycle.
+  second: Comparison?,
 }
 
 // From trough to crest.
@@ -42,6 +46,15 @@ pub fn Cycle.height(self) -> F64 { @high - @low }
 pub fn Cycle.frequency(self) -> F64 { 1.0 / @period }
 
 pub fn Cycle.time_above(self) -> F64 { @duty * @period }
+
+// The second channel, over one cycle of the first.
+pub data Comparison {
+  // The second channel's own effective value, measured from zero.
+  rms: F64,
+
+  // The average of the two channels' product. For volts and amperes, that's the real power.
+  mean_product: F64,
+}
 
 // Why a gap isn't a cycle. If a signal is lost in both ways, the first is given.
 // - partial: the samples began or ended partway through a cycle.

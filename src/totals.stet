@@ -1,6 +1,6 @@
 // Running totals of a meter's events, in constant memory.
 
-import ./events { Cycle, Event }
+import ./events { Comparison, Cycle, Event }
 
 // A meter keeps totals since its start. For any other stretch, add its events to a new `Totals`.
 pub type Totals {
@@ -14,6 +14,8 @@ pub type Totals {
   squared_deviations: F64 = 0.0,
   shortest: F64 = F64.infinity(),
   longest: F64 = 0.0,
+  compared_time: F64 = 0.0,
+  average_product: F64 = 0.0,
 }
 
 // How steady the periods were, in seconds.
@@ -55,15 +57,26 @@ pub fn Totals.regularity(self) -> Regularity? {
   Regularity { mean_period: @mean_period, shortest: @shortest, longest: @longest, deviation }
 }
 
+// The average over time of the channels' product. Returns none until a cycle has had both.
+pub fn Totals.mean_product(self) -> F64? {
+  if @compared_time > 0.0 { @average_product } else { none }
+}
+
 fn Totals.add_cycle(edit self, cycle: Cycle) {
   @cycles += 1
   if cycle.is_weak { @weak_cycles += 1 }
   @samples_in_cycles += cycle.end.sample - cycle.start.sample
   @shortest = min(@shortest, cycle.period)
   @longest = max(@longest, cycle.period)
+  if cycle.second is some(second) { @add_comparison(second, cycle.period) }
 
   // This is Welford's method. A sum of squares would lose the tiny spread of a steady signal.
   surprise = cycle.period - @mean_period
   @mean_period += surprise / F64(@cycles)
   @squared_deviations += surprise * (cycle.period - @mean_period)
+}
+
+fn Totals.add_comparison(edit self, second: Comparison, period: F64) {
+  @compared_time += period
+  @average_product += (second.mean_product - @average_product) * (period / @compared_time)
 }

@@ -48,6 +48,13 @@ pub fn Trace.rms_about(self, level: F64) -> F64 {
   @average(index => (@samples[index] - level) * (@samples[index] - level)).sqrt()
 }
 
+// The average of this signal times another, over the same stretch.
+pub fn Trace.mean_product(self, other: Trace) -> F64 {
+  require other.samples.size == @samples.size
+
+  @average(index => @samples[index] * other.samples[index])
+}
+
 // The share of the time, from 0 to 1, for which the lines joining the samples are above a level.
 pub fn Trace.share_above(self, level: F64) -> F64 {
   last = @samples.size - 2
