@@ -17,11 +17,13 @@ pub type InvalidSetting = options.InvalidSetting
 pub type Event = events.Event
 pub type Cycle = events.Cycle
 pub type Comparison = events.Comparison
+pub type Lead = events.Lead
 pub type Gap = events.Gap
 pub type GapReason = events.GapReason
 pub type Boundary = events.Boundary
 pub type Totals = running.Totals
 pub type Regularity = running.Regularity
+pub type Phase = running.Phase
 
 // A sample beyond this size is unreadable, like a NaN.
 pub const max_magnitude = options.max_magnitude

@@ -131,7 +131,7 @@ fn Cutter.measure(self, wave: Trace, end: Boundary) -> Cycle {
     ac_rms: wave.rms_about(mean),
     duty: wave.share_above(center),
     is_weak: high - low < @settings.weak_below,
-    second: compare(wave, @kept.second[..wave.samples.size]),
+    second: compare(wave, @kept.second[..wave.samples.size], @settings),
   }
 }
 

@@ -54,6 +54,17 @@ pub data Comparison {
 
   // The average of the two channels' product. For volts and amperes, that's the real power.
   mean_product: F64,
+
+  // It's none if the second channel is only a ripple, or either has next to nothing at this pace.
+  lead: Lead?,
+}
+
+// How far the first channel's fundamental is ahead of the second's. It's negative if it's behind.
+pub data Lead {
+  time: F64,
+
+  // From -180 to 180.
+  degrees: F64,
 }
 
 // Why a gap isn't a cycle. If a signal is lost in both ways, the first is given.

@@ -24,6 +24,10 @@ pub data Settings {
 
   // After each cycle, a tracked center moves toward that cycle's own by one part in this many.
   tracking_cycles: Int = 16,
+
+  // A cycle has no lead unless the second channel's height is more than twice this. It defaults to
+  // `dead_band`, so set it if the channels have different units.
+  second_dead_band: F64? = none,
 }
 
 // What the center line follows. `midrange` is halfway between a cycle's extremes. It suits narrow
@@ -47,6 +51,7 @@ pub type InvalidSetting =
   | weak_below
   | center
   | tracking_cycles
+  | second_dead_band
 
 pub InvalidSetting is Shown {
   fn text(self) -> Text {
@@ -57,6 +62,7 @@ pub InvalidSetting is Shown {
       :weak_below => "weak_below must be at least 0"
       :center => "a fixed center must be from -1e100 to 1e100"
       :tracking_cycles => "tracking_cycles must be at least 1"
+      :second_dead_band => "second_dead_band must be from 0 to 1e100"
     }
   }
 }
@@ -78,6 +84,9 @@ internal fn Settings.validate(self) fails InvalidSetting {
   if not (@weak_below >= 0.0) { fail :weak_below }
   if @center is :fixed(level) and not is_readable(level) { fail :center }
   if @tracking_cycles < 1 { fail :tracking_cycles }
+  if @second_dead_band is some(reach) and not (0.0 <= reach <= max_magnitude) {
+    fail :second_dead_band
+  }
 }
 
 // False for a NaN or an infinity too.

@@ -5,6 +5,7 @@ test "a setting that makes no sense is refused by name" {
   expect Settings { ..mains, sample_rate: bad }.validate() fails :sample_rate
   expect Settings { ..mains, dead_band: bad }.validate() fails :dead_band
   expect Settings { ..mains, lost_after: bad }.validate() fails :lost_after
+  expect Settings { ..mains, second_dead_band: bad }.validate() fails :second_dead_band
 }
 
 test "the edges of each setting's range" {

@@ -16,6 +16,11 @@ pub type Totals {
   longest: F64 = 0.0,
   compared_time: F64 = 0.0,
   average_product: F64 = 0.0,
+
+  // Leads are added as unit vectors, so that 179 and -179 degrees average to 180, and not to 0.
+  lead_count: Int = 0,
+  lead_cos_sum: F64 = 0.0,
+  lead_sin_sum: F64 = 0.0,
 }
 
 // How steady the periods were, in seconds.
@@ -30,6 +35,15 @@ pub data Regularity {
 
 // The deviation as a share of the mean period. It's 0 for a perfectly steady pace.
 pub fn Regularity.variation(self) -> F64 { @deviation / @mean_period }
+
+// The first channel's average lead over the second.
+pub data Phase {
+  // From -180 to 180.
+  degrees: F64,
+
+  // It's 1 if every cycle had the same lead. Near 0, the leads cancel, and `degrees` means little.
+  steadiness: F64,
+}
 
 pub fn Totals.new() -> Totals { Totals {} }
 
@@ -62,6 +76,17 @@ pub fn Totals.mean_product(self) -> F64? {
   if @compared_time > 0.0 { @average_product } else { none }
 }
 
+// Returns none until a cycle has had a lead.
+pub fn Totals.phase(self) -> Phase? {
+  if @lead_count == 0 { return none }
+  Phase {
+    degrees: @lead_sin_sum.atan2(@lead_cos_sum).to_degrees(),
+
+    // Rounding can take the length of a mean of unit vectors just past 1.
+    steadiness: min(@lead_sin_sum.hypot(@lead_cos_sum) / F64(@lead_count), 1.0),
+  }
+}
+
 fn Totals.add_cycle(edit self, cycle: Cycle) {
   @cycles += 1
   if cycle.is_weak { @weak_cycles += 1 }
@@ -79,4 +104,9 @@ fn Totals.add_cycle(edit self, cycle: Cycle) {
 fn Totals.add_comparison(edit self, second: Comparison, period: F64) {
   @compared_time += period
   @average_product += (second.mean_product - @average_product) * (period / @compared_time)
+  if second.lead is some(lead) {
+    @lead_count += 1
+    @lead_cos_sum += lead.degrees.to_radians().cos()
+    @lead_sin_sum += lead.degrees.to_radians().sin()
+  }
 }

@@ -4,6 +4,8 @@
 // last intervals cut at the crossings. Averaging whole samples would make a steady wave's values
 // jump whenever a cycle held one sample more than the last.
 
+import math { tau }
+
 // The first and last samples lie just outside the stretch. `start` and `end` say how far through
 // the first and last intervals the crossings are, from 0 to 1.
 pub data Trace { samples: [F64], start: F64, end: F64 } where samples.size >= 4
@@ -53,6 +55,25 @@ pub fn Trace.mean_product(self, other: Trace) -> F64 {
   require other.samples.size == @samples.size
 
   @average(index => @samples[index] * other.samples[index])
+}
+
+// The amplitude and phase of the signal's fundamental, which is its part that's a sine with the
+// stretch as its period. The phase is in radians, and grows as the wave comes later.
+pub fn Trace.fundamental(self) -> (F64, F64) {
+  mean = @mean()
+  step = tau / @length()
+  (step_cos, step_sin) = (step.cos(), step.sin())
+
+  // Turning a unit vector is much cheaper than a sine and a cosine for each sample.
+  var cos = 1.0, sin = 0.0, real = 0.0, imaginary = 0.0
+  for index, sample in @samples {
+    value = @weight(index) * (sample - mean)
+    real += value * cos
+    imaginary += value * sin
+    (cos, sin) = (cos * step_cos - sin * step_sin, sin * step_cos + cos * step_sin)
+  }
+
+  (2.0 * real.hypot(imaginary) / @length(), imaginary.atan2(real))
 }
 
 // The share of the time, from 0 to 1, for which the lines joining the samples are above a level.

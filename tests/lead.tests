@@ -1,0 +1,58 @@
+// The first channel's lead over the second.
+
+import cycles { Lead, Report, Settings }
+
+import ./signals { record, sine, usual }
+
+// Measures 20 cycles of a sine beside a second channel, which is a function of the sine's turns.
+fn beside(second: fn(F64) -> F64, settings: Settings = usual) -> Report {
+  first = record(0.42, time => sine(49.7 * time - 0.3))
+  cycles.measure_pair(first, record(0.42, time => second(49.7 * time - 0.3)), settings)
+}
+
+fn leads(report: Report) -> List<Lead> { report.cycles.filter_map(cycle => cycle.second?.lead) }
+
+test "a lead is positive if the second channel comes later, whatever its scale and offset" {
+  degrees = each(-179.0, -90.0, -0.5, 0.0, 30.0, 100.0, 179.0)
+  report = beside(turns => 500.0 + 7.0 * sine(turns - degrees / 360.0))
+  expect leads(report).size == 20
+  for lead in leads(report) {
+    expect lead.degrees.is_near(degrees, 0.001)
+    expect lead.time.is_near(degrees / 360.0 / 49.7, 1e-7)
+  }
+
+  phase = report.totals.phase() else panic("there were leads")
+  expect phase.degrees.is_near(degrees, 0.001) and phase.steadiness.is_near(1.0, 1e-9)
+}
+
+test "a strong harmonic doesn't move the lead" {
+  report = beside(turns => sine(turns - 0.1) + 1.5 * sine(3.0 * turns + 0.2))
+  expect leads(report).count(lead => lead.degrees.is_near(36.0, 0.01)) == 20
+}
+
+test "leads on both sides of a half turn average to a half turn" {
+  report = beside(turns => sine(turns - 0.49 - turns / 1000.0))
+  expect leads(report).count(lead => lead.degrees < 0.0) == 10
+  expect report.totals.phase() is some(phase) and phase.degrees.abs().is_near(180.0, 0.05)
+}
+
+test "channels that slip past each other have no steady phase" {
+  expect beside(turns => sine(1.05 * turns)).totals.phase() is some(phase)
+    and phase.steadiness < 0.02
+}
+
+test "there's no lead over a flat channel, a ripple, or a wave at twice the pace" {
+  report = each(
+    beside(_ => 0.1, Settings { ..usual, second_dead_band: 0.0 }),
+    beside(turns => 0.19 * sine(turns)),
+    beside(turns => sine(2.0 * turns)),
+  )
+
+  expect report.cycles.size == 20 and leads(report).is_empty()
+  expect report.totals.phase() is none and report.totals.mean_product() is not none
+}
+
+test "a small second channel can have its own dead band" {
+  report = beside(turns => 0.01 * sine(turns), Settings { ..usual, second_dead_band: 0.009 })
+  expect leads(report).size == 20
+}
