@@ -5,7 +5,7 @@
 pub module
 
 import ./src/cutter { Cutter }
-import ./src/events
+import ./src/events { tiles }
 import ./src/settings as options
 import ./src/survey
 import ./src/tape { Tape }
@@ -78,17 +78,28 @@ pub type Meter {
   // Samples that wait while the center is looked for, so that their cycles are measured too.
   held: Tape = Tape(),
 }
+  claim @cutter.is_valid() and (@held.size() == 0 or @cutter.needs_center())
 
 pub fn Meter.new(settings: Settings) -> Meter fails InvalidSetting {
+  claim if succeeds {
+    result.sample_count() == 0 and result.reported_until().sample == 0
+  }
+
   Meter { cutter: Cutter(settings) }
 }
 
+// How many samples have been pushed.
+pub fn Meter.sample_count(self) -> Int { @cutter.sample_count + @held.size() }
+
+// The end of the last cycle or gap that was returned. Later samples have yet to be reported.
+pub fn Meter.reported_until(self) -> Boundary { @cutter.start }
+
 // Takes the next samples, and returns what they complete. Pass a NaN for one that's missing.
 pub fn Meter.push(edit self, samples: [F64]) -> List<Event> {
-  var reported = List<Event>()
-  for sample in samples { @accept(sample, F64.nan(), edit reported) }
-  @totals.add_all(reported)
-  reported
+  claim @sample_count() == (old self).sample_count() + samples.size
+  claim @follows(old self, result)
+
+  @accept_all(samples, [])
 }
 
 // Like `push`, for two channels that were sampled at the same moments.
@@ -96,33 +107,53 @@ pub fn Meter.push_pair(edit self, first: [F64], second: [F64]) -> List<Event>
     fails UnequalChannels {
   claim fails == (first.size != second.size)
   claim if fails { identical(self, old self) }
+  claim if succeeds { @sample_count() == (old self).sample_count() + first.size }
+  claim if succeeds { @follows(old self, result) }
 
   if first.size != second.size {
     fail UnequalChannels { first_size: first.size, second_size: second.size }
   }
 
-  var reported = List<Event>()
-  for index, sample in first { @accept(sample, second[index], edit reported) }
-  @totals.add_all(reported)
-  reported
+  @accept_all(first, second)
 }
 
 // Reports every sample that hasn't been yet. Call it when the stream ends. If more samples follow,
 // their numbers carry on, but no cycle spans the break.
 pub fn Meter.finish(edit self) -> List<Event> {
-  var reported = List<Event>()
-  if @held.size() > 0 {
-    @cutter.recenter(survey.find_center(@cutter, @held.first))
-    @release(@held.size(), edit reported)
-  }
+  claim @reported_until().sample == @sample_count() == (old self).sample_count()
+  claim @follows(old self, result)
 
+  var reported = List<Event>()
+  if @held.size() > 0 { @release(@held.size(), edit reported) }
   if @cutter.finish() is some(event) { reported.push(event) }
   @totals.add_all(reported)
   reported
 }
 
+// `second` is empty if there's only one channel.
+fn Meter.accept_all(edit self, first: [F64], second: [F64]) -> List<Event> {
+  claim @sample_count() == (old self).sample_count() + first.size
+  claim @follows(old self, result)
+
+  var reported = List<Event>()
+  for index, sample in first {
+    invariant @sample_count() == (old self).sample_count() + index
+    invariant @follows(old self, reported)
+
+    @accept(sample, second.get(index) else F64.nan(), edit reported)
+  }
+
+  @totals.add_all(reported)
+  reported
+}
+
 fn Meter.accept(edit self, sample: F64, second: F64, edit reported: List<Event>) {
-  if @held.size() == 0 and not @cutter.needs_center() {
+  claim @sample_count() == (old self).sample_count() + 1
+  claim every from: Boundary {
+    if tiles(old reported, from, old @cutter.start) { tiles(reported, from, @cutter.start) }
+  }
+
+  if not @cutter.needs_center() {
     if @cutter.push(sample, second) is some(event) { reported.push(event) }
     return
   }
@@ -130,19 +161,36 @@ fn Meter.accept(edit self, sample: F64, second: F64, edit reported: List<Event>)
   // A swing up to a crossing takes at most `patience` samples, and so does the cycle after it. So
   // if three times that many have no cycle, none will ever need the first third.
   @held.push(sample, second)
-  if @held.size() < 3 * @cutter.patience { return }
-  center = survey.find_center(@cutter, @held.first)
-  @cutter.recenter(center)
-  @release(if center is none { @cutter.patience } else { @held.size() }, edit reported)
+  if @held.size() == 3 * @cutter.patience { @release(@cutter.patience, edit reported) }
 }
 
-// Passes the oldest of the held samples to the cutter.
-fn Meter.release(edit self, count: Size, edit reported: List<Event>) {
-  require count <= @held.size()
+// Looks for the center in the held samples. If it's there, they all go to the cutter, and otherwise
+// only the oldest `at_least` do.
+fn Meter.release(edit self, at_least: Size, edit reported: List<Event>) {
+  proved require 0 < at_least <= @held.size()
 
+  claim @sample_count() == (old self).sample_count() and @held.size() <= old @held.size() - at_least
+  claim every from: Boundary {
+    if tiles(old reported, from, old @cutter.start) { tiles(reported, from, @cutter.start) }
+  }
+
+  center = survey.find_center(@cutter, @held.first)
+  @cutter.recenter(center)
+  count = if center is none { at_least } else { @held.size() }
   for index in 0..count {
+    invariant @cutter.is_valid() and @cutter.sample_count == old @cutter.sample_count + index
+    invariant @cutter.has_center() == (center is not none)
+    invariant every from: Boundary {
+      if tiles(old reported, from, old @cutter.start) { tiles(reported, from, @cutter.start) }
+    }
+
     if @cutter.push(@held.first[index], @held.second[index]) is some(event) { reported.push(event) }
   }
 
   @held.keep_last(@held.size() - count)
+}
+
+// These events account for all that the meter has reported since it was `earlier`.
+pub spec fn Meter.follows(self, earlier: Meter, reported: [Event]) -> Bool {
+  tiles(reported, earlier.reported_until(), @reported_until())
 }

@@ -12,7 +12,7 @@ import ./trigger { Band, Trigger }
 type Span = cycle(F64) | gap(GapReason)
 
 // A center that was averaged over this many cycles.
-pub data Estimate { level: F64, cycle_count: Int }
+pub data Estimate { level: F64, cycle_count: Int } where cycle_count > 0
 
 pub type Cutter {
   pub readonly settings: Settings,
@@ -32,6 +32,8 @@ pub type Cutter {
 }
 
 pub fn Cutter.new(settings: Settings) -> Cutter fails InvalidSetting {
+  claim if succeeds { result.is_valid() }
+
   settings.validate()
   center = if settings.center is :fixed(level) { level } else { F64.nan() }
   trigger = Trigger(Band { center, reach: settings.dead_band })
@@ -40,13 +42,19 @@ pub fn Cutter.new(settings: Settings) -> Cutter fails InvalidSetting {
 
 pub fn Cutter.is_lost(self) -> Bool { @span is :gap(:stopped | :unreadable) }
 
+pub fn Cutter.has_center(self) -> Bool { @settings.center is :fixed(_) or @cycles_averaged > 0 }
+
 // Whether a tracked center has yet to be found, or is out of date because nothing crosses it.
 pub fn Cutter.needs_center(self) -> Bool {
-  @settings.center is not :fixed(_) and (@cycles_averaged == 0 or @is_overdue())
+  not @has_center() or (@is_overdue() and @settings.center is not :fixed(_))
 }
 
 // Starts tracking from a new center. With none, it's a NaN, which no sample can cross.
 pub fn Cutter.recenter(edit self, estimate: Estimate?) {
+  proved require @is_valid() and @is_in_gap()
+
+  claim @is_valid()
+
   @cycles_averaged = estimate?.cycle_count else 0
   @trigger.move_to(estimate?.level else F64.nan())
   if not @is_lost() { @forget() }
@@ -54,13 +62,23 @@ pub fn Cutter.recenter(edit self, estimate: Estimate?) {
 
 // A cutter that would carry on from here with a fixed center.
 pub fn Cutter.fixed_at(self, level: F64) -> Cutter {
+  proved require @is_valid() and @is_in_gap()
+
+  claim result.is_valid()
+
   var trial = copy self
-  trial.recenter(Estimate { level, cycle_count: 0 })
+  trial.recenter(Estimate { level, cycle_count: 1 })
   trial.settings.center = :fixed(level)
   trial
 }
 
 pub fn Cutter.push(edit self, sample: F64, second: F64 = F64.nan()) -> Event? {
+  proved require @is_valid()
+
+  claim @is_valid() and @sample_count == old @sample_count + 1
+  claim @has_center() == (old self).has_center()
+  claim advances(result, old @start, @start)
+
   @sample_count += 1
   if not is_readable(sample) {
     @forget()
@@ -85,6 +103,11 @@ pub fn Cutter.push(edit self, sample: F64, second: F64 = F64.nan()) -> Event? {
 
 // Reports the samples that are left as a gap. No cycle will span this point.
 pub fn Cutter.finish(edit self) -> Event? {
+  proved require @is_valid()
+
+  claim @is_valid() and @start.sample == @sample_count
+  claim advances(result, old @start, @start)
+
   if @start.sample == @sample_count { return none }
   end = Boundary { sample: @sample_count, time: @seconds(F64(@sample_count)) }
   reason: GapReason = if @span is :gap(known) { known } else { :partial }
@@ -158,3 +181,31 @@ fn Cutter.forget(edit self) {
 }
 
 fn Cutter.seconds(self, intervals: F64) -> F64 { intervals / @settings.sample_rate }
+
+pub spec fn Cutter.is_in_gap(self) -> Bool { @span is :gap(_) }
+
+// What holds between calls.
+pub spec fn Cutter.is_valid(self) -> Bool {
+  open = @sample_count - @start.sample
+  if @start.sample < 0 or open < 0 or (@is_overdue() and not @is_lost()) { return false }
+  if @cycles_averaged < 0 or @settings.tracking_cycles < 1 { return false }
+
+  // A center that isn't known can't be crossed.
+  if not @has_center() and not @trigger.band.center.is_nan() { return false }
+
+  // A rise has a sample before its crossing, and all of it is kept.
+  rise = if @trigger.stage is :awaiting_rise(climbed) { climbed + 1 } else { 0 }
+  if rise > min(open, @kept.size()) { return false }
+  if rise > 0 and not (rise <= @trigger.since_crest < @patience) { return false }
+
+  @is_in_gap() or (rise < open and @kept.size() == open + 1 and not @needs_center())
+}
+
+// The boundary moves only across a cycle or a gap that's reported.
+pub spec fn advances(event: Event?, from: Boundary, to: Boundary) -> Bool {
+  match event {
+    some(:cycle(Cycle { start, end, .. })) | some(:gap(Gap { start, end, .. })) =>
+      identical(start, from) and start.sample < end.sample and identical(end, to)
+    some(:lost(_)) | none => identical(from, to)
+  }
+}

@@ -79,3 +79,15 @@ pub data Gap { start: Boundary, end: Boundary, reason: GapReason }
 // `lost` has the time at which a loss was noticed. It comes at once, and the gap that covers the
 // loss follows when its end is known.
 pub type Event = cycle(Cycle) | gap(Gap) | lost(F64)
+
+// The cycles and gaps lead from one boundary to the other. Each has at least one sample, and starts
+// exactly where the one before it ended, so each sample on the way is in just one of them.
+pub spec fn tiles(reported: [Event], from: Boundary, to: Boundary) -> Bool {
+  last = reported.last() else return identical(from, to)
+  earlier = reported[..reported.size - 1]
+  match last {
+    :cycle(Cycle { start, end, .. }) | :gap(Gap { start, end, .. }) =>
+      tiles(earlier, from, start) and start.sample < end.sample and identical(end, to)
+    :lost(_) => tiles(earlier, from, to)
+  }
+}

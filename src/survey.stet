@@ -9,6 +9,8 @@ import ./trace { extremes }
 // The samples' own mean is skewed by the partial cycles at their ends. But any level that the wave
 // passes through cuts it into whole cycles, and those give the true center.
 pub fn find_center(cutter: Cutter, samples: [F64]) -> Estimate? {
+  proved require cutter.is_valid() and cutter.is_in_gap()
+
   readable = samples.filter(is_readable)
   if readable.is_empty() { return none }
   (low, high) = extremes(readable)
@@ -19,8 +21,12 @@ pub fn find_center(cutter: Cutter, samples: [F64]) -> Estimate? {
 }
 
 fn estimate_from(cutter: Cutter, samples: [F64], rough_center: F64) -> Estimate? {
+  proved require cutter.is_valid() and cutter.is_in_gap()
+
   var trial = cutter.fixed_at(rough_center), total = 0.0, cycle_count = 0
   for sample in samples {
+    invariant trial.is_valid()
+
     if trial.push(sample) is some(:cycle(cycle)) {
       total += cutter.settings.center.level_of(cycle)
       cycle_count += 1
