@@ -5,7 +5,7 @@
 pub module
 
 import ./src/cutter { Cutter }
-import ./src/events { tiles }
+import ./src/events
 import ./src/settings as options
 import ./src/survey
 import ./src/tape { Tape }
@@ -79,10 +79,20 @@ pub type Meter {
   held: Tape = Tape(),
 }
   claim @cutter.is_valid() and (@held.size() == 0 or @cutter.needs_center())
+  claim @held.size() < 3 * @cutter.patience
+
+  // A meter never goes quiet for long without saying that the signal is lost.
+  claim @cutter.is_lost()
+    or @cutter.sample_count + @held.size() - @cutter.start.sample < 4 * @cutter.patience
 
 pub fn Meter.new(settings: Settings) -> Meter fails InvalidSetting {
   claim if succeeds {
-    result.sample_count() == 0 and result.reported_until().sample == 0
+    result.sample_count() == 0 and result.reported_until().sample == 0 and not result.is_lost()
+  }
+
+  claim if succeeds { identical(result.cutter.settings, settings) }
+  claim if succeeds {
+    (settings.lost_after * settings.sample_rate).round().to_int() == result.cutter.patience
   }
 
   Meter { cutter: Cutter(settings) }
@@ -93,6 +103,9 @@ pub fn Meter.sample_count(self) -> Int { @cutter.sample_count + @held.size() }
 
 // The end of the last cycle or gap that was returned. Later samples have yet to be reported.
 pub fn Meter.reported_until(self) -> Boundary { @cutter.start }
+
+// Whether a loss has been announced, and its gap hasn't ended yet.
+pub fn Meter.is_lost(self) -> Bool { @cutter.is_lost() }
 
 // Takes the next samples, and returns what they complete. Pass a NaN for one that's missing.
 pub fn Meter.push(edit self, samples: [F64]) -> List<Event> {
@@ -124,7 +137,10 @@ pub fn Meter.finish(edit self) -> List<Event> {
   claim @follows(old self, result)
 
   var reported = List<Event>()
-  if @held.size() > 0 { @release(@held.size(), edit reported) }
+  if @held.size() > 0 {
+    survey.release(edit @held, edit @cutter, @held.size(), edit reported)
+  }
+
   if @cutter.finish() is some(event) { reported.push(event) }
   @totals.add_all(reported)
   reported
@@ -149,8 +165,8 @@ fn Meter.accept_all(edit self, first: [F64], second: [F64]) -> List<Event> {
 
 fn Meter.accept(edit self, sample: F64, second: F64, edit reported: List<Event>) {
   claim @sample_count() == (old self).sample_count() + 1
-  claim every from: Boundary {
-    if tiles(old reported, from, old @cutter.start) { tiles(reported, from, @cutter.start) }
+  claim every earlier: Cutter {
+    if (old @cutter).follows(earlier, old reported) { @cutter.follows(earlier, reported) }
   }
 
   if not @cutter.needs_center() {
@@ -161,36 +177,12 @@ fn Meter.accept(edit self, sample: F64, second: F64, edit reported: List<Event>)
   // A swing up to a crossing takes at most `patience` samples, and so does the cycle after it. So
   // if three times that many have no cycle, none will ever need the first third.
   @held.push(sample, second)
-  if @held.size() == 3 * @cutter.patience { @release(@cutter.patience, edit reported) }
-}
-
-// Looks for the center in the held samples. If it's there, they all go to the cutter, and otherwise
-// only the oldest `at_least` do.
-fn Meter.release(edit self, at_least: Size, edit reported: List<Event>) {
-  proved require 0 < at_least <= @held.size()
-
-  claim @sample_count() == (old self).sample_count() and @held.size() <= old @held.size() - at_least
-  claim every from: Boundary {
-    if tiles(old reported, from, old @cutter.start) { tiles(reported, from, @cutter.start) }
+  if @held.size() == 3 * @cutter.patience {
+    survey.release(edit @held, edit @cutter, @cutter.patience, edit reported)
   }
-
-  center = survey.find_center(@cutter, @held.first)
-  @cutter.recenter(center)
-  count = if center is none { at_least } else { @held.size() }
-  for index in 0..count {
-    invariant @cutter.is_valid() and @cutter.sample_count == old @cutter.sample_count + index
-    invariant @cutter.has_center() == (center is not none)
-    invariant every from: Boundary {
-      if tiles(old reported, from, old @cutter.start) { tiles(reported, from, @cutter.start) }
-    }
-
-    if @cutter.push(@held.first[index], @held.second[index]) is some(event) { reported.push(event) }
-  }
-
-  @held.keep_last(@held.size() - count)
 }
 
 // These events account for all that the meter has reported since it was `earlier`.
 pub spec fn Meter.follows(self, earlier: Meter, reported: [Event]) -> Bool {
-  tiles(reported, earlier.reported_until(), @reported_until())
+  @cutter.follows(earlier.cutter, reported)
 }

@@ -1,7 +1,7 @@
 // Cuts a stream of samples into cycles and gaps, one sample at a time.
 
 import ./comparison { compare }
-import ./events { Boundary, Cycle, Event, Gap, GapReason }
+import ./events { Boundary, Cycle, Event, Gap, GapReason, tiles }
 import ./settings { InvalidSetting, Patience, Settings, is_readable }
 import ./tape { Tape }
 import ./trace { Trace, crossing_fraction }
@@ -12,7 +12,7 @@ import ./trigger { Band, Trigger }
 type Span = cycle(F64) | gap(GapReason)
 
 // A center that was averaged over this many cycles.
-pub data Estimate { level: F64, cycle_count: Int } where cycle_count > 0
+pub data Estimate { level: F64, cycle_count: Size } where cycle_count > 0
 
 pub type Cutter {
   pub readonly settings: Settings,
@@ -21,11 +21,11 @@ pub type Cutter {
   span: Span = :gap(:partial),
 
   // How many cycles a tracked center stands for. It's 0 while the center isn't known.
-  cycles_averaged: Int = 0,
+  cycles_averaged: Size = 0,
 
   // Everything before this has been reported.
   pub readonly start: Boundary = Boundary { sample: 0, time: 0.0 },
-  pub readonly sample_count: Int = 0,
+  pub readonly sample_count: Size = 0,
 
   // The latest samples, from the one before the earliest crossing that may still start a cycle.
   kept: Tape = Tape(),
@@ -78,6 +78,16 @@ pub fn Cutter.push(edit self, sample: F64, second: F64 = F64.nan()) -> Event? {
   claim @is_valid() and @sample_count == old @sample_count + 1
   claim @has_center() == (old self).has_center()
   claim advances(result, old @start, @start)
+  claim identical(@settings, old @settings) and @patience == old @patience
+  claim if result is some(event) { is_genuine(event, @settings.dead_band, @patience) }
+
+  // A sample inside the dead band never starts a cycle.
+  claim if (old @trigger.band).bottom() <= sample <= (old @trigger.band).top() {
+    identical(@start, old @start)
+  }
+
+  // Each loss is announced, and only once.
+  claim (result is some(:lost(_))) == (@is_lost() and not (old self).is_lost())
 
   @sample_count += 1
   if not is_readable(sample) {
@@ -107,6 +117,7 @@ pub fn Cutter.finish(edit self) -> Event? {
 
   claim @is_valid() and @start.sample == @sample_count
   claim advances(result, old @start, @start)
+  claim if result is some(event) { is_genuine(event, @settings.dead_band, @patience) }
 
   if @start.sample == @sample_count { return none }
   end = Boundary { sample: @sample_count, time: @seconds(F64(@sample_count)) }
@@ -122,6 +133,9 @@ fn Cutter.is_overdue(self) -> Bool { @sample_count - @start.sample > @patience }
 
 // Ends the open span at the crossing that came `climbed` samples ago, and starts a cycle there.
 fn Cutter.cut(edit self, climbed: Size) -> Event {
+  require 0 < climbed < @kept.size(), climbed <= @sample_count
+  require @span is :gap(_) or climbed + 3 <= @kept.size()
+
   after = @kept.size() - climbed
   fraction = crossing_fraction(@kept.first[after - 1], @kept.first[after], @trigger.band.center)
   sample = @sample_count - climbed
@@ -139,6 +153,8 @@ fn Cutter.cut(edit self, climbed: Size) -> Event {
 }
 
 fn Cutter.measure(self, wave: Trace, end: Boundary) -> Cycle {
+  require wave.samples.size <= @kept.size()
+
   center = @trigger.band.center
   (low, high) = wave.extremes()
   mean = wave.mean()
@@ -161,6 +177,8 @@ fn Cutter.measure(self, wave: Trace, end: Boundary) -> Cycle {
 // Moves the center toward that of the cycle which the latest sample finished. It holds still within
 // a cycle, since a center that followed each sample would ripple, and shift the crossings.
 fn Cutter.track(edit self, cycle: Cycle, latest: F64) {
+  require @settings.tracking_cycles > 0
+
   @cycles_averaged = min(@cycles_averaged + 1, @settings.tracking_cycles)
   target = @settings.center.level_of(cycle)
   @trigger.move_to(cycle.center + (target - cycle.center) / F64(@cycles_averaged))
@@ -187,8 +205,9 @@ pub spec fn Cutter.is_in_gap(self) -> Bool { @span is :gap(_) }
 // What holds between calls.
 pub spec fn Cutter.is_valid(self) -> Bool {
   open = @sample_count - @start.sample
-  if @start.sample < 0 or open < 0 or (@is_overdue() and not @is_lost()) { return false }
-  if @cycles_averaged < 0 or @settings.tracking_cycles < 1 { return false }
+  if open < 0 or (@is_overdue() and not @is_lost()) { return false }
+  if @settings.tracking_cycles < 1 { return false }
+  if not identical(@trigger.band.reach, @settings.dead_band) { return false }
 
   // A center that isn't known can't be crossed.
   if not @has_center() and not @trigger.band.center.is_nan() { return false }
@@ -198,7 +217,39 @@ pub spec fn Cutter.is_valid(self) -> Bool {
   if rise > min(open, @kept.size()) { return false }
   if rise > 0 and not (rise <= @trigger.since_crest < @patience) { return false }
 
-  @is_in_gap() or (rise < open and @kept.size() == open + 1 and not @needs_center())
+  if @is_in_gap() { return true }
+  if rise >= open or @kept.size() != open + 1 or @needs_center() { return false }
+
+  // The open cycle has the crest and the trough that the trigger has seen.
+  end = @kept.size() - @trigger.climbed()
+  has_crest = any index in 1..end { @kept.first[index] > @trigger.band.top() }
+  has_trough = any index in 1..end { @kept.first[index] < @trigger.band.bottom() }
+  match @trigger.stage {
+    :awaiting_crest => true
+    :awaiting_trough => has_crest
+    :awaiting_rise(_) => has_crest and has_trough
+  }
+}
+
+// These events are a true account of what has happened since the cutter was `earlier`.
+pub spec fn Cutter.follows(self, earlier: Cutter, reported: [Event]) -> Bool {
+  identical(@settings, earlier.settings)
+    and @patience == earlier.patience
+    and tiles(reported, earlier.start, @start)
+    and (every event in reported { is_genuine(event, @settings.dead_band, @patience) })
+    and (earlier.is_lost() or not @is_lost() or any event in reported { event is :lost(_) })
+}
+
+// A cycle leaves the dead band on both sides, so it's no ripple. Any stretch that outlasts the
+// deadline is reported as a loss, and never as a cycle or a part of one.
+pub spec fn is_genuine(event: Event, dead_band: F64, patience: Int) -> Bool {
+  match event {
+    :cycle(Cycle { start, end, center, low, high, .. }) => low < center - dead_band
+      and high > center + dead_band
+      and end.sample - start.sample <= patience
+    :gap(Gap { start, end, reason }) => reason != :partial or end.sample - start.sample <= patience
+    :lost(_) => true
+  }
 }
 
 // The boundary moves only across a cycle or a gap that's reported.

@@ -3,7 +3,7 @@
 // Where one cycle or gap ends and the next starts.
 pub data Boundary {
   // The number of the first sample that belongs to what starts here.
-  sample: Int,
+  sample: Size,
 
   // At a crossing, this is interpolated between that sample and the one before it.
   time: F64,

@@ -1,14 +1,45 @@
 // Finds the center of a signal that has just begun, or has come back after a loss.
 
 import ./cutter { Cutter, Estimate }
+import ./events { Event }
 import ./settings { is_readable }
+import ./tape { Tape }
 import ./trace { extremes }
+
+// Looks for the center in the held samples. If it's there, they all go to the cutter, and otherwise
+// only the oldest `at_least` do.
+pub fn release(edit held: Tape, edit cutter: Cutter, at_least: Size, edit reported: List<Event>) {
+  proved require 0 < at_least <= held.size()
+  proved require cutter.is_valid() and cutter.needs_center()
+
+  claim cutter.is_valid() and (held.size() == 0 or cutter.needs_center())
+  claim cutter.sample_count + held.size() == old cutter.sample_count + old held.size()
+  claim held.size() <= old held.size() - at_least
+  claim every earlier: Cutter {
+    if (old cutter).follows(earlier, old reported) { cutter.follows(earlier, reported) }
+  }
+
+  center = find_center(cutter, held.first)
+  cutter.recenter(center)
+  count = if center is none { at_least } else { held.size() }
+  for index in 0..count {
+    invariant cutter.is_valid() and cutter.sample_count == old cutter.sample_count + index
+    invariant cutter.has_center() == (center is not none)
+    invariant every earlier: Cutter {
+      if (old cutter).follows(earlier, old reported) { cutter.follows(earlier, reported) }
+    }
+
+    if cutter.push(held.first[index], held.second[index]) is some(event) { reported.push(event) }
+  }
+
+  held.keep_last(held.size() - count)
+}
 
 // The center of the whole cycles in the samples that a cutter is about to get, if there are any.
 //
 // The samples' own mean is skewed by the partial cycles at their ends. But any level that the wave
 // passes through cuts it into whole cycles, and those give the true center.
-pub fn find_center(cutter: Cutter, samples: [F64]) -> Estimate? {
+fn find_center(cutter: Cutter, samples: [F64]) -> Estimate? {
   proved require cutter.is_valid() and cutter.is_in_gap()
 
   readable = samples.filter(is_readable)

@@ -4,12 +4,12 @@ import ./events { Comparison, Cycle, Event }
 
 // A meter keeps totals since its start. For any other stretch, add its events to a new `Totals`.
 pub type Totals {
-  pub readonly cycles: Int = 0,
-  pub readonly weak_cycles: Int = 0,
-  pub readonly gaps: Int = 0,
-  pub readonly losses: Int = 0,
-  pub readonly samples_in_cycles: Int = 0,
-  pub readonly samples_in_gaps: Int = 0,
+  pub readonly cycles: Size = 0,
+  pub readonly weak_cycles: Size = 0,
+  pub readonly gaps: Size = 0,
+  pub readonly losses: Size = 0,
+  pub readonly samples_in_cycles: Size = 0,
+  pub readonly samples_in_gaps: Size = 0,
   mean_period: F64 = 0.0,
   squared_deviations: F64 = 0.0,
   shortest: F64 = F64.infinity(),
@@ -18,7 +18,7 @@ pub type Totals {
   average_product: F64 = 0.0,
 
   // Leads are added as unit vectors, so that 179 and -179 degrees average to 180, and not to 0.
-  lead_count: Int = 0,
+  lead_count: Size = 0,
   lead_cos_sum: F64 = 0.0,
   lead_sin_sum: F64 = 0.0,
 }

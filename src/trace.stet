@@ -34,6 +34,10 @@ pub fn Trace.extremes(self) -> (F64, F64) { extremes(@samples[1..@samples.size -
 pub fn extremes(samples: [F64]) -> (F64, F64) {
   require samples.size > 0
 
+  claim every sample in samples { sample.is_nan() or result.0 <= sample <= result.1 }
+  claim result.0 == F64.infinity() or samples.has(result.0)
+  claim result.1 == -F64.infinity() or samples.has(result.1)
+
   var low = F64.infinity(), high = -F64.infinity()
   for sample in samples {
     if sample < low { low = sample }
