@@ -154,7 +154,7 @@ fn Meter.accept_all(edit self, first: [F64], second: [F64]) -> List<Event> {
   var reported = List<Event>()
   for index, sample in first {
     invariant @sample_count() == (old self).sample_count() + index
-    invariant @follows(old self, reported)
+    invariant @cutter.follows(old @cutter, reported) and identical(@totals, old @totals)
 
     @accept(sample, second.get(index) else F64.nan(), edit reported)
   }
@@ -165,6 +165,7 @@ fn Meter.accept_all(edit self, first: [F64], second: [F64]) -> List<Event> {
 
 fn Meter.accept(edit self, sample: F64, second: F64, edit reported: List<Event>) {
   claim @sample_count() == (old self).sample_count() + 1
+  claim identical(@totals, old @totals)
   claim every earlier: Cutter {
     if (old @cutter).follows(earlier, old reported) { @cutter.follows(earlier, reported) }
   }
@@ -184,5 +185,5 @@ fn Meter.accept(edit self, sample: F64, second: F64, edit reported: List<Event>)
 
 // These events account for all that the meter has reported since it was `earlier`.
 pub spec fn Meter.follows(self, earlier: Meter, reported: [Event]) -> Bool {
-  @cutter.follows(earlier.cutter, reported)
+  @cutter.follows(earlier.cutter, reported) and @totals.counts(earlier.totals, reported)
 }

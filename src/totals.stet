@@ -59,7 +59,13 @@ pub fn Totals.add(edit self, event: Event) {
 }
 
 pub fn Totals.add_all(edit self, reported: [Event]) {
-  for event in reported { @add(event) }
+  claim @counts(old self, reported)
+
+  for index, event in reported {
+    invariant @counts(old self, reported[..index])
+
+    @add(event)
+  }
 }
 
 // Returns none until there has been a cycle.
@@ -109,4 +115,13 @@ fn Totals.add_comparison(edit self, second: Comparison, period: F64) {
     @lead_cos_sum += lead.degrees.to_radians().cos()
     @lead_sin_sum += lead.degrees.to_radians().sin()
   }
+}
+
+// Each count has grown by just what these events hold.
+pub spec fn Totals.counts(self, earlier: Totals, reported: [Event]) -> Bool {
+  @cycles == earlier.cycles + reported.count(event => event is :cycle(_))
+    and @gaps == earlier.gaps + reported.count(event => event is :gap(_))
+    and @losses == earlier.losses + reported.count(event => event is :lost(_))
+    and @weak_cycles
+      == earlier.weak_cycles + reported.count(event => event is :cycle(cycle) and cycle.is_weak)
 }
