@@ -46,6 +46,9 @@ fn find_center(cutter: Cutter, samples: [F64]) -> Estimate? {
   if readable.is_empty() { return none }
   (low, high) = extremes(readable)
 
+  // This saves two trial runs over a silence, which has no cycles about any center.
+  if high - low <= 2.0 * cutter.settings.dead_band { return none }
+
   // The mean comes first, since a spike hardly moves it. Narrow pulses may only cross the midrange.
   estimate_from(cutter, samples, readable.sum() / F64(readable.size))
     else estimate_from(cutter, samples, (low + high) / 2.0)
