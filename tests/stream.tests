@@ -23,8 +23,9 @@ test "a loss is announced once, as soon as the deadline passes" {
   _ = meter.push(record(0.2, time => sine(50.0 * time - 0.49)))
 
   // The last cycle began at sample 760, and may have 140.
-  expect meter.push(List.filled(100, 0.0)).is_empty()
+  expect meter.push(List.filled(100, 0.0)).is_empty() and not meter.is_lost()
   expect meter.push([0.0]) == [:lost(0.225)]
+  expect meter.is_lost() and meter.reported_until().sample == 760
   expect meter.push(List.filled(5000, 0.0)).is_empty()
   expect meter.finish() is [:gap(gap)] and gap.reason == :stopped and gap.end.sample == 5901
 }

@@ -1,0 +1,72 @@
+// What must hold of any report, however strange the samples are.
+
+import cycles { Center, Meter, Report, Settings }
+import random
+
+import ./signals { record, sine, usual }
+
+const awkward = [0.0, 5e-324, 1e-200, 1e-16, 1.0, 1.0000000000000002, 1e16, 1e100, 1e308]
+
+fn awkward_signal(edit rng: random.Rng) -> List<F64> {
+  List.filled_by(
+    300,
+    _ => awkward[rng.below(awkward.size)] * if rng.chance(0.5) { 1.0 } else { -1.0 },
+  )
+}
+
+fn expect_sensible(report: Report, sample_rate: F64) {
+  for cycle in report.cycles {
+    intervals = cycle.period * sample_rate
+    expect intervals > 0.999
+    expect intervals.is_near((cycle.end.time - cycle.start.time) * sample_rate, 1e-9)
+    expect (cycle.start.time * sample_rate).is_near(F64(cycle.start.sample) - 0.5, 0.5 + 1e-9)
+    expect 0.0 <= cycle.duty <= 1.0
+    expect [cycle.center, cycle.mean, cycle.rms, cycle.ac_rms].all(value => value.is_finite())
+    if cycle.second?.lead is some(lead) { expect lead.degrees.abs() <= 180.0 }
+  }
+
+  if report.totals.regularity() is some(pace) { expect pace.variation().is_finite() }
+  if report.totals.mean_product() is some(product) { expect product.is_finite() }
+  if report.totals.phase() is some(phase) { expect phase.degrees.abs() <= 180.0 }
+}
+
+test "extreme samples and rates give no NaN, and nothing out of range" (seed: u64) {
+  var rng = random.new(seed)
+  first = awkward_signal(edit rng)
+  second = awkward_signal(edit rng)
+  center: Center = each(:mean, :midrange, :fixed(0.0))
+  for sample_rate in [1e-100, 1.0, 1e100] {
+    settings = Settings { sample_rate, dead_band: 0.0, lost_after: 12.0 / sample_rate, center }
+    expect_sensible(cycles.measure_pair(first, second, settings), sample_rate)
+  }
+}
+
+test "a tracked center doesn't turn noise on a slope into cycles" (seed: u64) {
+  var rng = random.new(seed)
+  slope = each(-50.0, 0.0, 2.0, 50.0)
+  report = cycles.measure(record(0.25, time => slope * time + 0.39 * rng.float()), usual)
+  expect (report.totals.cycles, report.totals.gaps, report.totals.losses) == (0, 1, 1)
+}
+
+test "six hours of irregular swell have as many waves with a tide as without" {
+  var rng = random.new(1)
+  trains = List.filled_by(12, _ => (0.1 + 0.02 * rng.normal(), rng.float()))
+  swell = List.filled_by(
+    21_600,
+    time => trains.sum(((pace, phase)) => 0.2 * sine(pace * F64(time) + phase)),
+  )
+  tidal = List.filled_by(swell.size, time => swell[time] + 2.0 * sine(F64(time) / 44_700.0))
+
+  settings = Settings { sample_rate: 1.0, dead_band: 0.03, lost_after: 60.0 }
+  expected = cycles.measure(swell, Settings { ..settings, center: :fixed(0.0) }).totals.cycles
+  totals = cycles.measure(tidal, settings).totals
+  expect totals.losses == 0 and (totals.cycles - expected).abs() < expected / 100
+}
+
+test "periods are as exact after a million samples as at the start" {
+  second = record(1.0, time => sine(50.0 * time - 0.31))
+  var meter = Meter(usual)
+  for _ in 0..250 { _ = meter.push(second) }
+  expect meter.sample_count() == 1_000_000 and meter.totals.cycles == 12_499
+  expect meter.totals.regularity() is some(pace) and pace.longest - pace.shortest < 1e-14
+}
