@@ -14,3 +14,15 @@
 5. A cycle's measurements are those of the wave between its own two crossings.
 6. The totals count exactly what was reported.
 7. How the samples are split into batches never changes an answer.
+
+## Other rules
+- If noise crosses the center several times in one rise, the last crossing is the boundary. A sample on the center isn't above it, and one on an edge of the dead band is inside it.
+- A rise counts only within `lost_after` of the last crest, unreadable sample or start of the stream. After a stop, the signal has to swing from crest to crest first, so the jump with which it comes back starts no cycle.
+- A signal that stops by jumping from a trough to above the dead band has made a real crossing, which ends its last cycle.
+- `lost_after` is rounded to whole samples, and has to be at least two.
+- A NaN, an infinity or a sample beyond ±1e100 is unreadable. In the first channel it's a loss at once, and the open cycle becomes a gap. In the second, a cycle that has it or borders on it only loses its comparison.
+- A gap has at most one `:lost` event, and keeps the reason for its first loss. Two gaps can be adjacent, if a signal comes back for less than a cycle.
+- The center holds still within a cycle, and moves between cycles. So while it drifts, a cycle starts on the previous cycle's center, and ends on its own.
+- Extremes are actual samples, and aren't interpolated. Averages follow the trapezoid rule between the crossings.
+- A cycle has no lead if the second channel's height is at most twice its dead band, or if either channel's fundamental has an amplitude of at most 1% of its effective value about its mean.
+- The total mean product weights cycles by their periods. The total phase is a circular mean that weights them equally. Weak cycles count in every total.
