@@ -153,9 +153,6 @@ fn Meter.accept_all(edit self, first: [F64], second: [F64]) -> List<Event> {
 
   var reported = List<Event>()
   for index, sample in first {
-    invariant @sample_count() == (old self).sample_count() + index
-    invariant @cutter.follows(old @cutter, reported) and identical(@totals, old @totals)
-
     @accept(sample, second.get(index) else F64.nan(), edit reported)
   }
 

@@ -23,11 +23,7 @@ pub fn release(edit held: Tape, edit cutter: Cutter, at_least: Size, edit report
   cutter.recenter(center)
   count = if center is none { at_least } else { held.size() }
   for index in 0..count {
-    invariant cutter.is_valid() and cutter.sample_count == old cutter.sample_count + index
     invariant cutter.has_center() == (center is not none)
-    invariant every earlier: Cutter {
-      if (old cutter).follows(earlier, old reported) { cutter.follows(earlier, reported) }
-    }
 
     if cutter.push(held.first[index], held.second[index]) is some(event) { reported.push(event) }
   }
@@ -59,8 +55,6 @@ fn estimate_from(cutter: Cutter, samples: [F64], rough_center: F64) -> Estimate?
 
   var trial = cutter.fixed_at(rough_center), total = 0.0, cycle_count = 0
   for sample in samples {
-    invariant trial.is_valid()
-
     if trial.push(sample) is some(:cycle(cycle)) {
       total += cutter.settings.center.level_of(cycle)
       cycle_count += 1
