@@ -80,3 +80,19 @@ test "a missing sample costs one cycle, even while the center is looked for" {
   expect report.cycles.size == 23
   expect report.cycles.all(cycle => cycle.center.is_near(7.0, 1e-9))
 }
+
+test "a spike doesn't hide the center, though the wave never reaches the midrange" {
+  var samples = record(0.5, time => sine(50.0 * time - 0.5))
+  samples[each(140, 180)] *= 10.0  // These are a crest and a trough.
+  report = cycles.measure(samples, usual)
+  expect report.gaps.map(gap => gap.reason) == [:partial, :partial]
+  expect report.cycles.size == 24
+  expect report.cycles.all(cycle => cycle.center.is_near(0.0, 0.05))
+}
+
+test "the center is found after a long run of missing samples" {
+  samples = record(0.5, time => if time < 0.3 { F64.nan() } else { 7.0 + sine(50.0 * time - 0.5) })
+  report = cycles.measure(samples, usual)
+  expect report.gaps.map(gap => gap.reason) == [:unreadable, :partial]
+  expect report.cycles.size == 9
+}

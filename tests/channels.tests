@@ -60,3 +60,12 @@ test "two channels stay aligned through batches and a loss" {
     if event is :cycle(cycle) { expect second_of(cycle).mean_product.is_near(-1.0, 1e-9) }
   }
 }
+
+test "the second channel's effective value includes its offset" {
+  first = record(0.2, time => 2.0 + sine(49.7 * time - 0.3))
+  second = record(0.2, time => 4.0 + 3.0 * sine(49.7 * time - 0.3))
+  report = cycles.measure_pair(first, second, usual)
+  expect report.cycles.size == 9
+  expect report.cycles.all(cycle => second_of(cycle).rms.is_near(20.5.sqrt(), 1e-4))
+  expect report.cycles.all(cycle => second_of(cycle).mean_product.is_near(9.5, 1e-4))
+}

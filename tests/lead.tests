@@ -56,3 +56,32 @@ test "a small second channel can have its own dead band" {
   report = beside(turns => 0.01 * sine(turns), Settings { ..usual, second_dead_band: 0.009 })
   expect leads(report).size == 20
 }
+
+test "a second channel needs a height of more than twice its dead band" {
+  (height, lead_count) = each((0.4, 0), (0.4.nextafter(1.0), 20))
+  report = beside(turns => if sine(turns) > 0.0 { height } else { 0.0 })
+  expect leads(report).size == lead_count
+}
+
+test "cycles without a lead don't make the phase less steady" {
+  first = record(0.42, time => sine(50.0 * time - 0.5))
+  without_lead = each(0.0, F64.nan())
+  second =
+    List.filled_by(first.size, index => if index < 842 { first[index] } else { without_lead })
+  report = cycles.measure_pair(first, second, usual)
+  expect (report.cycles.size, leads(report).size) == (20, 10)
+  expect report.totals.phase() is some(phase) and phase.steadiness.is_near(1.0, 1e-9)
+}
+
+// The harmonic's effective value is 0.707, so the limit is an amplitude of 0.00707.
+test "each channel needs a fundamental of more than 1% of its effective value about its mean" {
+  (amplitude, lead_count) = each((0.0070, 0), (0.0072, 8))
+  plain = record(0.2, time => 5.0 + 2.0 * sine(50.0 * time))
+  faint = record(0.2, time => 5.0 + sine(100.0 * time) + amplitude * sine(50.0 * time + 0.125))
+
+  // Only every other crest of the harmonic leaves this band.
+  settings = Settings { ..usual, center: :fixed(5.4), dead_band: 0.6 }
+  report =
+    each(cycles.measure_pair(plain, faint, settings), cycles.measure_pair(faint, plain, settings))
+  expect (report.cycles.size, leads(report).size) == (8, lead_count)
+}

@@ -40,3 +40,11 @@ test "a meter carries on after finish, with no cycle across the break" {
 
   expect (meter.totals.cycles, meter.totals.gaps, meter.totals.losses) == (18, 4, 0)
 }
+
+test "the last gap ends when the next sample would have come" {
+  var meter = Meter(Settings { sample_rate: 4.0, dead_band: 1.0, lost_after: 2.0 })
+  _ = meter.push([0.0, 0.0, 0.0])
+  expect meter.finish() is [:gap(first)] and (first.start.time, first.end.time) == (0.0, 0.75)
+  _ = meter.push([0.0])
+  expect meter.finish() is [:gap(next)] and (next.start.time, next.end.time) == (0.75, 1.0)
+}
