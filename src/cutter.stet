@@ -91,7 +91,9 @@ pub fn Cutter.push(edit self, sample: F64, second: F64 = F64.nan()) -> Event? {
 
   @sample_count += 1
   if not is_readable(sample) {
-    @forget()
+    // No crossing spans this sample. It isn't a sign of life either, so a silence carries on.
+    @kept.keep_last(0)
+    if not (@span is :gap(:stopped) and @trigger.stage is :awaiting_crest) { @trigger.restart() }
     return @lose(:unreadable)
   }
 

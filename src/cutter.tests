@@ -50,6 +50,19 @@ test "the jump with which a stopped signal comes back isn't a crossing" {
     == "partial 0..1, lost at 7, stopped 1..13, partial 13..14"
 }
 
+test "an unreadable sample in the silence doesn't make that jump a crossing" {
+  var silence = List.filled(8, -2.0)
+  missing = each(0..8)
+  silence[missing] = F64.nan()
+  loss = if missing <= 4 { "lost at {missing + 3}, unreadable" } else { "lost at 7, stopped" }
+  expect outline([-2.0, 2.0, each(-2.0, 2.0)] + silence + [2.0, -2.0, 2.0])
+    == "partial 0..1, {loss} 1..13, partial 13..14"
+
+  // Here the last crest is recent, but the signal has stopped since.
+  expect outline([-2.0] + List.filled(6, 2.0) + [-2.0, F64.nan(), -2.0, 2.0])
+    == "partial 0..1, lost at 7, stopped 1..11"
+}
+
 test "no cycle spans the moment at which the signal was lost" {
   expect outline([-2.0, 2.0, 2.0, -2.0, -2.0, 0.5, 0.5, 0.5, 2.0, -2.0, 2.0])
     == "partial 0..1, lost at 7, stopped 1..10, partial 10..11"

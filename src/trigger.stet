@@ -33,6 +33,9 @@ pub fn Trigger.disarm(edit self) {
   if @since_crest > 0 { @stage = :awaiting_crest }
 }
 
+// The next crossing has to rise from a trough that's still to come.
+pub fn Trigger.restart(edit self) { @stage = :awaiting_trough }
+
 // Moves the band. It then awaits a crest, or else raising the band past a climbing signal would
 // look like a trough.
 pub fn Trigger.move_to(edit self, center: F64) {

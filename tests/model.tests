@@ -6,7 +6,7 @@ import cycles { Boundary, GapReason, Settings }
 import ./signals { rough_signal }
 
 // A rise passes the center just before the sample `crossed`, and leaves the band at `confirmed`.
-// Its swing began at `crest`, the last sample before it that was above the band or missing.
+// Its swing began at `crest`, the last sample before it that was above the band.
 data Rise { crest: Int, crossed: Int, confirmed: Int }
 
 // A cycle if it has no reason, and otherwise a gap.
@@ -18,7 +18,7 @@ fn rises(samples: [F64]) -> List<Rise> {
     earlier = samples[..confirmed]
     outside = earlier.last_where(value => not (value.abs() <= 1.0)) else continue
     below = earlier.find_last_where(value => value <= 0.0) else continue
-    crest = earlier.find_last_where(value => not (value <= 1.0)) else -1
+    crest = earlier.find_last_where(value => value > 1.0) else -1
     if outside < -1.0 and sample > 1.0 { found.push(Rise { crest, crossed: below + 1, confirmed }) }
   }
 
@@ -35,13 +35,19 @@ fn loss(samples: [F64], from: Int, to: Int, patience: Int) -> (Int, GapReason)? 
   none
 }
 
+// How many readable samples follow the last one that's above the band.
+fn silence(samples: [F64]) -> Int {
+  crest = samples.find_last_where(value => value > 1.0) else -1
+  samples[crest + 1..].count(value => not value.is_nan())
+}
+
 fn pieces(samples: [F64], patience: Int) -> List<Piece> {
   var found = List<Piece>(), from = 0
   for rise in rises(samples) {
-    if rise.confirmed - rise.crest > patience { continue }
+    if silence(samples[..rise.confirmed]) >= patience { continue }
     var reason: GapReason? = if from == 0 { :partial } else { none }
     if loss(samples, from, rise.confirmed, patience) is some((moment, cause)) {
-      if moment > rise.crest { continue }
+      if cause == :stopped and moment > rise.crest { continue }
       reason = cause
     }
 

@@ -1,6 +1,6 @@
 // Waves whose measurements are known from their formulas.
 
-import cycles
+import cycles { Center, Settings }
 import random
 
 import ./signals { record, sine, usual }
@@ -83,4 +83,19 @@ test "the largest readable samples don't overflow" {
   report = cycles.measure(samples, usual)
   expect report.cycles.size == 9
   expect report.cycles.all(cycle => (cycle.rms / 1e100).is_near(0.5.sqrt(), 1e-9))
+}
+
+test "missing samples in a silence don't let its end invent a period" {
+  back = 0.25 + 0.0025 * F64(each(0..8))
+  spacing = each(7, 100, 150)
+  center: Center = each(:mean, :fixed(5.0))
+  var samples =
+    record(0.4, time => if 0.105 < time < back { 0.0 } else { 5.0 + sine(50.0 * time - 0.5) })
+  for index in 450..1000 by spacing { samples[index] = F64.nan() }
+  report = cycles.measure(samples, Settings { ..usual, center })
+  for cycle in report.cycles { expect cycle.period.is_near(0.02, 1e-6) }
+
+  // A tracked center isn't found until the silence, which is far from it, has nearly passed.
+  delay = if center is :fixed(_) { 0.032 } else { 2.0 * usual.lost_after }
+  expect report.gaps.size == 3 and report.gaps[1].end.time < back + delay
 }
