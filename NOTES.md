@@ -22,6 +22,7 @@
 - `lost_after` is rounded to whole samples, and has to be at least two.
 - A NaN, an infinity or a sample beyond ±1e100 is unreadable. In the first channel it's a loss at once, and the open cycle becomes a gap. In the second, a cycle that has it or borders on it only loses its comparison.
 - A gap has at most one `:lost` event, and keeps the reason for its first loss. Two gaps can be adjacent, if a signal comes back for less than a cycle.
+- If a stream ends after `lost_after` but before its first whole cycle, a tracked center is guessed to be its midrange. It isn't lost if it crossed that in time.
 - The center holds still within a cycle, and moves between cycles. So while it drifts, a cycle starts on the previous cycle's center, and ends on its own.
 - Extremes are actual samples, and aren't interpolated. Averages follow the trapezoid rule between the crossings.
 - A cycle has no lead if the second channel's height is at most twice its dead band, or if either channel's fundamental has an amplitude of at most 1% of its effective value about its mean.

@@ -11,8 +11,8 @@ import ./trigger { Band, Trigger }
 // interval at which its first crossing fell.
 type Span = cycle(F64) | gap(GapReason)
 
-// A center that was averaged over this many cycles.
-pub data Estimate { level: F64, cycle_count: Size } where cycle_count > 0
+// A center that was averaged over this many cycles. With no cycles, it's a guess.
+pub data Estimate { level: F64, cycle_count: Size }
 
 pub type Cutter {
   pub readonly settings: Settings,
@@ -20,8 +20,8 @@ pub type Cutter {
   trigger: Trigger,
   span: Span = :gap(:partial),
 
-  // How many cycles a tracked center stands for. It's 0 while the center isn't known.
-  cycles_averaged: Size = 0,
+  // How many cycles a tracked center stands for. It's none while the center isn't known.
+  cycles_averaged: Size? = none,
 
   // Everything before this has been reported.
   pub readonly start: Boundary = Boundary { sample: 0, time: 0.0 },
@@ -42,7 +42,9 @@ pub fn Cutter.new(settings: Settings) -> Cutter fails InvalidSetting {
 
 pub fn Cutter.is_lost(self) -> Bool { @span is :gap(:stopped | :unreadable) }
 
-pub fn Cutter.has_center(self) -> Bool { @settings.center is :fixed(_) or @cycles_averaged > 0 }
+pub fn Cutter.has_center(self) -> Bool {
+  @settings.center is :fixed(_) or @cycles_averaged is not none
+}
 
 // Whether a tracked center has yet to be found, or is out of date because nothing crosses it.
 pub fn Cutter.needs_center(self) -> Bool {
@@ -55,7 +57,7 @@ pub fn Cutter.recenter(edit self, estimate: Estimate?) {
 
   claim @is_valid()
 
-  @cycles_averaged = estimate?.cycle_count else 0
+  @cycles_averaged = estimate?.cycle_count
   @trigger.move_to(estimate?.level else F64.nan())
   if not @is_lost() { @forget() }
 }
@@ -128,6 +130,7 @@ pub fn Cutter.finish(edit self) -> Event? {
   @start = end
   @span = :gap(:partial)
   @forget()
+  if @cycles_averaged == 0 { @recenter(none) }  // A guess would skew the cycles that follow.
   :gap(gap)
 }
 
@@ -181,9 +184,10 @@ fn Cutter.measure(self, wave: Trace, end: Boundary) -> Cycle {
 fn Cutter.track(edit self, cycle: Cycle, latest: F64) {
   require @settings.tracking_cycles > 0
 
-  @cycles_averaged = min(@cycles_averaged + 1, @settings.tracking_cycles)
+  count = min((@cycles_averaged else 0) + 1, @settings.tracking_cycles)
+  @cycles_averaged = count
   target = @settings.center.level_of(cycle)
-  @trigger.move_to(cycle.center + (target - cycle.center) / F64(@cycles_averaged))
+  @trigger.move_to(cycle.center + (target - cycle.center) / F64(count))
   _ = @trigger.step(latest)  // It may be a crest for the new band too.
 }
 

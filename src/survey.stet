@@ -48,6 +48,7 @@ fn find_center(cutter: Cutter, samples: [F64]) -> Estimate? {
   // The mean comes first, since a spike hardly moves it. Narrow pulses may only cross the midrange.
   estimate_from(cutter, samples, readable.sum() / F64(readable.size))
     else estimate_from(cutter, samples, (low + high) / 2.0)
+    else guess(cutter, samples, (low + high) / 2.0)
 }
 
 fn estimate_from(cutter: Cutter, samples: [F64], rough_center: F64) -> Estimate? {
@@ -62,4 +63,19 @@ fn estimate_from(cutter: Cutter, samples: [F64], rough_center: F64) -> Estimate?
   }
 
   if cycle_count == 0 { none } else { Estimate { level: total / F64(cycle_count), cycle_count } }
+}
+
+// A stream may end after its first deadline, but before its first whole cycle. It hasn't stopped if
+// it rose through this level in time.
+fn guess(cutter: Cutter, samples: [F64], level: F64) -> Estimate? {
+  proved require cutter.is_valid() and cutter.is_in_gap()
+
+  if samples.size <= cutter.patience { return none }
+  var trial = cutter.fixed_at(level)
+  for sample in samples {
+    _ = trial.push(sample)
+    if trial.is_lost() { return none }
+  }
+
+  Estimate { level, cycle_count: 0 }
 }
