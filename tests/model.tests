@@ -65,7 +65,7 @@ fn crossing_time(samples: [F64], after: Int) -> F64 {
 }
 
 // Many evenly spaced points on the lines that join these values.
-fn resampled(values: [F64], start: F64, end: F64) -> List<F64> {
+pub fn resampled(values: [F64], start: F64, end: F64) -> List<F64> {
   List.filled_by(500, step => {
     time = start + (end - start) * (F64(step) + 0.5) / 500.0
     index = time.floor().to_int() else panic("a time is finite")

@@ -28,3 +28,13 @@ pub fn rough_signal(seed: u64) -> List<F64> {
 
   samples
 }
+
+// Whole numbers on an offset, of which a few are unreadable.
+pub fn second_channel(seed: u64, size: Size) -> List<F64> {
+  var rng = random.stream(seed, 2)
+  List.filled_by(size, _ => match rng.below(60) {
+    0 => F64.nan()
+    1 => 1e101
+    else => F64(rng.between(-1, 6))
+  })
+}
