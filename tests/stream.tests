@@ -1,8 +1,9 @@
 // A meter that gets its samples a few at a time.
 
 import cycles { Center, Event, Meter, Settings }
+import random
 
-import ./signals { record, rough_signal, sine, usual }
+import ./signals { record, rough_signal, second_channel, sine, usual }
 
 type BatchSize = Int where 1 <= it <= 30
 
@@ -16,6 +17,24 @@ test "the size of the batches changes nothing" (seed: u64, batch_size: BatchSize
   expect split.finish() == whole.finish()
   expect split.totals == cycles.measure(samples, settings).totals
   expect split.totals.samples_in_cycles + split.totals.samples_in_gaps == samples.size
+}
+
+test "uneven and empty batches of two channels change nothing" (seed: u64) {
+  var rng = random.new(seed)
+  first = rough_signal(seed)
+  second = second_channel(seed, first.size)
+  center: Center = each(:mean, :midrange, :fixed(0.0))
+  settings = Settings { sample_rate: 1.0, dead_band: 1.0, lost_after: 9.0, center }
+  var whole = Meter(settings), split = Meter(settings), reported = List<Event>()
+  while split.sample_count() < first.size {
+    from = split.sample_count()
+    to = min(from + rng.below(8), first.size)
+    reported.append(split.push_pair(first[from..to], second[from..to]))
+  }
+
+  expect reported == whole.push_pair(first, second)
+  expect split.finish() == whole.finish()
+  expect split.totals == cycles.measure_pair(first, second, settings).totals
 }
 
 test "a loss is announced once, as soon as the deadline passes" {

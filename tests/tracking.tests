@@ -1,0 +1,215 @@
+// A slow model of a meter whose center is tracked. It sees all the samples at once, searches them
+// where the meter keeps state, and calls nothing of the package's. A sample takes a second.
+
+import cycles { Center, Event, GapReason, Meter, Settings }
+import random
+
+import ./values { Stretch }
+
+// An event, without the values that values.tests checks. Its time is that of its end.
+data Mark { label: Text, time: F64, center: F64 = 0.0 }
+
+data Model {
+  settings: Settings,
+  patience: Int,
+  center: F64 = F64.nan(),
+  weight: Int = 0,
+
+  // The open piece, which is a cycle if it has no reason.
+  from: Int = 0,
+  from_time: F64 = 0.0,
+  reason: GapReason? = :partial,
+
+  // A rise has to begin at or after this sample, and perhaps from a crest.
+  watched_from: Int = 0,
+  needs_crest: Bool = false,
+
+  // How many readable samples have followed the last crest.
+  silence: Int = 0,
+  marks: List<Mark> = [],
+
+  // Each cycle's own mean or midrange.
+  levels: List<F64> = [],
+}
+
+fn mean(values: [F64]) -> F64 { values.sum() / F64(values.size) }
+
+fn midrange(values: [F64]) -> F64 {
+  ((values.min() else F64.nan()) + (values.max() else F64.nan())) / 2.0
+}
+
+fn Model.is_lost(self) -> Bool { @reason is some(:stopped | :unreadable) }
+
+fn Model.watch(edit self, from: Int, needs_crest: Bool) {
+  @watched_from = from
+  @needs_crest = needs_crest
+}
+
+fn Model.close(edit self, to: Int, time: F64, next: GapReason?) {
+  center = if @reason is none { @center } else { 0.0 }
+  @marks.push(Mark { label: "{@reason?.name else "cycle"} {@from}..{to}", time, center })
+  (@from, @from_time, @reason) = (to, time, next)
+}
+
+fn Model.lose(edit self, at: Int, reason: GapReason) {
+  if @is_lost() { return }
+  @reason = reason
+  @marks.push(Mark { label: "lost", time: F64(at) })
+}
+
+// If this sample completes a rise, returns the first sample after its crossing.
+fn Model.crossing(self, samples: [F64], at: Int) -> Int? {
+  (bottom, top) = (@center - @settings.dead_band, @center + @settings.dead_band)
+  if not (samples[at] > top) or @silence >= @patience { return none }
+  watched = samples[@watched_from..at]
+  crest = watched.find_last_where(sample => sample > top)
+  if @needs_crest and crest is none { return none }
+  trough = try watched.find_last_where(sample => sample < bottom)
+  if trough < (crest else 0) or watched[trough..].any(sample => sample.is_nan()) { return none }
+  (try samples[..at].find_last_where(sample => sample <= @center)) + 1
+}
+
+fn Model.cut(edit self, samples: [F64], to: Int) {
+  time = F64(to) - (samples[to] - @center) / (samples[to] - samples[to - 1])
+  if @reason is none {
+    @levels.push(match @settings.center {
+      :midrange => midrange(samples[@from..to])
+      else => Stretch { from: @from_time, to: time }.average(samples)
+    })
+  }
+
+  @close(to, time, none)
+}
+
+fn Model.step(edit self, samples: [F64], at: Int, is_tracking: Bool) {
+  if samples[at].is_nan() {
+    @lose(at, :unreadable)
+    if @reason == :unreadable { @watch(at, false) }
+    return
+  }
+
+  if @crossing(samples, at) is some(to) {
+    is_cycle = @reason is none
+    @cut(samples, to)
+    @silence = 0
+    if is_cycle and is_tracking {
+      @weight = min(@weight + 1, @settings.tracking_cycles)
+      @center = (@center * F64(@weight - 1) + @levels[@levels.size - 1]) / F64(@weight)
+      @watch(at, true)
+    }
+  } else if at - @from >= @patience and not @is_lost() {
+    @lose(at, :stopped)
+    @watch(at, true)
+  }
+
+  @silence = if samples[at] > @center + @settings.dead_band { 0 } else { @silence + 1 }
+}
+
+fn Model.recenter(edit self, at: Int, center: F64) {
+  @center = center
+  @watch(at, @is_lost())
+  if not @is_lost() { @silence = 0 }
+}
+
+// What would happen from here to the end of these samples, if the center stayed at this level.
+fn Model.trial(self, samples: [F64], from: Int, level: F64) -> Model {
+  var trial = Model { ..self, marks: [], levels: [] }
+  trial.recenter(from, level)
+  for at in from..samples.size { trial.step(samples, at, false) }
+  trial
+}
+
+// The center of the samples from here on, and how many cycles it stands for.
+fn Model.search(self, samples: [F64], from: Int) -> (F64, Int)? {
+  readable = samples[from..].filter(sample => not sample.is_nan())
+  for level in [mean(readable), midrange(readable)] {
+    levels = @trial(samples, from, level).levels
+    if not levels.is_empty() { return (mean(levels), levels.size) }
+  }
+
+  guessed = @trial(samples, from, midrange(readable))
+  is_alive = not @is_lost() and guessed.marks.all(mark => mark.label != "lost")
+  if is_alive and samples.size - from > @patience { (midrange(readable), 0) } else { none }
+}
+
+// Takes the samples that it hasn't reported yet, and then finishes.
+fn Model.run(edit self, samples: [F64]) {
+  var next_search = @from
+  for at in @from..samples.size {
+    if at >= next_search and (@center.is_nan() or at - @from > @patience) {
+      end = at + 3 * @patience
+      found = @search(samples.first_items(end), at)
+      @recenter(at, found?.0 else F64.nan())
+      @weight = found?.1 else 0
+      next_search = if found is none and end <= samples.size { at + @patience } else { end }
+    }
+
+    @step(samples, at, true)
+  }
+
+  if @from == samples.size { return }
+  @reason = @reason else :partial
+  @close(samples.size, F64(samples.size), :partial)
+  @recenter(samples.size, if @weight == 0 { F64.nan() } else { @center })
+}
+
+fn Mark.of(event: Event) -> Mark {
+  match event {
+    :cycle(cycle) => Mark {
+      label: "cycle {cycle.start.sample}..{cycle.end.sample}",
+      time: cycle.end.time,
+      center: cycle.center,
+    }
+    :gap(gap) => Mark {
+      label: "{gap.reason.name} {gap.start.sample}..{gap.end.sample}",
+      time: gap.end.time,
+    }
+    :lost(time) => Mark { label: "lost", time }
+  }
+}
+
+// Noise with stalls, NaNs, spikes and jumps in level. Its samples never tie with a center, which
+// the model rounds differently.
+fn restless_signal(edit rng: random.Rng) -> List<F64> {
+  var samples = List<F64>(), offset = 0.0
+  for _ in 0..rng.below(if rng.chance(0.3) { 20 } else { 150 }) {
+    if rng.chance(0.02) { offset = 5.0 * rng.normal() }
+    scale = if rng.chance(0.02) { 20.0 } else { 2.0 }
+    level = if rng.chance(0.03) { F64.nan() } else { offset + scale * rng.normal() }
+    samples.grow_by(if rng.chance(0.05) { rng.below(40) } else { 1 }, level)
+  }
+
+  samples
+}
+
+test "a tracked center, its cuts and its losses agree with the model" (seed: u64) {
+  var rng = random.stream(seed, each(0..8))
+  patience = rng.between(2, 24)
+  center: Center = each(:mean, :midrange)
+  settings = Settings {
+    sample_rate: 1.0,
+    dead_band: 1.0,
+    lost_after: F64(patience),
+    center,
+    tracking_cycles: rng.between(1, 8),
+  }
+
+  var meter = Meter(settings), model = Model { settings, patience }
+  var samples = List<F64>(), reported = List<Event>()
+  for _ in 0..3 {
+    samples.append(restless_signal(edit rng))
+    while meter.sample_count() < samples.size {
+      reported.append(meter.push(samples[meter.sample_count()..].first_items(rng.below(30))))
+    }
+
+    reported.append(meter.finish())
+    model.run(samples)
+  }
+
+  marks = reported.map(Mark.of)
+  expect marks.map(mark => mark.label) == model.marks.map(mark => mark.label)
+  for index, mark in marks {
+    expect mark.time.is_near(model.marks[index].time, 1e-6)
+    expect mark.center.is_near(model.marks[index].center, 1e-6)
+  }
+}
