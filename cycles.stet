@@ -90,6 +90,7 @@ pub fn Meter.new(settings: Settings) -> Meter fails InvalidSetting {
     result.sample_count() == 0 and result.reported_until().sample == 0 and not result.is_lost()
   }
 
+  claim if succeeds { identical(result.totals, Totals()) }
   claim if succeeds { identical(result.cutter.settings, settings) }
   claim if succeeds {
     (settings.lost_after * settings.sample_rate).round().to_int() == result.cutter.patience

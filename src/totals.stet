@@ -124,4 +124,14 @@ pub spec fn Totals.counts(self, earlier: Totals, reported: [Event]) -> Bool {
     and @losses == earlier.losses + reported.count(event => event is :lost(_))
     and @weak_cycles
       == earlier.weak_cycles + reported.count(event => event is :cycle(cycle) and cycle.is_weak)
+    and @samples_in_cycles == earlier.samples_in_cycles + reported.sum(event => cycle_size(event))
+    and @samples_in_gaps == earlier.samples_in_gaps + reported.sum(event => gap_size(event))
+}
+
+spec fn cycle_size(event: Event) -> Int {
+  if event is :cycle(cycle) { cycle.end.sample - cycle.start.sample } else { 0 }
+}
+
+spec fn gap_size(event: Event) -> Int {
+  if event is :gap(gap) { gap.end.sample - gap.start.sample } else { 0 }
 }
