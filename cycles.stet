@@ -4,8 +4,9 @@
 
 pub module
 
-import ./src/cutter { Cutter }
+import ./src/cutter { Cutter, is_genuine }
 import ./src/events
+import ./src/report as reports { gather }
 import ./src/settings as options
 import ./src/survey
 import ./src/tape { Tape }
@@ -21,6 +22,7 @@ pub type Lead = events.Lead
 pub type Gap = events.Gap
 pub type GapReason = events.GapReason
 pub type Boundary = events.Boundary
+pub type Report = reports.Report
 pub type Totals = running.Totals
 pub type Regularity = running.Regularity
 pub type Phase = running.Phase
@@ -35,38 +37,42 @@ pub UnequalChannels is Shown {
   fn text(self) -> Text { "the channels have {@first_size} and {@second_size} samples" }
 }
 
-// Everything that was found in a recording. Each list is in order of time.
-pub data Report { cycles: List<Cycle>, gaps: List<Gap>, totals: Totals }
-
 // Measures a whole recording.
 pub fn measure(samples: [F64], settings: Settings) -> Report fails InvalidSetting {
+  claim succeeds == settings.is_valid()
+  claim if succeeds { is_true_report(result, samples, settings) }
+
   var meter = Meter(settings)
   var reported = meter.push(samples)
   reported.append(meter.finish())
-  Report.of(reported)
+  gather(reported)
 }
 
 // Measures a whole recording of two channels. It's cut at the first channel's crossings.
 pub fn measure_pair(first: [F64], second: [F64], settings: Settings) -> Report
     fails InvalidSetting | UnequalChannels {
+  claim succeeds == (settings.is_valid() and first.size == second.size)
+  claim if succeeds { is_true_report(result, first, settings) }
+
   var meter = Meter(settings)
   var reported = meter.push_pair(first, second)
   reported.append(meter.finish())
-  Report.of(reported)
+  gather(reported)
 }
 
-fn Report.of(reported: [Event]) -> Report {
-  var report = Report { cycles: [], gaps: [], totals: Totals() }
-  for event in reported {
-    report.totals.add(event)
-    match event {
-      :cycle(cycle) => report.cycles.push(cycle)
-      :gap(gap) => report.gaps.push(gap)
-      :lost(_) => {}  // Its gap says so too.
-    }
-  }
-
-  report
+// What holds of the report on any recording.
+pub spec fn is_true_report(report: Report, samples: [F64], settings: Settings) -> Bool {
+  report.covers_once(samples.size)
+    and report.shares_boundaries()
+    and report.is_in_order()
+    and report.has_true_totals()
+    and report.totals.samples_in_cycles + report.totals.samples_in_gaps == samples.size
+    and (every cycle in report.cycles {
+      is_genuine(:cycle(cycle), settings.dead_band, settings.deadline())
+    })
+    and (every gap in report.gaps {
+      is_genuine(:gap(gap), settings.dead_band, settings.deadline())
+    })
 }
 
 // Measures a stream of evenly spaced samples.
@@ -86,6 +92,7 @@ pub type Meter {
     or @cutter.sample_count + @held.size() - @cutter.start.sample < 4 * @cutter.patience
 
 pub fn Meter.new(settings: Settings) -> Meter fails InvalidSetting {
+  claim succeeds == settings.is_valid()
   claim if succeeds {
     result.sample_count() == 0 and result.reported_until().sample == 0 and not result.is_lost()
   }

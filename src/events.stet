@@ -91,3 +91,17 @@ pub spec fn tiles(reported: [Event], from: Boundary, to: Boundary) -> Bool {
     :lost(_) => tiles(earlier, from, to)
   }
 }
+
+pub proof fn tiles_join(
+  first: [Event],
+  rest: [Event],
+  from: Boundary,
+  middle: Boundary,
+  to: Boundary,
+) {
+  about tiles(first, from, middle), tiles(rest, middle, to)
+
+  require tiles(first, from, middle), tiles(rest, middle, to)
+
+  claim tiles(first + rest, from, to)
+}

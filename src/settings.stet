@@ -91,3 +91,17 @@ internal fn Settings.validate(self) fails InvalidSetting {
 
 // False for a NaN or an infinity too.
 pub fn is_readable(sample: F64) -> Bool { -max_magnitude <= sample <= max_magnitude }
+
+// The settings that have to be accepted. No others may be.
+pub spec fn Settings.is_valid(self) -> Bool {
+  1e-100 <= @sample_rate <= 1e100
+    and 0.0 <= @dead_band <= 1e100
+    and 2 <= @deadline() <= 1 << 53
+    and @weak_below >= 0.0
+    and (if @center is :fixed(level) { -1e100 <= level <= 1e100 } else { true })
+    and @tracking_cycles >= 1
+    and 0.0 <= (@second_dead_band else 0.0) <= 1e100
+}
+
+// `lost_after`, rounded to whole samples.
+pub spec fn Settings.deadline(self) -> Int { (@lost_after * @sample_rate).round().to_int() else 0 }
