@@ -6,6 +6,7 @@ pub module
 
 import ./src/cutter { Cutter, is_genuine }
 import ./src/events
+import ./src/history
 import ./src/report as reports { gather }
 import ./src/settings as options
 import ./src/survey
@@ -27,6 +28,9 @@ pub type Totals = running.Totals
 pub type Regularity = running.Regularity
 pub type Phase = running.Phase
 
+// This is only for claims.
+pub type History = history.History
+
 // A sample beyond this size is unreadable, like a NaN.
 pub const max_magnitude = options.max_magnitude
 
@@ -43,9 +47,8 @@ pub fn measure(samples: [F64], settings: Settings) -> Report fails InvalidSettin
   claim if succeeds { is_true_report(result, samples, settings) }
 
   var meter = Meter(settings)
-  var reported = meter.push(samples)
-  reported.append(meter.finish())
-  gather(reported)
+  reported = meter.push(samples)
+  meter.complete_report(reported)
 }
 
 // Measures a whole recording of two channels. It's cut at the first channel's crossings.
@@ -55,13 +58,40 @@ pub fn measure_pair(first: [F64], second: [F64], settings: Settings) -> Report
   claim if succeeds { is_true_report(result, first, settings) }
 
   var meter = Meter(settings)
-  var reported = meter.push_pair(first, second)
-  reported.append(meter.finish())
+  reported = meter.push_pair(first, second)
+  meter.complete_report(reported)
+}
+
+// Finishes a meter that has returned these events since it was new.
+fn Meter.complete_report(edit self, take reported: List<Event>) -> Report {
+  proved require @history().breaks == [0]
+  proved require any earlier: Cutter { earlier.is_new() and @cutter.follows(earlier, reported) }
+
+  claim is_true_report(result, (old self).history().samples, old @cutter.settings)
+
+  spec before = @cutter
+  last = @finish()
+  prove @cutter.history.extends(before.history)
+  prove identical(@cutter.history, History {
+    samples: (old self).history().samples,
+    breaks: [0, @sample_count()],
+  })
+
+  prove every event in reported { @cutter.history.confirms(event, @cutter.settings) }
+  reported.append(last)
+  prove every event in reported { @cutter.history.confirms(event, @cutter.settings) }
+  prove every event in reported {
+    is_genuine(event, @cutter.settings.dead_band, @cutter.patience)
+  }
+
   gather(reported)
 }
 
 // What holds of the report on any recording.
 pub spec fn is_true_report(report: Report, samples: [F64], settings: Settings) -> Bool {
+  opaque
+
+  recording = History { samples, breaks: [0, samples.size] }
   report.covers_once(samples.size)
     and report.shares_boundaries()
     and report.is_in_order()
@@ -69,9 +99,11 @@ pub spec fn is_true_report(report: Report, samples: [F64], settings: Settings) -
     and report.totals.samples_in_cycles + report.totals.samples_in_gaps == samples.size
     and (every cycle in report.cycles {
       is_genuine(:cycle(cycle), settings.dead_band, settings.deadline())
+        and recording.confirms(:cycle(cycle), settings)
     })
     and (every gap in report.gaps {
       is_genuine(:gap(gap), settings.dead_band, settings.deadline())
+        and recording.confirms(:gap(gap), settings)
     })
 }
 
@@ -85,6 +117,7 @@ pub type Meter {
   held: Tape = Tape(),
 }
   claim @cutter.is_valid() and (@held.size() == 0 or @cutter.needs_center())
+  claim @cutter.fits_history()
   claim @held.size() < 3 * @cutter.patience
 
   // A meter never goes quiet for long without saying that the signal is lost.
@@ -95,6 +128,10 @@ pub fn Meter.new(settings: Settings) -> Meter fails InvalidSetting {
   claim succeeds == settings.is_valid()
   claim if succeeds {
     result.sample_count() == 0 and result.reported_until().sample == 0 and not result.is_lost()
+  }
+
+  claim if succeeds {
+    identical(result.history(), History { samples: [], breaks: [0] })
   }
 
   claim if succeeds { identical(result.totals, Totals()) }
@@ -118,6 +155,7 @@ pub fn Meter.is_lost(self) -> Bool { @cutter.is_lost() }
 // Takes the next samples, and returns what they complete. Pass a NaN for one that's missing.
 pub fn Meter.push(edit self, samples: [F64]) -> List<Event> {
   claim @sample_count() == (old self).sample_count() + samples.size
+  claim identical(@history(), (old self).history().with_samples(samples))
   claim @follows(old self, result)
 
   @accept_all(samples, [])
@@ -129,6 +167,10 @@ pub fn Meter.push_pair(edit self, first: [F64], second: [F64]) -> List<Event>
   claim fails == (first.size != second.size)
   claim if fails { identical(self, old self) }
   claim if succeeds { @sample_count() == (old self).sample_count() + first.size }
+  claim if succeeds {
+    identical(@history(), (old self).history().with_samples(first))
+  }
+
   claim if succeeds { @follows(old self, result) }
 
   if first.size != second.size {
@@ -142,6 +184,7 @@ pub fn Meter.push_pair(edit self, first: [F64], second: [F64]) -> List<Event>
 // their numbers carry on, but no cycle spans the break.
 pub fn Meter.finish(edit self) -> List<Event> {
   claim @reported_until().sample == @sample_count() == (old self).sample_count()
+  claim identical(@history(), (old self).history().with_break())
   claim @follows(old self, result)
 
   var reported = List<Event>()
@@ -157,10 +200,13 @@ pub fn Meter.finish(edit self) -> List<Event> {
 // `second` is empty if there's only one channel.
 fn Meter.accept_all(edit self, first: [F64], second: [F64]) -> List<Event> {
   claim @sample_count() == (old self).sample_count() + first.size
+  claim identical(@history(), (old self).history().with_samples(first))
   claim @follows(old self, result)
 
   var reported = List<Event>()
   for index, sample in first {
+    invariant identical(@history(), (old self).history().with_samples(first[..index]))
+
     @accept(sample, second.get(index) else F64.nan(), edit reported)
   }
 
@@ -170,6 +216,7 @@ fn Meter.accept_all(edit self, first: [F64], second: [F64]) -> List<Event> {
 
 fn Meter.accept(edit self, sample: F64, second: F64, edit reported: List<Event>) {
   claim @sample_count() == (old self).sample_count() + 1
+  claim identical(@history(), (old self).history().with_samples([sample]))
   claim identical(@totals, old @totals)
   claim every earlier: Cutter {
     if (old @cutter).follows(earlier, old reported) { @cutter.follows(earlier, reported) }
@@ -187,6 +234,9 @@ fn Meter.accept(edit self, sample: F64, second: F64, edit reported: List<Event>)
     survey.release(edit @held, edit @cutter, @cutter.patience, edit reported)
   }
 }
+
+// All that the meter has been given.
+pub spec fn Meter.history(self) -> History { @cutter.history.with_samples(@held.first) }
 
 // These events account for all that the meter has reported since it was `earlier`.
 pub spec fn Meter.follows(self, earlier: Meter, reported: [Event]) -> Bool {

@@ -2,10 +2,11 @@
 
 import ./comparison { compare }
 import ./events { Boundary, Cycle, Event, Gap, GapReason, tiles }
+import ./history { History }
 import ./settings { InvalidSetting, Patience, Settings, is_readable }
 import ./tape { Tape }
 import ./trace { Trace, crossing_fraction }
-import ./trigger { Band, Trigger }
+import ./trigger { Band, Trigger, surrounds_center }
 
 // What the samples since the last boundary amount to so far. A cycle has the fraction of an
 // interval at which its first crossing fell.
@@ -29,10 +30,11 @@ pub type Cutter {
 
   // The latest samples, from the one before the earliest crossing that may still start a cycle.
   kept: Tape = Tape(),
+  pub readonly history: ProofOnly<History> = proof_only(History { samples: [], breaks: [0] }),
 }
 
 pub fn Cutter.new(settings: Settings) -> Cutter fails InvalidSetting {
-  claim if succeeds { result.is_valid() }
+  claim if succeeds { result.is_valid() and result.fits_history() }
 
   settings.validate()
   center = if settings.center is :fixed(level) { level } else { F64.nan() }
@@ -56,6 +58,7 @@ pub fn Cutter.recenter(edit self, estimate: Estimate?) {
   proved require @is_valid() and @is_in_gap()
 
   claim @is_valid()
+  claim if (old self).fits_history() { @fits_history() }
 
   @cycles_averaged = estimate?.cycle_count
   @trigger.move_to(estimate?.level else F64.nan())
@@ -91,6 +94,14 @@ pub fn Cutter.push(edit self, sample: F64, second: F64 = F64.nan()) -> Event? {
   // Each loss is announced, and only once.
   claim (result is some(:lost(_))) == (@is_lost() and not (old self).is_lost())
 
+  claim identical(@history, (old @history).with_samples([sample]))
+    and @history.extends(old @history)
+  claim if (old self).fits_history() { @fits_history() }
+  claim if (old self).fits_history() and result is some(event) {
+    @history.confirms(event, @settings)
+  }
+
+  @history = proof_only(@history.with_samples([sample]))
   @sample_count += 1
   if not is_readable(sample) {
     // No crossing spans this sample. It isn't a sign of life either, so a silence carries on.
@@ -99,6 +110,7 @@ pub fn Cutter.push(edit self, sample: F64, second: F64 = F64.nan()) -> Event? {
     return @lose(:unreadable)
   }
 
+  proof surrounds_center(@trigger.band, sample)
   @kept.push(sample, second)
   if @trigger.step(sample) is some(climbed) {
     finished = @cut(climbed)
@@ -122,7 +134,13 @@ pub fn Cutter.finish(edit self) -> Event? {
   claim @is_valid() and @start.sample == @sample_count
   claim advances(result, old @start, @start)
   claim if result is some(event) { is_genuine(event, @settings.dead_band, @patience) }
+  claim identical(@history, (old @history).with_break()) and @history.extends(old @history)
+  claim if (old self).fits_history() { @fits_history() }
+  claim if (old self).fits_history() and result is some(event) {
+    @history.confirms(event, @settings)
+  }
 
+  @history = proof_only(@history.with_break())
   if @start.sample == @sample_count { return none }
   end = Boundary { sample: @sample_count, time: @seconds(F64(@sample_count)) }
   reason: GapReason = if @span is :gap(known) { known } else { :partial }
@@ -140,6 +158,10 @@ fn Cutter.is_overdue(self) -> Bool { @sample_count - @start.sample > @patience }
 fn Cutter.cut(edit self, climbed: Size) -> Event {
   require 0 < climbed < @kept.size(), climbed <= @sample_count
   require @span is :gap(_) or climbed + 3 <= @kept.size()
+
+  claim if result is :cycle(cycle) and (old self).keeps_open_span() {
+    @history.has_extremes(old @start.sample, @start.sample, cycle.low, cycle.high)
+  }
 
   after = @kept.size() - climbed
   fraction = crossing_fraction(@kept.first[after - 1], @kept.first[after], @trigger.band.center)
@@ -208,11 +230,15 @@ fn Cutter.seconds(self, intervals: F64) -> F64 { intervals / @settings.sample_ra
 
 pub spec fn Cutter.is_in_gap(self) -> Bool { @span is :gap(_) }
 
+pub spec fn Cutter.is_new(self) -> Bool {
+  identical(@start, Boundary { sample: 0, time: 0.0 }) and not @is_lost()
+}
+
 // What holds between calls.
 pub spec fn Cutter.is_valid(self) -> Bool {
   open = @sample_count - @start.sample
   if open < 0 or (@is_overdue() and not @is_lost()) { return false }
-  if @settings.tracking_cycles < 1 { return false }
+  if @settings.tracking_cycles < 1 or not (0.0 <= @settings.dead_band <= 1e100) { return false }
   if not identical(@trigger.band.reach, @settings.dead_band) { return false }
 
   // A center that isn't known can't be crossed.
@@ -237,12 +263,42 @@ pub spec fn Cutter.is_valid(self) -> Bool {
   }
 }
 
+spec fn Cutter.keeps_open_span(self) -> Bool {
+  0 < @start.sample <= @sample_count == @history.samples.size
+    and identical(@kept.first, @history.samples[@start.sample - 1..])
+    and @history.is_readable(@start.sample, @sample_count)
+}
+
+// The state is true of the samples that have been pushed.
+pub spec fn Cutter.fits_history(self) -> Bool {
+  samples = @history.samples
+  (from, to) = (@start.sample, @sample_count)
+  dropped = to - @kept.size()
+  if samples.size != to or dropped < 0 or @patience != @settings.deadline() { return false }
+  if not identical(@kept.first, samples[dropped..]) { return false }
+
+  if @trigger.stage is :awaiting_rise(climbed) {
+    if climbed >= to or not (samples[to - climbed - 1] <= @trigger.band.center) { return false }
+    if not @history.is_readable(to - climbed, to) { return false }
+    if any at in to - climbed..to { not (samples[at] > @trigger.band.center) } { return false }
+  }
+
+  match @span {
+    :cycle(_) => @history.is_readable(from, to)
+    :gap(:partial) => @history.is_readable(from, to) and @history.breaks.has(from)
+    :gap(:stopped) =>
+      from + @patience < to - @trigger.climbed() and @history.is_readable(from, from + @patience)
+    :gap(:unreadable) => not @history.is_readable(from, to - @trigger.climbed())
+  }
+}
+
 // These events are a true account of what has happened since the cutter was `earlier`.
 pub spec fn Cutter.follows(self, earlier: Cutter, reported: [Event]) -> Bool {
   identical(@settings, earlier.settings)
     and @patience == earlier.patience
     and tiles(reported, earlier.start, @start)
     and (every event in reported { is_genuine(event, @settings.dead_band, @patience) })
+    and (every event in reported { @history.confirms(event, @settings) })
     and (earlier.is_lost() or not @is_lost() or any event in reported { event is :lost(_) })
 }
 

@@ -10,11 +10,16 @@ import ./trace { extremes }
 // only the oldest `at_least` do.
 pub fn release(edit held: Tape, edit cutter: Cutter, at_least: Size, edit reported: List<Event>) {
   proved require 0 < at_least <= held.size()
-  proved require cutter.is_valid() and cutter.needs_center()
+  proved require cutter.is_valid() and cutter.fits_history() and cutter.needs_center()
 
   claim cutter.is_valid() and (held.size() == 0 or cutter.needs_center())
   claim cutter.sample_count + held.size() == old cutter.sample_count + old held.size()
   claim held.size() <= old held.size() - at_least
+  claim cutter.fits_history()
+  claim identical(
+    cutter.history.with_samples(held.first),
+    (old cutter.history).with_samples(old held.first),
+  )
   claim every earlier: Cutter {
     if (old cutter).follows(earlier, old reported) { cutter.follows(earlier, reported) }
   }
@@ -24,6 +29,11 @@ pub fn release(edit held: Tape, edit cutter: Cutter, at_least: Size, edit report
   count = if center is none { at_least } else { held.size() }
   for index in 0..count {
     invariant cutter.has_center() == (center is not none)
+    invariant cutter.is_valid() and cutter.fits_history()
+    invariant identical(cutter.history, (old cutter.history).with_samples(held.first[..index]))
+    invariant every earlier: Cutter {
+      if (old cutter).follows(earlier, old reported) { cutter.follows(earlier, reported) }
+    }
 
     if cutter.push(held.first[index], held.second[index]) is some(event) { reported.push(event) }
   }

@@ -68,3 +68,11 @@ pub fn Trigger.step(edit self, sample: F64) -> Size? {
 
   none
 }
+
+// Rounding can't put an edge of the band on the wrong side of its center.
+pub proof fn surrounds_center(band: Band, sample: F64) {
+  require 0.0 <= band.reach <= 1e100
+
+  claim if sample > band.top() { sample > band.center }
+  claim if sample < band.bottom() { sample < band.center }
+}

@@ -1,0 +1,72 @@
+// Judges events by the samples that they're about. Only claims use this, and it calls no code.
+
+import ./events { Cycle, Event, Gap }
+import ./settings { Settings }
+
+// Every sample of the first channel, and the positions at which the stream began or was finished.
+pub spec data History { samples: List<F64>, breaks: List<Int> }
+
+pub spec fn History.with_samples(self, more: [F64]) -> History {
+  History { ..self, samples: @samples + more }
+}
+
+pub spec fn History.with_break(self) -> History {
+  History { ..self, breaks: @breaks + [@samples.size] }
+}
+
+pub spec fn History.extends(self, earlier: History) -> Bool {
+  earlier.samples.size <= @samples.size
+    and (every at in 0..earlier.samples.size { identical(@samples[at], earlier.samples[at]) })
+    and (every position in earlier.breaks { @breaks.has(position) })
+}
+
+pub spec fn History.confirms(self, event: Event, settings: Settings) -> Bool {
+  opaque
+
+  match event {
+    :cycle(cycle) => @confirms_cycle(cycle, settings)
+    :gap(gap) => @confirms_gap(gap, settings)
+    :lost(_) => true
+  }
+}
+
+// A cycle's samples are readable, its extremes are theirs, and it ends at an upward crossing.
+spec fn History.confirms_cycle(self, cycle: Cycle, settings: Settings) -> Bool {
+  (from, to) = (cycle.start.sample, cycle.end.sample)
+  from < to < @samples.size
+    and @is_readable(from, to)
+    and @has_extremes(from, to, cycle.low, cycle.high)
+    and @samples[to - 1] <= cycle.center < @samples[to]
+    and cycle.is_weak == (cycle.high - cycle.low < settings.weak_below)
+}
+
+// A gap's reason is true.
+spec fn History.confirms_gap(self, gap: Gap, settings: Settings) -> Bool {
+  (from, to) = (gap.start.sample, gap.end.sample)
+  if to > @samples.size { return false }
+  match gap.reason {
+    :partial => @is_readable(from, to) and (@breaks.has(from) or @breaks.has(to))
+    :stopped => from + settings.deadline() < to and @is_readable(from, from + settings.deadline())
+    :unreadable => not @is_readable(from, to)
+  }
+}
+
+pub spec fn History.has_extremes(self, from: Int, to: Int, low: F64, high: F64) -> Bool {
+  0 <= from
+    and to <= @samples.size
+    and (every at in from..to { low <= @samples[at] <= high })
+    and (any at in from..to { @samples[at] == low })
+    and (any at in from..to { @samples[at] == high })
+}
+
+pub spec fn History.is_readable(self, from: Int, to: Int) -> Bool {
+  0 <= from and to <= @samples.size and every at in from..to { -1e100 <= @samples[at] <= 1e100 }
+}
+
+pub proof fn stays_confirmed(earlier: History, later: History, event: Event, settings: Settings) {
+  about later.extends(earlier), earlier.confirms(event, settings)
+
+  require later.extends(earlier), earlier.confirms(event, settings)
+
+  claim later.confirms(event, settings)
+}
