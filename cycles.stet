@@ -96,6 +96,7 @@ pub spec fn is_true_report(report: Report, samples: [F64], settings: Settings) -
     and report.shares_boundaries()
     and report.is_in_order()
     and report.has_true_totals()
+    and report.totals.losses == report.lost_gap_count()
     and report.totals.samples_in_cycles + report.totals.samples_in_gaps == samples.size
     and (every cycle in report.cycles {
       is_genuine(:cycle(cycle), settings.dead_band, settings.deadline())
@@ -185,6 +186,7 @@ pub fn Meter.push_pair(edit self, first: [F64], second: [F64]) -> List<Event>
 pub fn Meter.finish(edit self) -> List<Event> {
   claim @reported_until().sample == @sample_count() == (old self).sample_count()
   claim identical(@history(), (old self).history().with_break())
+  claim not @is_lost()
   claim @follows(old self, result)
 
   var reported = List<Event>()
@@ -223,7 +225,7 @@ fn Meter.accept(edit self, sample: F64, second: F64, edit reported: List<Event>)
   }
 
   if not @cutter.needs_center() {
-    if @cutter.push(sample, second) is some(event) { reported.push(event) }
+    @cutter.feed(sample, second, edit reported)
     return
   }
 

@@ -93,6 +93,8 @@ pub fn Cutter.push(edit self, sample: F64, second: F64 = F64.nan()) -> Event? {
 
   // Each loss is announced, and only once.
   claim (result is some(:lost(_))) == (@is_lost() and not (old self).is_lost())
+  claim (result is some(:gap(gap)) and gap.reason != :partial)
+    == ((old self).is_lost() and not @is_lost())
 
   claim identical(@history, (old @history).with_samples([sample]))
     and @history.extends(old @history)
@@ -127,6 +129,30 @@ pub fn Cutter.push(edit self, sample: F64, second: F64 = F64.nan()) -> Event? {
   event
 }
 
+// Like `push`, but adds any event to a list.
+pub fn Cutter.feed(edit self, sample: F64, second: F64, edit reported: List<Event>) {
+  proved require @is_valid() and @fits_history()
+
+  claim @is_valid() and @fits_history() and @sample_count == old @sample_count + 1
+  claim @has_center() == (old self).has_center()
+  claim identical(@history, (old @history).with_samples([sample]))
+  claim every earlier: Cutter {
+    if (old self).follows(earlier, old reported) { @follows(earlier, reported) }
+  }
+
+  pushed = @push(sample, second)
+  if pushed is some(event) { reported.push(event) }
+
+  spec added: [Event] = if pushed is some(event) { [event] } else { [] }
+  prove identical(reported, old reported + added)
+  prove @follows(old self, added)
+  prove every earlier: Cutter {
+    if (old self).follows(earlier, old reported) { @follows(earlier, old reported + added) }
+  } by {
+    follows_join(earlier, old self, self, old reported, added)
+  }
+}
+
 // Reports the samples that are left as a gap. No cycle will span this point.
 pub fn Cutter.finish(edit self) -> Event? {
   proved require @is_valid()
@@ -138,6 +164,12 @@ pub fn Cutter.finish(edit self) -> Event? {
   claim if (old self).fits_history() { @fits_history() }
   claim if (old self).fits_history() and result is some(event) {
     @history.confirms(event, @settings)
+  }
+
+  // A loss ends with its gap.
+  claim if (old self).fits_history() {
+    not @is_lost()
+      and (result is some(:gap(gap)) and gap.reason != :partial) == (old self).is_lost()
   }
 
   @history = proof_only(@history.with_break())
@@ -230,6 +262,11 @@ fn Cutter.seconds(self, intervals: F64) -> F64 { intervals / @settings.sample_ra
 
 pub spec fn Cutter.is_in_gap(self) -> Bool { @span is :gap(_) }
 
+// How many losses have been announced, but have no gap yet.
+spec fn Cutter.open_losses(self) -> Int {
+  if @is_lost() { 1 } else { 0 }
+}
+
 pub spec fn Cutter.is_new(self) -> Bool {
   identical(@start, Boundary { sample: 0, time: 0.0 }) and not @is_lost()
 }
@@ -271,6 +308,8 @@ spec fn Cutter.keeps_open_span(self) -> Bool {
 
 // The state is true of the samples that have been pushed.
 pub spec fn Cutter.fits_history(self) -> Bool {
+  opaque
+
   samples = @history.samples
   (from, to) = (@start.sample, @sample_count)
   dropped = to - @kept.size()
@@ -294,12 +333,29 @@ pub spec fn Cutter.fits_history(self) -> Bool {
 
 // These events are a true account of what has happened since the cutter was `earlier`.
 pub spec fn Cutter.follows(self, earlier: Cutter, reported: [Event]) -> Bool {
+  opaque
+
   identical(@settings, earlier.settings)
     and @patience == earlier.patience
     and tiles(reported, earlier.start, @start)
     and (every event in reported { is_genuine(event, @settings.dead_band, @patience) })
     and (every event in reported { @history.confirms(event, @settings) })
     and (earlier.is_lost() or not @is_lost() or any event in reported { event is :lost(_) })
+    and earlier.open_losses() + reported.count(event => event is :lost(_))
+      == reported.count(event => event is :gap(gap) and gap.reason != :partial) + @open_losses()
+}
+
+pub proof fn follows_join(
+  earlier: Cutter,
+  middle: Cutter,
+  later: Cutter,
+  first: [Event],
+  rest: [Event],
+) {
+  require middle.follows(earlier, first), later.follows(middle, rest)
+  require later.history.extends(middle.history)
+
+  claim later.follows(earlier, first + rest)
 }
 
 // A cycle leaves the dead band on both sides, so it's no ripple. Any stretch that outlasts the

@@ -9,6 +9,8 @@ pub data Report { cycles: List<Cycle>, gaps: List<Gap>, totals: Totals }
 pub fn gather(reported: [Event]) -> Report {
   claim result.has_true_totals()
   claim result.totals.losses == reported.count(event => event is :lost(_))
+  claim result.lost_gap_count()
+    == reported.count(event => event is :gap(gap) and gap.reason != :partial)
   claim every end: Boundary {
     if tiles(reported, origin, end) { result.reaches(end) }
   }
@@ -25,6 +27,8 @@ pub fn gather(reported: [Event]) -> Report {
   for index, event in reported {
     invariant report.has_true_totals()
     invariant report.totals.losses == reported[..index].count(each => each is :lost(_))
+    invariant report.lost_gap_count()
+      == reported[..index].count(each => each is :gap(gap) and gap.reason != :partial)
     invariant every end: Boundary {
       if tiles(reported[..index], origin, end) { report.reaches(end) }
     }
@@ -62,6 +66,8 @@ pub spec fn Report.has_true_totals(self) -> Bool {
     and @totals.samples_in_cycles == @cycles.sum(cycle => cycle.end.sample - cycle.start.sample)
     and @totals.samples_in_gaps == @gaps.sum(gap => gap.end.sample - gap.start.sample)
 }
+
+pub spec fn Report.lost_gap_count(self) -> Int { @gaps.count(gap => gap.reason != :partial) }
 
 // How many cycles and gaps have this sample.
 pub spec fn Report.owner_count(self, sample: Int) -> Int {

@@ -35,7 +35,7 @@ pub fn release(edit held: Tape, edit cutter: Cutter, at_least: Size, edit report
       if (old cutter).follows(earlier, old reported) { cutter.follows(earlier, reported) }
     }
 
-    if cutter.push(held.first[index], held.second[index]) is some(event) { reported.push(event) }
+    cutter.feed(held.first[index], held.second[index], edit reported)
   }
 
   held.keep_last(held.size() - count)
