@@ -4,7 +4,7 @@
 
 pub module
 
-import ./src/cutter { Cutter, is_genuine }
+import ./src/cutter { Cutter, follows_join, is_genuine }
 import ./src/events
 import ./src/history
 import ./src/report as reports { gather }
@@ -69,22 +69,47 @@ fn Meter.complete_report(edit self, take reported: List<Event>) -> Report {
 
   claim is_true_report(result, (old self).history().samples, old @cutter.settings)
 
-  spec before = @cutter
+  spec (before, pushed) = (@cutter, reported)
   last = @finish()
-  prove @cutter.history.extends(before.history)
-  prove identical(@cutter.history, History {
-    samples: (old self).history().samples,
-    breaks: [0, @sample_count()],
-  })
-
-  prove every event in reported { @cutter.history.confirms(event, @cutter.settings) }
-  reported.append(last)
-  prove every event in reported { @cutter.history.confirms(event, @cutter.settings) }
-  prove every event in reported {
-    is_genuine(event, @cutter.settings.dead_band, @cutter.patience)
+  prove every earlier: Cutter {
+    if before.follows(earlier, pushed) { @cutter.follows(earlier, pushed + last) }
+  } by {
+    follows_join(earlier, before, @cutter, pushed, last)
   }
 
-  gather(reported)
+  reported.append(last)
+  report = gather(reported)
+  spec samples = (old self).history().samples
+  prove identical(@cutter.history, History { samples, breaks: [0, samples.size] })
+  prove every earlier: Cutter {
+    if earlier.is_new() and @cutter.follows(earlier, reported) {
+      is_true_report(report, samples, @cutter.settings)
+    }
+  } by {
+    gathers_truly(report, reported, samples, earlier, @cutter)
+  }
+
+  report
+}
+
+proof fn gathers_truly(
+  report: Report,
+  reported: [Event],
+  samples: [F64],
+  first: Cutter,
+  last: Cutter,
+) {
+  require report.gathers(reported), first.is_new(), last.follows(first, reported)
+  require identical(last.history, History { samples, breaks: [0, samples.size] })
+  require last.start.sample == samples.size,
+    not last.is_lost(),
+    last.patience == last.settings.deadline()
+
+  claim is_true_report(report, samples, last.settings)
+
+  prove report.reaches(last.start)
+  prove every cycle in report.cycles { last.history.confirms(:cycle(cycle), last.settings) }
+  prove every gap in report.gaps { last.history.confirms(:gap(gap), last.settings) }
 }
 
 // What holds of the report on any recording.
@@ -190,11 +215,14 @@ pub fn Meter.finish(edit self) -> List<Event> {
   claim @follows(old self, result)
 
   var reported = List<Event>()
+  prove @cutter.follows(@cutter, reported)
   if @held.size() > 0 {
     survey.release(edit @held, edit @cutter, @held.size(), edit reported)
   }
 
-  if @cutter.finish() is some(event) { reported.push(event) }
+  prove @cutter.follows(old @cutter, reported)
+  @cutter.finish_into(edit reported)
+  prove @cutter.follows(old @cutter, reported)
   @totals.add_all(reported)
   reported
 }
@@ -225,7 +253,7 @@ fn Meter.accept(edit self, sample: F64, second: F64, edit reported: List<Event>)
   }
 
   if not @cutter.needs_center() {
-    @cutter.feed(sample, second, edit reported)
+    @cutter.push_into(sample, second, edit reported)
     return
   }
 

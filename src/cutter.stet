@@ -6,7 +6,7 @@ import ./history { History }
 import ./settings { InvalidSetting, Patience, Settings, is_readable }
 import ./tape { Tape }
 import ./trace { Trace, crossing_fraction }
-import ./trigger { Band, Trigger, surrounds_center }
+import ./trigger { Band, Trigger, equal_centers, surrounds_center }
 
 // What the samples since the last boundary amount to so far. A cycle has the fraction of an
 // interval at which its first crossing fell.
@@ -58,7 +58,7 @@ pub fn Cutter.recenter(edit self, estimate: Estimate?) {
   proved require @is_valid() and @is_in_gap()
 
   claim @is_valid()
-  claim if (old self).fits_history() { @fits_history() }
+  claim if (old self).fits_history() and @settings.center is not :fixed(_) { @fits_history() }
 
   @cycles_averaged = estimate?.cycle_count
   @trigger.move_to(estimate?.level else F64.nan())
@@ -91,6 +91,16 @@ pub fn Cutter.push(edit self, sample: F64, second: F64 = F64.nan()) -> Event? {
     identical(@start, old @start)
   }
 
+  // With any center, a rise that the trigger awaited makes a cut, and otherwise a loss comes at
+  // exactly the first unreadable sample or the deadline.
+  spec is_sound = -1e100 <= sample <= 1e100
+  spec rises =
+    is_sound and old @trigger.stage is :awaiting_rise(_) and sample > (old @trigger.band).top()
+  claim (result is some(:cycle(_) | :gap(_))) == rises
+  claim @is_lost()
+    == (not rises
+      and ((old self).is_lost() or not is_sound or @sample_count - old @start.sample > @patience))
+
   // Each loss is announced, and only once.
   claim (result is some(:lost(_))) == (@is_lost() and not (old self).is_lost())
   claim (result is some(:gap(gap)) and gap.reason != :partial)
@@ -98,6 +108,18 @@ pub fn Cutter.push(edit self, sample: F64, second: F64 = F64.nan()) -> Event? {
 
   claim identical(@history, (old @history).with_samples([sample]))
     and @history.extends(old @history)
+  claim if (old self).fits_history() and @settings.center is :fixed(level) {
+    @trigger.band.center == level
+  }
+
+  claim if (old self).fits_history() and @settings.center is :fixed(level) {
+    @misses_no_rise(level)
+  }
+
+  claim if (old self).fits_history() and @settings.center is :fixed(level) {
+    @misses_no_return(level)
+  }
+
   claim if (old self).fits_history() { @fits_history() }
   claim if (old self).fits_history() and result is some(event) {
     @history.confirms(event, @settings)
@@ -113,6 +135,12 @@ pub fn Cutter.push(edit self, sample: F64, second: F64 = F64.nan()) -> Event? {
   }
 
   proof surrounds_center(@trigger.band, sample)
+  proof {
+    if @settings.center is :fixed(level) and @trigger.band.center == level {
+      equal_centers(@trigger.band, level, sample)
+    }
+  }
+
   @kept.push(sample, second)
   if @trigger.step(sample) is some(climbed) {
     finished = @cut(climbed)
@@ -130,7 +158,7 @@ pub fn Cutter.push(edit self, sample: F64, second: F64 = F64.nan()) -> Event? {
 }
 
 // Like `push`, but adds any event to a list.
-pub fn Cutter.feed(edit self, sample: F64, second: F64, edit reported: List<Event>) {
+pub fn Cutter.push_into(edit self, sample: F64, second: F64, edit reported: List<Event>) {
   proved require @is_valid() and @fits_history()
 
   claim @is_valid() and @fits_history() and @sample_count == old @sample_count + 1
@@ -141,16 +169,8 @@ pub fn Cutter.feed(edit self, sample: F64, second: F64, edit reported: List<Even
   }
 
   pushed = @push(sample, second)
+  proof follows_on(old self, self, reported, pushed)
   if pushed is some(event) { reported.push(event) }
-
-  spec added: [Event] = if pushed is some(event) { [event] } else { [] }
-  prove identical(reported, old reported + added)
-  prove @follows(old self, added)
-  prove every earlier: Cutter {
-    if (old self).follows(earlier, old reported) { @follows(earlier, old reported + added) }
-  } by {
-    follows_join(earlier, old self, self, old reported, added)
-  }
 }
 
 // Reports the samples that are left as a gap. No cycle will span this point.
@@ -182,6 +202,22 @@ pub fn Cutter.finish(edit self) -> Event? {
   @forget()
   if @cycles_averaged == 0 { @recenter(none) }  // A guess would skew the cycles that follow.
   :gap(gap)
+}
+
+// Like `finish`, but adds any gap to a list.
+pub fn Cutter.finish_into(edit self, edit reported: List<Event>) {
+  proved require @is_valid() and @fits_history()
+
+  claim @is_valid() and @fits_history() and not @is_lost()
+  claim @start.sample == @sample_count == old @sample_count
+  claim identical(@history, (old @history).with_break())
+  claim every earlier: Cutter {
+    if (old self).follows(earlier, old reported) { @follows(earlier, reported) }
+  }
+
+  last = @finish()
+  proof follows_on(old self, self, reported, last)
+  if last is some(event) { reported.push(event) }
 }
 
 fn Cutter.is_overdue(self) -> Bool { @sample_count - @start.sample > @patience }
@@ -237,6 +273,12 @@ fn Cutter.measure(self, wave: Trace, end: Boundary) -> Cycle {
 // a cycle, since a center that followed each sample would ripple, and shift the crossings.
 fn Cutter.track(edit self, cycle: Cycle, latest: F64) {
   require @settings.tracking_cycles > 0
+
+  claim if @settings.center is :fixed(level)
+      and -1e100 <= level <= 1e100
+      and cycle.center == level {
+    @trigger.band.center == level
+  }
 
   count = min((@cycles_averaged else 0) + 1, @settings.tracking_cycles)
   @cycles_averaged = count
@@ -315,6 +357,11 @@ pub spec fn Cutter.fits_history(self) -> Bool {
   dropped = to - @kept.size()
   if samples.size != to or dropped < 0 or @patience != @settings.deadline() { return false }
   if not identical(@kept.first, samples[dropped..]) { return false }
+  if @settings.center is :fixed(level) {
+    if not (-1e100 <= level <= 1e100 and @trigger.band.center == level) { return false }
+    if @cycles_averaged == 0 { return false }
+    if not (@misses_no_rise(level) and @misses_no_return(level)) { return false }
+  }
 
   if @trigger.stage is :awaiting_rise(climbed) {
     if climbed >= to or not (samples[to - climbed - 1] <= @trigger.band.center) { return false }
@@ -328,6 +375,42 @@ pub spec fn Cutter.fits_history(self) -> Bool {
     :gap(:stopped) =>
       from + @patience < to - @trigger.climbed() and @history.is_readable(from, from + @patience)
     :gap(:unreadable) => not @history.is_readable(from, to - @trigger.climbed())
+  }
+}
+
+// Until the signal is lost, the open span has no rise, and after a trough the trigger awaits one.
+spec fn Cutter.misses_no_rise(self, level: F64) -> Bool {
+  opaque
+
+  (from, to) = (@start.sample, @sample_count)
+  match @span {
+    :gap(:unreadable) => true
+    :gap(:stopped) => not @history.has_rise(from, from + @patience, level, @settings)
+    :gap(:partial) | :cycle(_) => not @history.has_rise(from, to, level, @settings)
+      and @trigger.since_crest <= to - from
+      and match @trigger.stage {
+        :awaiting_crest => to - from >= @patience
+        :awaiting_trough => not @history.has_trough(from, to, level, @settings)
+        :awaiting_rise(_) => true
+      }
+  }
+}
+
+// A lost signal has made no whole swing, and the trigger is following any that it has begun.
+spec fn Cutter.misses_no_return(self, level: F64) -> Bool {
+  opaque
+
+  if not @is_lost() { return true }
+  from = @start.sample + if @span is :gap(:stopped) { @patience } else { 0 }
+  to = @sample_count
+  not @history.has_swing(from, to, level, @settings) and every at in from..to {
+    if @history.is_recent_crest(at, to, level, @settings) {
+      @trigger.since_crest < to - at and match @trigger.stage {
+        :awaiting_crest => false
+        :awaiting_trough => not @history.has_trough(at, to, level, @settings)
+        :awaiting_rise(_) => true
+      }
+    }
   }
 }
 
@@ -356,6 +439,37 @@ pub proof fn follows_join(
   require later.history.extends(middle.history)
 
   claim later.follows(earlier, first + rest)
+}
+
+proof fn follows_on(before: Cutter, after: Cutter, reported: [Event], next: Event?) {
+  require identical(after.settings, before.settings), after.patience == before.patience
+  require after.history.extends(before.history), advances(next, before.start, after.start)
+  require if next is some(event) {
+    is_genuine(event, after.settings.dead_band, after.patience)
+      and after.history.confirms(event, after.settings)
+  }
+
+  require (next is some(:lost(_))) == (after.is_lost() and not before.is_lost())
+  require (next is some(:gap(gap)) and gap.reason != :partial)
+    == (before.is_lost() and not after.is_lost())
+
+  claim every earlier: Cutter {
+    if before.follows(earlier, reported) {
+      if next is some(event) {
+        after.follows(earlier, reported + [event])
+      } else {
+        after.follows(earlier, reported)
+      }
+    }
+  }
+
+  added: [Event] = if next is some(event) { [event] } else { [] }
+  prove after.follows(before, added)
+  prove every earlier: Cutter {
+    if before.follows(earlier, reported) { after.follows(earlier, reported + added) }
+  } by {
+    follows_join(earlier, before, after, reported, added)
+  }
 }
 
 // A cycle leaves the dead band on both sides, so it's no ripple. Any stretch that outlasts the

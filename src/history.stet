@@ -25,7 +25,7 @@ pub spec fn History.confirms(self, event: Event, settings: Settings) -> Bool {
 
   match event {
     :cycle(cycle) => @confirms_cycle(cycle, settings)
-    :gap(gap) => @confirms_gap(gap, settings)
+    :gap(gap) => @confirms_gap(gap, settings) and not @hides_crossing(gap, settings)
     :lost(_) => true
   }
 }
@@ -38,6 +38,11 @@ spec fn History.confirms_cycle(self, cycle: Cycle, settings: Settings) -> Bool {
     and @has_extremes(from, to, cycle.low, cycle.high)
     and @samples[to - 1] <= cycle.center < @samples[to]
     and cycle.is_weak == (cycle.high - cycle.low < settings.weak_below)
+    and if settings.center is :fixed(level) {
+      cycle.center == level and not @has_rise(from, to, level, settings)
+    } else {
+      true
+    }
 }
 
 // A gap's reason is true.
@@ -49,6 +54,57 @@ spec fn History.confirms_gap(self, gap: Gap, settings: Settings) -> Bool {
     :stopped => from + settings.deadline() < to and @is_readable(from, from + settings.deadline())
     :unreadable => not @is_readable(from, to)
   }
+}
+
+// Any rise before the deadline has to end a gap. Once the signal is lost, a whole swing has to.
+spec fn History.hides_crossing(self, gap: Gap, settings: Settings) -> Bool {
+  :fixed(level) = settings.center else return false
+  (from, to) = (gap.start.sample, gap.end.sample)
+  deadline = from + settings.deadline()
+  match gap.reason {
+    :partial => @has_rise(from, to, level, settings)
+    :stopped =>
+      @has_rise(from, deadline, level, settings) or @has_swing(deadline, to, level, settings)
+    :unreadable => @has_swing(from, to, level, settings)
+  }
+}
+
+// A sample below the dead band is followed by one above it.
+pub spec fn History.has_rise(self, from: Int, to: Int, center: F64, settings: Settings) -> Bool {
+  0 <= from and to <= @samples.size and any crest in from..to {
+    @samples[crest] > center + settings.dead_band and @has_trough(from, crest, center, settings)
+  }
+}
+
+pub spec fn History.has_trough(self, from: Int, to: Int, center: F64, settings: Settings) -> Bool {
+  0 <= from
+    and to <= @samples.size
+    and any at in from..to { @samples[at] < center - settings.dead_band }
+}
+
+// Readable samples go from a crest, through a trough, to another crest, within `lost_after`.
+pub spec fn History.has_swing(self, from: Int, to: Int, center: F64, settings: Settings) -> Bool {
+  0 <= from and to <= @samples.size and any last in from..to {
+    center + settings.dead_band < @samples[last]
+      and @is_readable(last, last + 1)
+      and any first in from..last {
+        @is_recent_crest(first, last, center, settings)
+          and @has_trough(first, last, center, settings)
+      }
+  }
+}
+
+// A swing that began at this sample could still end at the sample `now`.
+pub spec fn History.is_recent_crest(
+  self,
+  at: Int,
+  now: Int,
+  center: F64,
+  settings: Settings,
+) -> Bool {
+  at < now <= at + settings.deadline()
+    and @is_readable(at, now)
+    and @samples[at] > center + settings.dead_band
 }
 
 pub spec fn History.has_extremes(self, from: Int, to: Int, low: F64, high: F64) -> Bool {

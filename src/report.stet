@@ -7,21 +7,7 @@ import ./totals { Totals }
 pub data Report { cycles: List<Cycle>, gaps: List<Gap>, totals: Totals }
 
 pub fn gather(reported: [Event]) -> Report {
-  claim result.has_true_totals()
-  claim result.totals.losses == reported.count(event => event is :lost(_))
-  claim result.lost_gap_count()
-    == reported.count(event => event is :gap(gap) and gap.reason != :partial)
-  claim every end: Boundary {
-    if tiles(reported, origin, end) { result.reaches(end) }
-  }
-
-  claim every cycle in result.cycles {
-    any event in reported { identical(event, :cycle(cycle)) }
-  }
-
-  claim every gap in result.gaps {
-    any event in reported { identical(event, :gap(gap)) }
-  }
+  claim result.gathers(reported)
 
   var report = Report { cycles: [], gaps: [], totals: Totals() }
   for index, event in reported {
@@ -57,6 +43,24 @@ fn Report.add(edit self, event: Event) {
 }
 
 const origin = Boundary { sample: 0, time: 0.0 }
+
+// It holds just these events' cycles and gaps, and counts their losses.
+pub spec fn Report.gathers(self, reported: [Event]) -> Bool {
+  opaque
+
+  @has_true_totals()
+    and @totals.losses == reported.count(event => event is :lost(_))
+    and @lost_gap_count() == reported.count(event => event is :gap(gap) and gap.reason != :partial)
+    and (every end: Boundary {
+      if tiles(reported, origin, end) { @reaches(end) }
+    })
+    and (every cycle in @cycles {
+      any event in reported { identical(event, :cycle(cycle)) }
+    })
+    and (every gap in @gaps {
+      any event in reported { identical(event, :gap(gap)) }
+    })
+}
 
 // The counts are those of the lists.
 pub spec fn Report.has_true_totals(self) -> Bool {

@@ -35,7 +35,7 @@ pub fn release(edit held: Tape, edit cutter: Cutter, at_least: Size, edit report
       if (old cutter).follows(earlier, old reported) { cutter.follows(earlier, reported) }
     }
 
-    cutter.feed(held.first[index], held.second[index], edit reported)
+    cutter.push_into(held.first[index], held.second[index], edit reported)
   }
 
   held.keep_last(held.size() - count)
