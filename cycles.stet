@@ -4,6 +4,9 @@
 
 pub module
 
+// A monitor runs unattended, so every index and contract has to be proved.
+must only panic explicitly
+
 import ./src/cutter { Cutter, follows_join, is_genuine }
 import ./src/events
 import ./src/history

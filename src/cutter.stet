@@ -281,7 +281,7 @@ fn Cutter.track(edit self, cycle: Cycle, latest: F64) {
   }
 
   count = min((@cycles_averaged else 0) + 1, @settings.tracking_cycles)
-  @cycles_averaged = count
+  @cycles_averaged = Size.of(count) else panic("a stream has fewer than 2^56 cycles")
   target = @settings.center.level_of(cycle)
   @trigger.move_to(cycle.center + (target - cycle.center) / F64(count))
   _ = @trigger.step(latest)  // It may be a crest for the new band too.

@@ -1,6 +1,6 @@
 // Running totals of a meter's events, in constant memory.
 
-import ./events { Comparison, Cycle, Event }
+import ./events { Boundary, Comparison, Cycle, Event }
 
 // A meter keeps totals since its start. For any other stretch, add its events to a new `Totals`.
 pub type Totals {
@@ -52,7 +52,7 @@ pub fn Totals.add(edit self, event: Event) {
     :cycle(cycle) => @add_cycle(cycle)
     :gap(gap) => {
       @gaps += 1
-      @samples_in_gaps += gap.end.sample - gap.start.sample
+      add_samples(edit @samples_in_gaps, gap.start, gap.end)
     }
     :lost(_) => @losses += 1
   }
@@ -96,7 +96,7 @@ pub fn Totals.phase(self) -> Phase? {
 fn Totals.add_cycle(edit self, cycle: Cycle) {
   @cycles += 1
   if cycle.is_weak { @weak_cycles += 1 }
-  @samples_in_cycles += cycle.end.sample - cycle.start.sample
+  add_samples(edit @samples_in_cycles, cycle.start, cycle.end)
   @shortest = min(@shortest, cycle.period)
   @longest = max(@longest, cycle.period)
   if cycle.second is some(second) { @add_comparison(second, cycle.period) }
@@ -105,6 +105,11 @@ fn Totals.add_cycle(edit self, cycle: Cycle) {
   surprise = cycle.period - @mean_period
   @mean_period += surprise / F64(@cycles)
   @squared_deviations += surprise * (cycle.period - @mean_period)
+}
+
+fn add_samples(edit total: Size, start: Boundary, end: Boundary) {
+  total = Size.of(total + end.sample - start.sample)
+    else panic("events run forward, and have fewer than 2^56 samples")
 }
 
 fn Totals.add_comparison(edit self, second: Comparison, period: F64) {

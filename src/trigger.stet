@@ -54,7 +54,7 @@ pub fn Trigger.step(edit self, sample: F64) -> Size? {
   if sample > @band.top() {
     @since_crest = 0
     :awaiting_rise(count) = replace(edit @stage, :awaiting_trough) else return none
-    return count + 1
+    return one_more(count)
   }
 
   @since_crest += 1
@@ -62,11 +62,15 @@ pub fn Trigger.step(edit self, sample: F64) -> Size? {
     :awaiting_crest => {}
     :awaiting_trough => if sample < @band.bottom() { @stage = :awaiting_rise(0) }
     :awaiting_rise(count) => {
-      @stage = :awaiting_rise(if sample > @band.center { count + 1 } else { 0 })
+      @stage = :awaiting_rise(if sample > @band.center { one_more(count) } else { 0 })
     }
   }
 
   none
+}
+
+fn one_more(count: Size) -> Size {
+  Size.of(count + 1) else panic("a stream has fewer than 2^56 samples")
 }
 
 // Rounding can't put an edge of the band on the wrong side of its center.
