@@ -80,7 +80,7 @@ fn estimate_from(cutter: Cutter, samples: [F64], rough_center: F64) -> Estimate?
 fn guess(cutter: Cutter, samples: [F64], level: F64) -> Estimate? {
   proved require cutter.is_valid() and cutter.is_in_gap()
 
-  if samples.size <= cutter.patience { return none }
+  if cutter.is_lost() or samples.size <= cutter.patience { return none }
   var trial = cutter.fixed_at(level)
   for sample in samples {
     _ = trial.push(sample)
