@@ -106,6 +106,8 @@ pub fn Cutter.push(edit self, sample: F64, second: F64 = F64.nan()) -> Event? {
   claim (result is some(:gap(gap)) and gap.reason != :partial)
     == ((old self).is_lost() and not @is_lost())
 
+  // The state and the event are true of the samples. The rules of a fixed center come singly first,
+  // which keeps their proofs short.
   claim identical(@history, (old @history).with_samples([sample]))
     and @history.extends(old @history)
   claim if (old self).fits_history() and @settings.center is :fixed(level) {
@@ -319,6 +321,9 @@ pub spec fn Cutter.is_valid(self) -> Bool {
   if open < 0 or (@is_overdue() and not @is_lost()) { return false }
   if @settings.tracking_cycles < 1 or not (0.0 <= @settings.dead_band <= 1e100) { return false }
   if not identical(@trigger.band.reach, @settings.dead_band) { return false }
+
+  // Memory doesn't grow with the stream.
+  if @kept.size() > @patience + 1 { return false }
 
   // A center that isn't known can't be crossed.
   if not @has_center() and not @trigger.band.center.is_nan() { return false }

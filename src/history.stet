@@ -20,6 +20,7 @@ pub spec fn History.extends(self, earlier: History) -> Bool {
     and (every position in earlier.breaks { @breaks.has(position) })
 }
 
+// The samples bear this event out.
 pub spec fn History.confirms(self, event: Event, settings: Settings) -> Bool {
   opaque
 
@@ -31,6 +32,7 @@ pub spec fn History.confirms(self, event: Event, settings: Settings) -> Bool {
 }
 
 // A cycle's samples are readable, its extremes are theirs, and it ends at an upward crossing.
+// With a fixed center it has no other rise, so it isn't two cycles taken for one.
 spec fn History.confirms_cycle(self, cycle: Cycle, settings: Settings) -> Bool {
   (from, to) = (cycle.start.sample, cycle.end.sample)
   from < to < @samples.size

@@ -81,6 +81,7 @@ pub proof fn surrounds_center(band: Band, sample: F64) {
   claim if sample < band.bottom() { sample < band.center }
 }
 
+// Tracking may turn a fixed center of -0 into 0, which has the same band.
 pub proof fn equal_centers(band: Band, level: F64, sample: F64) {
   require band.center == level
 
