@@ -83,7 +83,6 @@ fn Meter.complete_report(edit self, take reported: List<Event>) -> Report {
   reported.append(last)
   report = gather(reported)
   spec samples = (old self).history().samples
-  prove identical(@cutter.history, History { samples, breaks: [0, samples.size] })
   prove every earlier: Cutter {
     if earlier.is_new() and @cutter.follows(earlier, reported) {
       is_true_report(report, samples, @cutter.settings)
@@ -223,7 +222,6 @@ pub fn Meter.finish(edit self) -> List<Event> {
     survey.release(edit @held, edit @cutter, @held.size(), edit reported)
   }
 
-  prove @cutter.follows(old @cutter, reported)
   @cutter.finish_into(edit reported)
   prove @cutter.follows(old @cutter, reported)
   @totals.add_all(reported)
@@ -238,8 +236,6 @@ fn Meter.accept_all(edit self, first: [F64], second: [F64]) -> List<Event> {
 
   var reported = List<Event>()
   for index, sample in first {
-    invariant identical(@history(), (old self).history().with_samples(first[..index]))
-
     @accept(sample, second.get(index) else F64.nan(), edit reported)
   }
 

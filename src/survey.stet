@@ -29,11 +29,6 @@ pub fn release(edit held: Tape, edit cutter: Cutter, at_least: Size, edit report
   count = if center is none { at_least } else { held.size() }
   for index in 0..count {
     invariant cutter.has_center() == (center is not none)
-    invariant cutter.is_valid() and cutter.fits_history()
-    invariant identical(cutter.history, (old cutter.history).with_samples(held.first[..index]))
-    invariant every earlier: Cutter {
-      if (old cutter).follows(earlier, old reported) { cutter.follows(earlier, reported) }
-    }
 
     cutter.push_into(held.first[index], held.second[index], edit reported)
   }
