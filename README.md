@@ -54,11 +54,29 @@ A cycle is reported once the next has risen out of the dead band. But at the sta
 
 ## What's proved
 
-These are proved of a `Meter`, for any samples and settings, on calls that return:
+These hold of `measure`, `measure_pair` and a `Meter`, for any samples, on calls that return. `lost_after` is counted in whole samples.
 
-- Each cycle or gap has at least one sample, and starts at exactly the sample and time where the one before it ended. After `finish`, they cover every sample that was pushed.
-- Every cycle's `low` is below the dead band around its `center`, and its `high` is above it, so a ripple is never reported as a cycle.
-- No cycle or partial gap has more samples than `lost_after` allows, so any longer stretch is a stopped or unreadable gap. A meter that's four times `lost_after` behind its input has announced a loss.
-- Its counts of cycles, weak cycles, gaps and losses match the events that it returned.
+With any center:
 
-The rest is only tested: that real cycles are all found, where the crossings fall, every measured value, tracking the center, the exact moment of a loss, the other totals, that the size of a batch changes nothing, and how `measure` gathers its report. The tests use waves with known answers, extreme values, and a slow model with a fixed center. Indexes and counts that aren't proved to be in range are checked at run time.
+- Just the invalid settings, and channels of unequal sizes, are refused.
+- Each cycle or gap has at least one sample, and starts at exactly the sample and time where the one before it ended. In a report, or after `finish`, every sample is in exactly one of them.
+- A cycle's samples are readable, `low` and `high` are their extremes, and `is_weak` follows from those. It ends between two samples that rise through its `center`.
+- A cycle has samples below and above the dead band around its `center`, so a ripple is never a cycle.
+- No cycle or partial gap has more samples than `lost_after`, so a longer silence is never a cycle.
+- A stopped gap outlasts `lost_after`, and an unreadable one has an unreadable sample. A partial gap has none, and borders on the start of the stream or a `finish`.
+- One loss is announced for each stopped or unreadable gap. A meter that's four times `lost_after` behind its input has announced one, and it never stores more samples than that between calls.
+- The counts of cycles, weak cycles, gaps, losses, and samples in cycles and in gaps match what was reported.
+- No index is out of range. Apart from running out of memory, a call can only panic if a count outgrows its 56 bits, or if you give `Totals.add` an event that ends before it starts.
+
+With a fixed center only:
+
+- No crossing is missed. There's no rise through the dead band within a cycle, a partial gap, or the first `lost_after` of a stopped gap. After a loss, any readable swing from crest to trough to crest that fits in `lost_after` ends the gap.
+- So a readable recording that has a rise in every stretch of `lost_after` is never called lost, and is all in cycles, except for at most `lost_after` at each end.
+
+[src/history.stet](src/history.stet), [src/report.stet](src/report.stet) and [proved.stet](proved.stet) state most of these.
+
+## What's only tested
+
+- **Finding and tracking a center.** No proof says that a tracked center, which is the default, lies within the wave. So with one, it's only tested that a healthy signal isn't called lost and has all its cycles found. The tests use generated waves of five shapes, and a slow model of the search, the tracking, the cuts and the losses.
+- **Times and measured values:** where between two samples a crossing falls, the time of a loss and of the last gap's end, `period`, `mean`, `rms`, `ac_rms`, `duty`, all that's said of the second channel, and `regularity()`, `phase()` and `mean_product()`. They're compared with slow models and with waves whose answers are known, and tried on extreme values.
+- **Batches.** That their sizes change nothing is tested for one channel and for two.

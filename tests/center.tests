@@ -96,3 +96,11 @@ test "the center is found after a long run of missing samples" {
   expect report.gaps.map(gap => gap.reason) == [:unreadable, :partial]
   expect report.cycles.size == 9
 }
+
+test "a spike that pulls the midrange out of the wave is a loss, from which the center recovers" {
+  var samples = record(0.5, time => sine(50.0 * time - 0.5))
+  samples[940] = 100.0
+  report = cycles.measure(samples, Settings { ..usual, center: :midrange })
+  expect report.gaps.map(gap => gap.reason) == [:partial, :stopped, :partial]
+  expect report.cycles.all(cycle => cycle.period.is_near(0.02, 1e-9))
+}
