@@ -99,3 +99,13 @@ test "missing samples in a silence don't let its end invent a period" {
   delay = if center is :fixed(_) { 0.032 } else { 2.0 * usual.lost_after }
   expect report.gaps.size == 3 and report.gaps[1].end.time < back + delay
 }
+
+test "a silence whose middle is missing doesn't let its end invent a period" {
+  center: Center = each(:mean, :fixed(5.0))
+  var samples =
+    record(1.0, time => if 0.205 < time < 0.616 { 0.0 } else { 5.0 + sine(50.0 * time - 0.5) })
+  for index in 840..2440 { samples[index] = F64.nan() }
+  report = cycles.measure(samples, Settings { ..usual, center })
+  for cycle in report.cycles { expect cycle.period.is_near(0.02, 1e-6) }
+  expect report.cycles.size == 9 + 18
+}
