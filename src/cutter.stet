@@ -122,6 +122,8 @@ pub fn Cutter.push(edit self, sample: F64, second: F64 = F64.nan()) -> Event? {
     @misses_no_return(level)
   }
 
+  claim if (old self).fits_history() and @settings.center is :fixed(level) { @times_silence(level) }
+
   claim if (old self).fits_history() { @fits_history() }
   claim if (old self).fits_history() and result is some(event) {
     @history.confirms(event, @settings)
@@ -366,6 +368,7 @@ pub spec fn Cutter.fits_history(self) -> Bool {
     if not (-1e100 <= level <= 1e100 and @trigger.band.center == level) { return false }
     if @cycles_averaged == 0 { return false }
     if not (@misses_no_rise(level) and @misses_no_return(level)) { return false }
+    if not @times_silence(level) { return false }
   }
 
   if @trigger.stage is :awaiting_rise(climbed) {
@@ -417,6 +420,13 @@ spec fn Cutter.misses_no_return(self, level: F64) -> Bool {
       }
     }
   }
+}
+
+// The trigger doesn't take a silence for shorter than it is.
+spec fn Cutter.times_silence(self, level: F64) -> Bool {
+  opaque
+
+  @history.was_alive(@sample_count - @trigger.since_crest, level, @settings)
 }
 
 // These events are a true account of what has happened since the cutter was `earlier`.

@@ -26,7 +26,9 @@ pub spec fn History.confirms(self, event: Event, settings: Settings) -> Bool {
 
   match event {
     :cycle(cycle) => @confirms_cycle(cycle, settings)
-    :gap(gap) => @confirms_gap(gap, settings) and not @hides_crossing(gap, settings)
+    :gap(gap) => @confirms_gap(gap, settings)
+      and not @hides_crossing(gap, settings)
+      and @may_end_gap(gap.end.sample, settings)
     :lost(_) => true
   }
 }
@@ -69,6 +71,22 @@ spec fn History.hides_crossing(self, gap: Gap, settings: Settings) -> Bool {
       @has_rise(from, deadline, level, settings) or @has_swing(deadline, to, level, settings)
     :unreadable => @has_swing(from, to, level, settings)
   }
+}
+
+// A gap ends at a break, or else a cycle starts there. With a fixed center, that has to be at an
+// upward crossing, and not at the jump out of an outage that lasted `lost_after`.
+spec fn History.may_end_gap(self, at: Int, settings: Settings) -> Bool {
+  :fixed(level) = settings.center else return true
+  if @breaks.has(at) { return true }
+  0 < at < @samples.size and @samples[at - 1] <= level < @samples[at] and any since in 0..at {
+    at - since < settings.deadline() and @was_alive(since, level, settings)
+  }
+}
+
+// The stream began at this position, or it follows a crest.
+pub spec fn History.was_alive(self, at: Int, center: F64, settings: Settings) -> Bool {
+  @breaks.has(at)
+    or (0 < at <= @samples.size and center + settings.dead_band < @samples[at - 1] <= 1e100)
 }
 
 // A sample below the dead band is followed by one above it.

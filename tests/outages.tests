@@ -1,0 +1,44 @@
+// An outage that lasts `lost_after` invents no period, whatever it's made of. What's expected here
+// comes from how each signal was made, and not from the rules for cutting it.
+
+import cycles { Center, Settings }
+import random
+
+import ./signals { sine }
+
+const period = 20
+const deadline = 30
+
+fn wave(size: Size, level: F64, phase: F64) -> List<F64> {
+  List.filled_by(size, index => level + sine(phase + F64(index) / F64(period)))
+}
+
+// One level, with runs of missing samples.
+fn outage(edit rng: random.Rng, level: F64) -> List<F64> {
+  size = rng.between(deadline, 4 * deadline)
+  longest_run = rng.between(1, 2 * deadline)
+  var samples = List<F64>()
+  while samples.size < size {
+    samples.grow_by(rng.between(1, longest_run), if rng.chance(0.4) { F64.nan() } else { level })
+  }
+
+  samples
+}
+
+test "every cycle around an outage has the wave's period" (seed: u64) {
+  var rng = random.stream(seed, each(0..16))
+  center: Center = each(:mean, :midrange, :fixed(0.0))
+  silence = each(-10.0, 0.0, 10.0)
+  level_after = if center is :fixed(_) { 0.0 } else { 20.0 * F64(rng.between(-1, 1)) }
+
+  // It stops on a crest, since a jump up from a trough can't be told from a crossing.
+  before = wave(each(0, 6 * period + rng.between(3, 8)), 0.0, 0.01)
+  after = wave(12 * period, level_after, rng.float())
+  samples = before + outage(edit rng, silence) + after
+
+  settings = Settings { sample_rate: 1.0, dead_band: 0.2, lost_after: F64(deadline), center }
+  report = cycles.measure(samples, settings)
+  for cycle in report.cycles { expect cycle.period.is_near(F64(period), 1e-6) }
+  expect report.totals.losses == 1
+  expect report.cycles.any(cycle => cycle.start.sample > samples.size - after.size)
+}
