@@ -17,7 +17,7 @@
 
 ## Other rules
 - If noise crosses the center several times in one rise, the last crossing is the boundary. A sample on the center isn't above it, and one on an edge of the dead band is inside it.
-- A rise counts only within `lost_after` of the last crest or the start of the stream. Unreadable samples neither count toward that time nor restart it. After a stop, the signal has to swing from crest to crest first, so the jump with which it comes back starts no cycle.
+- A rise counts only within `lost_after` of the last crest or the start of the stream. Unreadable samples count toward that time. After a stop, the signal has to swing from crest to crest first, so the jump with which it comes back starts no cycle.
 - A signal that stops by jumping from a trough to above the dead band has made a real crossing, which ends its last cycle.
 - `lost_after` is rounded to whole samples, and has to be at least two.
 - A NaN, an infinity or a sample beyond ±1e100 is unreadable. In the first channel it's a loss at once, and the open cycle becomes a gap. In the second, a cycle that has it or borders on it only loses its comparison.

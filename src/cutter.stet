@@ -62,7 +62,7 @@ pub fn Cutter.recenter(edit self, estimate: Estimate?) {
 
   @cycles_averaged = estimate?.cycle_count
   @trigger.move_to(estimate?.level else F64.nan())
-  if not @is_lost() { @forget() }
+  if @start.sample == @sample_count { @forget() }  // A stream may begin with a rise.
 }
 
 // A cutter that would carry on from here with a fixed center.
@@ -130,11 +130,11 @@ pub fn Cutter.push(edit self, sample: F64, second: F64 = F64.nan()) -> Event? {
   }
 
   @history = proof_only(@history.with_samples([sample]))
+  proof rise_may_end_gap(old self, @history)
   @sample_count += 1
   if not is_readable(sample) {
-    // No crossing spans this sample. It isn't a sign of life either, so a silence carries on.
     @kept.keep_last(0)
-    if not (@span is :gap(:stopped) and @trigger.stage is :awaiting_crest) { @trigger.restart() }
+    @trigger.skip()
     return @lose(:unreadable)
   }
 
@@ -282,6 +282,7 @@ fn Cutter.track(edit self, cycle: Cycle, latest: F64) {
       and -1e100 <= level <= 1e100
       and cycle.center == level {
     @trigger.band.center == level
+      and if latest > level + @trigger.band.reach { @trigger.since_crest == 0 }
   }
 
   count = min((@cycles_averaged else 0) + 1, @settings.tracking_cycles)
@@ -454,6 +455,24 @@ pub proof fn follows_join(
   require later.history.extends(middle.history)
 
   claim later.follows(earlier, first + rest)
+}
+
+// The rise that the trigger awaits is a true crossing, and doesn't come out of an outage.
+proof fn rise_may_end_gap(cutter: Cutter, later: History) {
+  spec now = cutter.sample_count
+
+  require cutter.is_valid(), later.extends(cutter.history)
+
+  claim if cutter.fits_history()
+      and cutter.trigger.stage is :awaiting_rise(climbed)
+      and now < later.samples.size
+      and later.samples[now] > cutter.trigger.band.center {
+    later.may_end_gap(now - climbed, cutter.settings)
+  }
+
+  if cutter.fits_history() and cutter.settings.center is :fixed(level) {
+    prove later.was_alive(now - cutter.trigger.since_crest, level, cutter.settings)
+  }
 }
 
 proof fn follows_on(before: Cutter, after: Cutter, reported: [Event], next: Event?) {

@@ -75,7 +75,9 @@ spec fn History.hides_crossing(self, gap: Gap, settings: Settings) -> Bool {
 
 // A gap ends at a break, or else a cycle starts there. With a fixed center, that has to be at an
 // upward crossing, and not at the jump out of an outage that lasted `lost_after`.
-spec fn History.may_end_gap(self, at: Int, settings: Settings) -> Bool {
+pub spec fn History.may_end_gap(self, at: Int, settings: Settings) -> Bool {
+  opaque
+
   :fixed(level) = settings.center else return true
   if @breaks.has(at) { return true }
   0 < at < @samples.size and @samples[at - 1] <= level < @samples[at] and any since in 0..at {
@@ -85,8 +87,8 @@ spec fn History.may_end_gap(self, at: Int, settings: Settings) -> Bool {
 
 // The stream began at this position, or it follows a crest.
 pub spec fn History.was_alive(self, at: Int, center: F64, settings: Settings) -> Bool {
-  @breaks.has(at)
-    or (0 < at <= @samples.size and center + settings.dead_band < @samples[at - 1] <= 1e100)
+  0 <= at <= @samples.size
+    and (@breaks.has(at) or (at > 0 and center + settings.dead_band < @samples[at - 1] <= 1e100))
 }
 
 // A sample below the dead band is followed by one above it.

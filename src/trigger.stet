@@ -33,8 +33,11 @@ pub fn Trigger.disarm(edit self) {
   if @since_crest > 0 { @stage = :awaiting_crest }
 }
 
-// The next crossing has to rise from a trough that's still to come.
-pub fn Trigger.restart(edit self) { @stage = :awaiting_trough }
+// Passes over an unreadable sample. No rise spans it, and it's no sign of life.
+pub fn Trigger.skip(edit self) {
+  @since_crest += 1
+  if @stage is :awaiting_rise(_) { @stage = :awaiting_trough }
+}
 
 // Moves the band. It then awaits a crest, or else raising the band past a climbing signal would
 // look like a trough.

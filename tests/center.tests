@@ -94,7 +94,9 @@ test "the center is found after a long run of missing samples" {
   samples = record(0.5, time => if time < 0.3 { F64.nan() } else { 7.0 + sine(50.0 * time - 0.5) })
   report = cycles.measure(samples, usual)
   expect report.gaps.map(gap => gap.reason) == [:unreadable, :partial]
-  expect report.cycles.size == 9
+
+  // It comes back on its way down, and the gap lasts until it has swung from crest to crest.
+  expect report.gaps[0].end.time.is_near(0.33, 1e-9) and report.cycles.size == 8
 }
 
 test "a spike that pulls the midrange out of the wave is a loss, from which the center recovers" {

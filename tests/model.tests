@@ -35,10 +35,10 @@ fn loss(samples: [F64], from: Int, to: Int, patience: Int) -> (Int, GapReason)? 
   none
 }
 
-// How many readable samples follow the last one that's above the band.
+// How many samples follow the last one that's above the band.
 fn silence(samples: [F64]) -> Int {
   crest = samples.find_last_where(value => value > 1.0) else -1
-  samples[crest + 1..].count(value => not value.is_nan())
+  samples.size - (crest + 1)
 }
 
 fn pieces(samples: [F64], patience: Int) -> List<Piece> {

@@ -42,3 +42,11 @@ test "every cycle around an outage has the wave's period" (seed: u64) {
   expect report.totals.losses == 1
   expect report.cycles.any(cycle => cycle.start.sample > samples.size - after.size)
 }
+
+test "a missing sample at the first deadline doesn't hide the silence before it" {
+  silence = List.filled(deadline, -10.0) + List.filled(20, F64.nan()) + [-10.0]
+  settings = Settings { sample_rate: 1.0, dead_band: 0.2, lost_after: F64(deadline) }
+  report = cycles.measure(silence + wave(6 * period, 0.0, 0.3), settings)
+  for cycle in report.cycles { expect cycle.period.is_near(F64(period), 1e-6) }
+  expect report.cycles.size == 5
+}

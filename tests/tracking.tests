@@ -24,7 +24,7 @@ data Model {
   watched_from: Int = 0,
   needs_crest: Bool = false,
 
-  // How many readable samples have followed the last crest.
+  // How many samples have followed the last crest.
   silence: Int = 0,
   marks: List<Mark> = [],
 
@@ -84,7 +84,7 @@ fn Model.cut(edit self, samples: [F64], to: Int) {
 fn Model.step(edit self, samples: [F64], at: Int, is_tracking: Bool) {
   if samples[at].is_nan() {
     @lose(at, :unreadable)
-    if @reason == :unreadable { @watch(at, false) }
+    @silence += 1
     return
   }
 
@@ -107,8 +107,8 @@ fn Model.step(edit self, samples: [F64], at: Int, is_tracking: Bool) {
 
 fn Model.recenter(edit self, at: Int, center: F64) {
   @center = center
-  @watch(at, @is_lost())
-  if not @is_lost() { @silence = 0 }
+  @watch(at, at > @from)
+  if at == @from { @silence = 0 }
 }
 
 // What would happen from here to the end of these samples, if the center stayed at this level.
