@@ -106,3 +106,11 @@ test "a spike that pulls the midrange out of the wave is a loss, from which the 
   expect report.gaps.map(gap => gap.reason) == [:partial, :stopped, :partial]
   expect report.cycles.all(cycle => cycle.period.is_near(0.02, 1e-9))
 }
+
+test "a power cut doesn't hide the cycles before it" {
+  samples = record(4.0, time => if time < 1.5 { 5.0 + sine(50.0 * time - 0.5) } else { 0.0 })
+  report = cycles.measure(samples, Settings { ..usual, lost_after: 1.0 })
+  expect report.cycles.size == 74
+  expect report.gaps.map(gap => gap.reason) == [:partial, :stopped]
+  expect report.cycles.all(cycle => cycle.center.is_near(5.0, 1e-9))
+}
