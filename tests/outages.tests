@@ -1,5 +1,5 @@
-// An outage that lasts `lost_after` invents no period, whatever it's made of. What's expected here
-// comes from how each signal was made, and not from the rules for cutting it.
+// An outage that lasts `lost_after` invents no period, and hides none of the cycles beside it.
+// What's expected here comes from how each signal was made, and not from the rules for cutting it.
 
 import cycles { Center, Settings }
 import random
@@ -49,4 +49,24 @@ test "a missing sample at the first deadline doesn't hide the silence before it"
   report = cycles.measure(silence + wave(6 * period, 0.0, 0.3), settings)
   for cycle in report.cycles { expect cycle.period.is_near(F64(period), 1e-6) }
   expect report.cycles.size == 5
+}
+
+test "a burst's cycles are all found, whatever silence is around it" (seed: u64) {
+  var rng = random.new(seed)
+  center: Center = each(:mean, :midrange, :fixed(0.0))
+  lost_after = each(deadline, rng.between(deadline, 10 * deadline))
+  silence = each(-1000.0, -3.0, 0.0, 3.0, 1000.0)
+  start = each(0, rng.between(lost_after, 5 * lost_after))
+  count = rng.between(1, each(3, 20))
+
+  // The burst begins on a crest, has this many whole cycles, and ends on a crest.
+  burst = wave((count + 1) * period + 1, 0.0, 0.26)
+  samples =
+    List.filled(start, silence) + burst + List.filled(rng.between(0, 5 * lost_after), silence)
+
+  settings = Settings { sample_rate: 1.0, dead_band: 0.2, lost_after: F64(lost_after), center }
+  report = cycles.measure(samples, settings)
+  expect report.cycles.map(cycle => cycle.start.sample)
+    == List.filled_by(count, index => start + 15 + index * period)
+  for cycle in report.cycles { expect cycle.center.is_near(0.0, 1e-6) }
 }
