@@ -23,7 +23,7 @@
 - A NaN, an infinity or a sample beyond ±1e100 is unreadable. In the first channel it's a loss at once, and the open cycle becomes a gap. In the second, a cycle that has it or borders on it only loses its comparison.
 - The gap that `finish` reports ends at the time when the next sample would have come.
 - A gap has at most one `:lost` event, and keeps the reason for its first loss. Two gaps can be adjacent, if a signal comes back for less than a cycle.
-- A tracked center is looked for in three times `lost_after` of samples, by cutting them at their mean, or if that gives no whole cycle, at their midrange. So a signal that comes back far from the level of its silence may lose its first few cycles.
+- A tracked center is looked for in three times `lost_after` of samples, by cutting them at their mean. If that gives no whole cycle, they're cut at their midrange, and then at the level that they rise through most often.
 - A spike counts toward a tracked center like any other sample. If it pulls the center out of the wave's reach, as it easily does with `:midrange`, the signal is lost until the center is found again.
 - If a stream ends after `lost_after` but before its first whole cycle, a tracked center is guessed to be its midrange. It isn't lost if it crossed that in time.
 - The center holds still within a cycle, and moves between cycles. So while it drifts, a cycle starts on the previous cycle's center, and ends on its own.

@@ -51,8 +51,10 @@ fn find_center(cutter: Cutter, samples: [F64]) -> Estimate? {
   if high - low <= 2.0 * cutter.settings.dead_band { return none }
 
   // The mean comes first, since a spike hardly moves it. Narrow pulses may only cross the midrange.
+  // A silence at another level can pull both of them out of the wave.
   estimate_from(cutter, samples, readable.sum() / F64(readable.size))
     else estimate_from(cutter, samples, (low + high) / 2.0)
+    else estimate_from_rises(cutter, samples)
     else guess(cutter, samples, (low + high) / 2.0)
 }
 
@@ -68,6 +70,52 @@ fn estimate_from(cutter: Cutter, samples: [F64], rough_center: F64) -> Estimate?
   }
 
   if cycle_count == 0 { none } else { Estimate { level: total / F64(cycle_count), cycle_count } }
+}
+
+fn estimate_from_rises(cutter: Cutter, samples: [F64]) -> Estimate? {
+  proved require cutter.is_valid() and cutter.is_in_gap()
+
+  level = try busiest_level(samples.filter(is_readable), cutter.settings.dead_band)
+  rough = try estimate_from(cutter, samples, level)
+
+  // That level may be at the wave's edge, or its cycles may have a spike. A center that cuts no
+  // cycle itself would waste the held samples.
+  estimate_from(cutter, samples, rough.level)
+}
+
+// The middle of the lowest range of levels whose dead bands the samples rise through most often.
+fn busiest_level(samples: [F64], dead_band: F64) -> F64? {
+  // Each rise clears the dead bands of a range of levels. These are those ranges' ends.
+  var ends = List<(F64, Bool)>()
+  for (trough, crest) in rises(samples, 2.0 * dead_band) {
+    ends.extend([(trough + dead_band, true), (crest - dead_band, false)])
+  }
+
+  ends.sort_by(end => end)
+  var open = 0, most = 0, level: F64? = none
+  for index in 1..ends.size {
+    (from, is_start) = ends[index - 1]
+    if is_start { open += 1 } else { open -= 1 }
+    if open > most { (most, level) = (open, (from + ends[index].0) / 2.0) }
+  }
+
+  level
+}
+
+// The trough and crest of each rise, ignoring any rise or fall that's no taller than `ripple`.
+fn rises(samples: [F64], ripple: F64) -> List<(F64, F64)> {
+  var found = List<(F64, F64)>(), trough = F64.infinity(), crest = -F64.infinity()
+  for sample in samples {
+    if sample < trough or crest - sample > ripple {
+      if crest - trough > ripple { found.push((trough, crest)) }
+      (trough, crest) = (sample, sample)
+    }
+
+    crest = max(crest, sample)
+  }
+
+  if crest - trough > ripple { found.push((trough, crest)) }
+  found
 }
 
 // A stream may end after its first deadline, but before its first whole cycle. It hasn't stopped if

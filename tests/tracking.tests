@@ -38,6 +38,32 @@ fn midrange(values: [F64]) -> F64 {
   ((values.min() else F64.nan()) + (values.max() else F64.nan())) / 2.0
 }
 
+fn rise_count(values: [F64], level: F64, dead_band: F64) -> Int {
+  outside = values.filter(value => (value - level).abs() > dead_band)
+  var count = 0
+  for at in 1..outside.size {
+    if outside[at - 1] < level < outside[at] { count += 1 }
+  }
+
+  count
+}
+
+// Tries a level between each two at which a value is on an edge of the dead band. Returns the
+// middle of the first run of those that have the most rises.
+fn busiest_level(values: [F64], dead_band: F64) -> F64? {
+  var edges = values.flat_map(value => [value - dead_band, value + dead_band]).sorted()
+  edges.dedup()
+  counts = List.filled_by(
+    max(edges.size - 1, 0),
+    at => rise_count(values, midrange(edges[at..at + 2]), dead_band),
+  )
+  most = try counts.max()
+  if most == 0 { return none }
+  first = try counts.find(most)
+  run = counts[first..].find_where(count => count < most) else counts.size - first
+  midrange(edges[first..first + run + 1])
+}
+
 fn Model.is_lost(self) -> Bool { @reason is some(:stopped | :unreadable) }
 
 fn Model.watch(edit self, from: Int, needs_crest: Bool) {
@@ -124,6 +150,12 @@ fn Model.search(self, samples: [F64], from: Int) -> (F64, Int)? {
   readable = samples[from..].filter(sample => not sample.is_nan())
   for level in [mean(readable), midrange(readable)] {
     levels = @trial(samples, from, level).levels
+    if not levels.is_empty() { return (mean(levels), levels.size) }
+  }
+
+  if busiest_level(readable, @settings.dead_band) is some(level) {
+    rough = mean(@trial(samples, from, level).levels)
+    levels = @trial(samples, from, rough).levels
     if not levels.is_empty() { return (mean(levels), levels.size) }
   }
 
