@@ -1,6 +1,11 @@
 # Notes
 
 ## Open questions
+- **Where does a wave that rests on its center cross it?** An inverter's or a dimmer's wave does. The boundary is the last crossing of the center, as for any wave, so noise or the least move of a tracked center shifts it along the rest. A steady 20 ms dimmer wave gets periods from 16 to 24 ms, and duties from 0.26 to 0.69. A fixed center above the rest avoids that. The alternative is to time a rise by the dead band's edges, which would be steady, but isn't the spec's crossing of the center.
+- **Should the cycle beside a jump be dropped?** A signal that stops by jumping from a trough to above the dead band ends its last cycle early. One that's switched on from below the band, within the first `lost_after` of a stream, starts its first cycle late. Both jumps count as crossings, so a 20 ms wave can get one period of 13 ms, although the spec wants none invented. The alternative is to hold each cycle until the next trough, and to start only after a crest. That reports cycles half a period later, and often drops a true first or last one.
+- **Should a spike be ignored?** It counts like any other sample, so one in a trough splits a cycle in two. If it pulls a tracked center out of the wave's reach, as it easily does with `:midrange`, the signal is lost for a few cycles, until the center is found again. The alternative is a setting for the largest believable sample.
+- **Should the default center suit narrow pulses?** If their mean is within the dead band of their base, `:mean` finds no cycles, and calls them lost. The alternative is to change to `:midrange` unasked, which would change what their duty is measured against.
+- **Should the search for a center be shorter than three times `lost_after`?** It finds one level for all of that time, so cycles at another level end up in a gap. That's a few cycles with the advised `lost_after`. With one of 10 s, a drifting 50 Hz wave had its first 170 in a partial gap, and no loss. The alternative is a separate setting for the longest period.
 - **What is the center?** The spec only says that it's tracked. It follows the cycles' means by default. A caller can choose the midpoint of their extremes, which suits narrow pulses, or a fixed level.
 - **What makes a cycle weak?** Here, a height under a threshold that the caller gives. It isn't relative to earlier cycles, so a long sag never comes to count as normal.
 - **When has a signal stopped?** When a cycle stays unfinished for longer than the caller's `lost_after`. A shorter pause can't be told from a slow cycle, and is measured as one.
@@ -18,13 +23,13 @@
 ## Other rules
 - If noise crosses the center several times in one rise, the last crossing is the boundary. A sample on the center isn't above it, and one on an edge of the dead band is inside it.
 - A rise counts only within `lost_after` of the last crest or the start of the stream. Unreadable samples count toward that time. After a stop, the signal has to swing from crest to crest first, so the jump with which it comes back starts no cycle.
-- A signal that stops by jumping from a trough to above the dead band has made a real crossing, which ends its last cycle.
 - `lost_after` is rounded to whole samples, and has to be at least two.
-- A NaN, an infinity or a sample beyond ±1e100 is unreadable. In the first channel it's a loss at once, and the open cycle becomes a gap. In the second, a cycle that has it or borders on it only loses its comparison.
+- A NaN, an infinity or a sample beyond ±1e100 is unreadable. In the first channel it's a loss at that sample, and the open cycle becomes a gap. In the second, a cycle that has it or borders on it only loses its comparison.
 - The gap that `finish` reports ends at the time when the next sample would have come.
 - A gap has at most one `:lost` event, and keeps the reason for its first loss. Two gaps can be adjacent, if a signal comes back for less than a cycle.
 - A tracked center is looked for in three times `lost_after` of samples, by cutting them at their mean. If that gives no whole cycle, they're cut at their midrange, and then at the level that they rise through most often.
-- A spike counts toward a tracked center like any other sample. If it pulls the center out of the wave's reach, as it easily does with `:midrange`, the signal is lost until the center is found again.
+- A new search for the center drops the swing that's under way. So a missing sample at a crossing can cost one cycle more than with a fixed center.
+- A center that was found from whole cycles is kept through `finish`. If the next samples are at another level, they're lost until it's found again.
 - If a stream ends after `lost_after` but before its first whole cycle, a tracked center is guessed to be its midrange. It isn't lost if it crossed that in time.
 - The center holds still within a cycle, and moves between cycles. So while it drifts, a cycle starts on the previous cycle's center, and ends on its own.
 - Extremes are actual samples, and aren't interpolated. Averages follow the trapezoid rule between the crossings.

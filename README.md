@@ -33,13 +33,18 @@ For a stream, make a `Meter(settings)`, give `push` or `push_pair` batches of an
 |-|-|
 | `sample_rate` | Samples per second. They must be evenly spaced, so pass a NaN for a missing one. |
 | `dead_band` | How far the signal must go below the center, and then above it, for a crossing to count. Make it larger than the noise. |
-| `lost_after` | The signal is lost if a cycle is unfinished after this many seconds. Use about 1.5 times the longest period, since a shorter pause is measured as a slow cycle. |
+| `lost_after` | The signal is lost if a cycle is unfinished after this many seconds. Use about 1.5 times the longest period, since a shorter pause is measured as a slow cycle, and a tracked center is first found from three times this. |
 | `weak_below` | A cycle is weak if its height is less. By default, none is. |
 | `center` | `:mean` (the default) and `:midrange` are tracked, and `:fixed(level)` isn't. Use `:midrange` for pulses. |
 | `tracking_cycles` | Roughly how many cycles a tracked center is averaged over. The default is 16. |
 | `second_dead_band` | The second channel's dead band. It defaults to the first's, so set it if their units differ. |
 
 A setting that's out of range fails with `InvalidSetting`.
+
+Two kinds of signal get wrong periods without warning:
+
+- **A wave that rests on its center,** as an inverter's or a dimmer's does, has no one moment of crossing, so its periods and duties jump about. Give it a `:fixed` center that's above the rest and its noise.
+- **A jump up through the dead band** looks like a crossing. If your signal can stop at a high level, drop the cycle just before a stopped gap. If it can be switched on within the first `lost_after`, drop the first cycle.
 
 ## What you get
 
@@ -50,7 +55,7 @@ Times are in seconds from the first sample.
 - **A gap** has `start`, `end` and a `reason`: `:partial` at either end of the samples, `:stopped`, or `:unreadable`.
 - **Totals,** which a meter has too, count `cycles`, `weak_cycles`, `gaps`, `losses`, `samples_in_cycles` and `samples_in_gaps`. They also give `regularity()`, `phase()` and `mean_product()`, each of which is none until there's something to average.
 
-A cycle is reported once the next has risen out of the dead band. But at the start, and after the signal stops, a meter holds up to three times `lost_after` of samples while it finds the center, so those first cycles come late. Its memory depends on `lost_after`, and not on the length of the stream. On one core, 100 million samples of a sine took about 2 seconds, or 4 with two channels.
+A cycle is reported once the next has risen out of the dead band. But at the start, and after the signal stops, a meter holds up to three times `lost_after` of samples while it finds the center, so those first cycles come late, and so does a loss among them. Its memory depends on `lost_after`, and not on the length of the stream. On one core, 100 million samples of a sine took about 2 seconds, or 4 with two channels.
 
 ## What's proved
 
@@ -70,13 +75,14 @@ With any center:
 
 With a fixed center only:
 
-- No crossing is missed. There's no rise through the dead band within a cycle, a partial gap, or the first `lost_after` of a stopped gap. After a loss, any readable swing from crest to trough to crest that fits in `lost_after` ends the gap.
-- So a readable recording that has a rise in every stretch of `lost_after` is never called lost, and is all in cycles, except for at most `lost_after` at each end.
+- Crossings aren't missed. There's no rise through the dead band within a cycle, a partial gap, or the first `lost_after` of a stopped gap. After a loss, any readable swing from crest to trough to crest that fits in `lost_after` ends the gap.
+- A gap ends with the samples, or at an upward crossing. That crossing comes within `lost_after` of a crest, the start of the stream or a `finish`, so the jump out of a longer outage ends no gap.
+- A readable recording that has a rise in every stretch of `lost_after` is never called lost, and is all in cycles, except for at most `lost_after` at each end.
 
 [src/history.stet](src/history.stet), [src/report.stet](src/report.stet) and [proved.stet](proved.stet) state most of these.
 
 ## What's only tested
 
-- **Finding and tracking a center.** No proof says that a tracked center, which is the default, lies within the wave. So with one, it's only tested that a healthy signal isn't called lost and has all its cycles found. The tests use generated waves of five shapes, and a slow model of the search, the tracking, the cuts and the losses.
+- **Finding and tracking a center.** No proof says that a tracked center, which is the default, lies within the wave. So with one, it's only tested that a healthy signal isn't called lost and has all its cycles found, and that a gap ends at a real crossing. The tests use generated waves of five shapes, bursts and outages at any level, and a slow model of the search, the tracking, the cuts and the losses.
 - **Times and measured values:** where between two samples a crossing falls, the time of a loss and of the last gap's end, `period`, `mean`, `rms`, `ac_rms`, `duty`, all that's said of the second channel, and `regularity()`, `phase()` and `mean_product()`. They're compared with slow models and with waves whose answers are known, and tried on extreme values.
 - **Batches.** That their sizes change nothing is tested for one channel and for two.

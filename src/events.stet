@@ -76,8 +76,8 @@ pub type GapReason = partial | stopped | unreadable
 // The samples `start.sample..end.sample`, which belong to no cycle.
 pub data Gap { start: Boundary, end: Boundary, reason: GapReason }
 
-// `lost` has the time at which a loss was noticed. It comes at once, and the gap that covers the
-// loss follows when its end is known.
+// `lost` has the time at which a loss was noticed. It comes at once, unless samples are being held
+// to find the center. The gap that covers the loss follows when its end is known.
 pub type Event = cycle(Cycle) | gap(Gap) | lost(F64)
 
 // The cycles and gaps lead from one boundary to the other. Each has at least one sample, and starts

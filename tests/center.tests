@@ -1,6 +1,7 @@
 // Finding the center, and following it.
 
-import cycles { Settings }
+import cycles { Meter, Settings }
+import random
 
 import ./signals { record, sine, usual }
 
@@ -113,4 +114,27 @@ test "a power cut doesn't hide the cycles before it" {
   expect report.cycles.size == 74
   expect report.gaps.map(gap => gap.reason) == [:partial, :stopped]
   expect report.cycles.all(cycle => cycle.center.is_near(5.0, 1e-9))
+}
+
+test "a fixed center above a wave's rest gives a steady period and its true duty" (seed: u64) {
+  var rng = random.new(seed)
+
+  // An inverter's stepped wave, which rests at 0 for half of the time.
+  samples = record(0.2, time => {
+    turns = 50.0 * time + 0.006
+    pulse(turns - 0.125, 0.25) - pulse(turns - 0.625, 0.25) + 0.05 * (rng.float() - 0.5)
+  })
+
+  report = cycles.measure(samples, Settings { ..usual, center: :fixed(0.1) })
+  expect report.cycles.size == 8
+  for cycle in report.cycles {
+    expect cycle.period.is_near(0.02, 2e-5) and cycle.duty.is_near(0.26, 0.002)
+  }
+}
+
+test "a loss isn't announced until the search for a center is over" {
+  var meter = Meter(usual), samples = record(0.105, time => sine(50.0 * time - 0.5))
+  samples[10] = F64.nan()
+  expect meter.push(samples[..419]).is_empty() and not meter.is_lost()
+  expect meter.push(samples[419..]) is [:lost(time), ..] and time == 0.0025
 }
