@@ -46,7 +46,7 @@ test "a signal that's switched on late, at another level, gets no false first cy
   samples = record(0.6, time => if time < switched_on { 0.0 } else { 9.0 + sine(50.0 * time) })
   report = cycles.measure(samples, usual)
   expect report.gaps.map(gap => gap.reason) == [:stopped, :partial]
-  expect report.cycles[0].start.time < switched_on + 2.0 * usual.lost_after
+  expect report.cycles[0].start.time < switched_on + 0.032
   expect report.cycles.all(cycle => cycle.period.is_near(0.02, 1e-9))
 }
 

@@ -94,10 +94,7 @@ test "missing samples in a silence don't let its end invent a period" {
   for index in 450..1000 by spacing { samples[index] = F64.nan() }
   report = cycles.measure(samples, Settings { ..usual, center })
   for cycle in report.cycles { expect cycle.period.is_near(0.02, 1e-6) }
-
-  // A tracked center isn't found until the silence, which is far from it, has nearly passed.
-  delay = if center is :fixed(_) { 0.032 } else { 2.0 * usual.lost_after }
-  expect report.gaps.size == 3 and report.gaps[1].end.time < back + delay
+  expect report.gaps.size == 3 and report.gaps[1].end.time < back + 0.032
 }
 
 test "a silence whose middle is missing doesn't let its end invent a period" {
