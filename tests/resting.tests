@@ -55,3 +55,33 @@ test "a dip into the band doesn't change the duty" {
   expect boundaries(report) == [(1, 0.5), (6, 5.5), (11, 10.5)]
   expect duties(report) == [0.6, 0.6]
 }
+
+// What's expected here comes from how the wave was made, and not from the rules for cutting it.
+test "whatever a steady wave does while it rests, it's cut in the middle of each rest" (seed: u64) {
+  var rng = random.stream(seed, each(0..4))
+  offset = F64(rng.between(-1000, 1000))
+  center: Center = each(:mean, :midrange, :fixed(offset))
+  noise = each(0.0, 1e-9, 15.0)
+  (lobe, before_fall, before_rise) = (rng.between(4, 20), rng.between(2, 30), rng.between(2, 30))
+  period = 2 * lobe + before_fall + before_rise
+
+  var samples = List<F64>()
+  for _ in 0..12 {
+    for (peak, rest) in [(-300.0, before_rise), (300.0, before_fall)] {
+      samples.grow_by(lobe, offset + peak)
+      samples.push(offset)
+      for _ in 2..rest { samples.push(offset + noise * (2.0 * rng.float() - 1.0)) }
+      samples.push(offset)
+    }
+  }
+
+  settings = Settings { sample_rate: 1.0, dead_band: 20.0, lost_after: 1.5 * F64(period), center }
+  report = cycles.measure(samples, settings)
+  expect (report.totals.cycles, report.totals.losses) == (11, 0)
+  for index, cycle in report.cycles {
+    expect cycle.start.time.is_near(F64(index * period + lobe) + F64(before_rise - 1) / 2.0, 0.02)
+    expect cycle.period.is_near(F64(period), 0.02)
+    expect cycle.duty.is_near(0.5, 0.003)
+    expect cycle.ac_rms.is_near(300.0 * (2.0 * F64(lobe) / F64(period)).sqrt(), 1.5)
+  }
+}
