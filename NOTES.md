@@ -1,7 +1,6 @@
 # Notes
 
 ## Open questions
-- **Where does a wave that rests on its center cross it?** An inverter's or a dimmer's wave does. The boundary is the last crossing of the center, as for any wave, so noise or the least move of a tracked center shifts it along the rest. A steady 20 ms dimmer wave gets periods from 16 to 24 ms, and duties from 0.26 to 0.69. A fixed center above the rest avoids that. The alternative is to time a rise by the dead band's edges, which would be steady, but isn't the spec's crossing of the center.
 - **Should the cycle beside a jump be dropped?** A signal that stops by jumping from a trough to above the dead band ends its last cycle early. One that's switched on from below the band, within the first `lost_after` of a stream, starts its first cycle late. Both jumps count as crossings, so a 20 ms wave can get one period of 13 ms, although the spec wants none invented. The alternative is to hold each cycle until the next trough, and to start only after a crest. That reports cycles half a period later, and often drops a true first or last one.
 - **Should a spike be ignored?** It counts like any other sample, so one in a trough splits a cycle in two. If it pulls a tracked center out of the wave's reach, as it easily does with `:midrange`, the signal is lost for a few cycles, until the center is found again. The alternative is a setting for the largest believable sample.
 - **Should the default center suit narrow pulses?** If their mean is within the dead band of their base, `:mean` finds no cycles, and calls them lost. The alternative is to change to `:midrange` unasked, which would change what their duty is measured against.
@@ -19,9 +18,10 @@
 5. A cycle's measurements are those of the wave between its own two crossings.
 6. The totals count exactly what was reported.
 7. How the samples are split into batches never changes an answer.
+8. A rise that pauses or turns back inside the dead band is timed by the band's edges alone.
 
 ## Other rules
-- If noise crosses the center several times in one rise, the last crossing is the boundary. A sample on the center isn't above it, and one on an edge of the dead band is inside it.
+- A sample on an edge of the dead band is inside it.
 - A rise counts only within `lost_after` of the last crest or the start of the stream. Unreadable samples count toward that time. After a stop, the signal has to swing from crest to crest first, so the jump with which it comes back starts no cycle.
 - `lost_after` is rounded to whole samples, and has to be at least two.
 - A NaN, an infinity or a sample beyond ±1e100 is unreadable. In the first channel it's a loss at that sample, and the open cycle becomes a gap. In the second, a cycle that has it or borders on it only loses its comparison.

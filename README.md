@@ -41,16 +41,17 @@ For a stream, make a `Meter(settings)`, give `push` or `push_pair` batches of an
 
 A setting that's out of range fails with `InvalidSetting`.
 
-Two kinds of signal get wrong periods without warning:
+One kind of signal gets wrong periods without warning:
 
-- **A wave that rests on its center,** as an inverter's or a dimmer's does, has no one moment of crossing, so its periods and duties jump about. Give it a `:fixed` center that's above the rest and its noise.
 - **A jump up through the dead band** looks like a crossing. If your signal can stop at a high level, drop the cycle just before a stopped gap. If it can be switched on within the first `lost_after`, drop the first cycle.
 
 ## What you get
 
 Times are in seconds from the first sample.
 
-- **A cycle** has `start` and `end` (each a `sample` number and an interpolated `time`), `period`, `frequency()`, `center`, `low`, `high`, `height()`, `mean`, `rms` (from zero), `ac_rms` (from its mean), `duty`, `time_above()` and `is_weak`.
+A rise runs from the last sample below the dead band to the first one above it, and a fall is its mirror image. If each of its steps goes strictly its own way, it crosses where it meets the center. If it pauses or turns back, as a dimmer's or an inverter's wave does, it crosses halfway between entering the band and leaving it. A cycle runs from one rise's crossing to the next, and its `duty` is the share of that before its fall's.
+
+- **A cycle** has `start` and `end` (each an interpolated `time`, and the first `sample` that's strictly later), `period`, `frequency()`, `center`, `low`, `high`, `height()`, `mean`, `rms` (from zero), `ac_rms` (from its mean), `duty`, `time_above()` and `is_weak`.
 - **With two channels,** `cycle.second` has the second's `rms`, their `mean_product`, and the `lead`, as a `time` and in `degrees`. A lead is between the channels' fundamentals, and is positive if the first is ahead.
 - **A gap** has `start`, `end` and a `reason`: `:partial` at either end of the samples, `:stopped`, or `:unreadable`.
 - **Totals,** which a meter has too, count `cycles`, `weak_cycles`, `gaps`, `losses`, `samples_in_cycles` and `samples_in_gaps`. They also give `regularity()`, `phase()` and `mean_product()`, each of which is none until there's something to average.

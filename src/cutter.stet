@@ -1,11 +1,12 @@
 // Cuts a stream of samples into cycles and gaps, one sample at a time.
 
 import ./comparison { compare }
+import ./crossing { crossing }
 import ./events { Boundary, Cycle, Event, Gap, GapReason, tiles }
 import ./history { History }
 import ./settings { InvalidSetting, Patience, Settings, is_readable }
 import ./tape { Tape }
-import ./trace { Trace, crossing_fraction }
+import ./trace { Trace }
 import ./trigger { Band, Trigger, equal_centers, surrounds_center }
 
 // What the samples since the last boundary amount to so far. A cycle has the fraction of an
@@ -28,7 +29,7 @@ pub type Cutter {
   pub readonly start: Boundary = Boundary { sample: 0, time: 0.0 },
   pub readonly sample_count: Size = 0,
 
-  // The latest samples, from the one before the earliest crossing that may still start a cycle.
+  // The latest samples, from the one before the open cycle, or from the first of a rise in a gap.
   kept: Tape = Tape(),
   pub readonly history: ProofOnly<History> = proof_only(History { samples: [], breaks: [0] }),
 }
@@ -226,7 +227,7 @@ pub fn Cutter.finish_into(edit self, edit reported: List<Event>) {
 
 fn Cutter.is_overdue(self) -> Bool { @sample_count - @start.sample > @patience }
 
-// Ends the open span at the crossing that came `climbed` samples ago, and starts a cycle there.
+// Ends the open span where the rise of the last `climbed` steps crosses, and starts a cycle there.
 fn Cutter.cut(edit self, climbed: Size) -> Event {
   require 0 < climbed < @kept.size(), climbed <= @sample_count
   require @span is :gap(_) or climbed + 3 <= @kept.size()
@@ -235,10 +236,10 @@ fn Cutter.cut(edit self, climbed: Size) -> Event {
     @history.has_extremes(old @start.sample, @start.sample, cycle.low, cycle.high)
   }
 
-  after = @kept.size() - climbed
-  fraction = crossing_fraction(@kept.first[after - 1], @kept.first[after], @trigger.band.center)
-  sample = @sample_count - climbed
-  end = Boundary { sample, time: @seconds(F64(sample - 1) + fraction) }
+  trough = @kept.size() - climbed - 1
+  rise = crossing(@kept.first[trough..], @trigger.band, :rise)
+  (after, fraction) = (trough + rise.next, rise.fraction)
+  end = @boundary(@sample_count - (@kept.size() - after), fraction)
   event: Event = match @span {
     :gap(reason) => :gap(Gap { start: @start, end, reason })
     :cycle(start) =>
@@ -247,30 +248,45 @@ fn Cutter.cut(edit self, climbed: Size) -> Event {
 
   @start = end
   @span = :cycle(fraction)
-  @kept.keep_last(climbed + 1)
+  @kept.keep_last(@kept.size() - after + 1)
   event
+}
+
+// The boundary that's this fraction of the way to a sample from the one before it.
+fn Cutter.boundary(self, sample: Size, fraction: F64) -> Boundary {
+  // A crossing that comes a hair before the sample mustn't be rounded up to its time.
+  latest = @seconds(F64(sample)).nextafter(0.0)
+  Boundary { sample, time: min(@seconds(F64(sample - 1) + fraction), latest) }
 }
 
 fn Cutter.measure(self, wave: Trace, end: Boundary) -> Cycle {
   require wave.samples.size <= @kept.size()
 
-  center = @trigger.band.center
   (low, high) = wave.extremes()
   mean = wave.mean()
   Cycle {
     start: @start,
     end,
     period: @seconds(wave.length()),
-    center,
+    center: @trigger.band.center,
     low,
     high,
     mean,
     rms: wave.rms_about(0.0),
     ac_rms: wave.rms_about(mean),
-    duty: wave.share_above(center),
+    duty: duty(wave, @trigger.band),
     is_weak: high - low < @settings.weak_below,
     second: compare(wave, @kept.second[..wave.samples.size], @settings),
   }
+}
+
+// The share of a cycle that comes before its fall.
+fn duty(wave: Trace, band: Band) -> F64 {
+  own = wave.samples[..wave.samples.size - 1]
+  crest = own.find_last_where(sample => sample > band.top()) else panic("a cycle has a crest")
+  steps = own[crest..].find_where(sample => sample < band.bottom()) else panic("and then a trough")
+  fall = crossing(own[crest..crest + steps + 1], band, :fall)
+  (F64(crest) + fall.time() - wave.start) / wave.length()
 }
 
 // Moves the center toward that of the cycle which the latest sample finished. It holds still within

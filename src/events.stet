@@ -5,7 +5,7 @@ pub data Boundary {
   // The number of the first sample that belongs to what starts here.
   sample: Size,
 
-  // At a crossing, this is interpolated between that sample and the one before it.
+  // At a crossing, this is before that sample's time, and no earlier than the previous sample's.
   time: F64,
 }
 
@@ -29,7 +29,7 @@ pub data Cycle {
   // The effective value measured from the cycle's mean, which leaves out any offset.
   ac_rms: F64,
 
-  // The share of the period that was spent above the center, from 0 to 1.
+  // The share of the period that came before the cycle's fall through the dead band, from 0 to 1.
   duty: F64,
 
   // Whether its height is less than the settings' `weak_below`.

@@ -80,32 +80,6 @@ pub fn Trace.fundamental(self) -> (F64, F64) {
   (2.0 * real.hypot(imaginary) / @length(), imaginary.atan2(real))
 }
 
-// The share of the time, from 0 to 1, for which the lines joining the samples are above a level.
-pub fn Trace.share_above(self, level: F64) -> F64 {
-  last = @samples.size - 2
-
-  // The whole is summed in the same way as the part, so that rounding can't make it the smaller.
-  var above = 0.0, whole = 0.0
-  for index in 0..=last {
-    from = if index == 0 { @start } else { 0.0 }
-    to = if index == last { @end } else { 1.0 }
-    above += time_above(@samples[index], @samples[index + 1], level, from, to)
-    whole += to - from
-  }
-
-  above / whole
-}
-
-// How much of from..to, within one interval, the line between two samples spends above a level.
-fn time_above(before: F64, after: F64, level: F64, from: F64, to: F64) -> F64 {
-  match (before > level, after > level) {
-    (true, true) => to - from
-    (false, false) => 0.0
-    (false, true) => max(to - max(from, crossing_fraction(before, after, level)), 0.0)
-    (true, false) => max(min(to, crossing_fraction(before, after, level)) - from, 0.0)
-  }
-}
-
 // The average over time of a quantity that has a value at each sample.
 fn Trace.average(self, value_at: fn(Int) -> F64) -> F64 {
   var total = 0.0

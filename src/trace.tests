@@ -13,9 +13,6 @@ test "a pulse is measured between its interpolated edges" {
   expect pulse.mean() == 0.6
   expect pulse.rms_about(0.0) == (21.0 / 5.0).sqrt()
   expect pulse.rms_about(1.0) == 2.0
-  expect pulse.share_above(0.0) == 0.5
-  expect pulse.share_above(2.0) == 0.3
-  expect pulse.share_above(-0.5) == 0.55
 }
 
 test "the extremes leave out the samples beyond the crossings" {
@@ -34,5 +31,4 @@ test "a sine's values don't depend on where its samples fall" {
   expect (sine.length() / period).is_near(1.0, tolerance)
   expect sine.mean().is_near(0.0, tolerance)
   expect sine.rms_about(0.0).is_near(0.5.sqrt(), tolerance)
-  expect sine.share_above(0.0).is_near(0.5, tolerance)
 }

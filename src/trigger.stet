@@ -1,7 +1,7 @@
 // Tells a wave's upward crossings of a level from those of a ripple.
 //
 // A crossing counts only if the signal comes from below the dead band and goes on to leave it at
-// the top. If it crosses the level several times on the way, the last crossing is the one.
+// the top. A rise runs from the last sample below the band to the first one above it.
 
 // The dead band, which includes its edges.
 pub data Band { center: F64, reach: F64 }
@@ -10,7 +10,7 @@ pub fn Band.top(self) -> F64 { @center + @reach }
 
 pub fn Band.bottom(self) -> F64 { @center - @reach }
 
-// While it awaits a rise, the trigger counts the latest run of samples above the center.
+// While it awaits a rise, the trigger counts the samples since the last one below the band.
 pub type Stage = awaiting_crest | awaiting_trough | awaiting_rise(Size)
 
 pub type Trigger {
@@ -23,7 +23,7 @@ pub type Trigger {
 
 pub fn Trigger.new(band: Band) -> Trigger { Trigger { band } }
 
-// How many samples have followed a crossing that isn't confirmed yet, or 0 if there's none.
+// How many samples have followed the first of a rise that's under way, or 0 if there's none.
 pub fn Trigger.climbed(self) -> Size {
   if @stage is :awaiting_rise(count) { count } else { 0 }
 }
@@ -46,7 +46,7 @@ pub fn Trigger.move_to(edit self, center: F64) {
   @stage = :awaiting_crest
 }
 
-// If this sample confirms a crossing, returns how many samples follow it, including this one.
+// If this sample completes a rise, returns how many steps that took.
 pub fn Trigger.step(edit self, sample: F64) -> Size? {
   claim identical(@band, old @band)
   claim (result is not none) == (old @stage is :awaiting_rise(_) and sample > @band.top())
@@ -65,7 +65,7 @@ pub fn Trigger.step(edit self, sample: F64) -> Size? {
     :awaiting_crest => {}
     :awaiting_trough => if sample < @band.bottom() { @stage = :awaiting_rise(0) }
     :awaiting_rise(count) => {
-      @stage = :awaiting_rise(if sample > @band.center { one_more(count) } else { 0 })
+      @stage = :awaiting_rise(if sample < @band.bottom() { 0 } else { one_more(count) })
     }
   }
 

@@ -1,26 +1,26 @@
-// The index of the first sample after each crossing, for a dead band from 9 to 11.
-fn crossings(samples: [F64]) -> List<Int> {
-  var trigger = Trigger(Band { center: 10.0, reach: 1.0 }), found = List<Int>()
+// The first and last samples of each rise, for a dead band from 9 to 11.
+fn rises(samples: [F64]) -> List<(Int, Int)> {
+  var trigger = Trigger(Band { center: 10.0, reach: 1.0 }), found = List<(Int, Int)>()
   for index, sample in samples {
-    if trigger.step(sample) is some(climbed) { found.push(index + 1 - climbed) }
+    if trigger.step(sample) is some(climbed) { found.push((index - climbed, index)) }
   }
 
   found
 }
 
-test "each rise through the whole band is a crossing" {
-  expect crossings([8.0, 12.0, 8.0, 12.0]) == [1, 3]
+test "each passage up through the whole band is a rise" {
+  expect rises([8.0, 12.0, 8.0, 12.0]) == [(0, 1), (2, 3)]
 }
 
-test "a crossing is where the center is passed, and not where the band is left" {
-  expect crossings([8.0, 9.5, 10.2, 10.8, 11.5]) == [2]
+test "a rise runs from the last sample below the band to the first one above it" {
+  expect rises([8.0, 10.5, 8.0, 9.0, 10.2, 11.0, 11.5, 12.0]) == [(2, 6)]
 }
 
-test "of several crossings in one rise, the last one counts" {
-  expect crossings([8.0, 10.5, 9.5, 10.5, 10.0, 10.5, 12.0]) == [5]
+test "several crossings of the center are one rise" {
+  expect rises([8.0, 10.5, 9.5, 10.5, 10.0, 10.5, 12.0]) == [(0, 6)]
 }
 
 test "touching an edge of the band isn't leaving it" {
-  expect crossings([9.0, 12.0, 9.0, 12.0]) == []
-  expect crossings([8.0, 11.0, 8.0, 11.0]) == []
+  expect rises([9.0, 12.0, 9.0, 12.0]) == []
+  expect rises([8.0, 11.0, 8.0, 11.0]) == []
 }

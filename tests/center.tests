@@ -116,8 +116,11 @@ test "a power cut doesn't hide the cycles before it" {
   expect report.cycles.all(cycle => cycle.center.is_near(5.0, 1e-9))
 }
 
-test "a fixed center above a wave's rest gives a steady period and its true duty" (seed: u64) {
+test "a wave's rest counts toward its duty only if it's inside the dead band" (seed: u64) {
   var rng = random.new(seed)
+
+  // With the higher center, the rest at the start is a trough, so there's one more cycle.
+  (level, duty, count) = each((0.1, 0.4975, 8), (0.5, 0.25, 9))
 
   // An inverter's stepped wave, which rests at 0 for half of the time.
   samples = record(0.2, time => {
@@ -125,10 +128,10 @@ test "a fixed center above a wave's rest gives a steady period and its true duty
     pulse(turns - 0.125, 0.25) - pulse(turns - 0.625, 0.25) + 0.05 * (rng.float() - 0.5)
   })
 
-  report = cycles.measure(samples, Settings { ..usual, center: :fixed(0.1) })
-  expect report.cycles.size == 8
+  report = cycles.measure(samples, Settings { ..usual, center: :fixed(level) })
+  expect report.cycles.size == count
   for cycle in report.cycles {
-    expect cycle.period.is_near(0.02, 2e-5) and cycle.duty.is_near(0.26, 0.002)
+    expect cycle.period.is_near(0.02, 2e-5) and cycle.duty.is_near(duty, 0.002)
   }
 }
 

@@ -5,21 +5,57 @@ import cycles { Boundary, GapReason, Settings }
 
 import ./signals { rough_signal }
 
-// A rise passes the center just before the sample `crossed`, and leaves the band at `confirmed`.
-// Its swing began at `crest`, the last sample before it that was above the band.
-data Rise { crest: Int, crossed: Int, confirmed: Int }
+// A rise crosses at `time`, and leaves the band at the sample `confirmed`. Its swing began at
+// `crest`, the last sample before it that was above the band.
+data Rise { crest: Int, time: F64, confirmed: Int }
 
 // A cycle if it has no reason, and otherwise a gap.
 data Piece { from: Int, to: Int, reason: GapReason? }
+
+// When the line from this sample to the next meets a level.
+fn meeting(samples: [F64], at: Int, level: F64) -> F64 {
+  F64(at) + (level - samples[at]) / (samples[at + 1] - samples[at])
+}
+
+// When the rise from the sample `first` to the sample `last` crosses.
+pub fn rise_time(samples: [F64], first: Int, last: Int, center: F64, dead_band: F64) -> F64 {
+  rise = samples[first..last + 1]
+  if rise.is_sorted() and rise.all(value => rise.count(other => other == value) == 1) {
+    return meeting(samples, first + rise.count(value => value <= center) - 1, center)
+  }
+
+  enters = meeting(samples, first, center - dead_band)
+  leaves = meeting(samples, last - 1, center + dead_band)
+  (enters + leaves) / 2.0
+}
+
+// When the first fall from this sample on crosses. Upside down, it's a rise.
+pub fn fall_time(samples: [F64], from: Int, center: F64, dead_band: F64) -> F64 {
+  var crest: Int? = none
+  for at in from..samples.size {
+    if samples[at] > center + dead_band { crest = at }
+    if samples[at] < center - dead_band and crest is some(first) {
+      return rise_time(samples.map(value => -value), first, at, -center, dead_band)
+    }
+  }
+
+  panic("a cycle has a fall")
+}
+
+// The margin is for a time that's on a sample, but was rounded to just before it.
+pub fn first_sample_after(time: F64) -> Int {
+  (time + 1.0 + 1e-12).floor().to_int() else panic("a time is finite")
+}
 
 fn rises(samples: [F64]) -> List<Rise> {
   var found = List<Rise>()
   for confirmed, sample in samples {
     earlier = samples[..confirmed]
-    outside = earlier.last_where(value => not (value.abs() <= 1.0)) else continue
-    below = earlier.find_last_where(value => value <= 0.0) else continue
+    outside = earlier.find_last_where(value => not (value.abs() <= 1.0)) else continue
     crest = earlier.find_last_where(value => value > 1.0) else -1
-    if outside < -1.0 and sample > 1.0 { found.push(Rise { crest, crossed: below + 1, confirmed }) }
+    if samples[outside] < -1.0 and sample > 1.0 {
+      found.push(Rise { crest, time: rise_time(samples, outside, confirmed, 0.0, 1.0), confirmed })
+    }
   }
 
   found
@@ -51,8 +87,9 @@ fn pieces(samples: [F64], patience: Int) -> List<Piece> {
       reason = cause
     }
 
-    found.push(Piece { from, to: rise.crossed, reason })
-    from = rise.crossed
+    to = first_sample_after(rise.time)
+    found.push(Piece { from, to, reason })
+    from = to
   }
 
   last: GapReason = loss(samples, from, samples.size, patience)?.1 else :partial
@@ -61,11 +98,11 @@ fn pieces(samples: [F64], patience: Int) -> List<Piece> {
 }
 
 fn crossing_time(samples: [F64], after: Int) -> F64 {
-  F64(after) - samples[after] / (samples[after] - samples[after - 1])
+  rises(samples).first_where(rise => first_sample_after(rise.time) == after)?.time else F64.nan()
 }
 
 // Many evenly spaced points on the lines that join these values.
-pub fn resampled(values: [F64], start: F64, end: F64) -> List<F64> {
+fn resampled(values: [F64], start: F64, end: F64) -> List<F64> {
   List.filled_by(500, step => {
     time = start + (end - start) * (F64(step) + 0.5) / 500.0
     index = time.floor().to_int() else panic("a time is finite")
@@ -108,7 +145,7 @@ test "cuts, gaps and measurements agree with the model" (seed: u64, patience: Pa
     points = resampled(samples, start, end)
     expect cycle.mean.is_near(points.sum() / 500.0, 1e-3)
     expect cycle.rms.is_near((resampled(squares, start, end).sum() / 500.0).sqrt(), 1e-3)
-    above = F64(points.count(point => point > 0.0)) / 500.0
-    expect cycle.duty.is_near(above, F64(own.size) / 1000.0)
+    fall = fall_time(samples, cycle.start.sample, 0.0, 1.0)
+    expect cycle.duty.is_near((fall - start) / (end - start), 1e-9)
   }
 }

@@ -20,6 +20,8 @@ fn expect_sensible(report: Report, sample_rate: F64) {
     expect intervals > 0.999
     expect intervals.is_near((cycle.end.time - cycle.start.time) * sample_rate, 1e-9)
     expect (cycle.start.time * sample_rate).is_near(F64(cycle.start.sample) - 0.5, 0.5 + 1e-9)
+    expect F64(cycle.end.sample - 1) / sample_rate <= cycle.end.time
+    expect cycle.end.time < F64(cycle.end.sample) / sample_rate
     expect 0.0 <= cycle.duty <= 1.0
     expect [cycle.center, cycle.mean, cycle.rms, cycle.ac_rms].all(value => value.is_finite())
     if cycle.second?.lead is some(lead) { expect lead.degrees.abs() <= 180.0 }

@@ -13,8 +13,12 @@ pub const usual = Settings { sample_rate, dead_band: 0.2, lost_after: 0.035 }
 pub const mains = Settings { sample_rate, dead_band: 20.0, lost_after: 0.035 }
 
 // For samples that are written out. Each takes a second, and the dead band is from -2 to 2.
-pub const stepwise =
-  Settings { sample_rate: 1.0, dead_band: 2.0, lost_after: 16.0, center: :fixed(0.0) }
+pub const stepwise = Settings {
+  sample_rate: 1.0,
+  dead_band: 2.0,
+  lost_after: 16.0,
+  center: :fixed(0.0),
+}
 
 // Samples a function of time.
 pub fn record(seconds: F64, signal: fn(F64) -> F64) -> List<F64> {

@@ -4,6 +4,7 @@
 import cycles { Center, Event, GapReason, Meter, Settings }
 import random
 
+import ./model { first_sample_after, rise_time }
 import ./values { Stretch }
 
 // An event, without the values that values.tests checks. Its time is that of its end.
@@ -83,8 +84,8 @@ fn Model.lose(edit self, at: Int, reason: GapReason) {
   @marks.push(Mark { label: "lost", time: F64(at) })
 }
 
-// If this sample completes a rise, returns the first sample after its crossing.
-fn Model.crossing(self, samples: [F64], at: Int) -> Int? {
+// If this sample completes a rise, returns the time of its crossing.
+fn Model.crossing(self, samples: [F64], at: Int) -> F64? {
   (bottom, top) = (@center - @settings.dead_band, @center + @settings.dead_band)
   if not (samples[at] > top) or @silence >= @patience { return none }
   watched = samples[@watched_from..at]
@@ -92,11 +93,11 @@ fn Model.crossing(self, samples: [F64], at: Int) -> Int? {
   if @needs_crest and crest is none { return none }
   trough = try watched.find_last_where(sample => sample < bottom)
   if trough < (crest else 0) or watched[trough..].any(sample => sample.is_nan()) { return none }
-  (try samples[..at].find_last_where(sample => sample <= @center)) + 1
+  rise_time(samples, @watched_from + trough, at, @center, @settings.dead_band)
 }
 
-fn Model.cut(edit self, samples: [F64], to: Int) {
-  time = F64(to) - (samples[to] - @center) / (samples[to] - samples[to - 1])
+fn Model.cut(edit self, samples: [F64], time: F64) {
+  to = first_sample_after(time)
   if @reason is none {
     @levels.push(match @settings.center {
       :midrange => midrange(samples[@from..to])
@@ -114,9 +115,9 @@ fn Model.step(edit self, samples: [F64], at: Int, is_tracking: Bool) {
     return
   }
 
-  if @crossing(samples, at) is some(to) {
+  if @crossing(samples, at) is some(time) {
     is_cycle = @reason is none
-    @cut(samples, to)
+    @cut(samples, time)
     @silence = 0
     if is_cycle and is_tracking {
       @weight = min(@weight + 1, @settings.tracking_cycles)

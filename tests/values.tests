@@ -4,7 +4,7 @@
 import cycles { Center, Cycle, Report, Settings }
 import math { tau }
 
-import ./model { resampled }
+import ./model { fall_time }
 import ./signals { rough_signal, second_channel }
 
 // The time between two crossings, in sample intervals.
@@ -69,9 +69,8 @@ test "a cycle's values are those of the wave between its crossings" (seed: u64) 
     expect cycle.ac_rms.is_near(stretch.rms_about(samples, cycle.mean), 1e-9)
 
     // While the center moves, a cycle doesn't start on its own center.
-    points = resampled(samples, stretch.from, stretch.to)
-    above = F64(points.count(point => point > cycle.center)) / F64(points.size)
-    expect cycle.duty.is_near(above, F64(own.size + 1) / 1000.0)
+    fall = fall_time(samples, cycle.start.sample, cycle.center, 0.5)
+    expect cycle.duty.is_near((fall - stretch.from) / length, 1e-9)
   }
 }
 
