@@ -66,7 +66,7 @@ With any center:
 
 - Just the invalid settings, and channels of unequal sizes, are refused.
 - Each cycle or gap has at least one sample, and starts at exactly the sample and time where the one before it ended. In a report, or after `finish`, every sample is in exactly one of them.
-- A cycle's samples are readable, `low` and `high` are their extremes, and `is_weak` follows from those. It ends between two samples that rise through its `center`.
+- A cycle's samples are readable, `low` and `high` are their extremes, and `is_weak` follows from those. It ends in a rise through the dead band around its `center`. If each step of that goes up, it ends between the two samples that pass the center. Otherwise it ends within a sample of the rise's middle.
 - A cycle has samples below and above the dead band around its `center`, so a ripple is never a cycle.
 - No cycle or partial gap has more samples than `lost_after`, so a longer silence is never a cycle.
 - A stopped gap outlasts `lost_after`, and an unreadable one has an unreadable sample. A partial gap has none, and borders on the start of the stream or a `finish`.
@@ -77,7 +77,7 @@ With any center:
 With a fixed center only:
 
 - Crossings aren't missed. There's no rise through the dead band within a cycle, a partial gap, or the first `lost_after` of a stopped gap. After a loss, any readable swing from crest to trough to crest that fits in `lost_after` ends the gap.
-- A gap ends with the samples, or at an upward crossing. That crossing comes within `lost_after` of a crest, the start of the stream or a `finish`, so the jump out of a longer outage ends no gap.
+- A gap ends with the samples, or at a rise's crossing, as a cycle does. That crossing comes within `lost_after` of a crest, the start of the stream or a `finish`, so the jump out of a longer outage ends no gap.
 - A readable recording that has a rise in every stretch of `lost_after` is never called lost, and is all in cycles, except for at most `lost_after` at each end.
 
 [src/history.stet](src/history.stet), [src/report.stet](src/report.stet) and [proved.stet](proved.stet) state most of these.

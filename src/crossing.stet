@@ -18,6 +18,15 @@ pub fn Crossing.time(self) -> F64 { F64(@next - 1) + @fraction }
 pub fn crossing(passage: [F64], band: Band, direction: Direction) -> Crossing {
   require passage.size >= 2
 
+  claim 0 < result.next < passage.size
+  claim if direction == :rise and passage[0] < band.center < passage[passage.size - 1] {
+    if every at in 1..passage.size { passage[at - 1] < passage[at] } {
+      passage[result.next - 1] <= band.center < passage[result.next]
+    } else {
+      2 * (result.next - 1) <= passage.size - 1 <= 2 * result.next
+    }
+  }
+
   if is_steady(passage, direction) {
     at_center(passage, band.center, direction)
   } else if direction == :rise {
@@ -25,6 +34,20 @@ pub fn crossing(passage: [F64], band: Band, direction: Direction) -> Crossing {
   } else {
     between_edges(passage, band.top(), band.bottom())
   }
+}
+
+// When the last fall crosses, in samples that have a crest and end in a trough.
+pub fn last_fall(samples: [F64], band: Band) -> F64 {
+  proved require samples.size > 0 and samples[samples.size - 1] < band.bottom()
+  proved require any at in 0..samples.size - 1 { samples[at] > band.top() }
+
+  claim never panics
+
+  crest = samples[..samples.size - 1].find_last_where(sample => sample > band.top())
+    else panic("there's a crest")
+  in_band =
+    samples[crest + 1..].find_where(sample => sample < band.bottom()) else panic("there's a trough")
+  F64(crest) + crossing(samples[crest..crest + in_band + 2], band, :fall).time()
 }
 
 // Whether going from one level to the other is strictly this way.

@@ -1,7 +1,7 @@
 // Cuts a stream of samples into cycles and gaps, one sample at a time.
 
 import ./comparison { compare }
-import ./crossing { crossing }
+import ./crossing { crossing, last_fall }
 import ./events { Boundary, Cycle, Event, Gap, GapReason, tiles }
 import ./history { History }
 import ./settings { InvalidSetting, Patience, Settings, is_readable }
@@ -231,6 +231,11 @@ fn Cutter.is_overdue(self) -> Bool { @sample_count - @start.sample > @patience }
 fn Cutter.cut(edit self, climbed: Size) -> Event {
   require 0 < climbed < @kept.size(), climbed <= @sample_count
   require @span is :gap(_) or climbed + 3 <= @kept.size()
+  proved require @is_in_gap() or @has_swung(@kept.size() - climbed - 1)
+
+  claim if (old self).keeps_rise(climbed) {
+    @history.crosses_before(@start.sample, @trigger.band.center, @settings)
+  }
 
   claim if result is :cycle(cycle) and (old self).keeps_open_span() {
     @history.has_extremes(old @start.sample, @start.sample, cycle.low, cycle.high)
@@ -242,8 +247,10 @@ fn Cutter.cut(edit self, climbed: Size) -> Event {
   end = @boundary(@sample_count - (@kept.size() - after), fraction)
   event: Event = match @span {
     :gap(reason) => :gap(Gap { start: @start, end, reason })
-    :cycle(start) =>
-      :cycle(@measure(Trace { samples: @kept.first[..after + 1], start, end: fraction }, end))
+    :cycle(start) => {
+      wave = Trace { samples: @kept.first[..after + 1], start, end: fraction }
+      :cycle(@measure(wave, last_fall(@kept.first[..trough + 1], @trigger.band), end))
+    }
   }
 
   @start = end
@@ -259,7 +266,7 @@ fn Cutter.boundary(self, sample: Size, fraction: F64) -> Boundary {
   Boundary { sample, time: min(@seconds(F64(sample - 1) + fraction), latest) }
 }
 
-fn Cutter.measure(self, wave: Trace, end: Boundary) -> Cycle {
+fn Cutter.measure(self, wave: Trace, fall: F64, end: Boundary) -> Cycle {
   require wave.samples.size <= @kept.size()
 
   (low, high) = wave.extremes()
@@ -274,19 +281,10 @@ fn Cutter.measure(self, wave: Trace, end: Boundary) -> Cycle {
     mean,
     rms: wave.rms_about(0.0),
     ac_rms: wave.rms_about(mean),
-    duty: duty(wave, @trigger.band),
+    duty: (fall - wave.start) / wave.length(),
     is_weak: high - low < @settings.weak_below,
     second: compare(wave, @kept.second[..wave.samples.size], @settings),
   }
-}
-
-// The share of a cycle that comes before its fall.
-fn duty(wave: Trace, band: Band) -> F64 {
-  own = wave.samples[..wave.samples.size - 1]
-  crest = own.find_last_where(sample => sample > band.top()) else panic("a cycle has a crest")
-  steps = own[crest..].find_where(sample => sample < band.bottom()) else panic("and then a trough")
-  fall = crossing(own[crest..crest + steps + 1], band, :fall)
-  (F64(crest) + fall.time() - wave.start) / wave.length()
 }
 
 // Moves the center toward that of the cycle which the latest sample finished. It holds still within
@@ -356,14 +354,31 @@ pub spec fn Cutter.is_valid(self) -> Bool {
   if rise >= open or @kept.size() != open + 1 or @needs_center() { return false }
 
   // The open cycle has the crest and the trough that the trigger has seen.
-  end = @kept.size() - @trigger.climbed()
-  has_crest = any index in 1..end { @kept.first[index] > @trigger.band.top() }
-  has_trough = any index in 1..end { @kept.first[index] < @trigger.band.bottom() }
   match @trigger.stage {
     :awaiting_crest => true
-    :awaiting_trough => has_crest
-    :awaiting_rise(_) => has_crest and has_trough
+    :awaiting_trough => @has_crest_before(@kept.size())
+    :awaiting_rise(climbed) => @has_swung(@kept.size() - climbed - 1)
   }
+}
+
+spec fn Cutter.has_crest_before(self, end: Int) -> Bool {
+  end <= @kept.size() and any index in 1..end { @kept.first[index] > @trigger.band.top() }
+}
+
+// The kept samples have a crest, and then this trough.
+spec fn Cutter.has_swung(self, trough: Int) -> Bool {
+  0 <= trough < @kept.size()
+    and @has_crest_before(trough)
+    and @kept.first[trough] < @trigger.band.bottom()
+}
+
+// The last `climbed` steps are a rise, and are kept.
+spec fn Cutter.keeps_rise(self, climbed: Int) -> Bool {
+  last = @sample_count - 1
+  @kept.size() <= @sample_count == @history.samples.size
+    and identical(@kept.first, @history.samples[@sample_count - @kept.size()..])
+    and @history.is_rise(last - climbed, last, @trigger.band.center, @settings)
+    and @history.samples[last - climbed] < @trigger.band.center < @history.samples[last]
 }
 
 spec fn Cutter.keeps_open_span(self) -> Bool {
@@ -389,9 +404,10 @@ pub spec fn Cutter.fits_history(self) -> Bool {
   }
 
   if @trigger.stage is :awaiting_rise(climbed) {
-    if climbed >= to or not (samples[to - climbed - 1] <= @trigger.band.center) { return false }
+    if climbed >= to or not (samples[to - climbed - 1] < @trigger.band.bottom()) { return false }
+    if not (samples[to - climbed - 1] < @trigger.band.center) { return false }
     if not @history.is_readable(to - climbed, to) { return false }
-    if any at in to - climbed..to { not (samples[at] > @trigger.band.center) } { return false }
+    if any at in to - climbed..to { not @trigger.band.has(samples[at]) } { return false }
   }
 
   match @span {
@@ -473,17 +489,18 @@ pub proof fn follows_join(
   claim later.follows(earlier, first + rest)
 }
 
-// The rise that the trigger awaits is a true crossing, and doesn't come out of an outage.
+// The rise that the trigger awaits doesn't come out of an outage.
 proof fn rise_may_end_gap(cutter: Cutter, later: History) {
   spec now = cutter.sample_count
 
   require cutter.is_valid(), later.extends(cutter.history)
 
-  claim if cutter.fits_history()
-      and cutter.trigger.stage is :awaiting_rise(climbed)
-      and now < later.samples.size
-      and later.samples[now] > cutter.trigger.band.center {
-    later.may_end_gap(now - climbed, cutter.settings)
+  claim if cutter.fits_history() and cutter.trigger.stage is :awaiting_rise(climbed) {
+    every at in now - climbed..=now {
+      if later.crosses_before(at, cutter.trigger.band.center, cutter.settings) {
+        later.may_end_gap(at, cutter.settings)
+      }
+    }
   }
 
   if cutter.fits_history() and cutter.settings.center is :fixed(level) {

@@ -40,7 +40,7 @@ spec fn History.confirms_cycle(self, cycle: Cycle, settings: Settings) -> Bool {
   from < to < @samples.size
     and @is_readable(from, to)
     and @has_extremes(from, to, cycle.low, cycle.high)
-    and @samples[to - 1] <= cycle.center < @samples[to]
+    and @crosses_before(to, cycle.center, settings)
     and cycle.is_weak == (cycle.high - cycle.low < settings.weak_below)
     and if settings.center is :fixed(level) {
       cycle.center == level and not @has_rise(from, to, level, settings)
@@ -80,8 +80,44 @@ pub spec fn History.may_end_gap(self, at: Int, settings: Settings) -> Bool {
 
   :fixed(level) = settings.center else return true
   if @breaks.has(at) { return true }
-  0 < at < @samples.size and @samples[at - 1] <= level < @samples[at] and any since in 0..at {
+  @crosses_before(at, level, settings) and any since in 0..at {
     at - since < settings.deadline() and @was_alive(since, level, settings)
+  }
+}
+
+// A rise through the dead band crosses between this sample and the one before it.
+pub spec fn History.crosses_before(self, at: Int, center: F64, settings: Settings) -> Bool {
+  opaque
+
+  any trough in 0..at {
+    any crest in at..@samples.size {
+      @is_rise(trough, crest, center, settings) and @is_cut_at(trough, crest, at, center)
+    }
+  }
+}
+
+// These are the last sample below the dead band and the first one above it.
+pub spec fn History.is_rise(
+  self,
+  trough: Int,
+  crest: Int,
+  center: F64,
+  settings: Settings,
+) -> Bool {
+  (bottom, top) = (center - settings.dead_band, center + settings.dead_band)
+  0 <= trough < crest < @samples.size
+    and @samples[trough] < bottom
+    and @samples[crest] > top
+    and every at in trough + 1..crest { bottom <= @samples[at] <= top }
+}
+
+// A steady rise is cut at the center. Any other is cut at its middle, whatever is in the band.
+pub spec fn History.is_cut_at(self, trough: Int, crest: Int, at: Int, center: F64) -> Bool {
+  if not (0 <= trough < at <= crest < @samples.size) { return false }
+  if every step in trough..crest { @samples[step] < @samples[step + 1] } {
+    @samples[at - 1] <= center < @samples[at]
+  } else {
+    2 * (at - 1) <= trough + crest <= 2 * at
   }
 }
 
@@ -147,4 +183,26 @@ pub proof fn stays_confirmed(earlier: History, later: History, event: Event, set
   require later.extends(earlier), earlier.confirms(event, settings)
 
   claim later.confirms(event, settings)
+
+  match event {
+    :cycle(cycle) => still_crosses(earlier, later, cycle.end.sample, cycle.center, settings)
+    :gap(gap) => {
+      if settings.center is :fixed(level) {
+        still_crosses(earlier, later, gap.end.sample, level, settings)
+      }
+
+      prove later.may_end_gap(gap.end.sample, settings)
+      prove later.confirms_gap(gap, settings)
+      prove not later.hides_crossing(gap, settings)
+    }
+    :lost(_) => {}
+  }
+}
+
+proof fn still_crosses(earlier: History, later: History, at: Int, center: F64, settings: Settings) {
+  require later.extends(earlier)
+
+  claim if earlier.crosses_before(at, center, settings) {
+    later.crosses_before(at, center, settings)
+  }
 }

@@ -10,6 +10,8 @@ pub fn Band.top(self) -> F64 { @center + @reach }
 
 pub fn Band.bottom(self) -> F64 { @center - @reach }
 
+pub spec fn Band.has(self, sample: F64) -> Bool { @bottom() <= sample <= @top() }
+
 // While it awaits a rise, the trigger counts the samples since the last one below the band.
 pub type Stage = awaiting_crest | awaiting_trough | awaiting_rise(Size)
 
