@@ -1,0 +1,78 @@
+// A signal that fails by sticking above the dead band. Its jump there ends no cycle.
+
+import cycles { Center, Event, Meter, Settings }
+
+import ./signals { mains, record, sine, stepwise }
+
+fn stuck_from(failure: Int) -> List<F64> {
+  var samples = record(0.6, time => 325.0 * sine(50.0 * time + 0.003))
+  for index in failure..samples.size { samples[index] = 400.0 }
+  samples
+}
+
+test "a sensor that sticks high gets no invented period, whenever in a cycle it fails" {
+  center: Center = each(:mean, :midrange, :fixed(0.0))
+  report = cycles.measure(stuck_from(each(1200..1280)), Settings { ..mains, center })
+  expect report.totals.losses == 1 and report.cycles.size >= 13
+  for cycle in report.cycles { expect cycle.period.is_near(0.02, 1e-5) }
+}
+
+// Two cycles, and a third that's cut short at sample 22 by a jump to 9.
+fn jumping() -> List<F64> {
+  cycle: List<F64> = [-4.0, 4.0, 4.0, 4.0, 4.0, -4.0, -4.0, -4.0]
+  cycle + cycle + cycle[..6] + List.filled(20, 9.0)
+}
+
+fn describe(event: Event) -> Text {
+  match event {
+    :cycle(cycle) => "cycle {cycle.start.time.to_fixed(3)} to {cycle.end.time.to_fixed(3)}"
+    :gap(gap) => "{gap.reason.name} {gap.start.time.to_fixed(3)} to {gap.end.time.to_fixed(3)}"
+    :lost(time) => "lost at {time}"
+  }
+}
+
+// Each event, after the number of the sample that brought it.
+fn outline(samples: [F64], settings: Settings = stepwise) -> List<Text> {
+  var meter = Meter(settings), lines = List<Text>()
+  for index, sample in samples {
+    for event in meter.push([sample]) { lines.push("{index}: {describe(event)}") }
+  }
+
+  lines + meter.finish().map(event => "end: {describe(event)}")
+}
+
+const first_cycles: List<Text> = [
+  "1: partial 0.000 to 0.500",
+  "13: cycle 0.500 to 8.500",
+  "21: cycle 8.500 to 16.500",
+]
+
+test "the cycle before a signal sticks joins the stopped gap" {
+  expect outline(jumping()) == first_cycles + ["38: lost at 38", "end: stopped 16.500 to 42.000"]
+
+  report = cycles.measure(jumping(), stepwise)
+  expect report.gaps.map(gap => (gap.start.sample, gap.end.sample)) == [(0, 1), (17, 42)]
+  totals = report.totals
+  expect (totals.cycles, totals.samples_in_cycles, totals.samples_in_gaps) == (2, 16, 26)
+}
+
+test "that cycle is kept if the signal comes down at the sample where it's lost" {
+  var samples = jumping()
+  samples[38] = 2.0
+  expect outline(samples)
+    == first_cycles
+      + ["38: cycle 16.500 to 21.308", "38: lost at 38", "end: stopped 21.308 to 42.000"]
+}
+
+test "that cycle is kept if a sample is unreadable first" {
+  var samples = jumping()
+  samples[25] = each(F64.nan(), F64.infinity(), 1e101)
+  expect outline(samples)
+    == first_cycles
+      + ["25: cycle 16.500 to 21.308", "25: lost at 25", "end: unreadable 21.308 to 42.000"]
+}
+
+test "that cycle is kept if the stream ends first" {
+  expect outline(jumping()[..26])
+    == first_cycles + ["end: cycle 16.500 to 21.308", "end: partial 21.308 to 26.000"]
+}
