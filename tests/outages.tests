@@ -43,6 +43,38 @@ test "every cycle around an outage has the wave's period" (seed: u64) {
   expect report.cycles.any(cycle => cycle.start.sample > samples.size - after.size)
 }
 
+test "a wave that sticks anywhere above the band keeps just its true cycles" (seed: u64) {
+  var rng = random.stream(seed, each(0..4))
+  center: Center = each(:mean, :midrange, :fixed(0.0))
+  failure = rng.between(5 * period, 8 * period)
+
+  // A level just above the band is under it if the short cycle moves a tracked center.
+  level = each(0.201, 0.3, 10.0)
+  wobble = each(0.0, 0.1)
+  stuck = List.filled_by(rng.between(deadline + 1, 5 * deadline), _ => level + wobble * rng.float())
+  after = wave(each(0, 6 * period), 0.0, 0.26)
+  samples = wave(failure, 0.0, 0.01) + stuck + after
+
+  settings = Settings {
+    sample_rate: 1.0,
+    dead_band: 0.2,
+    lost_after: F64(deadline),
+    center,
+    tracking_cycles: rng.between(1, 16),
+  }
+
+  report = cycles.measure(samples, settings)
+  for cycle in report.cycles { expect cycle.period.is_near(F64(period), 1e-6) }
+  expect report.gaps.count(gap => gap.reason == :stopped) == report.totals.losses == 1
+
+  // The first cycle starts after a period, and the wave is back in the band half a period after
+  // one.
+  expect report.cycles.count(cycle => cycle.start.sample < failure)
+    == (failure - 1 - period / 2) / period - 1
+  expect report.cycles.count(cycle => cycle.start.sample >= failure)
+    == max(after.size / period - 1, 0)
+}
+
 test "a missing sample at the first deadline doesn't hide the silence before it" {
   silence = List.filled(deadline, -10.0) + List.filled(20, F64.nan()) + [-10.0]
   settings = Settings { sample_rate: 1.0, dead_band: 0.2, lost_after: F64(deadline) }
