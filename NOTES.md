@@ -1,7 +1,7 @@
 # Notes
 
 ## Open questions
-- **Should the cycle beside a jump be dropped?** A signal that stops by jumping from a trough to above the dead band ends its last cycle early. One that's switched on from below the band, within the first `lost_after` of a stream, starts its first cycle late. Both jumps count as crossings, so a 20 ms wave can get one period of 13 ms, although the spec wants none invented. The alternative is to hold each cycle until the next trough, and to start only after a crest. That reports cycles half a period later, and often drops a true first or last one.
+- **Which dead band does a stuck signal have to stay above, if the center is tracked?** The center moves after each cycle, so there are two. Here it's the band that the cycle's rise went through, around the cycle's own `center`. The alternative is the moved band, but a short cycle can lift that past the stuck level, and would then be reported.
 - **Should a spike be ignored?** It counts like any other sample, so one in a trough splits a cycle in two. If it pulls a tracked center out of the wave's reach, as it easily does with `:midrange`, the signal is lost for a few cycles, until the center is found again. The alternative is a setting for the largest believable sample.
 - **Should the default center suit narrow pulses?** If their mean is within the dead band of their base, `:mean` finds no cycles, and calls them lost. The alternative is to change to `:midrange` unasked, which would change what their duty is measured against.
 - **Should the search for a center be shorter than three times `lost_after`?** It finds one level for all of that time, so cycles at another level end up in a gap. That's a few cycles with the advised `lost_after`. With one of 10 s, a drifting 50 Hz wave had its first 170 in a partial gap, and no loss. The alternative is a separate setting for the longest period.
@@ -19,10 +19,12 @@
 6. The totals count exactly what was reported.
 7. How the samples are split into batches never changes an answer.
 8. A rise that pauses or turns back inside the dead band is timed by the band's edges alone.
+9. No reported cycle ends at a rise after which the signal stayed above the band until it was lost as stopped.
 
 ## Other rules
 - A sample on an edge of the dead band is inside it.
 - A rise counts only within `lost_after` of the last crest or the start of the stream. Unreadable samples count toward that time. After a stop, the signal has to swing from crest to crest first, so the jump with which it comes back starts no cycle.
+- If a tracked center leaps so far that the next cycle ends without coming down to a cycle's band, that cycle is reported then.
 - `lost_after` is rounded to whole samples, and has to be at least two.
 - A NaN, an infinity or a sample beyond ±1e100 is unreadable. In the first channel it's a loss at that sample, and the open cycle becomes a gap. In the second, a cycle that has it or borders on it only loses its comparison.
 - The gap that `finish` reports ends at the time when the next sample would have come.

@@ -41,10 +41,6 @@ For a stream, make a `Meter(settings)`, give `push` or `push_pair` batches of an
 
 A setting that's out of range fails with `InvalidSetting`.
 
-One kind of signal gets wrong periods without warning:
-
-- **A jump up through the dead band** looks like a crossing. If your signal can stop at a high level, drop the cycle just before a stopped gap. If it can be switched on within the first `lost_after`, drop the first cycle.
-
 ## What you get
 
 Times are in seconds from the first sample.
@@ -56,7 +52,9 @@ A rise runs from the last sample below the dead band to the first one above it, 
 - **A gap** has `start`, `end` and a `reason`: `:partial` at either end of the samples, `:stopped`, or `:unreadable`.
 - **Totals,** which a meter has too, count `cycles`, `weak_cycles`, `gaps`, `losses`, `samples_in_cycles` and `samples_in_gaps`. They also give `regularity()`, `phase()` and `mean_product()`, each of which is none until there's something to average.
 
-A cycle is reported once the next has risen out of the dead band. But at the start, and after the signal stops, a meter holds up to three times `lost_after` of samples while it finds the center, so those first cycles come late, and so does a loss among them. Its memory depends on `lost_after`, and not on the length of the stream. On one core, 100 million samples of a sine took about 2 seconds, or 4 with two channels.
+A meter reports a cycle about half a period after its end, at the first sample that's no longer above the dead band. If the signal stays above the band until it's lost as stopped, that cycle isn't reported or counted, and the stopped gap starts where it started. If an unreadable sample or `finish` comes first, it's kept.
+
+At the start, and after the signal stops, a meter holds up to three times `lost_after` of samples while it finds the center, so those first cycles come late, and so does a loss among them. Its memory depends on `lost_after`, and not on the length of the stream. On one core, 100 million samples of a sine took about 2 seconds, or 4 with two channels.
 
 ## What's proved
 

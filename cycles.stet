@@ -7,10 +7,11 @@ pub module
 // A monitor runs unattended, so every index and contract has to be proved.
 must only panic explicitly
 
-import ./src/cutter { Cutter, follows_join, is_genuine }
+import ./src/cutter { Cutter, is_genuine }
 import ./src/events
 import ./src/history
 import ./src/report as reports { gather }
+import ./src/reporter { Reporter, follows_join }
 import ./src/settings as options
 import ./src/survey
 import ./src/tape { Tape }
@@ -68,27 +69,27 @@ pub fn measure_pair(first: [F64], second: [F64], settings: Settings) -> Report
 // Finishes a meter that has returned these events since it was new.
 fn Meter.complete_report(edit self, take reported: List<Event>) -> Report {
   proved require @history().breaks == [0]
-  proved require any earlier: Cutter { earlier.is_new() and @cutter.follows(earlier, reported) }
+  proved require any earlier: Reporter { earlier.is_new() and @reporter.follows(earlier, reported) }
 
-  claim is_true_report(result, (old self).history().samples, old @cutter.settings)
+  claim is_true_report(result, (old self).history().samples, old @reporter.cutter.settings)
 
-  spec (before, pushed) = (@cutter, reported)
+  spec (before, pushed) = (@reporter, reported)
   last = @finish()
-  prove every earlier: Cutter {
-    if before.follows(earlier, pushed) { @cutter.follows(earlier, pushed + last) }
+  prove every earlier: Reporter {
+    if before.follows(earlier, pushed) { @reporter.follows(earlier, pushed + last) }
   } by {
-    follows_join(earlier, before, @cutter, pushed, last)
+    follows_join(earlier, before, @reporter, pushed, last)
   }
 
   reported.append(last)
   report = gather(reported)
   spec samples = (old self).history().samples
-  prove every earlier: Cutter {
-    if earlier.is_new() and @cutter.follows(earlier, reported) {
-      is_true_report(report, samples, @cutter.settings)
+  prove every earlier: Reporter {
+    if earlier.is_new() and @reporter.follows(earlier, reported) {
+      is_true_report(report, samples, @reporter.cutter.settings)
     }
   } by {
-    gathers_truly(report, reported, samples, earlier, @cutter)
+    gathers_truly(report, reported, samples, earlier, @reporter)
   }
 
   report
@@ -98,20 +99,25 @@ proof fn gathers_truly(
   report: Report,
   reported: [Event],
   samples: [F64],
-  first: Cutter,
-  last: Cutter,
+  first: Reporter,
+  last: Reporter,
 ) {
   require report.gathers(reported), first.is_new(), last.follows(first, reported)
-  require identical(last.history, History { samples, breaks: [0, samples.size] })
-  require last.start.sample == samples.size,
-    not last.is_lost(),
-    last.patience == last.settings.deadline()
+  require identical(last.cutter.history, History { samples, breaks: [0, samples.size] })
+  require last.start().sample == samples.size,
+    not last.cutter.is_lost(),
+    last.cutter.patience == last.cutter.settings.deadline()
 
-  claim is_true_report(report, samples, last.settings)
+  claim is_true_report(report, samples, last.cutter.settings)
 
-  prove report.reaches(last.start)
-  prove every cycle in report.cycles { last.history.confirms(:cycle(cycle), last.settings) }
-  prove every gap in report.gaps { last.history.confirms(:gap(gap), last.settings) }
+  prove report.reaches(last.start())
+  prove every cycle in report.cycles {
+    last.cutter.history.confirms(:cycle(cycle), last.cutter.settings)
+  }
+
+  prove every gap in report.gaps {
+    last.cutter.history.confirms(:gap(gap), last.cutter.settings)
+  }
 }
 
 // What holds of the report on any recording.
@@ -139,18 +145,19 @@ pub spec fn is_true_report(report: Report, samples: [F64], settings: Settings) -
 pub type Meter {
   // The totals of every event that has been returned.
   pub readonly totals: Totals = Totals(),
-  cutter: Cutter,
+  reporter: Reporter,
 
   // Samples that wait while the center is looked for, so that their cycles are measured too.
   held: Tape = Tape(),
 }
-  claim @cutter.is_valid() and (@held.size() == 0 or @cutter.needs_center())
-  claim @cutter.fits_history()
-  claim @held.size() < 3 * @cutter.patience
+  claim @reporter.cutter.is_valid() and (@held.size() == 0 or @reporter.cutter.needs_center())
+  claim @reporter.cutter.fits_history()
+  claim @held.size() < 3 * @reporter.cutter.patience
 
   // A meter never goes quiet for long without saying that the signal is lost.
-  claim @cutter.is_lost()
-    or @cutter.sample_count + @held.size() - @cutter.start.sample < 4 * @cutter.patience
+  claim @reporter.cutter.is_lost()
+    or @reporter.cutter.sample_count + @held.size() - @reporter.start().sample
+      < 4 * @reporter.cutter.patience
 
 pub fn Meter.new(settings: Settings) -> Meter fails InvalidSetting {
   claim succeeds == settings.is_valid()
@@ -163,22 +170,22 @@ pub fn Meter.new(settings: Settings) -> Meter fails InvalidSetting {
   }
 
   claim if succeeds { identical(result.totals, Totals()) }
-  claim if succeeds { identical(result.cutter.settings, settings) }
+  claim if succeeds { identical(result.reporter.cutter.settings, settings) }
   claim if succeeds {
-    (settings.lost_after * settings.sample_rate).round().to_int() == result.cutter.patience
+    (settings.lost_after * settings.sample_rate).round().to_int() == result.reporter.cutter.patience
   }
 
-  Meter { cutter: Cutter(settings) }
+  Meter { reporter: Reporter(Cutter(settings)) }
 }
 
 // How many samples have been pushed.
-pub fn Meter.sample_count(self) -> Int { @cutter.sample_count + @held.size() }
+pub fn Meter.sample_count(self) -> Int { @reporter.cutter.sample_count + @held.size() }
 
 // The end of the last cycle or gap that was returned. Later samples have yet to be reported.
-pub fn Meter.reported_until(self) -> Boundary { @cutter.start }
+pub fn Meter.reported_until(self) -> Boundary { @reporter.start() }
 
 // Whether a loss has been announced, and its gap hasn't ended yet.
-pub fn Meter.is_lost(self) -> Bool { @cutter.is_lost() }
+pub fn Meter.is_lost(self) -> Bool { @reporter.cutter.is_lost() }
 
 // Takes the next samples, and returns what they complete. Pass a NaN for one that's missing.
 pub fn Meter.push(edit self, samples: [F64]) -> List<Event> {
@@ -217,13 +224,13 @@ pub fn Meter.finish(edit self) -> List<Event> {
   claim @follows(old self, result)
 
   var reported = List<Event>()
-  prove @cutter.follows(@cutter, reported)
+  prove @reporter.follows(@reporter, reported)
   if @held.size() > 0 {
-    survey.release(edit @held, edit @cutter, @held.size(), edit reported)
+    survey.release(edit @held, edit @reporter, @held.size(), edit reported)
   }
 
-  @cutter.finish_into(edit reported)
-  prove @cutter.follows(old @cutter, reported)
+  @reporter.finish(edit reported)
+  prove @reporter.follows(old @reporter, reported)
   @totals.add_all(reported)
   reported
 }
@@ -247,27 +254,27 @@ fn Meter.accept(edit self, sample: F64, second: F64, edit reported: List<Event>)
   claim @sample_count() == (old self).sample_count() + 1
   claim identical(@history(), (old self).history().with_samples([sample]))
   claim identical(@totals, old @totals)
-  claim every earlier: Cutter {
-    if (old @cutter).follows(earlier, old reported) { @cutter.follows(earlier, reported) }
+  claim every earlier: Reporter {
+    if (old @reporter).follows(earlier, old reported) { @reporter.follows(earlier, reported) }
   }
 
-  if not @cutter.needs_center() {
-    @cutter.push_into(sample, second, edit reported)
+  if not @reporter.cutter.needs_center() {
+    @reporter.push(sample, second, edit reported)
     return
   }
 
   // A swing up to a crossing takes at most `patience` samples, and so does the cycle after it. So
   // if three times that many have no cycle, none will ever need the first third.
   @held.push(sample, second)
-  if @held.size() == 3 * @cutter.patience {
-    survey.release(edit @held, edit @cutter, @cutter.patience, edit reported)
+  if @held.size() == 3 * @reporter.cutter.patience {
+    survey.release(edit @held, edit @reporter, @reporter.cutter.patience, edit reported)
   }
 }
 
 // All that the meter has been given.
-pub spec fn Meter.history(self) -> History { @cutter.history.with_samples(@held.first) }
+pub spec fn Meter.history(self) -> History { @reporter.cutter.history.with_samples(@held.first) }
 
 // These events account for all that the meter has reported since it was `earlier`.
 pub spec fn Meter.follows(self, earlier: Meter, reported: [Event]) -> Bool {
-  @cutter.follows(earlier.cutter, reported) and @totals.counts(earlier.totals, reported)
+  @reporter.follows(earlier.reporter, reported) and @totals.counts(earlier.totals, reported)
 }

@@ -2,7 +2,7 @@
 
 import ./comparison { compare }
 import ./crossing { crossing, last_fall }
-import ./events { Boundary, Cycle, Event, Gap, GapReason, tiles }
+import ./events { Boundary, Cycle, Event, Gap, GapReason }
 import ./history { History }
 import ./settings { InvalidSetting, Patience, Settings, is_readable }
 import ./tape { Tape }
@@ -25,7 +25,7 @@ pub type Cutter {
   // How many cycles a tracked center stands for. It's none while the center isn't known.
   cycles_averaged: Size? = none,
 
-  // Everything before this has been reported.
+  // Everything before this has been cut off.
   pub readonly start: Boundary = Boundary { sample: 0, time: 0.0 },
   pub readonly sample_count: Size = 0,
 
@@ -162,22 +162,6 @@ pub fn Cutter.push(edit self, sample: F64, second: F64 = F64.nan()) -> Event? {
   event
 }
 
-// Like `push`, but adds any event to a list.
-pub fn Cutter.push_into(edit self, sample: F64, second: F64, edit reported: List<Event>) {
-  proved require @is_valid() and @fits_history()
-
-  claim @is_valid() and @fits_history() and @sample_count == old @sample_count + 1
-  claim @has_center() == (old self).has_center()
-  claim identical(@history, (old @history).with_samples([sample]))
-  claim every earlier: Cutter {
-    if (old self).follows(earlier, old reported) { @follows(earlier, reported) }
-  }
-
-  pushed = @push(sample, second)
-  proof follows_on(old self, self, reported, pushed)
-  if pushed is some(event) { reported.push(event) }
-}
-
 // Reports the samples that are left as a gap. No cycle will span this point.
 pub fn Cutter.finish(edit self) -> Event? {
   proved require @is_valid()
@@ -207,22 +191,6 @@ pub fn Cutter.finish(edit self) -> Event? {
   @forget()
   if @cycles_averaged == 0 { @recenter(none) }  // A guess would skew the cycles that follow.
   :gap(gap)
-}
-
-// Like `finish`, but adds any gap to a list.
-pub fn Cutter.finish_into(edit self, edit reported: List<Event>) {
-  proved require @is_valid() and @fits_history()
-
-  claim @is_valid() and @fits_history() and not @is_lost()
-  claim @start.sample == @sample_count == old @sample_count
-  claim identical(@history, (old @history).with_break())
-  claim every earlier: Cutter {
-    if (old self).follows(earlier, old reported) { @follows(earlier, reported) }
-  }
-
-  last = @finish()
-  proof follows_on(old self, self, reported, last)
-  if last is some(event) { reported.push(event) }
 }
 
 fn Cutter.is_overdue(self) -> Bool { @sample_count - @start.sample > @patience }
@@ -322,15 +290,6 @@ fn Cutter.forget(edit self) {
 fn Cutter.seconds(self, intervals: F64) -> F64 { intervals / @settings.sample_rate }
 
 pub spec fn Cutter.is_in_gap(self) -> Bool { @span is :gap(_) }
-
-// How many losses have been announced, but have no gap yet.
-spec fn Cutter.open_losses(self) -> Int {
-  if @is_lost() { 1 } else { 0 }
-}
-
-pub spec fn Cutter.is_new(self) -> Bool {
-  identical(@start, Boundary { sample: 0, time: 0.0 }) and not @is_lost()
-}
 
 // What holds between calls.
 pub spec fn Cutter.is_valid(self) -> Bool {
@@ -462,33 +421,6 @@ spec fn Cutter.times_silence(self, level: F64) -> Bool {
   @history.was_alive(@sample_count - @trigger.since_crest, level, @settings)
 }
 
-// These events are a true account of what has happened since the cutter was `earlier`.
-pub spec fn Cutter.follows(self, earlier: Cutter, reported: [Event]) -> Bool {
-  opaque
-
-  identical(@settings, earlier.settings)
-    and @patience == earlier.patience
-    and tiles(reported, earlier.start, @start)
-    and (every event in reported { is_genuine(event, @settings.dead_band, @patience) })
-    and (every event in reported { @history.confirms(event, @settings) })
-    and (earlier.is_lost() or not @is_lost() or any event in reported { event is :lost(_) })
-    and earlier.open_losses() + reported.count(event => event is :lost(_))
-      == reported.count(event => event is :gap(gap) and gap.reason != :partial) + @open_losses()
-}
-
-pub proof fn follows_join(
-  earlier: Cutter,
-  middle: Cutter,
-  later: Cutter,
-  first: [Event],
-  rest: [Event],
-) {
-  require middle.follows(earlier, first), later.follows(middle, rest)
-  require later.history.extends(middle.history)
-
-  claim later.follows(earlier, first + rest)
-}
-
 // The rise that the trigger awaits doesn't come out of an outage.
 proof fn rise_may_end_gap(cutter: Cutter, later: History) {
   spec now = cutter.sample_count
@@ -505,37 +437,6 @@ proof fn rise_may_end_gap(cutter: Cutter, later: History) {
 
   if cutter.fits_history() and cutter.settings.center is :fixed(level) {
     prove later.was_alive(now - cutter.trigger.since_crest, level, cutter.settings)
-  }
-}
-
-proof fn follows_on(before: Cutter, after: Cutter, reported: [Event], next: Event?) {
-  require identical(after.settings, before.settings), after.patience == before.patience
-  require after.history.extends(before.history), advances(next, before.start, after.start)
-  require if next is some(event) {
-    is_genuine(event, after.settings.dead_band, after.patience)
-      and after.history.confirms(event, after.settings)
-  }
-
-  require (next is some(:lost(_))) == (after.is_lost() and not before.is_lost())
-  require (next is some(:gap(gap)) and gap.reason != :partial)
-    == (before.is_lost() and not after.is_lost())
-
-  claim every earlier: Cutter {
-    if before.follows(earlier, reported) {
-      if next is some(event) {
-        after.follows(earlier, reported + [event])
-      } else {
-        after.follows(earlier, reported)
-      }
-    }
-  }
-
-  added: [Event] = if next is some(event) { [event] } else { [] }
-  prove after.follows(before, added)
-  prove every earlier: Cutter {
-    if before.follows(earlier, reported) { after.follows(earlier, reported + added) }
-  } by {
-    follows_join(earlier, before, after, reported, added)
   }
 }
 

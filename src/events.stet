@@ -69,7 +69,7 @@ pub data Lead {
 
 // Why a gap isn't a cycle. If a signal is lost in both ways, the first is given.
 // - partial: the samples began or ended partway through a cycle.
-// - stopped: no cycle finished in time.
+// - stopped: no cycle finished in time. If the signal stuck high, the gap has the cycle before too.
 // - unreadable: a sample was a NaN, an infinity, or beyond `max_magnitude`.
 pub type GapReason = partial | stopped | unreadable
 

@@ -2,35 +2,44 @@
 
 import ./cutter { Cutter, Estimate }
 import ./events { Event }
+import ./reporter { Reporter }
 import ./settings { is_readable }
 import ./tape { Tape }
 import ./trace { extremes }
 
 // Looks for the center in the held samples. If it's there, they all go to the cutter, and otherwise
 // only the oldest `at_least` do.
-pub fn release(edit held: Tape, edit cutter: Cutter, at_least: Size, edit reported: List<Event>) {
+pub fn release(
+  edit held: Tape,
+  edit reporter: Reporter,
+  at_least: Size,
+  edit reported: List<Event>,
+) {
   proved require 0 < at_least <= held.size()
-  proved require cutter.is_valid() and cutter.fits_history() and cutter.needs_center()
+  proved require reporter.cutter.is_valid()
+    and reporter.cutter.fits_history()
+    and reporter.cutter.needs_center()
 
-  claim cutter.is_valid() and (held.size() == 0 or cutter.needs_center())
-  claim cutter.sample_count + held.size() == old cutter.sample_count + old held.size()
+  claim reporter.cutter.is_valid() and (held.size() == 0 or reporter.cutter.needs_center())
+  claim reporter.cutter.sample_count + held.size()
+    == old reporter.cutter.sample_count + old held.size()
   claim held.size() <= old held.size() - at_least
-  claim cutter.fits_history()
+  claim reporter.cutter.fits_history()
   claim identical(
-    cutter.history.with_samples(held.first),
-    (old cutter.history).with_samples(old held.first),
+    reporter.cutter.history.with_samples(held.first),
+    (old reporter.cutter.history).with_samples(old held.first),
   )
-  claim every earlier: Cutter {
-    if (old cutter).follows(earlier, old reported) { cutter.follows(earlier, reported) }
+  claim every earlier: Reporter {
+    if (old reporter).follows(earlier, old reported) { reporter.follows(earlier, reported) }
   }
 
-  center = find_center(cutter, held.first)
-  cutter.recenter(center)
+  center = find_center(reporter.cutter, held.first)
+  reporter.recenter(center)
   count = if center is none { at_least } else { held.size() }
   for index in 0..count {
-    invariant cutter.has_center() == (center is not none)
+    invariant reporter.cutter.has_center() == (center is not none)
 
-    cutter.push_into(held.first[index], held.second[index], edit reported)
+    reporter.push(held.first[index], held.second[index], edit reported)
   }
 
   held.keep_last(held.size() - count)

@@ -30,11 +30,12 @@ test "the center follows a drift that ends far beyond the wave's height" {
 }
 
 test "a wave that jumps clear of the center is lost, and then found again" {
-  jump = each(-30.0, 30.0)
+  // It jumps from a crest. Upward, it never comes down again, which costs the cycle before.
+  (jump, count) = each((-30.0, 46), (30.0, 45))
   samples = record(1.0, time => sine(50.0 * time - 0.5) + if time < 0.495 { 0.0 } else { jump })
   report = cycles.measure(samples, usual)
   expect report.gaps.map(gap => gap.reason) == [:partial, :stopped, :partial]
-  expect report.cycles.size == 46
+  expect report.cycles.size == count
   for cycle in report.cycles {
     expect cycle.period.is_near(0.02, 1e-9)
     expect cycle.center.is_near(if cycle.start.time < 0.495 { 0.0 } else { jump }, 1e-9)

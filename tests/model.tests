@@ -94,7 +94,24 @@ fn pieces(samples: [F64], patience: Int) -> List<Piece> {
 
   last: GapReason = loss(samples, from, samples.size, patience)?.1 else :partial
   if from < samples.size { found.push(Piece { from, to: samples.size, reason: last }) }
+
+  // A cycle joins the stopped gap after it, if the signal stays high from its rise to the loss.
+  for at in reverse 1..found.size {
+    (cycle, gap) = (found[at - 1], found[at])
+    if cycle.reason is not none or gap.reason != :stopped { continue }
+    if is_stuck(samples[gap.from..gap.from + patience + 1], 1.0) {
+      found[at].from = cycle.from
+      _ = found.remove(at - 1)
+    }
+  }
+
   found
+}
+
+// Whether these samples go above a level, and stay there to the last.
+pub fn is_stuck(samples: [F64], top: F64) -> Bool {
+  crest = samples.find_where(sample => sample > top) else return false
+  samples[crest..].all(sample => sample > top)
 }
 
 fn crossing_time(samples: [F64], after: Int) -> F64 {

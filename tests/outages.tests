@@ -31,7 +31,8 @@ test "every cycle around an outage has the wave's period" (seed: u64) {
   silence = each(-10.0, 0.0, 10.0)
   level_after = if center is :fixed(_) { 0.0 } else { 20.0 * F64(rng.between(-1, 1)) }
 
-  // It stops on a crest, since a jump up from a trough can't be told from a crossing.
+  // It stops on a crest, since a jump up from a trough is taken for a crossing if a sample then
+  // goes missing.
   before = wave(each(0, 6 * period + rng.between(3, 8)), 0.0, 0.01)
   after = wave(12 * period, level_after, rng.float())
   samples = before + outage(edit rng, silence) + after
@@ -98,7 +99,12 @@ test "a burst's cycles are all found, whatever silence is around it" (seed: u64)
 
   settings = Settings { sample_rate: 1.0, dead_band: 0.2, lost_after: F64(lost_after), center }
   report = cycles.measure(samples, settings)
-  expect report.cycles.map(cycle => cycle.start.sample)
-    == List.filled_by(count, index => start + 15 + index * period)
+
+  // The last one is given up if the signal stays high until it's lost.
+  is_stuck = silence > 0.0 and samples.size > start + 15 + count * period + lost_after
+  expect report.cycles.map(cycle => cycle.start.sample) == List.filled_by(
+    if is_stuck { count - 1 } else { count },
+    index => start + 15 + index * period,
+  )
   for cycle in report.cycles { expect cycle.center.is_near(0.0, 1e-6) }
 }

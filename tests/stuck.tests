@@ -76,3 +76,11 @@ test "that cycle is kept if the stream ends first" {
   expect outline(jumping()[..26])
     == first_cycles + ["end: cycle 16.500 to 21.308", "end: partial 21.308 to 26.000"]
 }
+
+test "a cycle is reported when the next one ends, if the center has leapt above its band" {
+  settings = Settings { ..stepwise, center: :midrange, tracking_cycles: 1 }
+  var samples = List.filled_by(50, index => if index % 2 == 0 { -4.0 } else { 4.0 })
+  samples.extend([44.0, -4.0, 40.0, 10.0, 40.0, 10.0])
+  expect outline(samples, settings).last_items(3)
+    == ["54: cycle 48.500 to 51.091", "55: cycle 51.091 to 53.333", "end: partial 53.333 to 56.000"]
+}

@@ -4,7 +4,7 @@
 import cycles { Center, Event, GapReason, Meter, Settings }
 import random
 
-import ./model { first_sample_after, rise_time }
+import ./model { first_sample_after, is_stuck, rise_time }
 import ./values { Stretch }
 
 // An event, without the values that values.tests checks. Its time is that of its end.
@@ -28,6 +28,12 @@ data Model {
   // How many samples have followed the last crest.
   silence: Int = 0,
   marks: List<Mark> = [],
+
+  // If the last piece was a cycle, its first sample and the top of its dead band.
+  last_cycle: (Int, F64)? = none,
+
+  // The first sample of a cycle that has joined the open gap.
+  joined_from: Int? = none,
 
   // Each cycle's own mean or midrange.
   levels: List<F64> = [],
@@ -74,7 +80,9 @@ fn Model.watch(edit self, from: Int, needs_crest: Bool) {
 
 fn Model.close(edit self, to: Int, time: F64, next: GapReason?) {
   center = if @reason is none { @center } else { 0.0 }
-  @marks.push(Mark { label: "{@reason?.name else "cycle"} {@from}..{to}", time, center })
+  from = @joined_from.take() else @from
+  @marks.push(Mark { label: "{@reason?.name else "cycle"} {from}..{to}", time, center })
+  @last_cycle = if @reason is none { (from, center + @settings.dead_band) } else { none }
   (@from, @from_time, @reason) = (to, time, next)
 }
 
@@ -125,6 +133,11 @@ fn Model.step(edit self, samples: [F64], at: Int, is_tracking: Bool) {
       @watch(at, true)
     }
   } else if at - @from >= @patience and not @is_lost() {
+    if @last_cycle is some((from, top)) and is_stuck(samples[@from..at + 1], top) {
+      _ = @marks.pop()
+      @joined_from = from
+    }
+
     @lose(at, :stopped)
     @watch(at, true)
   }
