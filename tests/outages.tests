@@ -49,17 +49,21 @@ test "a wave that sticks anywhere above the band keeps just its true cycles" (se
   center: Center = each(:mean, :midrange, :fixed(0.0))
   failure = rng.between(5 * period, 8 * period)
 
+  // With the longer deadline, it fails and is lost while the center is first looked for.
+  lost_after = each(deadline, 4 * deadline)
+
   // A level just above the band is under it if the short cycle moves a tracked center.
   level = each(0.201, 0.3, 10.0)
   wobble = each(0.0, 0.1)
-  stuck = List.filled_by(rng.between(deadline + 1, 5 * deadline), _ => level + wobble * rng.float())
+  stuck =
+    List.filled_by(rng.between(lost_after + 1, 5 * lost_after), _ => level + wobble * rng.float())
   after = wave(each(0, 6 * period), 0.0, 0.26)
   samples = wave(failure, 0.0, 0.01) + stuck + after
 
   settings = Settings {
     sample_rate: 1.0,
     dead_band: 0.2,
-    lost_after: F64(deadline),
+    lost_after: F64(lost_after),
     center,
     tracking_cycles: rng.between(1, 16),
   }

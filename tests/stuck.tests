@@ -84,3 +84,10 @@ test "a cycle is reported when the next one ends, if the center has leapt above 
   expect outline(samples, settings).last_items(3)
     == ["54: cycle 48.500 to 51.091", "55: cycle 51.091 to 53.333", "end: partial 53.333 to 56.000"]
 }
+
+test "a cycle that's dropped doesn't skew the center that's found for those before it" {
+  center: Center = each(:mean, :midrange)
+  report = cycles.measure(stuck_from(each(210..280)), Settings { ..mains, center })
+  expect report.totals.losses == 1 and report.cycles.size == 1
+  expect report.cycles[0].duty.is_near(0.5, 1e-6) and report.cycles[0].center.is_near(0.0, 1e-6)
+}
