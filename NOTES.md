@@ -30,6 +30,7 @@
 - The gap that `finish` reports ends at the time when the next sample would have come.
 - A gap has at most one `:lost` event, and keeps the reason for its first loss. Two gaps can be adjacent, if a signal comes back for less than a cycle.
 - A tracked center is looked for in three times `lost_after` of samples, by cutting them at their mean. If that gives no whole cycle, they're cut at their midrange, and then at the level that they rise through most often.
+- A cycle that's dropped because the signal stuck doesn't move a tracked center. The search leaves it out too, unless it finds no other cycle. But it judges by its own trial level, and takes the end of its samples for the end of the stream.
 - A new search for the center drops the swing that's under way. So a missing sample at a crossing can cost one cycle more than with a fixed center.
 - A center that was found from whole cycles is kept through `finish`. If the next samples are at another level, they're lost until it's found again.
 - If a stream ends after `lost_after` but before its first whole cycle, a tracked center is guessed to be its midrange. It isn't lost if it crossed that in time.

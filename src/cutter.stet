@@ -274,6 +274,18 @@ fn Cutter.track(edit self, cycle: Cycle, latest: F64) {
   _ = @trigger.step(latest)  // It may be a crest for the new band too.
 }
 
+// Takes back the center's last move, because the loss at the latest sample has dropped its cycle.
+pub fn Cutter.untrack(edit self, cycle: Cycle, latest: F64) {
+  proved require @is_valid() and @is_lost() and @has_center()
+
+  claim @is_valid()
+  claim if (old self).fits_history() { @fits_history() }
+
+  if @settings.center is :fixed(_) { return }
+  @trigger.move_to(cycle.center)
+  _ = @trigger.step(latest)
+}
+
 // Turns the open span into a gap, and announces the loss, unless that's been done already.
 fn Cutter.lose(edit self, reason: GapReason) -> Event? {
   if @is_lost() { return none }

@@ -35,7 +35,9 @@ pub fn Reporter.push(edit self, sample: F64, second: F64, edit reported: List<Ev
     @keep_pending(edit reported)
   }
 
-  if @cutter.push(sample, second) is some(event) { @pass_on(event, edit reported) }
+  event = @cutter.push(sample, second) else return
+  if event is :lost(_) and @pending is some(dropped) { @cutter.untrack(dropped, sample) }
+  @pass_on(event, edit reported)
 }
 
 // Reports all that's left. No cycle will span this point.

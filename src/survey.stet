@@ -1,7 +1,7 @@
 // Finds the center of a signal that has just begun, or has come back after a loss.
 
 import ./cutter { Cutter, Estimate }
-import ./events { Event }
+import ./events { Cycle, Event }
 import ./reporter { Reporter }
 import ./settings { is_readable }
 import ./tape { Tape }
@@ -70,15 +70,21 @@ fn find_center(cutter: Cutter, samples: [F64]) -> Estimate? {
 fn estimate_from(cutter: Cutter, samples: [F64], rough_center: F64) -> Estimate? {
   proved require cutter.is_valid() and cutter.is_in_gap()
 
-  var trial = cutter.fixed_at(rough_center), total = 0.0, cycle_count = 0
+  var trial = Reporter(cutter.fixed_at(rough_center)), reported = List<Event>(), last: Cycle? = none
   for sample in samples {
-    if trial.push(sample) is some(:cycle(cycle)) {
-      total += cutter.settings.center.level_of(cycle)
-      cycle_count += 1
-    }
+    trial.push(sample, F64.nan(), edit reported)
+    if trial.pending is some(cycle) { last = cycle }
   }
 
-  if cycle_count == 0 { none } else { Estimate { level: total / F64(cycle_count), cycle_count } }
+  trial.finish(edit reported)
+  var cycles = reported.filter_map(event => if event is :cycle(cycle) { cycle } else { none })
+
+  // A cycle that was dropped would skew the center. But with no center at all, the signal would be
+  // lost sooner than if that cycle had been kept.
+  if cycles.is_empty() { cycles.push(try last) }
+
+  total = cycles.sum(cycle => cutter.settings.center.level_of(cycle))
+  Estimate { level: total / F64(cycles.size), cycle_count: cycles.size }
 }
 
 fn estimate_from_rises(cutter: Cutter, samples: [F64]) -> Estimate? {

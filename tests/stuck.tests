@@ -85,6 +85,23 @@ test "a cycle is reported when the next one ends, if the center has leapt above 
     == ["54: cycle 48.500 to 51.091", "55: cycle 51.091 to 53.333", "end: partial 53.333 to 56.000"]
 }
 
+test "a cycle that's dropped doesn't move the center for those after it" {
+  healthy = record(0.2, time => 325.0 * sine(50.0 * time + 0.26))
+  samples = healthy[..760] + List.filled(820, 400.0) + healthy
+
+  // All of this is held for one search, so the center isn't looked for again after the loss.
+  report = cycles.measure(samples, Settings { ..mains, lost_after: 0.2 })
+  expect (report.totals.cycles, report.totals.losses) == (8 + 9, 1)
+  for cycle in report.cycles { expect cycle.center.is_near(0.0, 1e-6) }
+}
+
+test "a stream's only cycle still sets the time of the loss when it's dropped" {
+  center: Center = each(:mean, :midrange, :fixed(0.0))
+  samples = [-8.0, 8.0, 8.0, -8.0, -8.0] + List.filled(20, 8.0)
+  expect outline(samples, Settings { ..stepwise, center }).map(line => line.cut(':').1 else "")
+    == [" partial 0.000 to 0.500", " lost at 21", " stopped 0.500 to 25.000"]
+}
+
 test "a cycle that's dropped doesn't skew the center that's found for those before it" {
   center: Center = each(:mean, :midrange)
   report = cycles.measure(stuck_from(each(210..280)), Settings { ..mains, center })

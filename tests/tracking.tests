@@ -29,7 +29,7 @@ data Model {
   silence: Int = 0,
   marks: List<Mark> = [],
 
-  // If the last piece was a cycle, its first sample and the top of its dead band.
+  // If the last piece was a cycle, its first sample and its center.
   last_cycle: (Int, F64)? = none,
 
   // The first sample of a cycle that has joined the open gap.
@@ -37,6 +37,7 @@ data Model {
 
   // Each cycle's own mean or midrange.
   levels: List<F64> = [],
+  dropped_level: F64? = none,
 }
 
 fn mean(values: [F64]) -> F64 { values.sum() / F64(values.size) }
@@ -82,7 +83,7 @@ fn Model.close(edit self, to: Int, time: F64, next: GapReason?) {
   center = if @reason is none { @center } else { 0.0 }
   from = @joined_from.take() else @from
   @marks.push(Mark { label: "{@reason?.name else "cycle"} {from}..{to}", time, center })
-  @last_cycle = if @reason is none { (from, center + @settings.dead_band) } else { none }
+  @last_cycle = if @reason is none { (from, center) } else { none }
   (@from, @from_time, @reason) = (to, time, next)
 }
 
@@ -133,9 +134,12 @@ fn Model.step(edit self, samples: [F64], at: Int, is_tracking: Bool) {
       @watch(at, true)
     }
   } else if at - @from >= @patience and not @is_lost() {
-    if @last_cycle is some((from, top)) and is_stuck(samples[@from..at + 1], top) {
+    if @last_cycle is some((from, center))
+        and is_stuck(samples[@from..at + 1], center + @settings.dead_band) {
       _ = @marks.pop()
       @joined_from = from
+      @center = center
+      @dropped_level = @levels.pop()
     }
 
     @lose(at, :stopped)
@@ -153,9 +157,10 @@ fn Model.recenter(edit self, at: Int, center: F64) {
 
 // What would happen from here to the end of these samples, if the center stayed at this level.
 fn Model.trial(self, samples: [F64], from: Int, level: F64) -> Model {
-  var trial = Model { ..self, marks: [], levels: [] }
+  var trial = Model { ..self, marks: [], levels: [], dropped_level: none }
   trial.recenter(from, level)
   for at in from..samples.size { trial.step(samples, at, false) }
+  if trial.levels.is_empty() and trial.dropped_level is some(only) { trial.levels.push(only) }
   trial
 }
 
