@@ -68,13 +68,15 @@ With any center:
 - A cycle has samples below and above the dead band around its `center`, so a ripple is never a cycle.
 - No cycle or partial gap has more samples than `lost_after`, so a longer silence is never a cycle.
 - A stopped gap outlasts `lost_after`, and an unreadable one has an unreadable sample. A partial gap has none, and borders on the start of the stream or a `finish`.
+- A cycle is only dropped into a stopped gap if the signal stayed above its band from its last rise to the deadline.
 - One loss is announced for each stopped or unreadable gap. A meter that's four times `lost_after` behind its input has announced one, and it never stores more samples than that between calls.
 - The counts of cycles, weak cycles, gaps, losses, and samples in cycles and in gaps match what was reported.
 - No index is out of range. Apart from running out of memory, a call can only panic if a count outgrows its 56 bits, or if you give `Totals.add` an event that ends before it starts.
 
 With a fixed center only:
 
-- Crossings aren't missed. There's no rise through the dead band within a cycle, a partial gap, or the first `lost_after` of a stopped gap. After a loss, any readable swing from crest to trough to crest that fits in `lost_after` ends the gap.
+- No reported cycle ends at a rise after which the signal stayed above the band until it was lost as stopped.
+- Crossings aren't missed. There's no rise through the dead band within a cycle or a partial gap. Nor is there one in a stopped gap before its loss, except for the rise that ended a dropped cycle. After a loss, any readable swing from crest to trough to crest that fits in `lost_after` ends the gap.
 - A gap ends with the samples, or at a rise's crossing, as a cycle does. That crossing comes within `lost_after` of a crest, the start of the stream or a `finish`, so the jump out of a longer outage ends no gap.
 - A readable recording that has a rise in every stretch of `lost_after` is never called lost, and is all in cycles, except for at most `lost_after` at each end.
 

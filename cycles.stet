@@ -150,8 +150,8 @@ pub type Meter {
   // Samples that wait while the center is looked for, so that their cycles are measured too.
   held: Tape = Tape(),
 }
-  claim @reporter.cutter.is_valid() and (@held.size() == 0 or @reporter.cutter.needs_center())
-  claim @reporter.cutter.fits_history()
+  claim @reporter.is_valid() and (@held.size() == 0 or @reporter.cutter.needs_center())
+  claim @reporter.fits_history()
   claim @held.size() < 3 * @reporter.cutter.patience
 
   // A meter never goes quiet for long without saying that the signal is lost.
@@ -254,9 +254,7 @@ fn Meter.accept(edit self, sample: F64, second: F64, edit reported: List<Event>)
   claim @sample_count() == (old self).sample_count() + 1
   claim identical(@history(), (old self).history().with_samples([sample]))
   claim identical(@totals, old @totals)
-  claim every earlier: Reporter {
-    if (old @reporter).follows(earlier, old reported) { @reporter.follows(earlier, reported) }
-  }
+  claim @reporter.carries_on(old @reporter, old reported, reported)
 
   if not @reporter.cutter.needs_center() {
     @reporter.push(sample, second, edit reported)

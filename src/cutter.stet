@@ -107,6 +107,18 @@ pub fn Cutter.push(edit self, sample: F64, second: F64 = F64.nan()) -> Event? {
   claim (result is some(:gap(gap)) and gap.reason != :partial)
     == ((old self).is_lost() and not @is_lost())
 
+  // A rise ends what was open, and starts a cycle. A loss keeps its first reason.
+  claim (result is some(:cycle(_))) == (rises and not (old self).is_in_gap())
+  claim @is_in_gap() == (not rises and ((old self).is_in_gap() or @is_lost()))
+  claim if result is some(:gap(gap)) { (gap.reason == :stopped) == (old self).has_stopped() }
+  claim if @is_lost() {
+    @has_stopped() == if (old self).is_lost() { (old self).has_stopped() } else { is_sound }
+  }
+
+  claim if (old self).fits_history() and result is some(:cycle(cycle)) {
+    @history.stays_high(cycle, @sample_count, @settings)
+  }
+
   // The state and the event are true of the samples. The rules of a fixed center come singly first,
   // which keeps their proofs short.
   claim identical(@history, (old @history).with_samples([sample]))
@@ -127,7 +139,7 @@ pub fn Cutter.push(edit self, sample: F64, second: F64 = F64.nan()) -> Event? {
 
   claim if (old self).fits_history() { @fits_history() }
   claim if (old self).fits_history() and result is some(event) {
-    @history.confirms(event, @settings)
+    @history.confirms_cut(event, @settings)
   }
 
   @history = proof_only(@history.with_samples([sample]))
@@ -172,7 +184,7 @@ pub fn Cutter.finish(edit self) -> Event? {
   claim identical(@history, (old @history).with_break()) and @history.extends(old @history)
   claim if (old self).fits_history() { @fits_history() }
   claim if (old self).fits_history() and result is some(event) {
-    @history.confirms(event, @settings)
+    @history.confirms_cut(event, @settings)
   }
 
   // A loss ends with its gap.
@@ -302,6 +314,8 @@ fn Cutter.forget(edit self) {
 fn Cutter.seconds(self, intervals: F64) -> F64 { intervals / @settings.sample_rate }
 
 pub spec fn Cutter.is_in_gap(self) -> Bool { @span is :gap(_) }
+
+pub spec fn Cutter.has_stopped(self) -> Bool { @span is :gap(:stopped) }
 
 // What holds between calls.
 pub spec fn Cutter.is_valid(self) -> Bool {
@@ -464,7 +478,7 @@ pub spec fn is_genuine(event: Event, dead_band: F64, patience: Int) -> Bool {
   }
 }
 
-// The boundary moves only across a cycle or a gap that's reported.
+// The boundary moves only across a cycle or a gap that's returned.
 pub spec fn advances(event: Event?, from: Boundary, to: Boundary) -> Bool {
   match event {
     some(:cycle(Cycle { start, end, .. })) | some(:gap(Gap { start, end, .. })) =>

@@ -20,8 +20,60 @@ pub spec fn History.extends(self, earlier: History) -> Bool {
     and (every position in earlier.breaks { @breaks.has(position) })
 }
 
-// The samples bear this event out.
+// The samples bear this event out. A stopped gap may begin with a cycle, if the signal stuck high
+// at its end. With a fixed center, no such cycle is reported.
 pub spec fn History.confirms(self, event: Event, settings: Settings) -> Bool {
+  opaque
+
+  match event {
+    :cycle(cycle) => @confirms_cut(event, settings)
+      and (settings.center is not :fixed(_) or @comes_down(cycle, settings))
+    :gap(gap) => @confirms_cut(event, settings)
+      or any cycle: Cycle { @begins_with_stuck_cycle(gap, cycle, settings) }
+    :lost(_) => true
+  }
+}
+
+// By the deadline, the signal has come down from the crest after this cycle, or has gone missing,
+// or the stream has been finished.
+pub spec fn History.comes_down(self, cycle: Cycle, settings: Settings) -> Bool {
+  top = cycle.center + settings.dead_band
+  any at in cycle.end.sample + 1..=cycle.end.sample + settings.deadline() {
+    @breaks.has(at)
+      or (at < @samples.size and @samples[at - 1] > top and not (top < @samples[at] <= 1e100))
+  }
+}
+
+// The gap is this cycle and then a stopped gap, and the signal stayed high until that was lost.
+pub spec fn History.begins_with_stuck_cycle(
+  self,
+  gap: Gap,
+  cycle: Cycle,
+  settings: Settings,
+) -> Bool {
+  gap.reason == :stopped
+    and identical(gap.start, cycle.start)
+    and cycle.end.sample - cycle.start.sample <= settings.deadline()
+    and @confirms_cut(:cycle(cycle), settings)
+    and @confirms_cut(:gap(Gap { ..gap, start: cycle.end }), settings)
+    and @stays_high(cycle, cycle.end.sample + settings.deadline() + 1, settings)
+}
+
+// The rise that ends this cycle leaves the dead band, and the samples stay above it up to `to`.
+pub spec fn History.stays_high(self, cycle: Cycle, to: Int, settings: Settings) -> Bool {
+  (bottom, top) = (cycle.center - settings.dead_band, cycle.center + settings.dead_band)
+  from = cycle.end.sample
+  from < to
+    and @is_readable(from, to)
+    and @samples[to - 1] > top
+    and (every at in from..to { not (@samples[at] < bottom) })
+    and (every at in from + 1..to {
+      if @samples[at - 1] > top { @samples[at] > top }
+    })
+}
+
+// The samples bear this event out, whatever the signal does after it.
+pub spec fn History.confirms_cut(self, event: Event, settings: Settings) -> Bool {
   opaque
 
   match event {
@@ -183,6 +235,31 @@ pub proof fn stays_confirmed(earlier: History, later: History, event: Event, set
   require later.extends(earlier), earlier.confirms(event, settings)
 
   claim later.confirms(event, settings)
+
+  if earlier.confirms_cut(event, settings) { cut_stays_confirmed(earlier, later, event, settings) }
+  if event is :gap(gap) {
+    prove every cycle: Cycle {
+      if earlier.begins_with_stuck_cycle(gap, cycle, settings) {
+        later.begins_with_stuck_cycle(gap, cycle, settings)
+      }
+    } by {
+      cut_stays_confirmed(earlier, later, :cycle(cycle), settings)
+      cut_stays_confirmed(earlier, later, :gap(Gap { ..gap, start: cycle.end }), settings)
+    }
+  }
+}
+
+pub proof fn cut_stays_confirmed(
+  earlier: History,
+  later: History,
+  event: Event,
+  settings: Settings,
+) {
+  about later.extends(earlier), earlier.confirms_cut(event, settings)
+
+  require later.extends(earlier), earlier.confirms_cut(event, settings)
+
+  claim later.confirms_cut(event, settings)
 
   match event {
     :cycle(cycle) => still_crosses(earlier, later, cycle.end.sample, cycle.center, settings)

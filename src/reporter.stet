@@ -3,8 +3,9 @@
 // The jump to such a level looks like any other rise. Only what follows tells them apart, so each
 // cycle waits until the signal comes down again.
 
-import ./cutter { Cutter, Estimate, is_genuine }
+import ./cutter { Cutter, Estimate, advances, is_genuine }
 import ./events { Boundary, Cycle, Event, Gap, tiles }
+import ./history { cut_stays_confirmed }
 import ./settings { is_readable }
 
 pub type Reporter {
@@ -21,48 +22,132 @@ pub fn Reporter.new(take cutter: Cutter) -> Reporter { Reporter { cutter } }
 pub fn Reporter.start(self) -> Boundary { @pending?.start else @cutter.start }
 
 pub fn Reporter.recenter(edit self, estimate: Estimate?) {
-  proved require @cutter.is_valid() and @cutter.is_in_gap()
+  proved require @is_valid() and @cutter.is_in_gap()
+
+  claim @is_valid()
+  claim if (old self).fits_history() and @cutter.settings.center is not :fixed(_) {
+    @fits_history()
+  }
 
   @cutter.recenter(estimate)
 }
 
 pub fn Reporter.push(edit self, sample: F64, second: F64, edit reported: List<Event>) {
-  proved require @cutter.is_valid()
+  proved require @is_valid()
+
+  claim @is_valid() and @cutter.sample_count == old @cutter.sample_count + 1
+  claim @cutter.has_center() == (old @cutter).has_center()
+  claim identical(@cutter.history, (old @cutter.history).with_samples([sample]))
+  claim if (old self).fits_history() { @fits_history() }
+  claim if (old self).fits_history() { @carries_on(old self, old reported, reported) }
 
   // A tracked center has moved since the cycle's rise, perhaps past the level where it has stuck.
-  if @pending is some(cycle)
-      and not (is_readable(sample) and sample > cycle.center + @cutter.settings.dead_band) {
-    @keep_pending(edit reported)
+  is_high = @pending is some(cycle)
+    and is_readable(sample)
+    and sample > cycle.center + @cutter.settings.dead_band
+  kept = if is_high { none } else { @keep_pending() }
+  spec middle = @start()
+
+  found = @cutter.push(sample, second)
+  if found is some(:lost(_)) and @pending is some(dropped) { @cutter.untrack(dropped, sample) }
+  passed = @pass_on(found)
+  proof {
+    if (old self).fits_history() {
+      if (old self).pending is some(cycle) {
+        cut_stays_confirmed(old @cutter.history, @cutter.history, :cycle(cycle), @cutter.settings)
+        if kept is not none { prove @cutter.history.comes_down(cycle, @cutter.settings) }
+        if found is some(:cycle(_)) and is_high { prove @cutter.settings.center is not :fixed(_) }
+        if found is some(:gap(_)) and passed is some(:gap(gap)) {
+          prove @cutter.history.begins_with_stuck_cycle(gap, cycle, @cutter.settings)
+        }
+      }
+
+      follows_on(old self, self, reported, kept, middle, passed)
+    }
   }
 
-  event = @cutter.push(sample, second) else return
-  if event is :lost(_) and @pending is some(dropped) { @cutter.untrack(dropped, sample) }
-  @pass_on(event, edit reported)
+  if kept is some(event) { reported.push(event) }
+  if passed is some(event) { reported.push(event) }
 }
 
 // Reports all that's left. No cycle will span this point.
 pub fn Reporter.finish(edit self, edit reported: List<Event>) {
-  proved require @cutter.is_valid()
+  proved require @is_valid()
 
-  @keep_pending(edit reported)
-  if @cutter.finish() is some(event) { @pass_on(event, edit reported) }
+  claim @is_valid() and @cutter.sample_count == old @cutter.sample_count
+  claim identical(@cutter.history, (old @cutter.history).with_break())
+  claim if (old self).fits_history() {
+    @fits_history() and not @cutter.is_lost() and @start().sample == @cutter.sample_count
+  }
+
+  claim if (old self).fits_history() { @carries_on(old self, old reported, reported) }
+
+  kept = @keep_pending()
+  spec middle = @start()
+
+  found = @cutter.finish()
+  passed = @pass_on(found)
+  proof {
+    if (old self).fits_history() {
+      if (old self).pending is some(cycle) {
+        cut_stays_confirmed(old @cutter.history, @cutter.history, :cycle(cycle), @cutter.settings)
+        if kept is not none {
+          prove @cutter.history.breaks.has(@cutter.sample_count)
+          prove @cutter.history.comes_down(cycle, @cutter.settings)
+        } else if passed is some(:gap(gap)) {
+          prove @cutter.history.begins_with_stuck_cycle(gap, cycle, @cutter.settings)
+        }
+      }
+
+      follows_on(old self, self, reported, kept, middle, passed)
+    }
+  }
+
+  if kept is some(event) { reported.push(event) }
+  if passed is some(event) { reported.push(event) }
 }
 
-// Reports any pending cycle, unless the signal was lost first.
-fn Reporter.keep_pending(edit self, edit reported: List<Event>) {
-  if not @cutter.is_lost() and @pending.take() is some(cycle) { reported.push(:cycle(cycle)) }
+// Gives up any pending cycle to be reported, unless the signal was lost first.
+fn Reporter.keep_pending(edit self) -> Event? {
+  if @cutter.is_lost() { none } else { :cycle(try @pending.take()) }
 }
 
-fn Reporter.pass_on(edit self, event: Event, edit reported: List<Event>) {
-  match event {
+// What to report now, for what the cutter has found.
+fn Reporter.pass_on(edit self, found: Event?) -> Event? {
+  match try found {
     :cycle(cycle) => {
       // If a tracked center leaps, a whole cycle may stay above the last one's band.
-      @keep_pending(edit reported)
+      kept = @keep_pending()
       @pending = cycle
+      kept
     }
-    :gap(gap) => reported.push(:gap(Gap { ..gap, start: @pending.take()?.start else gap.start }))
-    :lost(_) => reported.push(event)
+    :gap(gap) => :gap(Gap { ..gap, start: @pending.take()?.start else gap.start })
+    :lost(_) => found
   }
+}
+
+// What holds between calls.
+pub spec fn Reporter.is_valid(self) -> Bool {
+  if not @cutter.is_valid() { return false }
+  cycle = @pending else return true
+  identical(cycle.end, @cutter.start)
+    and cycle.start.sample < cycle.end.sample
+    and is_genuine(:cycle(cycle), @cutter.settings.dead_band, @cutter.patience)
+    and (@cutter.has_stopped() or not @cutter.is_in_gap())
+}
+
+// The state is true of the samples that have been pushed.
+pub spec fn Reporter.fits_history(self) -> Bool {
+  if not @cutter.fits_history() { return false }
+  cycle = @pending else return true
+  until = if @cutter.is_lost() {
+    cycle.end.sample + @cutter.patience + 1
+  } else {
+    @cutter.sample_count
+  }
+
+  @cutter.history.confirms_cut(:cycle(cycle), @cutter.settings)
+    and @cutter.history.stays_high(cycle, until, @cutter.settings)
 }
 
 // How many losses have been announced, but have no gap yet.
@@ -90,6 +175,60 @@ pub spec fn Reporter.follows(self, earlier: Reporter, reported: [Event]) -> Bool
       or any event in reported { event is :lost(_) })
     and earlier.open_losses() + reported.count(event => event is :lost(_))
       == reported.count(event => event is :gap(gap) and gap.reason != :partial) + @open_losses()
+}
+
+// Whatever the events `until_then` were a true account of, `reported` is one that's up to date.
+pub spec fn Reporter.carries_on(
+  self,
+  before: Reporter,
+  until_then: [Event],
+  reported: [Event],
+) -> Bool {
+  every earlier: Reporter {
+    if before.follows(earlier, until_then) { @follows(earlier, reported) }
+  }
+}
+
+// `kept` leads to the boundary `middle`, and `passed` leads on from there.
+proof fn follows_on(
+  before: Reporter,
+  after: Reporter,
+  reported: [Event],
+  kept: Event?,
+  middle: Boundary,
+  passed: Event?,
+) {
+  spec (was, now) = (before.cutter, after.cutter)
+
+  require identical(now.settings, was.settings), now.patience == was.patience
+  require now.history.extends(was.history)
+  require advances(kept, before.start(), middle), advances(passed, middle, after.start())
+  require kept is none or kept is some(:cycle(_))
+  require after.bears_out(kept), after.bears_out(passed)
+  require (passed is some(:lost(_))) == (now.is_lost() and not was.is_lost())
+  require (passed is some(:gap(gap)) and gap.reason != :partial)
+    == (was.is_lost() and not now.is_lost())
+
+  claim after.carries_on(before, reported, reported + listed(kept) + listed(passed))
+
+  added = listed(kept) + listed(passed)
+  prove tiles(listed(kept), before.start(), middle) and tiles(listed(passed), middle, after.start())
+  prove after.follows(before, added)
+  prove every earlier: Reporter {
+    if before.follows(earlier, reported) { after.follows(earlier, reported + added) }
+  } by {
+    follows_join(earlier, before, after, reported, added)
+  }
+}
+
+spec fn Reporter.bears_out(self, next: Event?) -> Bool {
+  event = next else return true
+  is_genuine(event, @cutter.settings.dead_band, @cutter.patience)
+    and @cutter.history.confirms(event, @cutter.settings)
+}
+
+spec fn listed(next: Event?) -> [Event] {
+  if next is some(event) { [event] } else { [] }
 }
 
 pub proof fn follows_join(

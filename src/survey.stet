@@ -16,22 +16,18 @@ pub fn release(
   edit reported: List<Event>,
 ) {
   proved require 0 < at_least <= held.size()
-  proved require reporter.cutter.is_valid()
-    and reporter.cutter.fits_history()
-    and reporter.cutter.needs_center()
+  proved require reporter.is_valid() and reporter.fits_history() and reporter.cutter.needs_center()
 
-  claim reporter.cutter.is_valid() and (held.size() == 0 or reporter.cutter.needs_center())
+  claim reporter.is_valid() and (held.size() == 0 or reporter.cutter.needs_center())
   claim reporter.cutter.sample_count + held.size()
     == old reporter.cutter.sample_count + old held.size()
   claim held.size() <= old held.size() - at_least
-  claim reporter.cutter.fits_history()
+  claim reporter.fits_history()
   claim identical(
     reporter.cutter.history.with_samples(held.first),
     (old reporter.cutter.history).with_samples(old held.first),
   )
-  claim every earlier: Reporter {
-    if (old reporter).follows(earlier, old reported) { reporter.follows(earlier, reported) }
-  }
+  claim reporter.carries_on(old reporter, old reported, reported)
 
   center = find_center(reporter.cutter, held.first)
   reporter.recenter(center)
