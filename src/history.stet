@@ -2,6 +2,7 @@
 
 import ./events { Cycle, Event, Gap }
 import ./settings { Settings }
+import ./trigger { Band, equal_centers }
 
 // Every sample of the first channel, and the positions at which the stream began or was finished.
 pub spec data History { samples: List<F64>, breaks: List<Int> }
@@ -273,6 +274,26 @@ pub proof fn cut_stays_confirmed(
       prove not later.hides_crossing(gap, settings)
     }
     :lost(_) => {}
+  }
+}
+
+// About one center, the next cycle's trough would be below this one's band.
+pub proof fn leaps_between(
+  history: History,
+  cycle: Cycle,
+  next: Cycle,
+  to: Int,
+  settings: Settings,
+) {
+  require history.confirms_cut(:cycle(cycle), settings),
+    history.confirms_cut(:cycle(next), settings)
+  require next.start.sample == cycle.end.sample, next.end.sample <= to
+  require next.low < next.center - settings.dead_band, history.stays_high(cycle, to, settings)
+
+  claim settings.center is not :fixed(_)
+
+  if settings.center is :fixed(_) {
+    equal_centers(Band { center: next.center, reach: settings.dead_band }, cycle.center, next.low)
   }
 }
 

@@ -5,7 +5,7 @@
 
 import ./cutter { Cutter, Estimate, advances, is_genuine }
 import ./events { Boundary, Cycle, Event, Gap, tiles }
-import ./history { cut_stays_confirmed }
+import ./history { cut_stays_confirmed, leaps_between }
 import ./settings { is_readable }
 
 pub type Reporter {
@@ -42,32 +42,36 @@ pub fn Reporter.push(edit self, sample: F64, second: F64, edit reported: List<Ev
   claim if (old self).fits_history() { @carries_on(old self, old reported, reported) }
 
   // A tracked center has moved since the cycle's rise, perhaps past the level where it has stuck.
-  is_high = @pending is some(cycle)
-    and is_readable(sample)
-    and sample > cycle.center + @cutter.settings.dead_band
-  kept = if is_high { none } else { @keep_pending() }
-  spec middle = @start()
+  is_down = @pending is some(cycle)
+    and not (is_readable(sample) and sample > cycle.center + @cutter.settings.dead_band)
+  if is_down and @keep_pending() is some(event) { reported.push(event) }
+  spec (middle, so_far) = (@start(), reported)
 
-  found = @cutter.push(sample, second)
-  if found is some(:lost(_)) and @pending is some(dropped) { @cutter.untrack(dropped, sample) }
-  passed = @pass_on(found)
+  if @cutter.push(sample, second) is some(found) {
+    if found is :lost(_) and @pending is some(dropped) { @cutter.untrack(dropped, sample) }
+    if @pass_on(found) is some(event) { reported.push(event) }
+  }
+
+  spec kept = so_far.get((old reported).size)
+  spec passed = reported.get(so_far.size)
   proof {
     if (old self).fits_history() {
       if (old self).pending is some(cycle) {
         cut_stays_confirmed(old @cutter.history, @cutter.history, :cycle(cycle), @cutter.settings)
         if kept is not none { prove @cutter.history.comes_down(cycle, @cutter.settings) }
-        if found is some(:cycle(_)) and is_high { prove @cutter.settings.center is not :fixed(_) }
-        if found is some(:gap(_)) and passed is some(:gap(gap)) {
+        if passed is some(:cycle(_)) and @pending is some(next) {
+          leaps_between(@cutter.history, cycle, next, old @cutter.sample_count, @cutter.settings)
+        }
+
+        if kept is none and passed is some(:gap(gap)) {
           prove @cutter.history.begins_with_stuck_cycle(gap, cycle, @cutter.settings)
         }
       }
 
-      follows_on(old self, self, reported, kept, middle, passed)
+      prove identical(reported, old reported + listed(kept) + listed(passed))
+      follows_on(old self, self, old reported, kept, middle, passed)
     }
   }
-
-  if kept is some(event) { reported.push(event) }
-  if passed is some(event) { reported.push(event) }
 }
 
 // Reports all that's left. No cycle will span this point.
@@ -85,8 +89,7 @@ pub fn Reporter.finish(edit self, edit reported: List<Event>) {
   kept = @keep_pending()
   spec middle = @start()
 
-  found = @cutter.finish()
-  passed = @pass_on(found)
+  passed = if @cutter.finish() is some(found) { @pass_on(found) } else { none }
   proof {
     if (old self).fits_history() {
       if (old self).pending is some(cycle) {
@@ -113,8 +116,8 @@ fn Reporter.keep_pending(edit self) -> Event? {
 }
 
 // What to report now, for what the cutter has found.
-fn Reporter.pass_on(edit self, found: Event?) -> Event? {
-  match try found {
+fn Reporter.pass_on(edit self, found: Event) -> Event? {
+  match found {
     :cycle(cycle) => {
       // If a tracked center leaps, a whole cycle may stay above the last one's band.
       kept = @keep_pending()
