@@ -230,7 +230,6 @@ pub fn Meter.finish(edit self) -> List<Event> {
   }
 
   @reporter.finish(edit reported)
-  prove @reporter.follows(old @reporter, reported)
   @totals.add_all(reported)
   reported
 }

@@ -243,9 +243,6 @@ pub proof fn stays_confirmed(earlier: History, later: History, event: Event, set
       if earlier.begins_with_stuck_cycle(gap, cycle, settings) {
         later.begins_with_stuck_cycle(gap, cycle, settings)
       }
-    } by {
-      cut_stays_confirmed(earlier, later, :cycle(cycle), settings)
-      cut_stays_confirmed(earlier, later, :gap(Gap { ..gap, start: cycle.end }), settings)
     }
   }
 }

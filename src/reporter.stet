@@ -94,10 +94,7 @@ pub fn Reporter.finish(edit self, edit reported: List<Event>) {
     if (old self).fits_history() {
       if (old self).pending is some(cycle) {
         cut_stays_confirmed(old @cutter.history, @cutter.history, :cycle(cycle), @cutter.settings)
-        if kept is not none {
-          prove @cutter.history.breaks.has(@cutter.sample_count)
-          prove @cutter.history.comes_down(cycle, @cutter.settings)
-        } else if passed is some(:gap(gap)) {
+        if kept is none and passed is some(:gap(gap)) {
           prove @cutter.history.begins_with_stuck_cycle(gap, cycle, @cutter.settings)
         }
       }
@@ -215,7 +212,6 @@ proof fn follows_on(
   claim after.carries_on(before, reported, reported + listed(kept) + listed(passed))
 
   added = listed(kept) + listed(passed)
-  prove tiles(listed(kept), before.start(), middle) and tiles(listed(passed), middle, after.start())
   prove after.follows(before, added)
   prove every earlier: Reporter {
     if before.follows(earlier, reported) { after.follows(earlier, reported + added) }
