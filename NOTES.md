@@ -2,13 +2,6 @@
 
 ## Open questions
 - **Which dead band does a stuck signal have to stay above, if the center is tracked?** The center moves after each cycle, so there are two. Here it's the band that the cycle's rise went through, around the cycle's own `center`. The alternative is the moved band, but a short cycle can lift that past the stuck level, and would then be reported.
-- **Should a spike be ignored?** It counts like any other sample, so one in a trough splits a cycle in two. If it pulls a tracked center out of the wave's reach, as it easily does with `:midrange`, the signal is lost for a few cycles, until the center is found again. The alternative is a setting for the largest believable sample.
-- **Should the default center suit narrow pulses?** If their mean is within the dead band of their base, `:mean` finds no cycles, and calls them lost. The alternative is to change to `:midrange` unasked, which would change what their duty is measured against.
-- **Should the search for a center be shorter than three times `lost_after`?** It finds one level for all of that time, so cycles at another level end up in a gap. That's a few cycles with the advised `lost_after`. With one of 10 s, a drifting 50 Hz wave had its first 170 in a partial gap, and no loss. The alternative is a separate setting for the longest period.
-- **What is the center?** The spec only says that it's tracked. It follows the cycles' means by default. A caller can choose the midpoint of their extremes, which suits narrow pulses, or a fixed level.
-- **What makes a cycle weak?** Here, a height under a threshold that the caller gives. It isn't relative to earlier cycles, so a long sag never comes to count as normal.
-- **When has a signal stopped?** When a cycle stays unfinished for longer than the caller's `lost_after`. A shorter pause can't be told from a slow cycle, and is measured as one.
-- **What is the lead measured between?** The two channels' fundamentals over the cycle, and not their crossings. Those agree for waves of one shape. For pulses of different widths, it's middle to middle, and not edge to edge.
 
 ## Rules that always hold
 1. Each cycle or gap starts exactly where the one before it ended.
@@ -22,11 +15,19 @@
 9. No reported cycle ends at a rise after which the signal stayed above the band until it was lost as stopped.
 
 ## Other rules
+- A switch-on from below the band, within a stream's first `lost_after`, counts as a rise. So it can start a short first cycle.
+- A spike counts like any other sample.
+- The default center follows the cycles' means, and never changes to the midrange unasked. Narrow pulses need `:midrange`.
+- The search for a center takes three times `lost_after`, and finds one level for all of that time.
+- A cycle is weak if its height is under the caller's threshold. That isn't relative to earlier cycles, so a long sag never comes to count as normal.
+- A signal has stopped when a cycle stays unfinished for longer than the caller's `lost_after`. A shorter pause is measured as a slow cycle.
+- A lead is between the two channels' fundamentals over the cycle, and not between their crossings.
 - A sample on an edge of the dead band is inside it.
 - A rise counts only within `lost_after` of the last crest or the start of the stream. Unreadable samples count toward that time. After a stop, the signal has to swing from crest to crest first, so the jump with which it comes back starts no cycle.
-- If a tracked center leaps so far that the next cycle ends without coming down to a cycle's band, that cycle is reported then.
+- If a tracked center leaps so far that the next cycle ends without coming down to a cycle's band, the signal hasn't stuck, and that cycle is reported then.
 - `lost_after` is rounded to whole samples, and has to be at least two.
 - A NaN, an infinity or a sample beyond ±1e100 is unreadable. In the first channel it's a loss at that sample, and the open cycle becomes a gap. In the second, a cycle that has it or borders on it only loses its comparison.
+- A crossing's time that would be rounded up to its boundary's sample is given as the last number before that sample's time.
 - The gap that `finish` reports ends at the time when the next sample would have come.
 - A gap has at most one `:lost` event, and keeps the reason for its first loss. Two gaps can be adjacent, if a signal comes back for less than a cycle.
 - A tracked center is looked for in three times `lost_after` of samples, by cutting them at their mean. If that gives no whole cycle, they're cut at their midrange, and then at the level that they rise through most often.
@@ -35,6 +36,6 @@
 - A center that was found from whole cycles is kept through `finish`. If the next samples are at another level, they're lost until it's found again.
 - If a stream ends after `lost_after` but before its first whole cycle, a tracked center is guessed to be its midrange. It isn't lost if it crossed that in time.
 - The center holds still within a cycle, and moves between cycles. So while it drifts, a cycle starts on the previous cycle's center, and ends on its own.
-- Extremes are actual samples, and aren't interpolated. Averages follow the trapezoid rule between the crossings.
+- Extremes are actual samples, and aren't interpolated. Averages follow the trapezoid rule between the crossings. `time_above()` is the time before the fall, with any dips into the band.
 - A cycle has no lead if the second channel's height is at most twice its dead band, or if either channel's fundamental has an amplitude of at most 1% of its effective value about its mean.
 - The total mean product weights cycles by their periods. The total phase is a circular mean that weights them equally. Weak cycles count in every total.

@@ -56,6 +56,18 @@ A meter reports a cycle about half a period after its end, at the first sample t
 
 At the start, and after the signal stops, a meter holds up to three times `lost_after` of samples while it finds the center, so those first cycles come late, and so does a loss among them. Its memory depends on `lost_after`, and not on the length of the stream. On one core, 100 million samples of a sine took about 2 seconds, or 4 with two channels.
 
+## Limits
+
+- **A jump up through the dead band** is still taken for a crossing if the signal comes down, goes missing or ends before it's lost as stopped. The cycle before it is then too short.
+- **A wave that freezes at a true crest** can't be told from one that jumped there, so it loses its last true cycle.
+- **A signal that sticks while the center is looked for** can skew that center, and so the cycles before it. In tests, a 20 ms wave's periods were up to about 0.1 ms off.
+- **A switch-on** from below the band, within a stream's first `lost_after`, can start a short first cycle. Drop that cycle if your signal can begin so.
+- **A spike** counts like any other sample. One in a trough splits a cycle in two. A large one can pull a tracked center out of the wave, above all with `:midrange`, and the signal is then lost for a few cycles.
+- **Narrow pulses** need `:midrange`. If their mean is within the dead band of their base, the default center finds no cycles, and calls them lost.
+- **The search for a center** finds one level for three times `lost_after`, so cycles at another level end up in a gap. With a `lost_after` of 10 s, a drifting 50 Hz wave had its first 170 in a partial gap, with no loss.
+- **Weak and stopped** are only what your settings say. A sag above `weak_below` isn't weak, and a pause that ends within `lost_after` is a slow cycle. For a wave that rests, `lost_after` has to cover a period and half of the rest.
+- **A lead** is between fundamentals. For pulses of different widths, that's middle to middle, and not edge to edge.
+
 ## What's proved
 
 These hold of `measure`, `measure_pair` and a `Meter`, for any samples, on calls that return. `lost_after` is counted in whole samples.
@@ -84,6 +96,7 @@ With a fixed center only:
 
 ## What's only tested
 
-- **Finding and tracking a center.** No proof says that a tracked center, which is the default, lies within the wave. So with one, it's only tested that a healthy signal isn't called lost and has all its cycles found, and that a gap ends at a real crossing. The tests use generated waves of five shapes, bursts and outages at any level, and a slow model of the search, the tracking, the cuts and the losses.
-- **Times and measured values:** where between two samples a crossing falls, the time of a loss and of the last gap's end, `period`, `mean`, `rms`, `ac_rms`, `duty`, all that's said of the second channel, and `regularity()`, `phase()` and `mean_product()`. They're compared with slow models and with waves whose answers are known, and tried on extreme values.
+- **Finding and tracking a center.** No proof says that a tracked center, which is the default, lies within the wave. So with one, it's only tested that a healthy signal isn't called lost and has all its cycles found, and that a gap ends at a real crossing. The tests use generated waves of five shapes, waves that rest or stick, bursts and outages at any level, and a slow model of the search, the tracking, the cuts and the losses.
+- **A signal that sticks high.** With a tracked center, it's only tested that the cycle before it is dropped. With any center, it's only tested that a cycle is reported as soon as the signal comes down.
+- **Times and measured values:** a crossing's exact time, which for a rise that pauses depends on the band's edges alone, the time of a loss and of the last gap's end, `period`, `mean`, `rms`, `ac_rms`, `duty`, all that's said of the second channel, and `regularity()`, `phase()` and `mean_product()`. They're compared with slow models and with waves whose answers are known, and tried on extreme values.
 - **Batches.** That their sizes change nothing is tested for one channel and for two.
