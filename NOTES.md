@@ -1,7 +1,7 @@
 # Notes
 
 ## Open questions
-- **Which dead band does a stuck signal have to stay above, if the center is tracked?** The center moves after each cycle, so there are two. Here it's the band that the cycle's rise went through, around the cycle's own `center`. The alternative is the moved band, but a short cycle can lift that past the stuck level, and would then be reported.
+- **When does a stall come, if its deadline passes before the cycle's own first rise is complete?** A rise can creep through the top half of the dead band for longer than the pace allows, and until it leaves the band, there's no cycle to judge. Here the loss comes at the sample after that, and has that sample's time. The alternative is to date it back to the deadline, when the signal wasn't yet known to be lost.
 
 ## Rules that always hold
 1. Each cycle or gap starts exactly where the one before it ended.
@@ -13,6 +13,8 @@
 7. How the samples are split into batches never changes an answer.
 8. A rise that pauses or turns back inside the dead band is timed by the band's edges alone.
 9. No reported cycle ends at a rise after which the signal stayed above the band until it was lost as stopped.
+10. With a `stall_ratio`, no reported cycle has more samples than its pace allows.
+11. No signal is lost as stopped before its deadline.
 
 ## Other rules
 - A switch-on from below the band, within a stream's first `lost_after`, counts as a rise. So it can start a short first cycle.
@@ -20,7 +22,13 @@
 - The default center follows the cycles' means, and never changes to the midrange unasked. Narrow pulses need `:midrange`.
 - The search for a center takes three times `lost_after`, and finds one level for all of that time.
 - A cycle is weak if its height is under the caller's threshold. That isn't relative to earlier cycles, so a long sag never comes to count as normal.
-- A signal has stopped when a cycle stays unfinished for longer than the caller's `lost_after`. A shorter pause is measured as a slow cycle.
+- A signal has stopped when a cycle stays unfinished for longer than its deadline. A shorter pause is measured as a slow cycle.
+- A cycle's pace is the longest period among the `pace_cycles` cycles just before it, if there are that many since the last gap or `finish`. Weak cycles count, and so does one that's waiting for the signal to come down.
+- With a `stall_ratio` and a pace, the deadline is their product, rounded to whole samples with halves going up, and kept from two samples to `lost_after`. Otherwise it's `lost_after`. The product is taken in samples, so the sample rate never changes how it's rounded.
+- A stall is an ordinary loss. But a tracked center is only looked for again if the signal is still lost `lost_after` after the stalled cycle's first sample.
+- A stall among held samples is reported late, and its samples don't count toward the center that's found.
+- The total `slowdown` is the largest period divided by its own cycle's pace, among reported cycles. It can be under 1.
+- A stuck signal has to stay above the band that its rise went through, around the cycle's own `center`, and not above the band that tracking has moved since.
 - A lead is between the two channels' fundamentals over the cycle, and not between their crossings.
 - A sample on an edge of the dead band is inside it.
 - A rise counts only within `lost_after` of the last crest or the start of the stream. Unreadable samples count toward that time. After a stop, the signal has to swing from crest to crest first, so the jump with which it comes back starts no cycle.
