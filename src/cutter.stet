@@ -4,6 +4,7 @@ import ./comparison { compare }
 import ./crossing { crossing, last_fall }
 import ./events { Boundary, Cycle, Event, Gap, GapReason }
 import ./history { History }
+import ./pace { Pace }
 import ./settings { InvalidSetting, Patience, Settings, is_readable }
 import ./tape { Tape }
 import ./trace { Trace }
@@ -21,6 +22,7 @@ pub type Cutter {
   pub readonly patience: Patience,
   trigger: Trigger,
   span: Span = :gap(:partial),
+  pace: Pace = Pace(),
 
   // How many cycles a tracked center stands for. It's none while the center isn't known.
   cycles_averaged: Size? = none,
@@ -200,6 +202,7 @@ pub fn Cutter.finish(edit self) -> Event? {
   gap = Gap { start: @start, end, reason }
   @start = end
   @span = :gap(:partial)
+  @pace.clear()
   @forget()
   if @cycles_averaged == 0 { @recenter(none) }  // A guess would skew the cycles that follow.
   :gap(gap)
@@ -211,6 +214,7 @@ fn Cutter.is_overdue(self) -> Bool { @sample_count - @start.sample > @patience }
 fn Cutter.cut(edit self, climbed: Size) -> Event {
   require 0 < climbed < @kept.size(), climbed <= @sample_count
   require @span is :gap(_) or climbed + 3 <= @kept.size()
+  require @settings.pace_cycles > 0
   proved require @is_in_gap() or @has_swung(@kept.size() - climbed - 1)
 
   claim if (old self).keeps_rise(climbed) {
@@ -229,7 +233,9 @@ fn Cutter.cut(edit self, climbed: Size) -> Event {
     :gap(reason) => :gap(Gap { start: @start, end, reason })
     :cycle(start) => {
       wave = Trace { samples: @kept.first[..after + 1], start, end: fraction }
-      :cycle(@measure(wave, last_fall(@kept.first[..trough + 1], @trigger.band), end))
+      cycle = @measure(wave, last_fall(@kept.first[..trough + 1], @trigger.band), end)
+      @pace.add(wave.length(), @settings.pace_cycles)
+      :cycle(cycle)
     }
   }
 
@@ -255,6 +261,7 @@ fn Cutter.measure(self, wave: Trace, fall: F64, end: Boundary) -> Cycle {
     start: @start,
     end,
     period: @seconds(wave.length()),
+    pace: @pace.longest.map(length => @seconds(length)),
     center: @trigger.band.center,
     low,
     high,
@@ -302,6 +309,7 @@ pub fn Cutter.untrack(edit self, cycle: Cycle, latest: F64) {
 fn Cutter.lose(edit self, reason: GapReason) -> Event? {
   if @is_lost() { return none }
   @span = :gap(reason)
+  @pace.clear()
   :lost(@seconds(F64(@sample_count - 1)))
 }
 
@@ -322,6 +330,7 @@ pub spec fn Cutter.is_valid(self) -> Bool {
   open = @sample_count - @start.sample
   if open < 0 or (@is_overdue() and not @is_lost()) { return false }
   if @settings.tracking_cycles < 1 or not (0.0 <= @settings.dead_band <= 1e100) { return false }
+  if @settings.pace_cycles < 1 { return false }
   if not identical(@trigger.band.reach, @settings.dead_band) { return false }
 
   // Memory doesn't grow with the stream.

@@ -15,6 +15,10 @@ pub data Cycle {
   end: Boundary,
   period: F64,
 
+  // The longest period among the `pace_cycles` cycles just before this one. It's none unless there
+  // have been that many since the last gap.
+  pace: F64? = none,
+
   // The level of the center line during this cycle.
   center: F64,
 

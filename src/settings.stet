@@ -28,6 +28,9 @@ pub data Settings {
   // A cycle has no lead unless the second channel's height is more than twice this. It defaults to
   // `dead_band`, so set it if the channels have different units.
   second_dead_band: F64? = none,
+
+  // A cycle's pace is the longest period among this many cycles just before it.
+  pace_cycles: Int = 4,
 }
 
 // What the center line follows. `midrange` is halfway between a cycle's extremes. It suits narrow
@@ -52,6 +55,7 @@ pub type InvalidSetting =
   | center
   | tracking_cycles
   | second_dead_band
+  | pace_cycles
 
 pub InvalidSetting is Shown {
   fn text(self) -> Text {
@@ -63,6 +67,7 @@ pub InvalidSetting is Shown {
       :center => "a fixed center must be from -1e100 to 1e100"
       :tracking_cycles => "tracking_cycles must be at least 1"
       :second_dead_band => "second_dead_band must be from 0 to 1e100"
+      :pace_cycles => "pace_cycles must be from 1 to 64"
     }
   }
 }
@@ -87,6 +92,8 @@ internal fn Settings.validate(self) fails InvalidSetting {
   if @second_dead_band is some(reach) and not (0.0 <= reach <= max_magnitude) {
     fail :second_dead_band
   }
+
+  if not (1 <= @pace_cycles <= 64) { fail :pace_cycles }
 }
 
 // False for a NaN or an infinity too.
@@ -101,6 +108,7 @@ pub spec fn Settings.is_valid(self) -> Bool {
     and (if @center is :fixed(level) { -1e100 <= level <= 1e100 } else { true })
     and @tracking_cycles >= 1
     and 0.0 <= (@second_dead_band else 0.0) <= 1e100
+    and 1 <= @pace_cycles <= 64
 }
 
 // `lost_after`, rounded to whole samples.

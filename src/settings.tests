@@ -18,4 +18,6 @@ test "the edges of each setting's range" {
   expect Settings { ..mains, center: :fixed(F64.nan()) }.validate() fails :center
   expect Settings { ..mains, tracking_cycles: 1 }.validate() succeeds
   expect Settings { ..mains, tracking_cycles: 0 }.validate() fails :tracking_cycles
+  expect Settings { ..mains, pace_cycles: each(1, 64) }.validate() succeeds
+  expect Settings { ..mains, pace_cycles: each(0, 65) }.validate() fails :pace_cycles
 }

@@ -10,6 +10,9 @@ pub type Totals {
   pub readonly losses: Size = 0,
   pub readonly samples_in_cycles: Size = 0,
   pub readonly samples_in_gaps: Size = 0,
+
+  // The largest ratio of a period to its own cycle's pace. It's none until a cycle has had a pace.
+  pub readonly slowdown: F64? = none,
   mean_period: F64 = 0.0,
   squared_deviations: F64 = 0.0,
   shortest: F64 = F64.infinity(),
@@ -99,6 +102,7 @@ fn Totals.add_cycle(edit self, cycle: Cycle) {
   add_samples(edit @samples_in_cycles, cycle.start, cycle.end)
   @shortest = min(@shortest, cycle.period)
   @longest = max(@longest, cycle.period)
+  if cycle.pace is some(pace) { @slowdown = max(@slowdown else 0.0, cycle.period / pace) }
   if cycle.second is some(second) { @add_comparison(second, cycle.period) }
 
   // This is Welford's method. A sum of squares would lose the tiny spread of a steady signal.

@@ -28,6 +28,7 @@ fn expect_sensible(report: Report, sample_rate: F64) {
   }
 
   if report.totals.regularity() is some(pace) { expect pace.variation().is_finite() }
+  if report.totals.slowdown is some(slowdown) { expect slowdown.is_finite() and slowdown > 0.0 }
   if report.totals.mean_product() is some(product) { expect product.is_finite() }
   if report.totals.phase() is some(phase) { expect phase.degrees.abs() <= 180.0 }
 }

@@ -20,6 +20,13 @@ pub const stepwise = Settings {
   center: :fixed(0.0),
 }
 
+// For `stepwise`, this many waves of four samples. Each rises half a sample after its start.
+pub fn strokes(count: Size) -> List<F64> {
+  List.filled_by(4 * count, index => if index % 4 is 1 | 2 { 4.0 } else { -4.0 })
+}
+
+pub fn flat(size: Size, level: F64) -> List<F64> { List.filled(size, level) }
+
 // Samples a function of time.
 pub fn record(seconds: F64, signal: fn(F64) -> F64) -> List<F64> {
   size = (seconds * sample_rate).round().to_int(0, 1_000_000) else panic("too long for a test")
