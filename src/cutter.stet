@@ -24,6 +24,10 @@ pub type Cutter {
   span: Span = :gap(:partial),
   pace: Pace = Pace(),
 
+  // How many samples the open span may have before it's lost. Only a pace makes it less than
+  // `patience`.
+  pub readonly deadline: Size,
+
   // How many cycles a tracked center stands for. It's none while the center isn't known.
   cycles_averaged: Size? = none,
 
@@ -42,7 +46,8 @@ pub fn Cutter.new(settings: Settings) -> Cutter fails InvalidSetting {
   settings.validate()
   center = if settings.center is :fixed(level) { level } else { F64.nan() }
   trigger = Trigger(Band { center, reach: settings.dead_band })
-  Cutter { settings, patience: settings.patience(), trigger }
+  patience = settings.patience()
+  Cutter { settings, patience, trigger, deadline: patience }
 }
 
 pub fn Cutter.is_lost(self) -> Bool { @span is :gap(:stopped | :unreadable) }
@@ -51,9 +56,10 @@ pub fn Cutter.has_center(self) -> Bool {
   @settings.center is :fixed(_) or @cycles_averaged is not none
 }
 
-// Whether a tracked center has yet to be found, or is out of date because nothing crosses it.
+// Whether a tracked center has yet to be found, or is out of date because nothing has crossed it
+// for `lost_after`. A stall alone is no reason to doubt it.
 pub fn Cutter.needs_center(self) -> Bool {
-  not @has_center() or (@is_overdue() and @settings.center is not :fixed(_))
+  not @has_center() or (@outlasts(@patience) and @settings.center is not :fixed(_))
 }
 
 // Starts tracking from a new center. With none, it's a NaN, which no sample can cross.
@@ -102,7 +108,9 @@ pub fn Cutter.push(edit self, sample: F64, second: F64 = F64.nan()) -> Event? {
   claim (result is some(:cycle(_) | :gap(_))) == rises
   claim @is_lost()
     == (not rises
-      and ((old self).is_lost() or not is_sound or @sample_count - old @start.sample > @patience))
+      and ((old self).is_lost()
+        or not is_sound
+        or @sample_count - old @start.sample > old @deadline))
 
   // Each loss is announced, and only once.
   claim (result is some(:lost(_))) == (@is_lost() and not (old self).is_lost())
@@ -167,7 +175,7 @@ pub fn Cutter.push(edit self, sample: F64, second: F64 = F64.nan()) -> Event? {
     return finished
   }
 
-  event = if @is_overdue() { @lose(:stopped) } else { none }
+  event = if @outlasts(@deadline) { @lose(:stopped) } else { none }
 
   // A stopped signal may come back with a jump to the middle of a wave. Taking that jump for a
   // crossing would invent a short cycle.
@@ -203,12 +211,14 @@ pub fn Cutter.finish(edit self) -> Event? {
   @start = end
   @span = :gap(:partial)
   @pace.clear()
+  @deadline = @patience
   @forget()
   if @cycles_averaged == 0 { @recenter(none) }  // A guess would skew the cycles that follow.
   :gap(gap)
 }
 
-fn Cutter.is_overdue(self) -> Bool { @sample_count - @start.sample > @patience }
+// Whether the open span has more than this many samples.
+fn Cutter.outlasts(self, limit: Int) -> Bool { @sample_count - @start.sample > limit }
 
 // Ends the open span where the rise of the last `climbed` steps crosses, and starts a cycle there.
 fn Cutter.cut(edit self, climbed: Size) -> Event {
@@ -241,6 +251,9 @@ fn Cutter.cut(edit self, climbed: Size) -> Event {
 
   @start = end
   @span = :cycle(fraction)
+
+  // If the rise itself took longer than the pace allows, the loss comes at the next sample.
+  @deadline = max(@settings.allowance(@pace.longest, @patience), @sample_count - end.sample)
   @kept.keep_last(@kept.size() - after + 1)
   event
 }
@@ -328,7 +341,7 @@ pub spec fn Cutter.has_stopped(self) -> Bool { @span is :gap(:stopped) }
 // What holds between calls.
 pub spec fn Cutter.is_valid(self) -> Bool {
   open = @sample_count - @start.sample
-  if open < 0 or (@is_overdue() and not @is_lost()) { return false }
+  if open < 0 or (@outlasts(@deadline) and not @is_lost()) { return false }
   if @settings.tracking_cycles < 1 or not (0.0 <= @settings.dead_band <= 1e100) { return false }
   if @settings.pace_cycles < 1 { return false }
   if not identical(@trigger.band.reach, @settings.dead_band) { return false }

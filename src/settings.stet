@@ -31,6 +31,9 @@ pub data Settings {
 
   // A cycle's pace is the longest period among this many cycles just before it.
   pace_cycles: Int = 4,
+
+  // With this, a cycle that's still unfinished after this many times its pace is lost too.
+  stall_ratio: F64? = none,
 }
 
 // What the center line follows. `midrange` is halfway between a cycle's extremes. It suits narrow
@@ -56,6 +59,7 @@ pub type InvalidSetting =
   | tracking_cycles
   | second_dead_band
   | pace_cycles
+  | stall_ratio
 
 pub InvalidSetting is Shown {
   fn text(self) -> Text {
@@ -68,6 +72,7 @@ pub InvalidSetting is Shown {
       :tracking_cycles => "tracking_cycles must be at least 1"
       :second_dead_band => "second_dead_band must be from 0 to 1e100"
       :pace_cycles => "pace_cycles must be from 1 to 64"
+      :stall_ratio => "stall_ratio must be above 1, and at most 1000"
     }
   }
 }
@@ -82,6 +87,16 @@ internal fn Settings.patience(self) -> Patience fails InvalidSetting {
   (@lost_after * @sample_rate).round().to_int(2, max_patience) else fail :lost_after
 }
 
+// How many samples a cycle may have. Its pace is in sample intervals, since a trip through seconds
+// could round an exact half down.
+internal fn Settings.allowance(self, pace: F64?, patience: Patience) -> Patience {
+  if @stall_ratio is some(ratio) and pace is some(length) {
+    (ratio * length).round().to_int_clamped(2, patience)
+  } else {
+    patience
+  }
+}
+
 internal fn Settings.validate(self) fails InvalidSetting {
   if not (1.0 / max_magnitude <= @sample_rate <= max_magnitude) { fail :sample_rate }
   if not (0.0 <= @dead_band <= max_magnitude) { fail :dead_band }
@@ -94,6 +109,7 @@ internal fn Settings.validate(self) fails InvalidSetting {
   }
 
   if not (1 <= @pace_cycles <= 64) { fail :pace_cycles }
+  if @stall_ratio is some(ratio) and not (1.0 < ratio <= 1000.0) { fail :stall_ratio }
 }
 
 // False for a NaN or an infinity too.
@@ -109,6 +125,7 @@ pub spec fn Settings.is_valid(self) -> Bool {
     and @tracking_cycles >= 1
     and 0.0 <= (@second_dead_band else 0.0) <= 1e100
     and 1 <= @pace_cycles <= 64
+    and (if @stall_ratio is some(ratio) { 1.0 < ratio <= 1000.0 } else { true })
 }
 
 // `lost_after`, rounded to whole samples.

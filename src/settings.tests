@@ -6,6 +6,7 @@ test "a setting that makes no sense is refused by name" {
   expect Settings { ..mains, dead_band: bad }.validate() fails :dead_band
   expect Settings { ..mains, lost_after: bad }.validate() fails :lost_after
   expect Settings { ..mains, second_dead_band: bad }.validate() fails :second_dead_band
+  expect Settings { ..mains, stall_ratio: bad }.validate() fails :stall_ratio
 }
 
 test "the edges of each setting's range" {
@@ -20,4 +21,6 @@ test "the edges of each setting's range" {
   expect Settings { ..mains, tracking_cycles: 0 }.validate() fails :tracking_cycles
   expect Settings { ..mains, pace_cycles: each(1, 64) }.validate() succeeds
   expect Settings { ..mains, pace_cycles: each(0, 65) }.validate() fails :pace_cycles
+  expect Settings { ..mains, stall_ratio: each(1.001, 1000.0) }.validate() succeeds
+  expect Settings { ..mains, stall_ratio: each(1.0, 1001.0) }.validate() fails :stall_ratio
 }

@@ -1,0 +1,150 @@
+// With a `stall_ratio`, a cycle's deadline follows its pace.
+
+import cycles { Center, Event, Meter, Settings }
+
+import ./signals { flat, stepwise, strokes }
+
+const paced = Settings { ..stepwise, lost_after: 100.0, stall_ratio: 2.0, pace_cycles: 2 }
+
+fn describe(event: Event) -> Text {
+  match event {
+    :cycle(cycle) => {
+      pace = if cycle.pace is some(seconds) { " at {seconds}" } else { "" }
+      "cycle {cycle.start.time} to {cycle.end.time}{pace}"
+    }
+    :gap(gap) => "{gap.reason.name} {gap.start.time} to {gap.end.time}"
+    :lost(time) => "lost at {time}"
+  }
+}
+
+fn events_of(samples: [F64], settings: Settings) -> List<Event> {
+  var meter = Meter(settings)
+  reported = meter.push(samples)
+  reported + meter.finish()
+}
+
+fn outline(samples: [F64], settings: Settings = paced) -> List<Text> {
+  events_of(samples, settings).map(describe)
+}
+
+fn losses(samples: [F64], settings: Settings = paced) -> List<F64> {
+  events_of(samples, settings).filter_map(event => if event is :lost(time) { time } else { none })
+}
+
+const first_cycles: List<Text> = [
+  "partial 0 to 0.5",
+  "cycle 0.5 to 4.5",
+  "cycle 4.5 to 8.5",
+  "cycle 8.5 to 12.5 at 4",
+]
+
+fn paused() -> List<F64> { strokes(4) + flat(20, -4.0) + strokes(4) }
+
+test "a pause of more than the ratio times the pace is a loss" {
+  expect outline(paused())
+    == first_cycles + [
+      "lost at 21",
+      "stopped 12.5 to 40.5",
+      "cycle 40.5 to 44.5",
+      "cycle 44.5 to 48.5",
+      "partial 48.5 to 52",
+    ]
+  expect cycles.measure(paused(), paced).totals.slowdown == 1.0
+}
+
+test "a deadline is at most lost_after" {
+  expect losses(paused(), Settings { ..paced, lost_after: 6.0 }) == [19.0]
+}
+
+test "a deadline's half sample is rounded up, at any sample rate" {
+  sample_rate = F64(each(1..200))
+  settings = Settings { ..paced, sample_rate, lost_after: 100.0 / sample_rate, stall_ratio: 1.625 }
+  expect losses(paused(), settings) == [20.0 / sample_rate]
+  expect losses(paused(), Settings { ..settings, stall_ratio: 1.624 }) == [19.0 / sample_rate]
+}
+
+test "a deadline is at least two samples" {
+  // The only cycle is from 0.97 to 2.03.
+  samples = [-97.0, 3.0, -3.0, 97.0, -3.0, -3.0, -3.0]
+  expect losses(samples, Settings { ..paced, stall_ratio: 1.1, pace_cycles: 1 }) == [5.0]
+}
+
+test "a pause before there's a pace is a slow cycle" {
+  slow = "cycle 12.5 to 36.5"
+  too_few = Settings { ..paced, pace_cycles: 4 }
+  expect losses(paused(), too_few).is_empty() and outline(paused(), too_few).has(slow)
+
+  var samples = paused()
+  samples[11] = F64.nan()
+  expect losses(samples) == [11.0] and outline(samples).has(slow)
+}
+
+test "a cycle that just meets its deadline sets the pace, until it's too old" {
+  slowed = strokes(4) + flat(4, -4.0)
+  samples = slowed + strokes(2) + flat(20, -4.0)
+  expect outline(samples)
+    == first_cycles
+      + ["cycle 12.5 to 20.5 at 4", "cycle 20.5 to 24.5 at 8", "lost at 41", "stopped 24.5 to 48"]
+  expect cycles.measure(samples, paced).totals.slowdown == 2.0
+  expect losses(slowed + strokes(3) + flat(20, -4.0)) == [37.0]
+}
+
+test "a cycle that just misses its deadline is lost, and its rise starts no other" {
+  expect outline(strokes(4) + flat(5, -4.0) + strokes(2))
+    == first_cycles + ["lost at 21", "stopped 12.5 to 25.5", "partial 25.5 to 29"]
+}
+
+test "a stall above the band drops the cycle before it" {
+  samples = strokes(4) + [-4.0] + flat(20, 4.0)
+  expect outline(samples) == first_cycles + ["lost at 25", "stopped 12.5 to 37"]
+  totals = cycles.measure(samples, paced).totals
+  expect (totals.cycles, totals.samples_in_cycles, totals.samples_in_gaps) == (3, 12, 25)
+}
+
+test "a signal that comes back at another speed isn't judged by its old one" {
+  var samples = strokes(4)
+  for _ in 0..6 { samples.append([-4.0] + flat(6, 4.0) + flat(5, -4.0)) }
+  expect outline(samples)
+    == first_cycles + [
+      "cycle 12.5 to 16.5 at 4",
+      "lost at 25",
+      "stopped 16.5 to 40.5",
+      "cycle 40.5 to 52.5",
+      "cycle 52.5 to 64.5",
+      "cycle 64.5 to 76.5 at 12",
+      "partial 76.5 to 88",
+    ]
+}
+
+test "a stream isn't judged by the pace of the one before it" {
+  var meter = Meter(paced)
+  _ = meter.push(strokes(4))
+  _ = meter.finish()
+  expect meter.push(strokes(1) + flat(20, -4.0) + strokes(2))
+    .map(describe)
+    .has("cycle 16.5 to 40.5")
+  _ = meter.finish()
+  expect meter.totals.losses == 0
+}
+
+test "a cycle whose first rise outlasts its deadline is lost at the sample after that rise" {
+  // The second cycle starts at sample 5, and may have 8. Its rise leaves the band at sample 15.
+  creep = List.filled_by(10, step => 0.1 * F64(step + 1))
+  samples = strokes(1) + [-4.0] + creep + [4.0, each(-4.0, 4.0), -4.0, 4.0]
+  expect losses(samples, Settings { ..paced, stall_ratio: 1.6, pace_cycles: 1 }) == [16.0]
+}
+
+test "a meter holds no samples after a stall, until it has been lost for lost_after" {
+  center: Center = each(:mean, :midrange)
+  settings = Settings { ..paced, center }
+
+  // These end the first search. The stalled cycle's first sample is 317.
+  healthy = strokes(80)
+  for pause in [20, 90, 100] {
+    var meter = Meter(settings)
+    _ = meter.push(healthy)
+    expect meter.push(flat(pause, -4.0)) == [:lost(325.0)]
+    is_prompt = meter.push(strokes(4) + flat(6, -4.0)).last() == :lost(F64(320 + pause + 21))
+    expect is_prompt == (pause < 100)
+  }
+}
