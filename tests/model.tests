@@ -1,7 +1,8 @@
 // A slow model that sees the whole recording at once, and calls nothing of the package's. Its
 // center is 0, its dead band is from -1 to 1, and a sample takes a second.
 
-import cycles { Boundary, GapReason, Settings }
+import cycles { Boundary, Event, GapReason, Meter, Settings }
+import random
 
 import ./signals { rough_signal }
 
@@ -61,11 +62,29 @@ fn rises(samples: [F64]) -> List<Rise> {
   found
 }
 
+// How many samples a cycle may have, after cycles of these periods with no gap among them.
+pub fn deadline_after(periods: [F64], settings: Settings) -> Int {
+  var samples = settings.lost_after
+  if settings.stall_ratio is some(ratio) and periods.size >= settings.pace_cycles {
+    pace = periods.last_items(settings.pace_cycles).max() else panic("there's a period")
+    samples = min(samples, max((ratio * pace + 0.5).floor(), 2.0))
+  }
+
+  samples.to_int() else panic("a deadline is finite")
+}
+
+// These settings, with a stall ratio. That's no round number, so a deadline never ties with
+// a half, which the models might round differently.
+pub fn with_drawn_pace(settings: Settings, edit rng: random.Rng) -> Settings {
+  stall_ratio = 1.0 + 2.0 * (1.0 - rng.float())
+  Settings { ..settings, stall_ratio, pace_cycles: rng.between(1, 4) }
+}
+
 // When and why the signal is lost, if no rise is confirmed between these two samples.
-fn loss(samples: [F64], from: Int, to: Int, patience: Int) -> (Int, GapReason)? {
+fn loss(samples: [F64], from: Int, to: Int, deadline: Int) -> (Int, GapReason)? {
   for index in from..to {
     if samples[index].is_nan() { return (index, :unreadable) }
-    if index - from >= patience { return (index, :stopped) }
+    if index - from >= deadline { return (index, :stopped) }
   }
 
   none
@@ -77,35 +96,44 @@ fn silence(samples: [F64]) -> Int {
   samples.size - (crest + 1)
 }
 
-fn pieces(samples: [F64], patience: Int) -> List<Piece> {
-  var found = List<Piece>(), from = 0
+// Also returns the samples at which the signal is lost.
+fn pieces(samples: [F64], patience: Int, settings: Settings) -> (List<Piece>, List<Int>) {
+  var found = List<Piece>(), from = 0, from_time = 0.0
+  var periods = List<F64>(), deadline = patience, losses = List<Int>()
   for rise in rises(samples) {
     if silence(samples[..rise.confirmed]) >= patience { continue }
     var reason: GapReason? = if from == 0 { :partial } else { none }
-    if loss(samples, from, rise.confirmed, patience) is some((moment, cause)) {
+    if loss(samples, from, rise.confirmed, deadline) is some((moment, cause)) {
       if cause == :stopped and moment > rise.crest { continue }
       reason = cause
+      losses.push(moment)
     }
 
     to = first_sample_after(rise.time)
     found.push(Piece { from, to, reason })
-    from = to
+    if reason is none { periods.push(rise.time - from_time) } else { periods.clear() }
+    (from, from_time) = (to, rise.time)
+    deadline = max(deadline_after(periods, settings), rise.confirmed + 1 - from)
   }
 
-  last: GapReason = loss(samples, from, samples.size, patience)?.1 else :partial
-  if from < samples.size { found.push(Piece { from, to: samples.size, reason: last }) }
+  last = loss(samples, from, samples.size, deadline)
+  if last is some((moment, _)) { losses.push(moment) }
+  if from < samples.size {
+    found.push(Piece { from, to: samples.size, reason: last?.1 else :partial })
+  }
 
   // A cycle joins the stopped gap after it, if the signal stays high from its rise to the loss.
   for at in reverse 1..found.size {
     (cycle, gap) = (found[at - 1], found[at])
     if cycle.reason is not none or gap.reason != :stopped { continue }
-    if is_stuck(samples[gap.from..gap.from + patience + 1], 1.0) {
+    moment = losses.first_where(lost => lost >= gap.from) else panic("a stopped gap has a loss")
+    if is_stuck(samples[gap.from..moment + 1], 1.0) {
       found[at].from = cycle.from
       _ = found.remove(at - 1)
     }
   }
 
-  found
+  (found, losses)
 }
 
 // Whether these samples go above a level, and stay there to the last.
@@ -135,15 +163,20 @@ type Patience = Int where 2 <= it <= 24
 
 test "cuts, gaps and measurements agree with the model" (seed: u64, patience: Patience) {
   samples = rough_signal(seed)
-  settings = Settings {
+  var rng = random.stream(seed, 1)
+  unpaced = Settings {
     sample_rate: 1.0,
     dead_band: 1.0,
     lost_after: F64(patience),
     center: :fixed(0.0),
   }
 
+  settings = if each(false, true) { with_drawn_pace(unpaced, edit rng) } else { unpaced }
   report = cycles.measure(samples, settings)
-  expected = pieces(samples, patience)
+  (expected, losses) = pieces(samples, patience, settings)
+  var meter = Meter(settings)
+  expect meter.push(samples).filter(event => event is :lost(_))
+    == losses.map(at => Event.lost(F64(at)))
   expect report.gaps.map(gap => Piece(gap.start, gap.end, gap.reason))
     == expected.filter(piece => piece.reason is not none)
   expect report.cycles.map(cycle => Piece(cycle.start, cycle.end, none))

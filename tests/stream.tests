@@ -7,10 +7,16 @@ import ./signals { record, rough_signal, second_channel, sine, usual }
 
 type BatchSize = Int where 1 <= it <= 30
 
+// A test that uses these runs without a stall ratio, and with one.
+fn brief(center: Center) -> Settings {
+  settings = Settings { sample_rate: 1.0, dead_band: 1.0, lost_after: 9.0, center }
+  each(settings, Settings { ..settings, stall_ratio: 1.5, pace_cycles: 1 })
+}
+
 test "the size of the batches changes nothing" (seed: u64, batch_size: BatchSize) {
   samples = rough_signal(seed)
   center: Center = each(:mean, :midrange, :fixed(0.0))
-  settings = Settings { sample_rate: 1.0, dead_band: 1.0, lost_after: 9.0, weak_below: 5.0, center }
+  settings = Settings { ..brief(center), weak_below: 5.0 }
   var whole = Meter(settings), split = Meter(settings), reported = List<Event>()
   for batch in samples.chunks(batch_size) { reported.append(split.push(batch)) }
   expect reported == whole.push(samples)
@@ -24,7 +30,7 @@ test "uneven and empty batches of two channels change nothing" (seed: u64) {
   first = rough_signal(seed)
   second = second_channel(seed, first.size)
   center: Center = each(:mean, :midrange, :fixed(0.0))
-  settings = Settings { sample_rate: 1.0, dead_band: 1.0, lost_after: 9.0, center }
+  settings = brief(center)
   var whole = Meter(settings), split = Meter(settings), reported = List<Event>()
   while split.sample_count() < first.size {
     from = split.sample_count()

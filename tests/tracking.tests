@@ -4,7 +4,7 @@
 import cycles { Center, Event, GapReason, Meter, Settings }
 import random
 
-import ./model { first_sample_after, is_stuck, rise_time }
+import ./model { deadline_after, first_sample_after, is_stuck, rise_time, with_drawn_pace }
 import ./values { Stretch }
 
 // An event, without the values that values.tests checks. Its time is that of its end.
@@ -20,6 +20,9 @@ data Model {
   from: Int = 0,
   from_time: F64 = 0.0,
   reason: GapReason? = :partial,
+
+  // The periods of the cycles since the last gap.
+  periods: List<F64> = [],
 
   // A rise has to begin at or after this sample, and perhaps from a crest.
   watched_from: Int = 0,
@@ -84,6 +87,7 @@ fn Model.close(edit self, to: Int, time: F64, next: GapReason?) {
   from = @joined_from.take() else @from
   @marks.push(Mark { label: "{@reason?.name else "cycle"} {from}..{to}", time, center })
   @last_cycle = if @reason is none { (from, center) } else { none }
+  if @reason is none { @periods.push(time - @from_time) } else { @periods.clear() }
   (@from, @from_time, @reason) = (to, time, next)
 }
 
@@ -133,7 +137,7 @@ fn Model.step(edit self, samples: [F64], at: Int, is_tracking: Bool) {
       @center = (@center * F64(@weight - 1) + @levels[@levels.size - 1]) / F64(@weight)
       @watch(at, true)
     }
-  } else if at - @from >= @patience and not @is_lost() {
+  } else if at - @from >= deadline_after(@periods, @settings) and not @is_lost() {
     if @last_cycle is some((from, center))
         and is_stuck(samples[@from..at + 1], center + @settings.dead_band) {
       _ = @marks.pop()
@@ -237,7 +241,7 @@ test "a tracked center, its cuts and its losses agree with the model" (seed: u64
   var rng = random.stream(seed, each(0..8))
   patience = rng.between(2, 24)
   center: Center = each(:mean, :midrange)
-  settings = Settings {
+  unpaced = Settings {
     sample_rate: 1.0,
     dead_band: 1.0,
     lost_after: F64(patience),
@@ -245,6 +249,7 @@ test "a tracked center, its cuts and its losses agree with the model" (seed: u64
     tracking_cycles: rng.between(1, 8),
   }
 
+  settings = if each(false, true) { with_drawn_pace(unpaced, edit rng) } else { unpaced }
   var meter = Meter(settings), model = Model { settings, patience }
   var samples = List<F64>(), reported = List<Event>()
   for _ in 0..3 {
