@@ -26,7 +26,7 @@
 - A cycle's pace is the longest period among the `pace_cycles` cycles just before it, if there are that many since the last gap or `finish`. Weak cycles count, and so does one that's waiting for the signal to come down.
 - With a `stall_ratio` and a pace, the deadline is their product, rounded to whole samples with halves going up, and kept from two samples to `lost_after`. Otherwise it's `lost_after`. The product is taken in samples, so the sample rate never changes how it's rounded.
 - A stall is an ordinary loss. But a tracked center is only looked for again if the signal is still lost `lost_after` after the stalled cycle's first sample.
-- A stall among held samples is reported late, and its samples don't count toward the center that's found.
+- A stall among held samples is reported late, and its samples don't count toward the center that's found. The search's rough level may miss a stall, so it also tracks once from the center that it found, and leaves out the cycles in that run's stalls, unless there are no others.
 - The total `slowdown` is the largest period divided by its own cycle's pace, among reported cycles. It can be under 1.
 - A stuck signal has to stay above the band that its rise went through, around the cycle's own `center`, and not above the band that tracking has moved since.
 - A lead is between the two channels' fundamentals over the cycle, and not between their crossings.

@@ -52,6 +52,9 @@ pub fn Cutter.new(settings: Settings) -> Cutter fails InvalidSetting {
 
 pub fn Cutter.is_lost(self) -> Bool { @span is :gap(:stopped | :unreadable) }
 
+// Whether the signal is lost because a cycle outlasted its pace, sooner than `lost_after`.
+pub fn Cutter.has_stalled(self) -> Bool { @span is :gap(:stopped) and @deadline < @patience }
+
 pub fn Cutter.has_center(self) -> Bool {
   @settings.center is :fixed(_) or @cycles_averaged is not none
 }

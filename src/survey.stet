@@ -3,7 +3,7 @@
 import ./cutter { Cutter, Estimate }
 import ./events { Cycle, Event }
 import ./reporter { Reporter }
-import ./settings { is_readable }
+import ./settings { Center, is_readable }
 import ./tape { Tape }
 import ./trace { extremes }
 
@@ -57,13 +57,26 @@ fn find_center(cutter: Cutter, samples: [F64]) -> Estimate? {
 
   // The mean comes first, since a spike hardly moves it. Narrow pulses may only cross the midrange.
   // A silence at another level can pull both of them out of the wave.
-  estimate_from(cutter, samples, readable.sum() / F64(readable.size))
-    else estimate_from(cutter, samples, (low + high) / 2.0)
-    else estimate_from_rises(cutter, samples)
-    else guess(cutter, samples, (low + high) / 2.0)
+  cycles = cycles_about(cutter, samples, readable.sum() / F64(readable.size))
+    else cycles_about(cutter, samples, (low + high) / 2.0)
+    else cycles_from_rises(cutter, samples)
+    else return guess(cutter, samples, (low + high) / 2.0)
+  found = average(cycles, cutter.settings.center)
+  if cutter.settings.stall_ratio is none { return found }
+
+  // A rough level may cut one cycle fewer before a stall, and so have no pace to notice it by.
+  stalls = stalls_about(cutter, samples, found)
+  healthy = cycles.filter(cycle => not is_in_stall(cycle, stalls))
+  if healthy.is_empty() { found } else { average(healthy, cutter.settings.center) }
 }
 
-fn estimate_from(cutter: Cutter, samples: [F64], rough_center: F64) -> Estimate? {
+fn average(cycles: [Cycle], center: Center) -> Estimate {
+  total = cycles.sum(cycle => center.level_of(cycle))
+  Estimate { level: total / F64(cycles.size), cycle_count: cycles.size }
+}
+
+// The whole cycles that this level cuts, if there are any.
+fn cycles_about(cutter: Cutter, samples: [F64], rough_center: F64) -> List<Cycle>? {
   proved require cutter.is_valid() and cutter.is_in_gap()
 
   var trial = Reporter(cutter.fixed_at(rough_center)), reported = List<Event>(), last: Cycle? = none
@@ -78,20 +91,46 @@ fn estimate_from(cutter: Cutter, samples: [F64], rough_center: F64) -> Estimate?
   // A cycle that was dropped would skew the center. But with no center at all, the signal would be
   // lost sooner than if that cycle had been kept.
   if cycles.is_empty() { cycles.push(try last) }
-
-  total = cycles.sum(cycle => cutter.settings.center.level_of(cycle))
-  Estimate { level: total / F64(cycles.size), cycle_count: cycles.size }
+  cycles
 }
 
-fn estimate_from_rises(cutter: Cutter, samples: [F64]) -> Estimate? {
+// The samples of a stall's gap.
+data Stall { from: Size, to: Size }
+
+// The stalls that the cutter would find, in order, if it tracked from this center.
+fn stalls_about(cutter: Cutter, samples: [F64], center: Estimate) -> List<Stall> {
+  proved require cutter.is_valid() and cutter.is_in_gap()
+
+  var trial = Reporter(cutter), reported = List<Event>(), stalls = List<Stall>()
+  trial.recenter(center)
+  for sample in samples {
+    trial.push(sample, F64.nan(), edit reported)
+    reported.clear()
+    if not trial.cutter.has_stalled() { continue }
+    so_far = Stall { from: trial.start().sample, to: trial.cutter.sample_count }
+    if stalls.last()?.from == so_far.from { _ = stalls.pop() }
+    stalls.push(so_far)
+  }
+
+  stalls
+}
+
+// It goes by the cycle's middle, since its ends were cut at another level than the stalls' were.
+fn is_in_stall(cycle: Cycle, stalls: [Stall]) -> Bool {
+  middle = (cycle.start.sample + cycle.end.sample) / 2
+  next = stalls.get(stalls.partition_point(stall => stall.to <= middle))
+  next is some(stall) and stall.from <= middle
+}
+
+fn cycles_from_rises(cutter: Cutter, samples: [F64]) -> List<Cycle>? {
   proved require cutter.is_valid() and cutter.is_in_gap()
 
   level = try busiest_level(samples.filter(is_readable), cutter.settings.dead_band)
-  rough = try estimate_from(cutter, samples, level)
+  rough = average(try cycles_about(cutter, samples, level), cutter.settings.center)
 
   // That level may be at the wave's edge, or its cycles may have a spike. A center that cuts no
   // cycle itself would waste the held samples.
-  estimate_from(cutter, samples, rough.level)
+  cycles_about(cutter, samples, rough.level)
 }
 
 // The middle of the lowest range of levels whose dead bands the samples rise through most often.

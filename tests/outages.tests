@@ -129,3 +129,41 @@ test "a burst's cycles are all found, whatever silence is around it" (seed: u64)
   )
   for cycle in report.cycles { expect cycle.center.is_near(0.0, 1e-6) }
 }
+
+// A wave that stands still for a few periods, after this many samples.
+fn seized(phase: F64, failure: Int, pause: Int) -> List<F64> {
+  before = wave(failure, 0.0, phase)
+  resumed = wave(8 * period, 0.0, phase + F64(failure) / F64(period))
+  before + List.filled(pause, resumed[0]) + resumed
+}
+
+test "a stall invents no period and moves no center, wherever the signal rests" (seed: u64) {
+  var rng = random.stream(seed, each(0..4))
+  center: Center = each(:mean, :midrange, :fixed(0.0))
+  failure = rng.between(7 * period, 40 * period)
+  pause = rng.between(2 * period, 4 * period)
+  var samples = seized(0.01, failure, pause)
+  level = each(samples[failure], -10.0, 0.0, 10.0)
+  for at in failure..failure + pause { samples[at] = level }
+
+  // With the longer deadline, it stalls while the center is looked for.
+  lost_after = F64(each(2 * period + 5, 20 * period))
+  settings = Settings { sample_rate: 1.0, dead_band: 0.2, lost_after, center, stall_ratio: 1.5 }
+  report = cycles.measure_pair(samples, samples.map(sample => -sample), settings)
+  expect report.totals.losses == 1
+  expect report.cycles.count(cycle => cycle.start.sample > failure) >= 5
+  for cycle in report.cycles {
+    expect cycle.period.is_near(F64(period), 1e-6) and cycle.center.is_near(0.0, 1e-6)
+    expect cycle.second?.lead is some(lead) and lead.degrees.abs().is_near(180.0, 1e-6)
+  }
+}
+
+test "a stall just after there's a pace doesn't skew the center that's found" {
+  samples = seized(F64(each(0..20)) / 20.0 + 0.01, each(4 * period..6 * period), 8 * period)
+  settings = Settings { sample_rate: 1.0, dead_band: 0.2, lost_after: 400.0, stall_ratio: 2.0 }
+  report = cycles.measure(samples, settings)
+
+  // Any sooner, it's a slow cycle, which does count.
+  if report.totals.losses == 0 { return }
+  for cycle in report.cycles { expect cycle.center.is_near(0.0, 1e-6) }
+}

@@ -38,9 +38,18 @@ data Model {
   // The first sample of a cycle that has joined the open gap.
   joined_from: Int? = none,
 
-  // Each cycle's own mean or midrange.
-  levels: List<F64> = [],
-  dropped_level: F64? = none,
+  cycles: List<Counted> = [],
+  dropped: Counted? = none,
+
+  // Whether the open gap was lost sooner than `lost_after`.
+  has_stalled: Bool = false,
+}
+
+// A cycle's samples, and its own mean or midrange.
+data Counted { from: Int, to: Int, level: F64 }
+
+fn center_of(counted: [Counted]) -> (F64, Int) {
+  (mean(counted.map(cycle => cycle.level)), counted.size)
 }
 
 fn mean(values: [F64]) -> F64 { values.sum() / F64(values.size) }
@@ -88,7 +97,7 @@ fn Model.close(edit self, to: Int, time: F64, next: GapReason?) {
   @marks.push(Mark { label: "{@reason?.name else "cycle"} {from}..{to}", time, center })
   @last_cycle = if @reason is none { (from, center) } else { none }
   if @reason is none { @periods.push(time - @from_time) } else { @periods.clear() }
-  (@from, @from_time, @reason) = (to, time, next)
+  (@from, @from_time, @reason, @has_stalled) = (to, time, next, false)
 }
 
 fn Model.lose(edit self, at: Int, reason: GapReason) {
@@ -112,10 +121,12 @@ fn Model.crossing(self, samples: [F64], at: Int) -> F64? {
 fn Model.cut(edit self, samples: [F64], time: F64) {
   to = first_sample_after(time)
   if @reason is none {
-    @levels.push(match @settings.center {
+    level = match @settings.center {
       :midrange => midrange(samples[@from..to])
       else => Stretch { from: @from_time, to: time }.average(samples)
-    })
+    }
+
+    @cycles.push(Counted { from: @from, to, level })
   }
 
   @close(to, time, none)
@@ -134,7 +145,7 @@ fn Model.step(edit self, samples: [F64], at: Int, is_tracking: Bool) {
     @silence = 0
     if is_cycle and is_tracking {
       @weight = min(@weight + 1, @settings.tracking_cycles)
-      @center = (@center * F64(@weight - 1) + @levels[@levels.size - 1]) / F64(@weight)
+      @center = (@center * F64(@weight - 1) + @cycles[@cycles.size - 1].level) / F64(@weight)
       @watch(at, true)
     }
   } else if at - @from >= deadline_after(@periods, @settings) and not @is_lost() {
@@ -143,9 +154,10 @@ fn Model.step(edit self, samples: [F64], at: Int, is_tracking: Bool) {
       _ = @marks.pop()
       @joined_from = from
       @center = center
-      @dropped_level = @levels.pop()
+      @dropped = @cycles.pop()
     }
 
+    @has_stalled = at - @from < @patience
     @lose(at, :stopped)
     @watch(at, true)
   }
@@ -161,25 +173,40 @@ fn Model.recenter(edit self, at: Int, center: F64) {
 
 // What would happen from here to the end of these samples, if the center stayed at this level.
 fn Model.trial(self, samples: [F64], from: Int, level: F64) -> Model {
-  var trial = Model { ..self, marks: [], levels: [], dropped_level: none }
+  var trial = Model { ..self, marks: [], cycles: [], dropped: none }
   trial.recenter(from, level)
   for at in from..samples.size { trial.step(samples, at, false) }
-  if trial.levels.is_empty() and trial.dropped_level is some(only) { trial.levels.push(only) }
+  if trial.cycles.is_empty() and trial.dropped is some(only) { trial.cycles.push(only) }
   trial
+}
+
+// The center of these cycles, without any that tracking from it would put in a stall.
+fn Model.settle(self, samples: [F64], from: Int, counted: [Counted]) -> (F64, Int) {
+  (level, weight) = center_of(counted)
+  var tracked = Model { ..self, weight }, healthy = copy counted
+  tracked.recenter(from, level)
+  for at in from..samples.size {
+    tracked.step(samples, at, true)
+    if not tracked.has_stalled { continue }
+    first = tracked.joined_from else tracked.from
+    healthy.retain(cycle => not (first <= (cycle.from + cycle.to) / 2 <= at))
+  }
+
+  center_of(if healthy.is_empty() { counted } else { healthy })
 }
 
 // The center of the samples from here on, and how many cycles it stands for.
 fn Model.search(self, samples: [F64], from: Int) -> (F64, Int)? {
   readable = samples[from..].filter(sample => not sample.is_nan())
   for level in [mean(readable), midrange(readable)] {
-    levels = @trial(samples, from, level).levels
-    if not levels.is_empty() { return (mean(levels), levels.size) }
+    counted = @trial(samples, from, level).cycles
+    if not counted.is_empty() { return @settle(samples, from, counted) }
   }
 
   if busiest_level(readable, @settings.dead_band) is some(level) {
-    rough = mean(@trial(samples, from, level).levels)
-    levels = @trial(samples, from, rough).levels
-    if not levels.is_empty() { return (mean(levels), levels.size) }
+    (rough, _) = center_of(@trial(samples, from, level).cycles)
+    counted = @trial(samples, from, rough).cycles
+    if not counted.is_empty() { return @settle(samples, from, counted) }
   }
 
   guessed = @trial(samples, from, midrange(readable))
