@@ -3,13 +3,15 @@
 import ./cycles { History, Report, Settings, is_true_report }
 
 // If a signal rises through the dead band of a fixed center within every stretch of `lost_after`,
-// it's never lost, and all but its two ends are in cycles. `measure` and `measure_pair` both claim
-// `is_true_report`.
+// and there's no stall ratio, it's never lost, and all but its two ends are in cycles. `measure`
+// and `measure_pair` both claim `is_true_report`.
 pub proof fn healthy_is_never_lost(report: Report, samples: [F64], settings: Settings, level: F64) {
   spec recording = History { samples, breaks: [0, samples.size] }
   spec deadline = settings.deadline()
 
-  require settings.is_valid(), identical(settings.center, :fixed(level))
+  require settings.is_valid(),
+    identical(settings.center, :fixed(level)),
+    settings.stall_ratio is none
   require is_true_report(report, samples, settings)
   require recording.is_readable(0, samples.size)
   require every from in 0..samples.size - deadline {

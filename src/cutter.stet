@@ -115,6 +115,17 @@ pub fn Cutter.push(edit self, sample: F64, second: F64 = F64.nan()) -> Event? {
         or not is_sound
         or @sample_count - old @start.sample > old @deadline))
 
+  // No signal is lost as stopped before the deadline that its pace sets.
+  claim if (old self).fits_history() and result is some(:lost(_)) and is_sound {
+    @sample_count - @start.sample > @settings.deadline_at(old @pace.longest)
+  }
+
+  // Each cycle has the pace so far, and then counts toward it. Nothing else does.
+  claim match result {
+    some(:cycle(cycle)) => @pace.follows(old @pace, cycle, @settings)
+    else => @is_in_gap() or identical(@pace, old @pace)
+  }
+
   // Each loss is announced, and only once.
   claim (result is some(:lost(_))) == (@is_lost() and not (old self).is_lost())
   claim (result is some(:gap(gap)) and gap.reason != :partial)
@@ -151,8 +162,12 @@ pub fn Cutter.push(edit self, sample: F64, second: F64 = F64.nan()) -> Event? {
   claim if (old self).fits_history() and @settings.center is :fixed(level) { @times_silence(level) }
 
   claim if (old self).fits_history() { @fits_history() }
-  claim if (old self).fits_history() and result is some(event) {
-    @history.confirms_cut(event, @settings)
+  claim if (old self).fits_history() and result is some(:cycle(cycle)) {
+    @history.confirms_cycle(cycle, @settings)
+  }
+
+  claim if (old self).fits_history() and result is some(:gap(gap)) {
+    @history.confirms_gap(gap, old @deadline, @settings)
   }
 
   @history = proof_only(@history.with_samples([sample]))
@@ -196,8 +211,9 @@ pub fn Cutter.finish(edit self) -> Event? {
   claim if result is some(event) { is_genuine(event, @settings.dead_band, @patience) }
   claim identical(@history, (old @history).with_break()) and @history.extends(old @history)
   claim if (old self).fits_history() { @fits_history() }
-  claim if (old self).fits_history() and result is some(event) {
-    @history.confirms_cut(event, @settings)
+  claim result is none or result is some(:gap(_))
+  claim if (old self).fits_history() and result is some(:gap(gap)) {
+    @history.confirms_gap(gap, old @deadline, @settings)
   }
 
   // A loss ends with its gap.
@@ -236,6 +252,12 @@ fn Cutter.cut(edit self, climbed: Size) -> Event {
 
   claim if result is :cycle(cycle) and (old self).keeps_open_span() {
     @history.has_extremes(old @start.sample, @start.sample, cycle.low, cycle.high)
+  }
+
+  claim if result is :cycle(cycle) { @pace.follows(old @pace, cycle, @settings) }
+  claim if result is :cycle(cycle)
+      and @sample_count - 1 - old @start.sample <= @settings.deadline_at(old @pace.longest) {
+    @settings.allows(cycle)
   }
 
   trough = @kept.size() - climbed - 1
@@ -346,11 +368,12 @@ pub spec fn Cutter.is_valid(self) -> Bool {
   open = @sample_count - @start.sample
   if open < 0 or (@outlasts(@deadline) and not @is_lost()) { return false }
   if @settings.tracking_cycles < 1 or not (0.0 <= @settings.dead_band <= 1e100) { return false }
-  if @settings.pace_cycles < 1 { return false }
+  if @settings.pace_cycles < 1 or not (2 <= @deadline <= @patience) { return false }
+  if @is_in_gap() and not @pace.is_clear() { return false }
   if not identical(@trigger.band.reach, @settings.dead_band) { return false }
 
   // Memory doesn't grow with the stream.
-  if @kept.size() > @patience + 1 { return false }
+  if @kept.size() > @patience + 1 or @pace.lengths.size > @settings.pace_cycles { return false }
 
   // A center that isn't known can't be crossed.
   if not @has_center() and not @trigger.band.center.is_nan() { return false }
@@ -405,7 +428,7 @@ pub spec fn Cutter.fits_history(self) -> Bool {
   (from, to) = (@start.sample, @sample_count)
   dropped = to - @kept.size()
   if samples.size != to or dropped < 0 or @patience != @settings.deadline() { return false }
-  if not identical(@kept.first, samples[dropped..]) { return false }
+  if not identical(@kept.first, samples[dropped..]) or not @has_true_deadline() { return false }
   if @settings.center is :fixed(level) {
     if not (-1e100 <= level <= 1e100 and @trigger.band.center == level) { return false }
     if @cycles_averaged == 0 { return false }
@@ -424,9 +447,20 @@ pub spec fn Cutter.fits_history(self) -> Bool {
     :cycle(_) => @history.is_readable(from, to)
     :gap(:partial) => @history.is_readable(from, to) and @history.breaks.has(from)
     :gap(:stopped) =>
-      from + @patience < to - @trigger.climbed() and @history.is_readable(from, from + @patience)
+      from + @deadline < to - @trigger.climbed() and @history.is_readable(from, from + @deadline)
     :gap(:unreadable) => not @history.is_readable(from, to - @trigger.climbed())
   }
+}
+
+// The deadline is the one that the pace sets. It's only later if that passed during the rise which
+// the latest sample completed, and then the next sample can't complete another.
+spec fn Cutter.has_true_deadline(self) -> Bool {
+  paced = @settings.deadline_at(@pace.longest)
+  @settings.least_deadline() <= @deadline
+    and (@is_lost()
+      or @deadline == paced
+      or (paced < @deadline == @sample_count - @start.sample
+        and @trigger.stage is not :awaiting_rise(_)))
 }
 
 // Until the signal is lost, the open span has no rise, and after a trough the trigger awaits one.
@@ -436,7 +470,7 @@ spec fn Cutter.misses_no_rise(self, level: F64) -> Bool {
   (from, to) = (@start.sample, @sample_count)
   match @span {
     :gap(:unreadable) => true
-    :gap(:stopped) => not @history.has_rise(from, from + @patience, level, @settings)
+    :gap(:stopped) => not @history.has_rise(from, from + @deadline, level, @settings)
     :gap(:partial) | :cycle(_) => not @history.has_rise(from, to, level, @settings)
       and @trigger.since_crest <= to - from
       and match @trigger.stage {
@@ -452,7 +486,7 @@ spec fn Cutter.misses_no_return(self, level: F64) -> Bool {
   opaque
 
   if not @is_lost() { return true }
-  from = @start.sample + if @span is :gap(:stopped) { @patience } else { 0 }
+  from = @start.sample + if @span is :gap(:stopped) { @deadline } else { 0 }
   to = @sample_count
   not @history.has_swing(from, to, level, @settings) and every at in from..to {
     if @history.is_recent_crest(at, to, level, @settings) {

@@ -22,21 +22,24 @@ pub spec fn History.extends(self, earlier: History) -> Bool {
 }
 
 // The samples bear this event out. A stopped gap may begin with a cycle, if the signal stuck high
-// at its end. With a fixed center, no such cycle is reported.
+// at its end. With a fixed center, no such cycle is reported. The samples don't give a gap's
+// deadline, unless there's no stall ratio, so `Cutter.push` claims what it is.
 pub spec fn History.confirms(self, event: Event, settings: Settings) -> Bool {
   opaque
 
   match event {
-    :cycle(cycle) => @confirms_cut(event, settings)
+    :cycle(cycle) => @confirms_cycle(cycle, settings)
       and (settings.center is not :fixed(_) or @comes_down(cycle, settings))
-    :gap(gap) => @confirms_cut(event, settings)
-      or any cycle: Cycle { @begins_with_stuck_cycle(gap, cycle, settings) }
+    :gap(gap) => any deadline in settings.least_deadline()..=settings.deadline() {
+      @confirms_gap(gap, deadline, settings)
+        or any cycle: Cycle { @begins_with_stuck_cycle(gap, cycle, deadline, settings) }
+    }
     :lost(_) => true
   }
 }
 
-// By the deadline, the signal has come down from the crest after this cycle, or has gone missing,
-// or the stream has been finished.
+// Within `lost_after`, the signal has come down from the crest after this cycle, or has gone
+// missing, or the stream has been finished.
 pub spec fn History.comes_down(self, cycle: Cycle, settings: Settings) -> Bool {
   top = cycle.center + settings.dead_band
   any at in cycle.end.sample + 1..=cycle.end.sample + settings.deadline() {
@@ -50,14 +53,15 @@ pub spec fn History.begins_with_stuck_cycle(
   self,
   gap: Gap,
   cycle: Cycle,
+  deadline: Int,
   settings: Settings,
 ) -> Bool {
   gap.reason == :stopped
     and identical(gap.start, cycle.start)
     and cycle.end.sample - cycle.start.sample <= settings.deadline()
-    and @confirms_cut(:cycle(cycle), settings)
-    and @confirms_cut(:gap(Gap { ..gap, start: cycle.end }), settings)
-    and @stays_high(cycle, cycle.end.sample + settings.deadline() + 1, settings)
+    and @confirms_cycle(cycle, settings)
+    and @confirms_gap(Gap { ..gap, start: cycle.end }, deadline, settings)
+    and @stays_high(cycle, cycle.end.sample + deadline + 1, settings)
 }
 
 // The rise that ends this cycle leaves the dead band, and the samples stay above it up to `to`.
@@ -73,24 +77,24 @@ pub spec fn History.stays_high(self, cycle: Cycle, to: Int, settings: Settings) 
     })
 }
 
-// The samples bear this event out, whatever the signal does after it.
-pub spec fn History.confirms_cut(self, event: Event, settings: Settings) -> Bool {
+// The samples bear this gap out, if it could have this many of them before it was lost.
+pub spec fn History.confirms_gap(self, gap: Gap, deadline: Int, settings: Settings) -> Bool {
   opaque
 
-  match event {
-    :cycle(cycle) => @confirms_cycle(cycle, settings)
-    :gap(gap) => @confirms_gap(gap, settings)
-      and not @hides_crossing(gap, settings)
-      and @may_end_gap(gap.end.sample, settings)
-    :lost(_) => true
-  }
+  @confirms_reason(gap, deadline)
+    and not @hides_crossing(gap, deadline, settings)
+    and @may_end_gap(gap.end.sample, settings)
 }
 
-// A cycle's samples are readable, its extremes are theirs, and it ends at an upward crossing.
-// With a fixed center it has no other rise, so it isn't two cycles taken for one.
-spec fn History.confirms_cycle(self, cycle: Cycle, settings: Settings) -> Bool {
+// A cycle's samples are readable, its pace allows that many, its extremes are theirs, and it ends
+// at an upward crossing. With a fixed center it has no other rise, so it isn't two cycles taken for
+// one.
+pub spec fn History.confirms_cycle(self, cycle: Cycle, settings: Settings) -> Bool {
+  opaque
+
   (from, to) = (cycle.start.sample, cycle.end.sample)
   from < to < @samples.size
+    and settings.allows(cycle)
     and @is_readable(from, to)
     and @has_extremes(from, to, cycle.low, cycle.high)
     and @crosses_before(to, cycle.center, settings)
@@ -103,25 +107,24 @@ spec fn History.confirms_cycle(self, cycle: Cycle, settings: Settings) -> Bool {
 }
 
 // A gap's reason is true.
-spec fn History.confirms_gap(self, gap: Gap, settings: Settings) -> Bool {
+spec fn History.confirms_reason(self, gap: Gap, deadline: Int) -> Bool {
   (from, to) = (gap.start.sample, gap.end.sample)
   if to > @samples.size { return false }
   match gap.reason {
     :partial => @is_readable(from, to) and (@breaks.has(from) or @breaks.has(to))
-    :stopped => from + settings.deadline() < to and @is_readable(from, from + settings.deadline())
+    :stopped => from + deadline < to and @is_readable(from, from + deadline)
     :unreadable => not @is_readable(from, to)
   }
 }
 
 // Any rise before the deadline has to end a gap. Once the signal is lost, a whole swing has to.
-spec fn History.hides_crossing(self, gap: Gap, settings: Settings) -> Bool {
+spec fn History.hides_crossing(self, gap: Gap, deadline: Int, settings: Settings) -> Bool {
   :fixed(level) = settings.center else return false
   (from, to) = (gap.start.sample, gap.end.sample)
-  deadline = from + settings.deadline()
+  loss = from + deadline
   match gap.reason {
     :partial => @has_rise(from, to, level, settings)
-    :stopped =>
-      @has_rise(from, deadline, level, settings) or @has_swing(deadline, to, level, settings)
+    :stopped => @has_rise(from, loss, level, settings) or @has_swing(loss, to, level, settings)
     :unreadable => @has_swing(from, to, level, settings)
   }
 }
@@ -230,6 +233,43 @@ pub spec fn History.is_readable(self, from: Int, to: Int) -> Bool {
   0 <= from and to <= @samples.size and every at in from..to { -1e100 <= @samples[at] <= 1e100 }
 }
 
+pub proof fn cycle_stays_confirmed(
+  earlier: History,
+  later: History,
+  cycle: Cycle,
+  settings: Settings,
+) {
+  about later.extends(earlier), earlier.confirms_cycle(cycle, settings)
+
+  require later.extends(earlier), earlier.confirms_cycle(cycle, settings)
+
+  claim later.confirms_cycle(cycle, settings)
+
+  still_crosses(earlier, later, cycle.end.sample, cycle.center, settings)
+}
+
+proof fn gap_stays_confirmed(
+  earlier: History,
+  later: History,
+  gap: Gap,
+  deadline: Int,
+  settings: Settings,
+) {
+  about later.extends(earlier), earlier.confirms_gap(gap, deadline, settings)
+
+  require later.extends(earlier), earlier.confirms_gap(gap, deadline, settings)
+
+  claim later.confirms_gap(gap, deadline, settings)
+
+  if settings.center is :fixed(level) {
+    still_crosses(earlier, later, gap.end.sample, level, settings)
+  }
+
+  prove later.may_end_gap(gap.end.sample, settings)
+  prove later.confirms_reason(gap, deadline)
+  prove not later.hides_crossing(gap, deadline, settings)
+}
+
 pub proof fn stays_confirmed(earlier: History, later: History, event: Event, settings: Settings) {
   about later.extends(earlier), earlier.confirms(event, settings)
 
@@ -237,40 +277,21 @@ pub proof fn stays_confirmed(earlier: History, later: History, event: Event, set
 
   claim later.confirms(event, settings)
 
-  if earlier.confirms_cut(event, settings) { cut_stays_confirmed(earlier, later, event, settings) }
+  if event is :cycle(cycle) { cycle_stays_confirmed(earlier, later, cycle, settings) }
   if event is :gap(gap) {
-    prove every cycle: Cycle {
-      if earlier.begins_with_stuck_cycle(gap, cycle, settings) {
-        later.begins_with_stuck_cycle(gap, cycle, settings)
+    prove every deadline: Int {
+      if earlier.confirms_gap(gap, deadline, settings) {
+        later.confirms_gap(gap, deadline, settings)
       }
     }
-  }
-}
 
-pub proof fn cut_stays_confirmed(
-  earlier: History,
-  later: History,
-  event: Event,
-  settings: Settings,
-) {
-  about later.extends(earlier), earlier.confirms_cut(event, settings)
-
-  require later.extends(earlier), earlier.confirms_cut(event, settings)
-
-  claim later.confirms_cut(event, settings)
-
-  match event {
-    :cycle(cycle) => still_crosses(earlier, later, cycle.end.sample, cycle.center, settings)
-    :gap(gap) => {
-      if settings.center is :fixed(level) {
-        still_crosses(earlier, later, gap.end.sample, level, settings)
+    prove every deadline: Int {
+      every cycle: Cycle {
+        if earlier.begins_with_stuck_cycle(gap, cycle, deadline, settings) {
+          later.begins_with_stuck_cycle(gap, cycle, deadline, settings)
+        }
       }
-
-      prove later.may_end_gap(gap.end.sample, settings)
-      prove later.confirms_gap(gap, settings)
-      prove not later.hides_crossing(gap, settings)
     }
-    :lost(_) => {}
   }
 }
 
@@ -282,8 +303,7 @@ pub proof fn leaps_between(
   to: Int,
   settings: Settings,
 ) {
-  require history.confirms_cut(:cycle(cycle), settings),
-    history.confirms_cut(:cycle(next), settings)
+  require history.confirms_cycle(cycle, settings), history.confirms_cycle(next, settings)
   require next.start.sample == cycle.end.sample, next.end.sample <= to
   require next.low < next.center - settings.dead_band, history.stays_high(cycle, to, settings)
 

@@ -1,5 +1,8 @@
 // Remembers how long the latest cycles took. Lengths here are in sample intervals.
 
+import ./events { Cycle }
+import ./settings { Settings }
+
 pub type Pace {
   // The latest cycles since the last gap, oldest first.
   pub readonly lengths: List<F64> = [],
@@ -22,4 +25,24 @@ pub fn Pace.add(edit self, length: F64, count: Int) {
 pub fn Pace.clear(edit self) {
   @lengths.clear()
   @longest = none
+}
+
+pub spec fn Pace.is_clear(self) -> Bool { @lengths.size == 0 and @longest is none }
+
+// The cycle had the earlier pace, and this is that with the cycle's own period added.
+pub spec fn Pace.follows(self, earlier: Pace, cycle: Cycle, settings: Settings) -> Bool {
+  opaque
+
+  latest = @lengths.last() else return false
+  kept = min(earlier.lengths.size, settings.pace_cycles - 1)
+  kept >= 0
+    and identical(@lengths, earlier.lengths[earlier.lengths.size - kept..] + [latest])
+    and identical(cycle.period, latest / settings.sample_rate)
+    and identical(cycle.pace, earlier.longest.map(length => length / settings.sample_rate))
+    and match @longest {
+      none => @lengths.size < settings.pace_cycles
+      some(longest) => @lengths.size == settings.pace_cycles
+        and (any length in @lengths { identical(length, longest) })
+        and (every length in @lengths { not (length > longest) })
+    }
 }

@@ -5,7 +5,7 @@
 
 import ./cutter { Cutter, Estimate, advances, is_genuine }
 import ./events { Boundary, Cycle, Event, Gap, tiles }
-import ./history { cut_stays_confirmed, leaps_between }
+import ./history { cycle_stays_confirmed, leaps_between }
 import ./settings { is_readable }
 
 pub type Reporter {
@@ -57,14 +57,19 @@ pub fn Reporter.push(edit self, sample: F64, second: F64, edit reported: List<Ev
   proof {
     if (old self).fits_history() {
       if (old self).pending is some(cycle) {
-        cut_stays_confirmed(old @cutter.history, @cutter.history, :cycle(cycle), @cutter.settings)
+        cycle_stays_confirmed(old @cutter.history, @cutter.history, cycle, @cutter.settings)
         if kept is not none { prove @cutter.history.comes_down(cycle, @cutter.settings) }
         if passed is some(:cycle(_)) and @pending is some(next) {
           leaps_between(@cutter.history, cycle, next, old @cutter.sample_count, @cutter.settings)
         }
 
         if kept is none and passed is some(:gap(gap)) {
-          prove @cutter.history.begins_with_stuck_cycle(gap, cycle, @cutter.settings)
+          prove @cutter.history.begins_with_stuck_cycle(
+            gap,
+            cycle,
+            old @cutter.deadline,
+            @cutter.settings,
+          )
         }
       }
 
@@ -93,9 +98,14 @@ pub fn Reporter.finish(edit self, edit reported: List<Event>) {
   proof {
     if (old self).fits_history() {
       if (old self).pending is some(cycle) {
-        cut_stays_confirmed(old @cutter.history, @cutter.history, :cycle(cycle), @cutter.settings)
+        cycle_stays_confirmed(old @cutter.history, @cutter.history, cycle, @cutter.settings)
         if kept is none and passed is some(:gap(gap)) {
-          prove @cutter.history.begins_with_stuck_cycle(gap, cycle, @cutter.settings)
+          prove @cutter.history.begins_with_stuck_cycle(
+            gap,
+            cycle,
+            old @cutter.deadline,
+            @cutter.settings,
+          )
         }
       }
 
@@ -141,12 +151,12 @@ pub spec fn Reporter.fits_history(self) -> Bool {
   if not @cutter.fits_history() { return false }
   cycle = @pending else return true
   until = if @cutter.is_lost() {
-    cycle.end.sample + @cutter.patience + 1
+    cycle.end.sample + @cutter.deadline + 1
   } else {
     @cutter.sample_count
   }
 
-  @cutter.history.confirms_cut(:cycle(cycle), @cutter.settings)
+  @cutter.history.confirms_cycle(cycle, @cutter.settings)
     and @cutter.history.stays_high(cycle, until, @cutter.settings)
 }
 

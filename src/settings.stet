@@ -90,6 +90,9 @@ internal fn Settings.patience(self) -> Patience fails InvalidSetting {
 // How many samples a cycle may have. Its pace is in sample intervals, since a trip through seconds
 // could round an exact half down.
 internal fn Settings.allowance(self, pace: F64?, patience: Patience) -> Patience {
+  claim result <= patience
+  claim if patience == @deadline() { @least_deadline() <= result == @deadline_at(pace) }
+
   if @stall_ratio is some(ratio) and pace is some(length) {
     (ratio * length).round().to_int_clamped(2, patience)
   } else {
@@ -130,3 +133,28 @@ pub spec fn Settings.is_valid(self) -> Bool {
 
 // `lost_after`, rounded to whole samples.
 pub spec fn Settings.deadline(self) -> Int { (@lost_after * @sample_rate).round().to_int() else 0 }
+
+// A cycle's deadline in samples, if its pace is this many sample intervals.
+pub spec fn Settings.deadline_at(self, pace: F64?) -> Int {
+  opaque
+
+  ratio = @stall_ratio else return @deadline()
+  length = pace else return @deadline()
+  max(2, min((ratio * length).round().to_int_clamped(), @deadline()))
+}
+
+// The soonest that any pace could make a deadline.
+pub spec fn Settings.least_deadline(self) -> Int {
+  if @stall_ratio is none { @deadline() } else { 2 }
+}
+
+// The cycle has no more samples than its pace allows.
+pub spec fn Settings.allows(self, cycle: Cycle) -> Bool {
+  opaque
+
+  pace = cycle.pace else return true
+  any length: F64 {
+    identical(length / @sample_rate, pace)
+      and cycle.end.sample - cycle.start.sample <= @deadline_at(length)
+  }
+}
