@@ -280,12 +280,6 @@ pub proof fn stays_confirmed(earlier: History, later: History, event: Event, set
   if event is :cycle(cycle) { cycle_stays_confirmed(earlier, later, cycle, settings) }
   if event is :gap(gap) {
     prove every deadline: Int {
-      if earlier.confirms_gap(gap, deadline, settings) {
-        later.confirms_gap(gap, deadline, settings)
-      }
-    }
-
-    prove every deadline: Int {
       every cycle: Cycle {
         if earlier.begins_with_stuck_cycle(gap, cycle, deadline, settings) {
           later.begins_with_stuck_cycle(gap, cycle, deadline, settings)
