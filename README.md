@@ -38,8 +38,27 @@ For a stream, make a `Meter(settings)`, give `push` or `push_pair` batches of an
 | `center` | `:mean` (the default) and `:midrange` are tracked, and `:fixed(level)` isn't. Use `:midrange` for pulses. |
 | `tracking_cycles` | Roughly how many cycles a tracked center is averaged over. The default is 16. |
 | `second_dead_band` | The second channel's dead band. It defaults to the first's, so set it if their units differ. |
+| `stall_ratio` | The signal is also lost if a cycle is unfinished after this many times its pace. It's above 1 and at most 1000, and is off by default. |
+| `pace_cycles` | A cycle's pace is the longest period among this many cycles just before it, from 1 to 64. The default is 4. |
 
 A setting that's out of range fails with `InvalidSetting`.
+
+### Noticing a stall
+
+If a signal's speed has a wide range, `lost_after` has to suit its slowest, and would miss a stall at its fastest. A `stall_ratio` gives each cycle that has a pace a deadline of the ratio times that pace, rounded to whole samples, and kept from two samples to `lost_after`. Missing it is an ordinary loss, with a stopped gap. Any gap or `finish` clears the pace, so a signal may come back at another speed.
+
+To choose the two settings, measure a healthy recording with no `stall_ratio`, and read `totals.slowdown`. That's the largest ratio of a period to its own cycle's pace. Set `stall_ratio` well above it, since a cycle isn't finished until the next rise has left the dead band. A larger `pace_cycles` gives a steadier pace, but takes longer to set one, and to follow a signal that speeds up.
+
+- **An engine** changes little from one stroke to the next, so keep the default `pace_cycles`. A piston that ran from 60 rpm up to 3000 and back in 20 seconds had a slowdown of 1.46. These settings never lose it, and notice a seizure at 3000 rpm within 41 ms:
+
+  ```stet
+  Settings { sample_rate: 4000.0, dead_band: 2.0, lost_after: 1.5, stall_ratio: 2.0 }
+  ```
+- **An irregular sea** can have a long wave after several short ones, so its pace needs many cycles. Six hours of simulated 10-second swell had slowdowns of up to 6.1 with a `pace_cycles` of 1, 2.6 with 4, and 1.8 with 32. A longer recording will have a larger one, so leave room:
+
+  ```stet
+  Settings { sample_rate: 2.0, dead_band: 0.05, lost_after: 120.0, stall_ratio: 3.0, pace_cycles: 32 }
+  ```
 
 ## What you get
 
@@ -47,14 +66,14 @@ Times are in seconds from the first sample.
 
 A rise runs from the last sample below the dead band to the first one above it, and a fall is its mirror image. If each of its steps goes strictly its own way, it crosses where it meets the center. If it pauses or turns back, as a dimmer's or an inverter's wave does, it crosses halfway between entering the band and leaving it. A cycle runs from one rise's crossing to the next, and its `duty` is the share of that before its fall's.
 
-- **A cycle** has `start` and `end` (each an interpolated `time`, and the first `sample` that's strictly later), `period`, `frequency()`, `center`, `low`, `high`, `height()`, `mean`, `rms` (from zero), `ac_rms` (from its mean), `duty`, `time_above()` and `is_weak`.
+- **A cycle** has `start` and `end` (each an interpolated `time`, and the first `sample` that's strictly later), `period`, `frequency()`, `pace` (in seconds, or none), `center`, `low`, `high`, `height()`, `mean`, `rms` (from zero), `ac_rms` (from its mean), `duty`, `time_above()` and `is_weak`.
 - **With two channels,** `cycle.second` has the second's `rms`, their `mean_product`, and the `lead`, as a `time` and in `degrees`. A lead is between the channels' fundamentals, and is positive if the first is ahead.
 - **A gap** has `start`, `end` and a `reason`: `:partial` at either end of the samples, `:stopped`, or `:unreadable`.
-- **Totals,** which a meter has too, count `cycles`, `weak_cycles`, `gaps`, `losses`, `samples_in_cycles` and `samples_in_gaps`. They also give `regularity()`, `phase()` and `mean_product()`, each of which is none until there's something to average.
+- **Totals,** which a meter has too, count `cycles`, `weak_cycles`, `gaps`, `losses`, `samples_in_cycles` and `samples_in_gaps`. They also give `regularity()`, `phase()` and `mean_product()`, each of which is none until there's something to average, and `slowdown`, which is none until a reported cycle has had a pace.
 
 A meter reports a cycle about half a period after its end, at the first sample that's no longer above the dead band. If the signal stays above the band until it's lost as stopped, that cycle isn't reported or counted, and the stopped gap starts where it started. If an unreadable sample or `finish` comes first, it's kept.
 
-At the start, and after the signal stops, a meter holds up to three times `lost_after` of samples while it finds the center, so those first cycles come late, and so does a loss among them. Its memory depends on `lost_after`, and not on the length of the stream. On one core, 100 million samples of a sine took about 2 seconds, or 4 with two channels.
+At the start, and after the signal stops, a meter holds up to three times `lost_after` of samples while it finds the center, so those first cycles come late, and so does a loss among them. After a stall, that only begins if the signal is still lost `lost_after` after the stalled cycle's first sample. Its memory depends on `lost_after`, and not on the length of the stream. On one core, 100 million samples of a sine took about 2 seconds, or 4 with two channels.
 
 ## Limits
 
@@ -65,12 +84,14 @@ At the start, and after the signal stops, a meter holds up to three times `lost_
 - **A spike** counts like any other sample. One in a trough splits a cycle in two. A large one can pull a tracked center out of the wave, above all with `:midrange`, and the signal is then lost for a few cycles.
 - **Narrow pulses** need `:midrange`. If their mean is within the dead band of their base, the default center finds no cycles, and calls them lost.
 - **The search for a center** finds one level for three times `lost_after`, so cycles at another level end up in a gap. With a `lost_after` of 10 s, a drifting 50 Hz wave had its first 170 in a partial gap, with no loss.
-- **Weak and stopped** are only what your settings say. A sag above `weak_below` isn't weak, and a pause that ends within `lost_after` is a slow cycle. For a wave that rests, `lost_after` has to cover a period and half of the rest.
+- **Weak and stopped** are only what your settings say. A sag above `weak_below` isn't weak, and a pause that ends within the deadline is a slow cycle. For a wave that rests, the deadline has to cover a period and half of the rest.
+- **A stall before there's a pace** is still a slow cycle, if it ends within `lost_after`. That's so for the first `pace_cycles` cycles of a stream, and after each gap. Such a cycle then lengthens the next ones' deadlines.
+- **A real slowdown beyond the `stall_ratio`** can't be told from a stall, so it costs a loss, and the cycles until the signal has swung from crest to crest again.
 - **A lead** is between fundamentals. For pulses of different widths, that's middle to middle, and not edge to edge.
 
 ## What's proved
 
-These hold of `measure`, `measure_pair` and a `Meter`, for any samples, on calls that return. `lost_after` is counted in whole samples.
+These hold of `measure`, `measure_pair` and a `Meter`, for any samples, on calls that return. `lost_after` is counted in whole samples. A deadline is `lost_after`, unless a `stall_ratio` and a pace shorten it.
 
 With any center:
 
@@ -79,7 +100,9 @@ With any center:
 - A cycle's samples are readable, `low` and `high` are their extremes, and `is_weak` follows from those. It ends in a rise through the dead band around its `center`. If each step of that goes up, it ends between the two samples that pass the center. Otherwise it ends within a sample of the rise's middle.
 - A cycle has samples below and above the dead band around its `center`, so a ripple is never a cycle.
 - No cycle or partial gap has more samples than `lost_after`, so a longer silence is never a cycle.
-- A stopped gap outlasts `lost_after`, and an unreadable one has an unreadable sample. A partial gap has none, and borders on the start of the stream or a `finish`.
+- With a `stall_ratio`, no cycle has more samples than its `pace` allows.
+- A cycle's pace is the longest period among the `pace_cycles` cycles before it, if there are that many since the last gap. No signal is lost as stopped before the deadline that this sets. These two are proved of the step that cuts each sample, and not restated for a whole report.
+- A stopped gap outlasts its deadline, and an unreadable one has an unreadable sample. A partial gap has none, and borders on the start of the stream or a `finish`.
 - A cycle is only dropped into a stopped gap if the signal stayed above its band from its last rise to the deadline.
 - One loss is announced for each stopped or unreadable gap. A meter that's four times `lost_after` behind its input has announced one, and it never stores more samples than that between calls.
 - The counts of cycles, weak cycles, gaps, losses, and samples in cycles and in gaps match what was reported.
@@ -87,16 +110,16 @@ With any center:
 
 With a fixed center only:
 
-- No reported cycle ends at a rise after which the signal stayed above the band until it was lost as stopped.
+- With no `stall_ratio`, no reported cycle ends at a rise after which the signal stayed above the band until it was lost as stopped.
 - Crossings aren't missed. There's no rise through the dead band within a cycle or a partial gap. Nor is there one in a stopped gap before its loss, except for the rise that ended a dropped cycle. After a loss, any readable swing from crest to trough to crest that fits in `lost_after` ends the gap.
 - A gap ends with the samples, or at a rise's crossing, as a cycle does. That crossing comes within `lost_after` of a crest, the start of the stream or a `finish`, so the jump out of a longer outage ends no gap.
-- A readable recording that has a rise in every stretch of `lost_after` is never called lost, and is all in cycles, except for at most `lost_after` at each end.
+- With no `stall_ratio`, a readable recording that has a rise in every stretch of `lost_after` is never called lost, and is all in cycles, except for at most `lost_after` at each end.
 
-[src/history.stet](src/history.stet), [src/report.stet](src/report.stet) and [proved.stet](proved.stet) state most of these.
+[src/history.stet](src/history.stet), [src/report.stet](src/report.stet) and [proved.stet](proved.stet) state most of these, and `Cutter.push` in [src/cutter.stet](src/cutter.stet) has the rules of the pace.
 
 ## What's only tested
 
-- **Finding and tracking a center.** No proof says that a tracked center, which is the default, lies within the wave. So with one, it's only tested that a healthy signal isn't called lost and has all its cycles found, and that a gap ends at a real crossing. The tests use generated waves of five shapes, waves that rest or stick, bursts and outages at any level, and a slow model of the search, the tracking, the cuts and the losses.
-- **A signal that sticks high.** With a tracked center, it's only tested that the cycle before it is dropped. With any center, it's only tested that a cycle is reported as soon as the signal comes down.
-- **Times and measured values:** a crossing's exact time, which for a rise that pauses depends on the band's edges alone, the time of a loss and of the last gap's end, `period`, `mean`, `rms`, `ac_rms`, `duty`, all that's said of the second channel, and `regularity()`, `phase()` and `mean_product()`. They're compared with slow models and with waves whose answers are known, and tried on extreme values.
-- **Batches.** That their sizes change nothing is tested for one channel and for two.
+- **Finding and tracking a center.** No proof says that a tracked center, which is the default, lies within the wave. So with one, it's only tested that a healthy signal isn't called lost and has all its cycles found, and that a gap ends at a real crossing. The tests use generated waves of five shapes, waves that rest or stick, bursts and outages at any level, and a slow model of the search, the tracking, the cuts and the losses. It's also only tested that a brief stall starts no search, and that a stall is left out of the center.
+- **A signal that sticks high.** With a tracked center or a `stall_ratio`, it's only tested that the cycle before it is dropped. With any center, it's only tested that a cycle is reported as soon as the signal comes down.
+- **Times and measured values:** a crossing's exact time, which for a rise that pauses depends on the band's edges alone, the time of a loss and of the last gap's end, `period`, `mean`, `rms`, `ac_rms`, `duty`, all that's said of the second channel, and `slowdown`, `regularity()`, `phase()` and `mean_product()`. They're compared with slow models and with waves whose answers are known, and tried on extreme values.
+- **Batches.** That their sizes change nothing is tested for one channel and for two, with and without a `stall_ratio`.

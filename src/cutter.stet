@@ -525,8 +525,8 @@ proof fn rise_may_end_gap(cutter: Cutter, later: History) {
   }
 }
 
-// A cycle leaves the dead band on both sides, so it's no ripple. Any stretch that outlasts the
-// deadline is reported as a loss, and never as a cycle or a part of one.
+// A cycle leaves the dead band on both sides, so it's no ripple. Any stretch that outlasts
+// `lost_after` is reported as a loss, and never as a cycle or a part of one.
 pub spec fn is_genuine(event: Event, dead_band: F64, patience: Int) -> Bool {
   match event {
     :cycle(Cycle { start, end, center, low, high, .. }) => low < center - dead_band

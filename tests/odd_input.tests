@@ -68,6 +68,30 @@ test "six hours of irregular swell have as many waves with a tide as without" {
   expect totals.losses == 0 and (totals.cycles - expected).abs() < expected / 100
 }
 
+test "the README's settings for a sea lose none of six hours of swell, and notice a dead buoy" {
+  var rng = random.new(4)
+  trains = List.filled_by(40, _ => (0.1 + 0.035 * rng.normal(), rng.float()))
+  var swell = List.filled_by(
+    43_200,
+    index => trains.sum(((pace, phase)) => 0.11 * sine(pace * F64(index) / 2.0 + phase)),
+  )
+
+  settings = Settings {
+    sample_rate: 2.0,
+    dead_band: 0.05,
+    lost_after: 120.0,
+    stall_ratio: 3.0,
+    pace_cycles: 32,
+  }
+
+  totals = cycles.measure(swell, settings).totals
+  expect totals.losses == 0 and totals.slowdown is some(slowdown) and slowdown < 1.8
+
+  for index in 20_000..20_160 { swell[index] = 0.0 }
+  expect cycles.measure(swell, settings).totals.losses == 1
+  expect cycles.measure(swell, Settings { ..settings, stall_ratio: none }).totals.losses == 0
+}
+
 test "periods are as exact after a million samples as at the start" {
   second = record(1.0, time => sine(50.0 * time - 0.31))
   var meter = Meter(usual)
