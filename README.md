@@ -86,12 +86,13 @@ At the start, and after the signal stops, a meter holds up to three times `lost_
 - **The search for a center** finds one level for three times `lost_after`, so cycles at another level end up in a gap. With a `lost_after` of 10 s, a drifting 50 Hz wave had its first 170 in a partial gap, with no loss.
 - **Weak and stopped** are only what your settings say. A sag above `weak_below` isn't weak, and a pause that ends within the deadline is a slow cycle. For a wave that rests, the deadline has to cover a period and half of the rest.
 - **A stall before there's a pace** is still a slow cycle, if it ends within `lost_after`. That's so for the first `pace_cycles` cycles of a stream, and after each gap. Such a cycle then lengthens the next ones' deadlines.
+- **A rise that creeps** out of the dead band for longer than its own cycle's deadline is only lost at the sample after it has left the band.
 - **A real slowdown beyond the `stall_ratio`** can't be told from a stall, so it costs a loss, and the cycles until the signal has swung from crest to crest again.
 - **A lead** is between fundamentals. For pulses of different widths, that's middle to middle, and not edge to edge.
 
 ## What's proved
 
-These hold of `measure`, `measure_pair` and a `Meter`, for any samples, on calls that return. `lost_after` is counted in whole samples. A deadline is `lost_after`, unless a `stall_ratio` and a pace shorten it.
+These hold of `measure`, `measure_pair` and a `Meter`, for any samples, on calls that return. `lost_after` is counted in whole samples. A deadline is `lost_after`, unless a `stall_ratio` and a pace shorten it. With a `stall_ratio`, a report doesn't give a gap's deadline, so its claims only hold the gap to some deadline from two samples to `lost_after`. The exact one is in the claims of the step that cuts each sample.
 
 With any center:
 
