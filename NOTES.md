@@ -1,7 +1,7 @@
 # Notes
 
 ## Open questions
-- **When does a stall come, if its deadline passes before the cycle's own first rise is complete?** A rise can creep through the top half of the dead band for longer than the pace allows, and until it leaves the band, there's no cycle to judge. Here the loss comes at the sample after that, and has that sample's time. The alternative is to date it back to the deadline, when the signal wasn't yet known to be lost.
+None.
 
 ## Rules that always hold
 1. Each cycle or gap starts exactly where the one before it ended.
@@ -15,6 +15,8 @@
 9. No reported cycle ends at a rise after which the signal stayed above the band until it was lost as stopped.
 10. With a `stall_ratio`, no reported cycle has more samples than its pace allows.
 11. No signal is lost as stopped before its deadline.
+12. A readable sample is never changed, and a filled one is never outside the range of the two that it was filled from.
+13. No reported cycle has a sample from a first-channel hole that's longer than `bridge_samples`.
 
 ## Other rules
 - A switch-on from below the band, within a stream's first `lost_after`, counts as a rise. So it can start a short first cycle.
@@ -25,6 +27,7 @@
 - A signal has stopped when a cycle stays unfinished for longer than its deadline. A shorter pause is measured as a slow cycle.
 - A cycle's pace is the longest period among the `pace_cycles` cycles just before it, if there are that many since the last gap or `finish`. Weak cycles count, and so does one that's waiting for the signal to come down.
 - With a `stall_ratio` and a pace, the deadline is their product, rounded to whole samples with halves going up, and kept from two samples to `lost_after`. Otherwise it's `lost_after`. The product is taken in samples, so the sample rate never changes how it's rounded.
+- If a rise creeps past its own cycle's deadline before it leaves the dead band, the loss comes at the sample after the rise, and has that sample's time.
 - A stall is an ordinary loss. But a tracked center is only looked for again if the signal is still lost `lost_after` after the stalled cycle's first sample.
 - A stall among held samples is reported late, and its samples don't count toward the center that's found. The search's rough level may miss a stall, so it also tracks once from the center that it found, and leaves out the cycles in that run's stalls, unless there are no others.
 - The total `slowdown` is the largest period divided by its own cycle's pace, among reported cycles. It can be under 1.
@@ -34,7 +37,12 @@
 - A rise counts only within `lost_after` of the last crest or the start of the stream. Unreadable samples count toward that time. After a stop, the signal has to swing from crest to crest first, so the jump with which it comes back starts no cycle.
 - If a tracked center leaps so far that the next cycle ends without coming down to a cycle's band, the signal hasn't stuck, and that cycle is reported then.
 - `lost_after` is rounded to whole samples, and has to be at least two.
-- A NaN, an infinity or a sample beyond ±1e100 is unreadable. In the first channel it's a loss at that sample, and the open cycle becomes a gap. In the second, a cycle that has it or borders on it only loses its comparison.
+- A NaN, an infinity or a sample beyond ±1e100 is unreadable. Unless it's filled, in the first channel it's a loss at that sample, and the open cycle becomes a gap. In the second, a cycle that has it or borders on it only loses its comparison.
+- A hole is a run of unreadable samples in one channel. If it has at most `bridge_samples`, and a readable sample on each side, it's filled evenly along the straight line between those two, and its samples count as if they had been read. No part of any other hole is filled.
+- No hole is filled across a `finish`. One that ends at a `finish`, or starts there, lacks a side.
+- While a hole in either channel may yet be filled, a meter holds back both channels from that hole's start. So an event can come up to `bridge_samples` samples later, but its times don't change.
+- If a stream mixes `push` with `push_pair`, the samples that `push` gave are a hole in the second channel, which is filled like any other.
+- A cycle's `bridged` counts the first channel's filled samples among its own, and not one that only borders on it. The total leaves out those in gaps.
 - A crossing's time that would be rounded up to its boundary's sample is given as the last number before that sample's time.
 - The gap that `finish` reports ends at the time when the next sample would have come.
 - A gap has at most one `:lost` event, and keeps the reason for its first loss. Two gaps can be adjacent, if a signal comes back for less than a cycle.
