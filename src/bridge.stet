@@ -1,0 +1,62 @@
+// Fills in a channel's short holes. A hole is a run of unreadable samples.
+
+import ./settings { is_readable }
+
+pub type Channel {
+  // The most samples that a hole may have, if it's to be filled.
+  pub readonly limit: Size,
+
+  // The latest samples, which haven't been passed on yet.
+  pub readonly waiting: List<F64> = [],
+
+  // How many of those are in a hole that may yet be filled.
+  pub readonly missing: Size = 0,
+
+  // The sample before the missing ones. If it's unreadable, no line can start from it.
+  edge: F64 = F64.nan(),
+}
+
+pub fn Channel.new(limit: Size) -> Channel { Channel { limit } }
+
+pub fn Channel.push(edit self, sample: F64) {
+  if @may_fill(sample) {
+    @missing += 1
+  } else {
+    if is_readable(sample) { @fill(sample) }
+    (@edge, @missing) = (sample, 0)
+  }
+
+  @waiting.push(sample)
+}
+
+// Gives up on any open hole. No line will span this point.
+pub fn Channel.finish(edit self) { (@edge, @missing) = (F64.nan(), 0) }
+
+// Forgets the oldest samples, which have been passed on.
+pub fn Channel.drop_first(edit self, count: Size) {
+  require count <= @waiting.size - @missing
+
+  @waiting.remove_range(0, count)
+}
+
+// Whether this sample would start or lengthen a hole that may yet be filled.
+fn Channel.may_fill(self, sample: F64) -> Bool {
+  @missing < @limit and not is_readable(sample) and is_readable(@edge)
+}
+
+// Puts the missing samples on the line from the edge to this one.
+fn Channel.fill(edit self, next: F64) {
+  start = @waiting.size - @missing
+  for index in 0..@missing {
+    @waiting[start + index] = along(@edge, next, index + 1, @missing + 1)
+  }
+}
+
+// The level after some of the equal steps that lead from one sample to another.
+fn along(from: F64, to: F64, step: Int, steps: Int) -> F64 {
+  // Dividing last keeps a line through round numbers exact, so it can tie with a band's edge.
+  level = from + (to - from) * F64(step) / F64(steps)
+
+  // With enough steps, rounding could carry the last ones past the end.
+  level.clamp(min(from, to), max(from, to))
+}
