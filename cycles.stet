@@ -7,6 +7,7 @@ pub module
 // A monitor runs unattended, so every index and contract has to be proved.
 must only panic explicitly
 
+import ./src/bridge { Bridge }
 import ./src/cutter { Cutter, is_genuine }
 import ./src/events
 import ./src/history
@@ -48,7 +49,7 @@ pub UnequalChannels is Shown {
 // Measures a whole recording.
 pub fn measure(samples: [F64], settings: Settings) -> Report fails InvalidSetting {
   claim succeeds == settings.is_valid()
-  claim if succeeds { is_true_report(result, samples, settings) }
+  claim if succeeds and settings.bridge_samples == 0 { is_true_report(result, samples, settings) }
 
   var meter = Meter(settings)
   reported = meter.push(samples)
@@ -59,7 +60,7 @@ pub fn measure(samples: [F64], settings: Settings) -> Report fails InvalidSettin
 pub fn measure_pair(first: [F64], second: [F64], settings: Settings) -> Report
     fails InvalidSetting | UnequalChannels {
   claim succeeds == (settings.is_valid() and first.size == second.size)
-  claim if succeeds { is_true_report(result, first, settings) }
+  claim if succeeds and settings.bridge_samples == 0 { is_true_report(result, first, settings) }
 
   var meter = Meter(settings)
   reported = meter.push_pair(first, second)
@@ -149,6 +150,9 @@ pub type Meter {
 
   // Samples that wait while the center is looked for, so that their cycles are measured too.
   held: Tape = Tape(),
+
+  // Later samples, which wait for the end of a hole.
+  bridge: Bridge,
 }
   claim @reporter.is_valid() and (@held.size() == 0 or @reporter.cutter.needs_center())
   claim @reporter.fits_history()
@@ -175,11 +179,13 @@ pub fn Meter.new(settings: Settings) -> Meter fails InvalidSetting {
     (settings.lost_after * settings.sample_rate).round().to_int() == result.reporter.cutter.patience
   }
 
-  Meter { reporter: Reporter(Cutter(settings)) }
+  Meter { reporter: Reporter(Cutter(settings)), bridge: Bridge(settings.bridge_samples) }
 }
 
 // How many samples have been pushed.
-pub fn Meter.sample_count(self) -> Int { @reporter.cutter.sample_count + @held.size() }
+pub fn Meter.sample_count(self) -> Int {
+  @reporter.cutter.sample_count + @held.size() + @bridge.size()
+}
 
 // The end of the last cycle or gap that was returned. Later samples have yet to be reported.
 pub fn Meter.reported_until(self) -> Boundary { @reporter.start() }
@@ -226,6 +232,8 @@ pub fn Meter.finish(edit self) -> List<Event> {
 
   var reported = List<Event>()
   prove @reporter.follows(@reporter, reported)
+  @bridge.finish()
+  pass_on(edit @bridge, edit @held, edit @reporter, edit reported)
   if @held.size() > 0 {
     survey.release(edit @held, edit @reporter, @held.size(), edit reported)
   }
@@ -256,17 +264,23 @@ fn Meter.accept(edit self, sample: F64, second: F64, edit reported: List<Event>)
   claim identical(@totals, old @totals)
   claim @reporter.carries_on(old @reporter, old reported, reported)
 
-  if not @reporter.cutter.needs_center() {
-    @reporter.push(sample, second, edit reported)
-    return
+  @bridge.push(sample, second)
+  pass_on(edit @bridge, edit @held, edit @reporter, edit reported)
+}
+
+// Takes every sample that no longer waits for the end of a hole.
+fn pass_on(
+  edit bridge: Bridge,
+  edit held: Tape,
+  edit reporter: Reporter,
+  edit reported: List<Event>,
+) {
+  for index in 0..bridge.ready() {
+    (sample, second) = (bridge.first.waiting[index], bridge.second.waiting[index])
+    survey.accept(edit held, edit reporter, sample, second, edit reported)
   }
 
-  // A swing up to a crossing takes at most `patience` samples, and so does the cycle after it. So
-  // if three times that many have no cycle, none will ever need the first third.
-  @held.push(sample, second)
-  if @held.size() == 3 * @reporter.cutter.patience {
-    survey.release(edit @held, edit @reporter, @reporter.cutter.patience, edit reported)
-  }
+  bridge.drop_ready()
 }
 
 // All that the meter has been given.

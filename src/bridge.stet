@@ -1,6 +1,40 @@
-// Fills in a channel's short holes. A hole is a run of unreadable samples.
+// Fills in short holes, before the samples are cut. A hole is a run of unreadable samples.
+//
+// Only a hole's end shows whether it's short, so its samples wait until then.
 
 import ./settings { is_readable }
+
+// Keeps two channels in step, while each fills its own holes.
+pub type Bridge { pub readonly first: Channel, pub readonly second: Channel }
+  claim @first.waiting.size == @second.waiting.size
+
+pub fn Bridge.new(limit: Size) -> Bridge {
+  Bridge { first: Channel(limit), second: Channel(limit) }
+}
+
+// How many samples are waiting.
+pub fn Bridge.size(self) -> Size { @first.waiting.size }
+
+// How many of those come before any hole that may yet be filled.
+pub fn Bridge.ready(self) -> Size { @size() - max(@first.missing, @second.missing) }
+
+pub fn Bridge.push(edit self, first: F64, second: F64) {
+  @first.push(first)
+  @second.push(second)
+}
+
+// Gives up on any open hole. No line will span this point.
+pub fn Bridge.finish(edit self) {
+  @first.finish()
+  @second.finish()
+}
+
+// Forgets the samples that are ready, once they've been passed on.
+pub fn Bridge.drop_ready(edit self) {
+  count = @ready()
+  @first.drop_first(count)
+  @second.drop_first(count)
+}
 
 pub type Channel {
   // The most samples that a hole may have, if it's to be filled.
@@ -16,9 +50,9 @@ pub type Channel {
   edge: F64 = F64.nan(),
 }
 
-pub fn Channel.new(limit: Size) -> Channel { Channel { limit } }
+fn Channel.new(limit: Size) -> Channel { Channel { limit } }
 
-pub fn Channel.push(edit self, sample: F64) {
+fn Channel.push(edit self, sample: F64) {
   if @may_fill(sample) {
     @missing += 1
   } else {
@@ -29,11 +63,9 @@ pub fn Channel.push(edit self, sample: F64) {
   @waiting.push(sample)
 }
 
-// Gives up on any open hole. No line will span this point.
-pub fn Channel.finish(edit self) { (@edge, @missing) = (F64.nan(), 0) }
+fn Channel.finish(edit self) { (@edge, @missing) = (F64.nan(), 0) }
 
-// Forgets the oldest samples, which have been passed on.
-pub fn Channel.drop_first(edit self, count: Size) {
+fn Channel.drop_first(edit self, count: Size) {
   require count <= @waiting.size - @missing
 
   @waiting.remove_range(0, count)

@@ -34,6 +34,10 @@ pub data Settings {
 
   // With this, a cycle that's still unfinished after this many times its pace is lost too.
   stall_ratio: F64? = none,
+
+  // A run of at most this many unreadable samples, between two readable ones, is filled in with a
+  // straight line. Keep it well under half of the shortest period, or the line may hide a swing.
+  bridge_samples: Int = 0,
 }
 
 // What the center line follows. `midrange` is halfway between a cycle's extremes. It suits narrow
@@ -60,6 +64,7 @@ pub type InvalidSetting =
   | second_dead_band
   | pace_cycles
   | stall_ratio
+  | bridge_samples
 
 pub InvalidSetting is Shown {
   fn text(self) -> Text {
@@ -73,6 +78,7 @@ pub InvalidSetting is Shown {
       :second_dead_band => "second_dead_band must be from 0 to 1e100"
       :pace_cycles => "pace_cycles must be from 1 to 64"
       :stall_ratio => "stall_ratio must be above 1, and at most 1000"
+      :bridge_samples => "bridge_samples must be at least 0, and fewer samples than lost_after"
     }
   }
 }
@@ -103,7 +109,7 @@ internal fn Settings.allowance(self, pace: F64?, patience: Patience) -> Patience
 internal fn Settings.validate(self) fails InvalidSetting {
   if not (1.0 / max_magnitude <= @sample_rate <= max_magnitude) { fail :sample_rate }
   if not (0.0 <= @dead_band <= max_magnitude) { fail :dead_band }
-  _ = @patience()
+  patience = @patience()
   if not (@weak_below >= 0.0) { fail :weak_below }
   if @center is :fixed(level) and not is_readable(level) { fail :center }
   if @tracking_cycles < 1 { fail :tracking_cycles }
@@ -113,6 +119,7 @@ internal fn Settings.validate(self) fails InvalidSetting {
 
   if not (1 <= @pace_cycles <= 64) { fail :pace_cycles }
   if @stall_ratio is some(ratio) and not (1.0 < ratio <= 1000.0) { fail :stall_ratio }
+  if not (0 <= @bridge_samples < patience) { fail :bridge_samples }
 }
 
 // False for a NaN or an infinity too.
@@ -129,6 +136,7 @@ pub spec fn Settings.is_valid(self) -> Bool {
     and 0.0 <= (@second_dead_band else 0.0) <= 1e100
     and 1 <= @pace_cycles <= 64
     and (if @stall_ratio is some(ratio) { 1.0 < ratio <= 1000.0 } else { true })
+    and 0 <= @bridge_samples < @deadline()
 }
 
 // `lost_after`, rounded to whole samples.

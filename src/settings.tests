@@ -23,4 +23,6 @@ test "the edges of each setting's range" {
   expect Settings { ..mains, pace_cycles: each(0, 65) }.validate() fails :pace_cycles
   expect Settings { ..mains, stall_ratio: each(1.001, 1000.0) }.validate() succeeds
   expect Settings { ..mains, stall_ratio: each(1.0, 1001.0) }.validate() fails :stall_ratio
+  expect Settings { ..mains, bridge_samples: each(0, 119) }.validate() succeeds
+  expect Settings { ..mains, bridge_samples: each(-1, 120) }.validate() fails :bridge_samples
 }

@@ -7,6 +7,44 @@ import ./settings { Center, is_readable }
 import ./tape { Tape }
 import ./trace { extremes }
 
+// Gives a sample to the cutter, or holds it while the center is looked for.
+pub fn accept(
+  edit held: Tape,
+  edit reporter: Reporter,
+  sample: F64,
+  second: F64,
+  edit reported: List<Event>,
+) {
+  proved require reporter.is_valid() and reporter.fits_history() and may_hold(held, reporter)
+
+  claim reporter.is_valid() and reporter.fits_history() and may_hold(held, reporter)
+  claim reporter.cutter.sample_count + held.size()
+    == old reporter.cutter.sample_count + old held.size() + 1
+  claim identical(
+    reporter.cutter.history.with_samples(held.first),
+    (old reporter.cutter.history).with_samples(old held.first).with_samples([sample]),
+  )
+  claim reporter.carries_on(old reporter, old reported, reported)
+
+  if not reporter.cutter.needs_center() {
+    reporter.push(sample, second, edit reported)
+    return
+  }
+
+  // A swing up to a crossing takes at most `patience` samples, and so does the cycle after it. So
+  // if three times that many have no cycle, none will ever need the first third.
+  held.push(sample, second)
+  if held.size() == 3 * reporter.cutter.patience {
+    release(edit held, edit reporter, reporter.cutter.patience, edit reported)
+  }
+}
+
+// Samples are only held while there's no center, and until there are enough to search.
+pub spec fn may_hold(held: Tape, reporter: Reporter) -> Bool {
+  (held.size() == 0 or reporter.cutter.needs_center())
+    and held.size() < 3 * reporter.cutter.patience
+}
+
 // Looks for the center in the held samples. If it's there, they all go to the cutter, and otherwise
 // only the oldest `at_least` do.
 pub fn release(

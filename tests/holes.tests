@@ -1,0 +1,151 @@
+// With `bridge_samples`, a short hole is filled in, and counts as if it had been read.
+
+import cycles { Center, Event, Meter, Report, Settings }
+
+import ./signals { flat, mains, record, sine }
+
+const bridging = Settings {
+  sample_rate: 1.0,
+  dead_band: 1.0,
+  lost_after: 20.0,
+  weak_below: 10.0,
+  center: :fixed(0.0),
+  bridge_samples: 2,
+}
+
+const turn: List<F64> = [-2.0, 2.0, 6.0, 6.0, 2.0, -2.0, -6.0, -6.0]
+
+// Four turns, with these samples missing.
+fn wave(missing: [Int], bad: F64 = F64.nan()) -> List<F64> {
+  List.filled_by(32, index => if missing.has(index) { bad } else { turn[index % 8] })
+}
+
+fn describe(event: Event) -> Text {
+  match event {
+    :cycle(cycle) => "cycle {cycle.start.time} to {cycle.end.time}"
+    :gap(gap) => "{gap.reason.name} {gap.start.time} to {gap.end.time}"
+    :lost(time) => "lost at {time}"
+  }
+}
+
+fn outline(samples: [F64], settings: Settings = bridging) -> List<Text> {
+  var meter = Meter(settings)
+  reported = meter.push(samples)
+  (reported + meter.finish()).map(describe)
+}
+
+const whole: List<Text> = [
+  "partial 0 to 0.5",
+  "cycle 0.5 to 8.5",
+  "cycle 8.5 to 16.5",
+  "cycle 16.5 to 24.5",
+  "partial 24.5 to 32",
+]
+
+test "one missing sample costs nothing" {
+  samples = wave([9], each(F64.nan(), F64.infinity(), 1e101))
+  expect outline(wave([])) == whole and outline(samples) == whole
+  report = cycles.measure(samples, bridging)
+  expect report.cycles == cycles.measure(wave([]), bridging).cycles
+}
+
+test "by default no hole is filled" {
+  expect Settings { sample_rate: 1.0, dead_band: 1.0, lost_after: 20.0 }.bridge_samples == 0
+  expect outline(wave([9]), Settings { ..bridging, bridge_samples: 0 })
+    == whole[..1] + ["lost at 9", "unreadable 0.5 to 16.5"] + whole[3..]
+}
+
+test "a line can cut off a crest" {
+  expect outline(wave([10, 11])) == whole
+  report = cycles.measure(wave([10, 11]), bridging)
+  expect report.cycles.map(cycle => (cycle.high, cycle.is_weak))
+    == [(6.0, false), (2.0, true), (6.0, false)]
+}
+
+test "a longer hole is lost at its first sample" {
+  expect outline(wave([10, 11, 12]))
+    == whole[..2] + ["lost at 10", "unreadable 8.5 to 16.5"] + whole[3..]
+}
+
+test "a crossing may be next to a filled sample" {
+  expect outline(wave([15, 16]))
+    == whole[..2] + ["cycle 8.5 to 16.25", "cycle 16.25 to 24.5"] + whole[4..]
+}
+
+test "a hole at either end of the samples isn't filled, but one in a partial gap is" {
+  expect outline(wave([0])) == ["lost at 0", "unreadable 0 to 8.5"] + whole[2..]
+  expect outline(wave([31])) == whole[..4] + ["lost at 31", "unreadable 24.5 to 32"]
+  expect outline(wave([28])) == whole
+}
+
+test "the second channel's holes are filled by themselves" {
+  report = cycles.measure_pair(wave([]), wave([12]), bridging)
+  expect report.cycles.map(cycle => cycle.second?.mean_product) == [20.0, 20.0, 20.0]
+  expect report.cycles.map(cycle => cycle.second?.lead?.degrees) == [0.0, 0.0, 0.0]
+
+  longer = cycles.measure_pair(wave([]), wave([11, 12, 13]), bridging)
+  expect longer.cycles.map(cycle => cycle.second?.mean_product) == [20.0, none, 20.0]
+  expect longer.totals.losses == 0
+}
+
+test "two channels' holes don't add up to a longer one" {
+  report = cycles.measure_pair(wave([10, 11, 14]), wave([12, 13, 15]), bridging)
+  expect report.totals.losses == 0 and report.cycles.count(cycle => cycle.second is not none) == 3
+}
+
+test "filled samples count toward a deadline" {
+  var samples = turn + turn
+  for _ in 0..15 { samples.extend([F64.nan(), -6.0]) }
+  expect outline(samples) == whole[..2] + ["lost at 29", "stopped 8.5 to 46"]
+}
+
+test "a hole may be one sample shorter than lost_after" {
+  expect Meter(Settings { ..bridging, bridge_samples: 19 }) succeeds
+  bridge_samples = each(-1, 20, Int.min_value(), Int.max_value())
+  expect Meter(Settings { ..bridging, bridge_samples }) fails :bridge_samples
+}
+
+test "mains that drops one sample in 97 keeps all of its cycles" {
+  var samples = record(2.0, time => 325.0 * sine(50.0 * time + 0.003))
+  for index in 50..samples.size by 97 { samples[index] = F64.nan() }
+  center: Center = each(:mean, :midrange, :fixed(0.0))
+  report = cycles.measure(samples, Settings { ..mains, center, bridge_samples: 2 })
+  expect (report.totals.cycles, report.totals.losses) == (98, 0)
+  for cycle in report.cycles {
+    expect cycle.period.is_near(0.02, 1e-6) and cycle.rms.is_near(229.81, 0.03)
+  }
+}
+
+test "a meter announces a loss as soon as its hole is too long" {
+  var meter = Meter(bridging)
+  _ = meter.push(wave([])[..14])
+  expect meter.push(flat(2, F64.nan())).is_empty() and not meter.is_lost()
+  expect meter.sample_count() == 16
+  expect meter.push([F64.nan()]) == [:lost(14.0)] and meter.is_lost()
+}
+
+test "a hole in the second channel holds an event back, until it's filled or too long" {
+  var meter = Meter(bridging)
+  _ = meter.push_pair(wave([])[..13], wave([])[..13])
+  expect meter.push_pair([-2.0, -6.0], flat(2, F64.nan())).is_empty()
+  expect meter.push_pair([-6.0], [each(-6.0, F64.nan())]).map(describe) == [whole[1]]
+}
+
+test "samples that come without a second channel are a hole in it" {
+  samples = wave([])
+  var meter = Meter(bridging)
+  _ = meter.push_pair(samples[..12], samples[..12])
+  _ = meter.push(samples[12..13])
+  reported = meter.push_pair(samples[13..], samples[13..])
+  expect reported is [_, :cycle(cycle), _] and cycle.second?.mean_product == 20.0
+}
+
+test "no hole is filled across a finish" {
+  samples = wave([14])
+  finished_at = each(14, 15)
+  var meter = Meter(bridging), reported = meter.push(samples[..finished_at])
+  reported.append(meter.finish())
+  expect meter.reported_until().sample == finished_at
+  reported.append(meter.push(samples[finished_at..]))
+  expect reported.filter(event => event is :lost(_)) == [:lost(14.0)]
+}
