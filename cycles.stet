@@ -277,7 +277,14 @@ fn pass_on(
 ) {
   for index in 0..bridge.ready() {
     (sample, second) = (bridge.first.waiting[index], bridge.second.waiting[index])
-    survey.accept(edit held, edit reporter, sample, second, edit reported)
+    survey.accept(
+      edit held,
+      edit reporter,
+      sample,
+      second,
+      bridge.first.filled[index],
+      edit reported,
+    )
   }
 
   bridge.drop_ready()

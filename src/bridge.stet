@@ -43,6 +43,9 @@ pub type Channel {
   // The latest samples, which haven't been passed on yet.
   pub readonly waiting: List<F64> = [],
 
+  // Whether each of them was filled in.
+  pub readonly filled: List<Bool> = [],
+
   // How many of those are in a hole that may yet be filled.
   pub readonly missing: Size = 0,
 
@@ -61,6 +64,7 @@ fn Channel.push(edit self, sample: F64) {
   }
 
   @waiting.push(sample)
+  @filled.push(false)
 }
 
 fn Channel.finish(edit self) { (@edge, @missing) = (F64.nan(), 0) }
@@ -69,6 +73,7 @@ fn Channel.drop_first(edit self, count: Size) {
   require count <= @waiting.size - @missing
 
   @waiting.remove_range(0, count)
+  @filled.remove_range(0, count)
 }
 
 // Whether this sample would start or lengthen a hole that may yet be filled.
@@ -81,6 +86,7 @@ fn Channel.fill(edit self, next: F64) {
   start = @waiting.size - @missing
   for index in 0..@missing {
     @waiting[start + index] = along(@edge, next, index + 1, @missing + 1)
+    @filled[start + index] = true
   }
 }
 

@@ -89,7 +89,12 @@ pub fn Cutter.fixed_at(self, level: F64) -> Cutter {
   trial
 }
 
-pub fn Cutter.push(edit self, sample: F64, second: F64 = F64.nan()) -> Event? {
+pub fn Cutter.push(
+  edit self,
+  sample: F64,
+  second: F64 = F64.nan(),
+  is_filled: Bool = false,
+) -> Event? {
   proved require @is_valid()
 
   claim @is_valid() and @sample_count == old @sample_count + 1
@@ -186,7 +191,7 @@ pub fn Cutter.push(edit self, sample: F64, second: F64 = F64.nan()) -> Event? {
     }
   }
 
-  @kept.push(sample, second)
+  @kept.push(sample, second, is_filled)
   if @trigger.step(sample) is some(climbed) {
     finished = @cut(climbed)
     if finished is :cycle(cycle) { @track(cycle, sample) }
@@ -309,6 +314,7 @@ fn Cutter.measure(self, wave: Trace, fall: F64, end: Boundary) -> Cycle {
     duty: (fall - wave.start) / wave.length(),
     is_weak: high - low < @settings.weak_below,
     second: compare(wave, @kept.second[..wave.samples.size], @settings),
+    bridged: @kept.filled[1..wave.samples.size - 1].count(is_filled => is_filled),
   }
 }
 

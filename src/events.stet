@@ -42,6 +42,9 @@ pub data Cycle {
   // It's none without a second channel, or if that has an unreadable sample in or next to the
   // cycle.
   second: Comparison?,
+
+  // How many of its samples in the first channel were filled in.
+  bridged: Size = 0,
 }
 
 // From trough to crest.

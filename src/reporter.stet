@@ -32,7 +32,13 @@ pub fn Reporter.recenter(edit self, estimate: Estimate?) {
   @cutter.recenter(estimate)
 }
 
-pub fn Reporter.push(edit self, sample: F64, second: F64, edit reported: List<Event>) {
+pub fn Reporter.push(
+  edit self,
+  sample: F64,
+  second: F64,
+  is_filled: Bool,
+  edit reported: List<Event>,
+) {
   proved require @is_valid()
 
   claim @is_valid() and @cutter.sample_count == old @cutter.sample_count + 1
@@ -47,7 +53,7 @@ pub fn Reporter.push(edit self, sample: F64, second: F64, edit reported: List<Ev
   if is_down and @keep_pending() is some(event) { reported.push(event) }
   spec (middle, so_far) = (@start(), reported)
 
-  if @cutter.push(sample, second) is some(found) {
+  if @cutter.push(sample, second, is_filled) is some(found) {
     if found is :lost(_) and @pending is some(dropped) { @cutter.untrack(dropped, sample) }
     if @pass_on(found) is some(event) { reported.push(event) }
   }

@@ -13,6 +13,7 @@ pub fn accept(
   edit reporter: Reporter,
   sample: F64,
   second: F64,
+  is_filled: Bool,
   edit reported: List<Event>,
 ) {
   proved require reporter.is_valid() and reporter.fits_history() and may_hold(held, reporter)
@@ -27,13 +28,13 @@ pub fn accept(
   claim reporter.carries_on(old reporter, old reported, reported)
 
   if not reporter.cutter.needs_center() {
-    reporter.push(sample, second, edit reported)
+    reporter.push(sample, second, is_filled, edit reported)
     return
   }
 
   // A swing up to a crossing takes at most `patience` samples, and so does the cycle after it. So
   // if three times that many have no cycle, none will ever need the first third.
-  held.push(sample, second)
+  held.push(sample, second, is_filled)
   if held.size() == 3 * reporter.cutter.patience {
     release(edit held, edit reporter, reporter.cutter.patience, edit reported)
   }
@@ -73,7 +74,7 @@ pub fn release(
   for index in 0..count {
     invariant reporter.cutter.has_center() == (center is not none)
 
-    reporter.push(held.first[index], held.second[index], edit reported)
+    reporter.push(held.first[index], held.second[index], held.filled[index], edit reported)
   }
 
   held.keep_last(held.size() - count)
@@ -119,7 +120,7 @@ fn cycles_about(cutter: Cutter, samples: [F64], rough_center: F64) -> List<Cycle
 
   var trial = Reporter(cutter.fixed_at(rough_center)), reported = List<Event>(), last: Cycle? = none
   for sample in samples {
-    trial.push(sample, F64.nan(), edit reported)
+    trial.push(sample, F64.nan(), is_filled: false, edit reported)
     if trial.pending is some(cycle) { last = cycle }
   }
 
@@ -142,7 +143,7 @@ fn stalls_about(cutter: Cutter, samples: [F64], center: Estimate) -> List<Stall>
   var trial = Reporter(cutter), reported = List<Event>(), stalls = List<Stall>()
   trial.recenter(center)
   for sample in samples {
-    trial.push(sample, F64.nan(), edit reported)
+    trial.push(sample, F64.nan(), is_filled: false, edit reported)
     reported.clear()
     if not trial.cutter.has_stalled() { continue }
     so_far = Stall { from: trial.start().sample, to: trial.cutter.sample_count }

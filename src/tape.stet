@@ -1,15 +1,22 @@
 // A run of samples from both channels. Where there's no second channel, its samples are NaNs.
 
-pub type Tape { pub readonly first: List<F64>, pub readonly second: List<F64> }
-  claim @first.size == @second.size
+pub type Tape {
+  pub readonly first: List<F64>,
+  pub readonly second: List<F64>,
 
-pub fn Tape.new() -> Tape { Tape { first: [], second: [] } }
+  // Whether each of the first channel's samples was filled in.
+  pub readonly filled: List<Bool>,
+}
+  claim @first.size == @second.size == @filled.size
+
+pub fn Tape.new() -> Tape { Tape { first: [], second: [], filled: [] } }
 
 pub fn Tape.size(self) -> Size { @first.size }
 
-pub fn Tape.push(edit self, first: F64, second: F64) {
+pub fn Tape.push(edit self, first: F64, second: F64, is_filled: Bool) {
   @first.push(first)
   @second.push(second)
+  @filled.push(is_filled)
 }
 
 // Drops all but the latest `count` samples.
@@ -19,4 +26,5 @@ pub fn Tape.keep_last(edit self, count: Int) {
   dropped = max(@size() - count, 0)
   @first.remove_range(0, dropped)
   @second.remove_range(0, dropped)
+  @filled.remove_range(0, dropped)
 }

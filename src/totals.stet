@@ -11,6 +11,9 @@ pub type Totals {
   pub readonly samples_in_cycles: Size = 0,
   pub readonly samples_in_gaps: Size = 0,
 
+  // How many of the cycles' samples in the first channel were filled in.
+  pub readonly bridged: Size = 0,
+
   // The largest ratio of a period to its own cycle's pace. It's none until a cycle has had a pace.
   pub readonly slowdown: F64? = none,
   mean_period: F64 = 0.0,
@@ -100,6 +103,7 @@ fn Totals.add_cycle(edit self, cycle: Cycle) {
   @cycles += 1
   if cycle.is_weak { @weak_cycles += 1 }
   add_samples(edit @samples_in_cycles, cycle.start, cycle.end)
+  @bridged = Size.of(@bridged + cycle.bridged) else panic("a stream has fewer than 2^56 samples")
   @shortest = min(@shortest, cycle.period)
   @longest = max(@longest, cycle.period)
   if cycle.pace is some(pace) { @slowdown = max(@slowdown else 0.0, cycle.period / pace) }

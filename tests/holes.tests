@@ -1,6 +1,6 @@
 // With `bridge_samples`, a short hole is filled in, and counts as if it had been read.
 
-import cycles { Center, Event, Meter, Report, Settings }
+import cycles { Center, Cycle, Event, Meter, Report, Settings }
 
 import ./signals { flat, mains, record, sine }
 
@@ -34,6 +34,11 @@ fn outline(samples: [F64], settings: Settings = bridging) -> List<Text> {
   (reported + meter.finish()).map(describe)
 }
 
+// Each cycle's `bridged`, and the total.
+fn bridged(report: Report) -> (List<Size>, Size) {
+  (report.cycles.map(cycle => cycle.bridged), report.totals.bridged)
+}
+
 const whole: List<Text> = [
   "partial 0 to 0.5",
   "cycle 0.5 to 8.5",
@@ -46,7 +51,9 @@ test "one missing sample costs nothing" {
   samples = wave([9], each(F64.nan(), F64.infinity(), 1e101))
   expect outline(wave([])) == whole and outline(samples) == whole
   report = cycles.measure(samples, bridging)
-  expect report.cycles == cycles.measure(wave([]), bridging).cycles
+  expect bridged(report) == ([0, 1, 0], 1)
+  expect report.cycles.map(cycle => Cycle { ..cycle, bridged: 0 })
+    == cycles.measure(wave([]), bridging).cycles
 }
 
 test "by default no hole is filled" {
@@ -60,28 +67,39 @@ test "a line can cut off a crest" {
   report = cycles.measure(wave([10, 11]), bridging)
   expect report.cycles.map(cycle => (cycle.high, cycle.is_weak))
     == [(6.0, false), (2.0, true), (6.0, false)]
+  expect bridged(report) == ([0, 2, 0], 2)
 }
 
 test "a longer hole is lost at its first sample" {
   expect outline(wave([10, 11, 12]))
     == whole[..2] + ["lost at 10", "unreadable 8.5 to 16.5"] + whole[3..]
+  expect bridged(cycles.measure(wave([10, 11, 12]), bridging)) == ([0, 0], 0)
 }
 
 test "a crossing may be next to a filled sample" {
   expect outline(wave([15, 16]))
     == whole[..2] + ["cycle 8.5 to 16.25", "cycle 16.25 to 24.5"] + whole[4..]
+  expect bridged(cycles.measure(wave([15, 16]), bridging)) == ([0, 2, 0], 2)
+}
+
+test "a filled sample counts in its own cycle, and not in the one that it borders on" {
+  center: Center = each(:mean, :midrange, :fixed(0.0))
+  report = cycles.measure(wave([8, 17]), Settings { ..bridging, center })
+  expect bridged(report) == ([1, 0, 1], 2)
 }
 
 test "a hole at either end of the samples isn't filled, but one in a partial gap is" {
   expect outline(wave([0])) == ["lost at 0", "unreadable 0 to 8.5"] + whole[2..]
   expect outline(wave([31])) == whole[..4] + ["lost at 31", "unreadable 24.5 to 32"]
   expect outline(wave([28])) == whole
+  expect bridged(cycles.measure(wave([28]), bridging)) == ([0, 0, 0], 0)
 }
 
 test "the second channel's holes are filled by themselves" {
   report = cycles.measure_pair(wave([]), wave([12]), bridging)
   expect report.cycles.map(cycle => cycle.second?.mean_product) == [20.0, 20.0, 20.0]
   expect report.cycles.map(cycle => cycle.second?.lead?.degrees) == [0.0, 0.0, 0.0]
+  expect bridged(report) == ([0, 0, 0], 0)
 
   longer = cycles.measure_pair(wave([]), wave([11, 12, 13]), bridging)
   expect longer.cycles.map(cycle => cycle.second?.mean_product) == [20.0, none, 20.0]
@@ -110,7 +128,7 @@ test "mains that drops one sample in 97 keeps all of its cycles" {
   for index in 50..samples.size by 97 { samples[index] = F64.nan() }
   center: Center = each(:mean, :midrange, :fixed(0.0))
   report = cycles.measure(samples, Settings { ..mains, center, bridge_samples: 2 })
-  expect (report.totals.cycles, report.totals.losses) == (98, 0)
+  expect (report.totals.cycles, report.totals.losses, report.totals.bridged) == (98, 0, 81)
   for cycle in report.cycles {
     expect cycle.period.is_near(0.02, 1e-6) and cycle.rms.is_near(229.81, 0.03)
   }
