@@ -264,6 +264,11 @@ fn Meter.accept(edit self, sample: F64, second: F64, edit reported: List<Event>)
   claim identical(@totals, old @totals)
   claim @reporter.carries_on(old @reporter, old reported, reported)
 
+  if @bridge.let_through(sample, second) {
+    survey.accept(edit @held, edit @reporter, sample, second, is_filled: false, edit reported)
+    return
+  }
+
   @bridge.push(sample, second)
   pass_on(edit @bridge, edit @held, edit @reporter, edit reported)
 }

@@ -18,6 +18,13 @@ pub fn Bridge.size(self) -> Size { @first.waiting.size }
 // How many of those come before any hole that may yet be filled.
 pub fn Bridge.ready(self) -> Size { @size() - max(@first.missing, @second.missing) }
 
+// Takes note of these samples without storing them, unless they'd have to wait. Most don't.
+pub fn Bridge.let_through(edit self, first: F64, second: F64) -> Bool {
+  if @size() > 0 or @first.may_fill(first) or @second.may_fill(second) { return false }
+  (@first.edge, @second.edge) = (first, second)
+  true
+}
+
 pub fn Bridge.push(edit self, first: F64, second: F64) {
   @first.push(first)
   @second.push(second)

@@ -314,7 +314,7 @@ fn Cutter.measure(self, wave: Trace, fall: F64, end: Boundary) -> Cycle {
     duty: (fall - wave.start) / wave.length(),
     is_weak: high - low < @settings.weak_below,
     second: compare(wave, @kept.second[..wave.samples.size], @settings),
-    bridged: @kept.filled[1..wave.samples.size - 1].count(is_filled => is_filled),
+    bridged: @kept.count_filled(1, wave.samples.size - 1),
   }
 }
 

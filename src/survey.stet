@@ -8,7 +8,7 @@ import ./tape { Tape }
 import ./trace { extremes }
 
 // Gives a sample to the cutter, or holds it while the center is looked for.
-pub fn accept(
+pub inline fn accept(
   edit held: Tape,
   edit reporter: Reporter,
   sample: F64,
@@ -74,7 +74,7 @@ pub fn release(
   for index in 0..count {
     invariant reporter.cutter.has_center() == (center is not none)
 
-    reporter.push(held.first[index], held.second[index], held.filled[index], edit reported)
+    reporter.push(held.first[index], held.second[index], held.is_filled(index), edit reported)
   }
 
   held.keep_last(held.size() - count)

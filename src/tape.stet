@@ -4,19 +4,36 @@ pub type Tape {
   pub readonly first: List<F64>,
   pub readonly second: List<F64>,
 
-  // Whether each of the first channel's samples was filled in.
-  pub readonly filled: List<Bool>,
+  // Whether each of the first channel's samples was filled in. It stops at the last that was, so a
+  // signal with no holes pays nothing for it.
+  filled: List<Bool>,
 }
-  claim @first.size == @second.size == @filled.size
+  claim @first.size == @second.size
 
 pub fn Tape.new() -> Tape { Tape { first: [], second: [], filled: [] } }
 
 pub fn Tape.size(self) -> Size { @first.size }
 
+pub fn Tape.is_filled(self, index: Size) -> Bool { index < @filled.size and @filled[index] }
+
+// How many of the samples `from..to` were filled in.
+pub fn Tape.count_filled(self, from: Size, to: Size) -> Size {
+  var count = 0
+  for index in from..min(to, @filled.size) {
+    if @filled[index] { count += 1 }
+  }
+
+  count
+}
+
 pub fn Tape.push(edit self, first: F64, second: F64, is_filled: Bool) {
+  if is_filled {
+    @filled.grow_to(@size(), false)
+    @filled.push(true)
+  }
+
   @first.push(first)
   @second.push(second)
-  @filled.push(is_filled)
 }
 
 // Drops all but the latest `count` samples.
@@ -26,5 +43,5 @@ pub fn Tape.keep_last(edit self, count: Int) {
   dropped = max(@size() - count, 0)
   @first.remove_range(0, dropped)
   @second.remove_range(0, dropped)
-  @filled.remove_range(0, dropped)
+  @filled.remove_range(0, min(dropped, @filled.size))
 }
