@@ -1,8 +1,10 @@
 // With `bridge_samples`, a short hole is filled in, and counts as if it had been read.
 
 import cycles { Center, Cycle, Event, Meter, Report, Settings }
+import random
 
-import ./signals { flat, mains, record, sine }
+import ./model { filled_in, missing_count }
+import ./signals { flat, mains, record, rough_signal, second_channel, sine, with_holes }
 
 const bridging = Settings {
   sample_rate: 1.0,
@@ -166,4 +168,58 @@ test "no hole is filled across a finish" {
   expect meter.reported_until().sample == finished_at
   reported.append(meter.push(samples[finished_at..]))
   expect reported.filter(event => event is :lost(_)) == [:lost(14.0)]
+}
+
+test "two channels with holes give the report of the same two, filled in beforehand" (seed: u64) {
+  var rng = random.stream(seed, 1)
+  first = with_holes(rough_signal(seed), edit rng)
+  second = with_holes(second_channel(seed, first.size), edit rng)
+  limit = each(1, 2, 3, 19)
+  settings = Settings { ..bridging, center: each(:mean, :midrange, :fixed(0.0)), bridge_samples: 0 }
+  report = cycles.measure_pair(first, second, Settings { ..settings, bridge_samples: limit })
+  expected = cycles.measure_pair(filled_in(first, limit), filled_in(second, limit), settings)
+  expect report.gaps == expected.gaps and report.totals.losses == expected.totals.losses
+  expect report.cycles
+    == expected.cycles.map(cycle => Cycle { ..cycle, bridged: missing_count(first, cycle) })
+  expect report.totals.bridged == report.cycles.sum(cycle => cycle.bridged)
+}
+
+test "holes that overlap forever hold a meter back by no more than bridge_samples" {
+  var meter = Meter(bridging)
+  for index in 0..400 {
+    sample = turn[index % 8]
+    (first, second) = (
+      if index % 3 == 0 { sample } else { F64.nan() },
+      if index % 3 == 1 { sample } else { F64.nan() },
+    )
+    _ = meter.push_pair([first], [second])
+
+    // A cycle has up to nine samples, and is reported within six more.
+    expect meter.sample_count() - meter.reported_until().sample <= 15 + bridging.bridge_samples
+  }
+
+  expect meter.totals.losses == 0
+}
+
+test "a buoy that drops one sample in a hundred keeps all of its waves" {
+  var rng = random.new(4)
+  trains = List.filled_by(40, _ => (0.1 + 0.02 * rng.normal(), rng.float()))
+  swell = List.filled_by(
+    3600,
+    index => trains.sum(((pace, phase)) => 0.11 * sine(pace * F64(index) / 2.0 + phase)),
+  )
+  var received = copy swell
+  for edit sample in received {
+    if rng.chance(0.01) { sample = F64.nan() }
+  }
+
+  settings = Settings { sample_rate: 2.0, dead_band: 0.05, lost_after: 120.0 }
+  totals = cycles.measure(received, Settings { ..settings, bridge_samples: 2 }).totals
+  expect cycles.measure(received, settings).totals.losses > 20
+  expect (totals.cycles, totals.losses) == (cycles.measure(swell, settings).totals.cycles, 0)
+}
+
+test "a line can hide a whole swing" {
+  report = cycles.measure(wave([9, 10, 11, 12]), Settings { ..bridging, bridge_samples: 4 })
+  expect report.cycles.map(cycle => cycle.period) == [16.0, 8.0] and report.totals.losses == 0
 }

@@ -1,10 +1,10 @@
 // A slow model that sees the whole recording at once, and calls nothing of the package's. Its
 // center is 0, its dead band is from -1 to 1, and a sample takes a second.
 
-import cycles { Boundary, Event, GapReason, Meter, Settings }
+import cycles { Boundary, Cycle, Event, GapReason, Meter, Settings }
 import random
 
-import ./signals { rough_signal }
+import ./signals { rough_signal, with_holes }
 
 // A rise crosses at `time`, and leaves the band at the sample `confirmed`. Its swing began at
 // `crest`, the last sample before it that was above the band.
@@ -12,6 +12,22 @@ data Rise { crest: Int, time: F64, confirmed: Int }
 
 // A cycle if it has no reason, and otherwise a gap.
 data Piece { from: Int, to: Int, reason: GapReason? }
+
+// These samples, with each hole of at most `limit` filled in.
+pub fn filled_in(samples: [F64], limit: Int) -> List<F64> {
+  List.filled_by(samples.size, at => {
+    before =
+      samples[..at + 1].find_last_where(value => value.abs() <= 1e100) else return samples[at]
+    after = at + (samples[at..].find_where(value => value.abs() <= 1e100) else return samples[at])
+    if before == after or after - before - 1 > limit { return samples[at] }
+    samples[before] + (samples[after] - samples[before]) * F64(at - before) / F64(after - before)
+  })
+}
+
+// How many of a cycle's samples were unreadable as they were given.
+pub fn missing_count(given: [F64], cycle: Cycle) -> Int {
+  given[cycle.start.sample..cycle.end.sample].count(value => not (value.abs() <= 1e100))
+}
 
 // When the line from this sample to the next meets a level.
 fn meeting(samples: [F64], at: Int, level: F64) -> F64 {
@@ -21,13 +37,25 @@ fn meeting(samples: [F64], at: Int, level: F64) -> F64 {
 // When the rise from the sample `first` to the sample `last` crosses.
 pub fn rise_time(samples: [F64], first: Int, last: Int, center: F64, dead_band: F64) -> F64 {
   rise = samples[first..last + 1]
-  if rise.is_sorted() and rise.all(value => rise.count(other => other == value) == 1) {
+  if is_steady(rise) {
     return meeting(samples, first + rise.count(value => value <= center) - 1, center)
   }
 
   enters = meeting(samples, first, center - dead_band)
   leaves = meeting(samples, last - 1, center + dead_band)
   (enters + leaves) / 2.0
+}
+
+// The first sample after that crossing. A filled sample can be within a hair of the center, so a
+// steady rise goes by its samples, and not by its time.
+pub fn rise_boundary(samples: [F64], first: Int, last: Int, center: F64, dead_band: F64) -> Int {
+  rise = samples[first..last + 1]
+  if is_steady(rise) { return first + rise.count(value => value <= center) }
+  first_sample_after(rise_time(samples, first, last, center, dead_band))
+}
+
+fn is_steady(rise: [F64]) -> Bool {
+  rise.is_sorted() and rise.all(value => rise.count(other => other == value) == 1)
 }
 
 // When the first fall from this sample on crosses. Upside down, it's a rise.
@@ -44,7 +72,7 @@ pub fn fall_time(samples: [F64], from: Int, center: F64, dead_band: F64) -> F64 
 }
 
 // The margin is for a time that's on a sample, but was rounded to just before it.
-pub fn first_sample_after(time: F64) -> Int {
+fn first_sample_after(time: F64) -> Int {
   (time + 1.0 + 1e-12).floor().to_int() else panic("a time is finite")
 }
 
@@ -162,21 +190,35 @@ fn Piece.new(start: Boundary, end: Boundary, reason: GapReason?) -> Piece {
 type Patience = Int where 2 <= it <= 24
 
 test "cuts, gaps and measurements agree with the model" (seed: u64, patience: Patience) {
-  samples = rough_signal(seed)
   var rng = random.stream(seed, 1)
+  bridge_samples = each(0, rng.between(1, patience - 1))
+  given = if bridge_samples > 0 {
+    with_holes(rough_signal(seed), edit rng)
+  } else {
+    rough_signal(seed)
+  }
+
+  samples = filled_in(given, bridge_samples)
   unpaced = Settings {
     sample_rate: 1.0,
     dead_band: 1.0,
     lost_after: F64(patience),
     center: :fixed(0.0),
+    bridge_samples,
   }
 
   settings = if each(false, true) { with_drawn_pace(unpaced, edit rng) } else { unpaced }
-  report = cycles.measure(samples, settings)
+  report = cycles.measure(given, settings)
   (expected, losses) = pieces(samples, patience, settings)
   var meter = Meter(settings)
-  expect meter.push(samples).filter(event => event is :lost(_))
-    == losses.map(at => Event.lost(F64(at)))
+  var reported = meter.push(given)
+
+  // Only a hole that's still open can keep a loss until the end.
+  if bridge_samples > 0 and given.last() is some(last) and last.is_nan() {
+    reported.append(meter.finish())
+  }
+
+  expect reported.filter(event => event is :lost(_)) == losses.map(at => Event.lost(F64(at)))
   expect report.gaps.map(gap => Piece(gap.start, gap.end, gap.reason))
     == expected.filter(piece => piece.reason is not none)
   expect report.cycles.map(cycle => Piece(cycle.start, cycle.end, none))
@@ -191,6 +233,7 @@ test "cuts, gaps and measurements agree with the model" (seed: u64, patience: Pa
 
     own = samples[cycle.start.sample..cycle.end.sample]
     expect own.min() == cycle.low and own.max() == cycle.high
+    expect cycle.bridged == missing_count(given, cycle)
 
     points = resampled(samples, start, end)
     expect cycle.mean.is_near(points.sum() / 500.0, 1e-3)

@@ -38,8 +38,16 @@ test "extreme samples and rates give no NaN, and nothing out of range" (seed: u6
   first = awkward_signal(edit rng)
   second = awkward_signal(edit rng)
   center: Center = each(:mean, :midrange, :fixed(0.0))
+  bridge_samples = each(0, 2)
   for sample_rate in [1e-100, 1.0, 1e100] {
-    settings = Settings { sample_rate, dead_band: 0.0, lost_after: 12.0 / sample_rate, center }
+    settings = Settings {
+      sample_rate,
+      dead_band: 0.0,
+      lost_after: 12.0 / sample_rate,
+      center,
+      bridge_samples,
+    }
+
     for paced in [settings, Settings { ..settings, stall_ratio: 1.5, pace_cycles: 1 }] {
       expect_sensible(cycles.measure_pair(first, second, paced), sample_rate)
     }

@@ -47,6 +47,17 @@ pub fn rough_signal(seed: u64) -> List<F64> {
   samples
 }
 
+// These samples, with many runs of up to four replaced by NaNs.
+pub fn with_holes(samples: [F64], edit rng: random.Rng) -> List<F64> {
+  var holed = copy samples
+  for start in 0..samples.size {
+    if not rng.chance(0.06) { continue }
+    for index in start..min(start + rng.between(1, 4), samples.size) { holed[index] = F64.nan() }
+  }
+
+  holed
+}
+
 // Whole numbers on an offset, of which a few are unreadable.
 pub fn second_channel(seed: u64, size: Size) -> List<F64> {
   var rng = random.stream(seed, 2)

@@ -7,9 +7,10 @@ import ./signals { record, rough_signal, second_channel, sine, usual }
 
 type BatchSize = Int where 1 <= it <= 30
 
-// A test that uses these runs without a stall ratio, and with one.
+// A test that uses these runs without a stall ratio and with one, and likewise for bridging.
 fn brief(center: Center) -> Settings {
-  settings = Settings { sample_rate: 1.0, dead_band: 1.0, lost_after: 9.0, center }
+  bridge_samples = each(0, 2, 8)
+  settings = Settings { sample_rate: 1.0, dead_band: 1.0, lost_after: 9.0, center, bridge_samples }
   each(settings, Settings { ..settings, stall_ratio: 1.5, pace_cycles: 1 })
 }
 

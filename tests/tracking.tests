@@ -4,7 +4,10 @@
 import cycles { Center, Event, GapReason, Meter, Settings }
 import random
 
-import ./model { deadline_after, first_sample_after, is_stuck, rise_time, with_drawn_pace }
+import ./model {
+  deadline_after, filled_in, is_stuck, missing_count, rise_boundary, rise_time, with_drawn_pace,
+}
+import ./signals { with_holes }
 import ./values { Stretch }
 
 // An event, without the values that values.tests checks. Its time is that of its end.
@@ -106,8 +109,8 @@ fn Model.lose(edit self, at: Int, reason: GapReason) {
   @marks.push(Mark { label: "lost", time: F64(at) })
 }
 
-// If this sample completes a rise, returns the time of its crossing.
-fn Model.crossing(self, samples: [F64], at: Int) -> F64? {
+// If this sample completes a rise, returns the first sample after its crossing, and the time.
+fn Model.crossing(self, samples: [F64], at: Int) -> (Int, F64)? {
   (bottom, top) = (@center - @settings.dead_band, @center + @settings.dead_band)
   if not (samples[at] > top) or @silence >= @patience { return none }
   watched = samples[@watched_from..at]
@@ -115,11 +118,12 @@ fn Model.crossing(self, samples: [F64], at: Int) -> F64? {
   if @needs_crest and crest is none { return none }
   trough = try watched.find_last_where(sample => sample < bottom)
   if trough < (crest else 0) or watched[trough..].any(sample => sample.is_nan()) { return none }
-  rise_time(samples, @watched_from + trough, at, @center, @settings.dead_band)
+  first = @watched_from + trough
+  time = rise_time(samples, first, at, @center, @settings.dead_band)
+  (rise_boundary(samples, first, at, @center, @settings.dead_band), time)
 }
 
-fn Model.cut(edit self, samples: [F64], time: F64) {
-  to = first_sample_after(time)
+fn Model.cut(edit self, samples: [F64], to: Int, time: F64) {
   if @reason is none {
     level = match @settings.center {
       :midrange => midrange(samples[@from..to])
@@ -139,9 +143,9 @@ fn Model.step(edit self, samples: [F64], at: Int, is_tracking: Bool) {
     return
   }
 
-  if @crossing(samples, at) is some(time) {
+  if @crossing(samples, at) is some((to, time)) {
     is_cycle = @reason is none
-    @cut(samples, time)
+    @cut(samples, to, time)
     @silence = 0
     if is_cycle and is_tracking {
       @weight = min(@weight + 1, @settings.tracking_cycles)
@@ -265,6 +269,14 @@ fn restless_signal(edit rng: random.Rng) -> List<F64> {
 }
 
 test "a tracked center, its cuts and its losses agree with the model" (seed: u64) {
+  expect_agreement(seed)
+}
+
+test "they agree where a filled sample is a hair above the midrange of its two sides" {
+  expect_agreement(11536723543378420594)
+}
+
+fn expect_agreement(seed: u64) {
   var rng = random.stream(seed, each(0..8))
   patience = rng.between(2, 24)
   center: Center = each(:mean, :midrange)
@@ -274,19 +286,27 @@ test "a tracked center, its cuts and its losses agree with the model" (seed: u64
     lost_after: F64(patience),
     center,
     tracking_cycles: rng.between(1, 8),
+    bridge_samples: each(0, rng.between(1, patience - 1)),
   }
 
   settings = if each(false, true) { with_drawn_pace(unpaced, edit rng) } else { unpaced }
   var meter = Meter(settings), model = Model { settings, patience }
-  var samples = List<F64>(), reported = List<Event>()
+  var given = List<F64>(), samples = List<F64>(), reported = List<Event>()
   for _ in 0..3 {
-    samples.append(restless_signal(edit rng))
+    var stream = restless_signal(edit rng)
+    if settings.bridge_samples > 0 { stream = with_holes(stream, edit rng) }
+    given.extend(stream)
+    samples.append(filled_in(stream, settings.bridge_samples))
     while meter.sample_count() < samples.size {
-      reported.append(meter.push(samples[meter.sample_count()..].first_items(rng.below(30))))
+      reported.append(meter.push(given[meter.sample_count()..].first_items(rng.below(30))))
     }
 
     reported.append(meter.finish())
     model.run(samples)
+  }
+
+  for event in reported {
+    if event is :cycle(cycle) { expect cycle.bridged == missing_count(given, cycle) }
   }
 
   marks = reported.map(Mark.of)
