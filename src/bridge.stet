@@ -2,11 +2,13 @@
 //
 // Only a hole's end shows whether it's short, so its samples wait until then.
 
+import ./history { History }
+import ./holes { is_filling, is_on_line, is_open_hole }
 import ./settings { is_readable }
 
 // Keeps two channels in step, while each fills its own holes.
 pub type Bridge { pub readonly first: Channel, pub readonly second: Channel }
-  claim @first.waiting.size == @second.waiting.size
+  claim @first.waiting.size == @second.waiting.size and @first.limit == @second.limit
 
 pub fn Bridge.new(limit: Size) -> Bridge {
   Bridge { first: Channel(limit), second: Channel(limit) }
@@ -21,7 +23,8 @@ pub fn Bridge.ready(self) -> Size { @size() - max(@first.missing, @second.missin
 // Takes note of these samples without storing them, unless they'd have to wait. Most don't.
 pub fn Bridge.let_through(edit self, first: F64, second: F64) -> Bool {
   if @size() > 0 or @first.may_fill(first) or @second.may_fill(second) { return false }
-  (@first.edge, @second.edge) = (first, second)
+  @first.let_through(first)
+  @second.let_through(second)
   true
 }
 
@@ -58,27 +61,52 @@ pub type Channel {
 
   // The sample before the missing ones. If it's unreadable, no line can start from it.
   edge: F64 = F64.nan(),
+
+  // Every sample as it was given, and those that have been passed on, as they were then.
+  pub readonly given: ProofOnly<History> = proof_only(History { samples: [], breaks: [0] }),
+  pub readonly passed: ProofOnly<List<F64>> = proof_only([]),
 }
+  claim @missing <= @limit and @missing <= @waiting.size == @filled.size
+  claim @passed.size + @waiting.size == @given.samples.size
+  claim every position in @given.breaks { position <= @given.samples.size }
+  claim ends_in_hole(@given, @edge, @missing, @limit)
+  claim is_filling(@passed + @waiting, @given, @limit)
 
 fn Channel.new(limit: Size) -> Channel { Channel { limit } }
 
 fn Channel.push(edit self, sample: F64) {
+  claim identical(@given, (old @given).with_samples([sample])) and identical(@passed, old @passed)
+  claim @waiting.size == old @waiting.size + 1 and @limit == old @limit
+
   if @may_fill(sample) {
     @missing += 1
   } else {
-    if is_readable(sample) { @fill(sample) }
+    if is_readable(sample) { fill(edit @waiting, edit @filled, @missing, @edge, sample) }
     (@edge, @missing) = (sample, 0)
   }
 
   @waiting.push(sample)
   @filled.push(false)
+  @given = proof_only(@given.with_samples([sample]))
 }
 
-fn Channel.finish(edit self) { (@edge, @missing) = (F64.nan(), 0) }
+fn Channel.let_through(edit self, sample: F64) {
+  proved require @waiting.size == 0 and not @may_fill(sample)
+
+  @edge = sample
+  @given = proof_only(@given.with_samples([sample]))
+  @passed = proof_only(@passed + [sample])
+}
+
+fn Channel.finish(edit self) {
+  (@edge, @missing) = (F64.nan(), 0)
+  @given = proof_only(@given.with_break())
+}
 
 fn Channel.drop_first(edit self, count: Size) {
   require count <= @waiting.size - @missing
 
+  @passed = proof_only(@passed + @waiting[..count])
   @waiting.remove_range(0, count)
   @filled.remove_range(0, count)
 }
@@ -88,20 +116,47 @@ fn Channel.may_fill(self, sample: F64) -> Bool {
   @missing < @limit and not is_readable(sample) and is_readable(@edge)
 }
 
-// Puts the missing samples on the line from the edge to this one.
-fn Channel.fill(edit self, next: F64) {
-  start = @waiting.size - @missing
-  for index in 0..@missing {
-    @waiting[start + index] = along(@edge, next, index + 1, @missing + 1)
-    @filled[start + index] = true
+// Puts the last `missing` samples on the line between two others.
+fn fill(edit samples: [F64], edit filled: [Bool], missing: Size, from: F64, to: F64) {
+  require missing <= samples.size == filled.size
+
+  spec first = samples.size - missing
+
+  claim every at in 0..first { identical(samples[at], (old samples)[at]) }
+  claim if is_readable(from) and is_readable(to) {
+    every at in first..samples.size {
+      is_on_line(samples[at], from, to, at - first + 1, missing + 1)
+    }
+  }
+
+  start = samples.size - missing
+  for at in start..samples.size {
+    samples[at] = along(from, to, at - start + 1, missing + 1)
+    filled[at] = true
   }
 }
 
 // The level after some of the equal steps that lead from one sample to another.
 fn along(from: F64, to: F64, step: Int, steps: Int) -> F64 {
+  claim if is_readable(from) and is_readable(to) and 0 < step < steps {
+    is_on_line(result, from, to, step, steps)
+  }
+
   // Dividing last keeps a line through round numbers exact, so it can tie with a band's edge.
   level = from + (to - from) * F64(step) / F64(steps)
 
   // With enough steps, rounding could carry the last ones past the end.
   level.clamp(min(from, to), max(from, to))
+}
+
+// If the edge is readable, the samples end with it and the missing ones. Otherwise no sample could
+// end a short hole here.
+spec fn ends_in_hole(given: History, edge: F64, missing: Int, limit: Int) -> Bool {
+  end = given.samples.size
+  if -1e100 <= edge <= 1e100 {
+    is_open_hole(given, end - missing - 1, end, limit)
+      and identical(edge, given.samples[end - missing - 1])
+  } else {
+    missing == 0 and every before in 0..end { not is_open_hole(given, before, end, limit) }
+  }
 }

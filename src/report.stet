@@ -69,6 +69,7 @@ pub spec fn Report.has_true_totals(self) -> Bool {
     and @totals.weak_cycles == @cycles.count(cycle => cycle.is_weak)
     and @totals.samples_in_cycles == @cycles.sum(cycle => cycle.end.sample - cycle.start.sample)
     and @totals.samples_in_gaps == @gaps.sum(gap => gap.end.sample - gap.start.sample)
+    and @totals.bridged == @cycles.sum(cycle => cycle.bridged)
 }
 
 pub spec fn Report.lost_gap_count(self) -> Int { @gaps.count(gap => gap.reason != :partial) }

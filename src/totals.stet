@@ -139,10 +139,15 @@ pub spec fn Totals.counts(self, earlier: Totals, reported: [Event]) -> Bool {
       == earlier.weak_cycles + reported.count(event => event is :cycle(cycle) and cycle.is_weak)
     and @samples_in_cycles == earlier.samples_in_cycles + reported.sum(event => cycle_size(event))
     and @samples_in_gaps == earlier.samples_in_gaps + reported.sum(event => gap_size(event))
+    and @bridged == earlier.bridged + reported.sum(event => filled_count(event))
 }
 
 spec fn cycle_size(event: Event) -> Int {
   if event is :cycle(cycle) { cycle.end.sample - cycle.start.sample } else { 0 }
+}
+
+spec fn filled_count(event: Event) -> Int {
+  if event is :cycle(cycle) { cycle.bridged } else { 0 }
 }
 
 spec fn gap_size(event: Event) -> Int {
