@@ -11,6 +11,7 @@ import ./src/bridge { Bridge }
 import ./src/cutter { Cutter, is_genuine }
 import ./src/events
 import ./src/history
+import ./src/holes { is_filling, nothing_to_fill }
 import ./src/report as reports { gather }
 import ./src/reporter { Reporter, follows_join }
 import ./src/settings as options
@@ -49,6 +50,7 @@ pub UnequalChannels is Shown {
 // Measures a whole recording.
 pub fn measure(samples: [F64], settings: Settings) -> Report fails InvalidSetting {
   claim succeeds == settings.is_valid()
+  claim if succeeds { is_true_once_filled(result, samples, settings) }
   claim if succeeds and settings.bridge_samples == 0 { is_true_report(result, samples, settings) }
 
   var meter = Meter(settings)
@@ -60,6 +62,7 @@ pub fn measure(samples: [F64], settings: Settings) -> Report fails InvalidSettin
 pub fn measure_pair(first: [F64], second: [F64], settings: Settings) -> Report
     fails InvalidSetting | UnequalChannels {
   claim succeeds == (settings.is_valid() and first.size == second.size)
+  claim if succeeds { is_true_once_filled(result, first, settings) }
   claim if succeeds and settings.bridge_samples == 0 { is_true_report(result, first, settings) }
 
   var meter = Meter(settings)
@@ -72,7 +75,11 @@ fn Meter.complete_report(edit self, take reported: List<Event>) -> Report {
   proved require @history().breaks == [0]
   proved require any earlier: Reporter { earlier.is_new() and @reporter.follows(earlier, reported) }
 
-  claim is_true_report(result, (old self).history().samples, old @reporter.cutter.settings)
+  spec given = (old self).history().samples
+  spec settings = old @reporter.cutter.settings
+
+  claim is_true_once_filled(result, given, settings)
+  claim if settings.bridge_samples == 0 { is_true_report(result, given, settings) }
 
   spec (before, pushed) = (@reporter, reported)
   last = @finish()
@@ -84,7 +91,8 @@ fn Meter.complete_report(edit self, take reported: List<Event>) -> Report {
 
   reported.append(last)
   report = gather(reported)
-  spec samples = (old self).history().samples
+  spec samples = @filled_history().samples
+  proof nothing_to_fill(samples, @history(), settings.bridge_samples)
   prove every earlier: Reporter {
     if earlier.is_new() and @reporter.follows(earlier, reported) {
       is_true_report(report, samples, @reporter.cutter.settings)
@@ -121,7 +129,16 @@ proof fn gathers_truly(
   }
 }
 
-// What holds of the report on any recording.
+// The report is true of the recording, once its short holes have been filled.
+pub spec fn is_true_once_filled(report: Report, samples: [F64], settings: Settings) -> Bool {
+  recording = History { samples, breaks: [0, samples.size] }
+  any filled: History {
+    is_filling(filled.samples, recording, settings.bridge_samples)
+      and is_true_report(report, filled.samples, settings)
+  }
+}
+
+// What holds of the report on a recording that has no hole left to fill.
 pub spec fn is_true_report(report: Report, samples: [F64], settings: Settings) -> Bool {
   opaque
 
@@ -157,11 +174,18 @@ pub type Meter {
   claim @reporter.is_valid() and (@held.size() == 0 or @reporter.cutter.needs_center())
   claim @reporter.fits_history()
   claim @held.size() < 3 * @reporter.cutter.patience
+  claim @bridge.ready() == 0 and @bridge.size() <= @bridge_samples() == @bridge.first.limit
+  claim @bridge_samples() < @reporter.cutter.patience
+  claim has_passed_on(@bridge, @held, @reporter)
+
+  // Events are about the samples that were given, with just their short holes filled.
+  claim is_filling(@filled_history().samples, @history(), @bridge_samples())
+  claim identical(@filled_history().breaks, @history().breaks)
 
   // A meter never goes quiet for long without saying that the signal is lost.
   claim @reporter.cutter.is_lost()
-    or @reporter.cutter.sample_count + @held.size() - @reporter.start().sample
-      < 4 * @reporter.cutter.patience
+    or @reporter.cutter.sample_count + @held.size() + @bridge.size() - @reporter.start().sample
+      < 4 * @reporter.cutter.patience + @bridge_samples()
 
 pub fn Meter.new(settings: Settings) -> Meter fails InvalidSetting {
   claim succeeds == settings.is_valid()
@@ -228,6 +252,7 @@ pub fn Meter.finish(edit self) -> List<Event> {
   claim @reported_until().sample == @sample_count() == (old self).sample_count()
   claim identical(@history(), (old self).history().with_break())
   claim not @is_lost()
+  claim @reporter.cutter.history.extends(old @reporter.cutter.history)
   claim @follows(old self, result)
 
   var reported = List<Event>()
@@ -280,7 +305,29 @@ fn pass_on(
   edit reporter: Reporter,
   edit reported: List<Event>,
 ) {
+  proved require reporter.is_valid() and reporter.fits_history() and survey.may_hold(held, reporter)
+
+  claim reporter.is_valid() and reporter.fits_history() and survey.may_hold(held, reporter)
+  claim identical(
+    reporter.cutter.history.with_samples(held.first),
+    (old reporter.cutter.history)
+      .with_samples(old held.first)
+      .with_samples((old bridge.first.waiting)[..(old bridge).ready()]),
+  )
+  claim identical(reporter.cutter.settings, old reporter.cutter.settings)
+  claim bridge.has_dropped_ready(old bridge)
+  claim reporter.carries_on(old reporter, old reported, reported)
+
   for index in 0..bridge.ready() {
+    invariant reporter.is_valid() and reporter.fits_history() and survey.may_hold(held, reporter)
+    invariant identical(
+      reporter.cutter.history.with_samples(held.first),
+      (old reporter.cutter.history)
+        .with_samples(old held.first)
+        .with_samples(bridge.first.waiting[..index]),
+    )
+    invariant reporter.carries_on(old reporter, old reported, reported)
+
     (sample, second) = (bridge.first.waiting[index], bridge.second.waiting[index])
     survey.accept(
       edit held,
@@ -296,7 +343,19 @@ fn pass_on(
 }
 
 // All that the meter has been given.
-pub spec fn Meter.history(self) -> History { @reporter.cutter.history.with_samples(@held.first) }
+pub spec fn Meter.history(self) -> History { @bridge.first.given }
+
+// The same, with the holes that have been filled. The samples that events are judged by come first.
+pub spec fn Meter.filled_history(self) -> History {
+  @reporter.cutter.history.with_samples(@held.first + @bridge.first.waiting)
+}
+
+pub spec fn Meter.bridge_samples(self) -> Int { @reporter.cutter.settings.bridge_samples }
+
+// Each sample that has left the bridge has been cut, or is held.
+spec fn has_passed_on(bridge: Bridge, held: Tape, reporter: Reporter) -> Bool {
+  identical(bridge.first.passed, reporter.cutter.history.samples + held.first)
+}
 
 // These events account for all that the meter has reported since it was `earlier`.
 pub spec fn Meter.follows(self, earlier: Meter, reported: [Event]) -> Bool {

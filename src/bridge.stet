@@ -22,6 +22,15 @@ pub fn Bridge.ready(self) -> Size { @size() - max(@first.missing, @second.missin
 
 // Takes note of these samples without storing them, unless they'd have to wait. Most don't.
 pub fn Bridge.let_through(edit self, first: F64, second: F64) -> Bool {
+  claim if result {
+    @size() == (old self).size() == 0
+      and @first.limit == old @first.limit
+      and identical(@first.given, (old @first.given).with_samples([first]))
+      and identical(@first.passed, old @first.passed + [first])
+  } else {
+    identical(self, old self)
+  }
+
   if @size() > 0 or @first.may_fill(first) or @second.may_fill(second) { return false }
   @first.let_through(first)
   @second.let_through(second)
@@ -29,18 +38,28 @@ pub fn Bridge.let_through(edit self, first: F64, second: F64) -> Bool {
 }
 
 pub fn Bridge.push(edit self, first: F64, second: F64) {
+  claim @size() == (old self).size() + 1 and @first.limit == old @first.limit
+  claim identical(@first.given, (old @first.given).with_samples([first]))
+  claim identical(@first.passed, old @first.passed)
+
   @first.push(first)
   @second.push(second)
 }
 
 // Gives up on any open hole. No line will span this point.
 pub fn Bridge.finish(edit self) {
+  claim @ready() == @size() == (old self).size() and @first.limit == old @first.limit
+  claim identical(@first.given, (old @first.given).with_break())
+  claim identical(@first.passed, old @first.passed)
+
   @first.finish()
   @second.finish()
 }
 
 // Forgets the samples that are ready, once they've been passed on.
 pub fn Bridge.drop_ready(edit self) {
+  claim @has_dropped_ready(old self)
+
   count = @ready()
   @first.drop_first(count)
   @second.drop_first(count)
@@ -147,6 +166,15 @@ fn along(from: F64, to: F64, step: Int, steps: Int) -> F64 {
 
   // With enough steps, rounding could carry the last ones past the end.
   level.clamp(min(from, to), max(from, to))
+}
+
+// The samples that were ready have been passed on, and nothing else has changed.
+pub spec fn Bridge.has_dropped_ready(self, earlier: Bridge) -> Bool {
+  @ready() == 0
+    and @size() == earlier.size() - earlier.ready()
+    and @first.limit == earlier.first.limit
+    and identical(@first.given, earlier.first.given)
+    and identical(@first.passed, earlier.first.passed + earlier.first.waiting[..earlier.ready()])
 }
 
 // If the edge is readable, the samples end with it and the missing ones. Otherwise no sample could

@@ -194,6 +194,12 @@ pub fn Cutter.push(
   @kept.push(sample, second, is_filled)
   if @trigger.step(sample) is some(climbed) {
     finished = @cut(climbed)
+    proof {
+      if (old self).fits_history() and @settings.center is :fixed(level) {
+        prove not @history.has_trough(@start.sample, @sample_count, level, @settings)
+      }
+    }
+
     if finished is :cycle(cycle) { @track(cycle, sample) }
     return finished
   }

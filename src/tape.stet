@@ -8,7 +8,7 @@ pub type Tape {
   // signal with no holes pays nothing for it.
   filled: List<Bool>,
 }
-  claim @first.size == @second.size
+  claim @filled.size <= @first.size == @second.size
 
 pub fn Tape.new() -> Tape { Tape { first: [], second: [], filled: [] } }
 
@@ -27,6 +27,8 @@ pub fn Tape.count_filled(self, from: Size, to: Size) -> Size {
 }
 
 pub fn Tape.push(edit self, first: F64, second: F64, is_filled: Bool) {
+  claim identical(@first, old @first + [first])
+
   if is_filled {
     @filled.grow_to(@size(), false)
     @filled.push(true)
