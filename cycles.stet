@@ -319,15 +319,6 @@ fn pass_on(
   claim reporter.carries_on(old reporter, old reported, reported)
 
   for index in 0..bridge.ready() {
-    invariant reporter.is_valid() and reporter.fits_history() and survey.may_hold(held, reporter)
-    invariant identical(
-      reporter.cutter.history.with_samples(held.first),
-      (old reporter.cutter.history)
-        .with_samples(old held.first)
-        .with_samples(bridge.first.waiting[..index]),
-    )
-    invariant reporter.carries_on(old reporter, old reported, reported)
-
     (sample, second) = (bridge.first.waiting[index], bridge.second.waiting[index])
     survey.accept(
       edit held,

@@ -19,6 +19,7 @@ pub fn gather(reported: [Event]) -> Report {
       if tiles(reported[..index], origin, end) { report.reaches(end) }
     }
 
+    // Neither list has anything that wasn't reported.
     invariant every cycle in report.cycles {
       any other in reported { identical(other, :cycle(cycle)) }
     }

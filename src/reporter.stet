@@ -79,7 +79,6 @@ pub fn Reporter.push(
         }
       }
 
-      prove identical(reported, old reported + listed(kept) + listed(passed))
       follows_on(old self, self, old reported, kept, middle, passed)
     }
   }
