@@ -40,6 +40,7 @@ For a stream, make a `Meter(settings)`, give `push` or `push_pair` batches of an
 | `second_dead_band` | The second channel's dead band. It defaults to the first's, so set it if their units differ. |
 | `stall_ratio` | The signal is also lost if a cycle is unfinished after this many times its pace. It's above 1 and at most 1000, and is off by default. |
 | `pace_cycles` | A cycle's pace is the longest period among this many cycles just before it, from 1 to 64. The default is 4. |
+| `bridge_samples` | A hole of at most this many unreadable samples is filled in with a straight line. It's from 0, the default, to one less than `lost_after` in whole samples. Keep it well under half of the shortest period. |
 
 A setting that's out of range fails with `InvalidSetting`.
 
@@ -60,18 +61,30 @@ To choose the two settings, measure a healthy recording with no `stall_ratio`, a
   Settings { sample_rate: 2.0, dead_band: 0.05, lost_after: 120.0, stall_ratio: 3.0, pace_cycles: 32 }
   ```
 
+### Filling in missing samples
+
+A NaN, an infinity or a sample beyond ±1e100 is unreadable, and a run of them in one channel is a hole. In the first channel, a hole normally costs a loss and at least a cycle. But if it has at most `bridge_samples`, and a readable sample on each side, it's filled in, evenly spaced on the straight line between those two. A filled sample counts as if it had been read, for crossings, measurements, deadlines and the center. No part of any other hole is filled, and nor is one that touches a `finish`. Each channel's holes are judged by themselves.
+
+Keep `bridge_samples` well under half of the shortest period, counted in samples, since a line can cut off a crest, or hide a whole swing. For a buoy whose radio drops one sample in a hundred from 10-second swell, these settings kept every wave of half an hour:
+
+```stet
+Settings { sample_rate: 2.0, dead_band: 0.05, lost_after: 120.0, bridge_samples: 2 }
+```
+
+A meter can't tell that a hole is short until it ends. So while either channel has one open, events wait, for at most `bridge_samples` samples. Their times don't change, and a longer hole's loss still has the time of its first sample.
+
 ## What you get
 
 Times are in seconds from the first sample.
 
 A rise runs from the last sample below the dead band to the first one above it, and a fall is its mirror image. If each of its steps goes strictly its own way, it crosses where it meets the center. If it pauses or turns back, as a dimmer's or an inverter's wave does, it crosses halfway between entering the band and leaving it. A cycle runs from one rise's crossing to the next, and its `duty` is the share of that before its fall's.
 
-- **A cycle** has `start` and `end` (each an interpolated `time`, and the first `sample` that's strictly later), `period`, `frequency()`, `pace` (in seconds, or none), `center`, `low`, `high`, `height()`, `mean`, `rms` (from zero), `ac_rms` (from its mean), `duty`, `time_above()` and `is_weak`.
+- **A cycle** has `start` and `end` (each an interpolated `time`, and the first `sample` that's strictly later), `period`, `frequency()`, `pace` (in seconds, or none), `center`, `low`, `high`, `height()`, `mean`, `rms` (from zero), `ac_rms` (from its mean), `duty`, `time_above()`, `is_weak` and `bridged` (how many of its samples in the first channel were filled).
 - **With two channels,** `cycle.second` has the second's `rms`, their `mean_product`, and the `lead`, as a `time` and in `degrees`. A lead is between the channels' fundamentals, and is positive if the first is ahead.
 - **A gap** has `start`, `end` and a `reason`: `:partial` at either end of the samples, `:stopped`, or `:unreadable`.
-- **Totals,** which a meter has too, count `cycles`, `weak_cycles`, `gaps`, `losses`, `samples_in_cycles` and `samples_in_gaps`. They also give `regularity()`, `phase()` and `mean_product()`, each of which is none until there's something to average, and `slowdown`, which is none until a reported cycle has had a pace.
+- **Totals,** which a meter has too, count `cycles`, `weak_cycles`, `gaps`, `losses`, `samples_in_cycles` and `samples_in_gaps`, and `bridged` is the sum of the cycles' own. They also give `regularity()`, `phase()` and `mean_product()`, each of which is none until there's something to average, and `slowdown`, which is none until a reported cycle has had a pace.
 
-A meter reports a cycle about half a period after its end, at the first sample that's no longer above the dead band. If the signal stays above the band until it's lost as stopped, that cycle isn't reported or counted, and the stopped gap starts where it started. If an unreadable sample or `finish` comes first, it's kept.
+A meter reports a cycle about half a period after its end, at the first sample that's no longer above the dead band. If the signal stays above the band until it's lost as stopped, that cycle isn't reported or counted, and the stopped gap starts where it started. If an unreadable sample that isn't filled, or `finish`, comes first, it's kept.
 
 At the start, and after the signal stops, a meter holds up to three times `lost_after` of samples while it finds the center, so those first cycles come late, and so does a loss among them. After a stall, that only begins if the signal is still lost `lost_after` after the stalled cycle's first sample. Its memory depends on `lost_after`, and not on the length of the stream. On one core, 100 million samples of a sine took about 2 seconds, or 4 with two channels.
 
@@ -88,14 +101,20 @@ At the start, and after the signal stops, a meter holds up to three times `lost_
 - **A stall before there's a pace** is still a slow cycle, if it ends within `lost_after`. That's so for the first `pace_cycles` cycles of a stream, and after each gap. Such a cycle then lengthens the next ones' deadlines.
 - **A rise that creeps** out of the dead band for longer than its own cycle's deadline is only lost at the sample after it has left the band.
 - **A real slowdown beyond the `stall_ratio`** can't be told from a stall, so it costs a loss, and the cycles until the signal has swung from crest to crest again.
+- **A filled hole** is only a straight line. It can cut off a crest, so that its cycle is too low, and may count as weak. It can also hide a whole swing, so that two cycles are measured as one, with no loss. A cycle's `bridged` shows that it has filled samples, but only in the first channel.
 - **A lead** is between fundamentals. For pulses of different widths, that's middle to middle, and not edge to edge.
 
 ## What's proved
 
 These hold of `measure`, `measure_pair` and a `Meter`, for any samples, on calls that return. `lost_after` is counted in whole samples. A deadline is `lost_after`, unless a `stall_ratio` and a pace shorten it. With a `stall_ratio`, a report doesn't give a gap's deadline, so its claims only hold the gap to some deadline from two samples to `lost_after`. The exact one is in the claims of the step that cuts each sample.
 
+With a `bridge_samples`, the rules after the first three are about the samples once they've been filled, so a filled one counts as readable.
+
 With any center:
 
+- A readable sample is never changed. A hole is filled just if it has at most `bridge_samples`, a readable sample on each side, and no `finish` between those two. So by default, none is.
+- Filled samples are evenly spaced on the line between those two, up to rounding, and are never outside their range.
+- No reported cycle has a sample from a first-channel hole that's longer than `bridge_samples`.
 - Just the invalid settings, and channels of unequal sizes, are refused.
 - Each cycle or gap has at least one sample, and starts at exactly the sample and time where the one before it ended. In a report, or after `finish`, every sample is in exactly one of them.
 - A cycle's samples are readable, `low` and `high` are their extremes, and `is_weak` follows from those. It ends in a rise through the dead band around its `center`. If each step of that goes up, it ends between the two samples that pass the center. Otherwise it ends within a sample of the rise's middle.
@@ -105,8 +124,8 @@ With any center:
 - A cycle's pace is the longest period among the `pace_cycles` cycles before it, if there are that many since the last gap. No signal is lost as stopped before the deadline that this sets. These two are proved of the step that cuts each sample, and not restated for a whole report.
 - A stopped gap outlasts its deadline, and an unreadable one has an unreadable sample. A partial gap has none, and borders on the start of the stream or a `finish`.
 - A cycle is only dropped into a stopped gap if the signal stayed above its band from its last rise to the deadline.
-- One loss is announced for each stopped or unreadable gap. A meter that's four times `lost_after` behind its input has announced one, and it never stores more samples than that between calls.
-- The counts of cycles, weak cycles, gaps, losses, and samples in cycles and in gaps match what was reported.
+- One loss is announced for each stopped or unreadable gap. A meter that's four times `lost_after`, plus `bridge_samples`, behind its input has announced one, and it never stores more samples than that between calls.
+- The counts of cycles, weak cycles, gaps, losses, and samples in cycles and in gaps match what was reported, and the total `bridged` is the sum of the cycles' own.
 - No index is out of range. Apart from running out of memory, a call can only panic if a count outgrows its 56 bits, or if you give `Totals.add` an event that ends before it starts.
 
 With a fixed center only:
@@ -116,11 +135,12 @@ With a fixed center only:
 - A gap ends with the samples, or at a rise's crossing, as a cycle does. That crossing comes within `lost_after` of a crest, the start of the stream or a `finish`, so the jump out of a longer outage ends no gap.
 - With no `stall_ratio`, a readable recording that has a rise in every stretch of `lost_after` is never called lost, and is all in cycles, except for at most `lost_after` at each end.
 
-[src/history.stet](src/history.stet), [src/report.stet](src/report.stet) and [proved.stet](proved.stet) state most of these, and `Cutter.push` in [src/cutter.stet](src/cutter.stet) has the rules of the pace.
+[src/history.stet](src/history.stet), [src/holes.stet](src/holes.stet), [src/report.stet](src/report.stet) and [proved.stet](proved.stet) state most of these, and `Cutter.push` in [src/cutter.stet](src/cutter.stet) has the rules of the pace.
 
 ## What's only tested
 
 - **Finding and tracking a center.** No proof says that a tracked center, which is the default, lies within the wave. So with one, it's only tested that a healthy signal isn't called lost and has all its cycles found, and that a gap ends at a real crossing. The tests use generated waves of five shapes, waves that rest or stick, bursts and outages at any level, and a slow model of the search, the tracking, the cuts and the losses. It's also only tested that a brief stall starts no search, and that a stall is left out of the center.
 - **A signal that sticks high.** With a tracked center or a `stall_ratio`, it's only tested that the cycle before it is dropped. With any center, it's only tested that a cycle is reported as soon as the signal comes down.
 - **Times and measured values:** a crossing's exact time, which for a rise that pauses depends on the band's edges alone, the time of a loss and of the last gap's end, `period`, `mean`, `rms`, `ac_rms`, `duty`, all that's said of the second channel, and `slowdown`, `regularity()`, `phase()` and `mean_product()`. They're compared with slow models and with waves whose answers are known, and tried on extreme values.
-- **Batches.** That their sizes change nothing is tested for one channel and for two, with and without a `stall_ratio`.
+- **Holes.** A cycle's own `bridged` is only tested. The second channel is filled by the same proved code as the first, but it's only tested that its filled samples are the ones compared. So is how long a hole makes an event wait.
+- **Batches.** That their sizes change nothing is tested for one channel and for two, with and without a `stall_ratio` or a `bridge_samples`.

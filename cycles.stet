@@ -218,7 +218,8 @@ pub fn Meter.reported_until(self) -> Boundary { @reporter.start() }
 pub fn Meter.is_lost(self) -> Bool { @reporter.cutter.is_lost() }
 
 // Takes the next samples, and returns what they complete. Pass a NaN for one that's missing. A
-// cycle isn't complete until the signal has come down from the crest after it.
+// cycle isn't complete until the signal has come down from the crest after it. From the start of a
+// hole, samples wait until it has been filled, or is longer than `bridge_samples`.
 pub fn Meter.push(edit self, samples: [F64]) -> List<Event> {
   claim @sample_count() == (old self).sample_count() + samples.size
   claim identical(@history(), (old self).history().with_samples(samples))

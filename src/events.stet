@@ -39,8 +39,7 @@ pub data Cycle {
   // Whether its height is less than the settings' `weak_below`.
   is_weak: Bool,
 
-  // It's none without a second channel, or if that has an unreadable sample in or next to the
-  // cycle.
+  // It's none without a second channel, or if that has an unfilled hole in or next to the cycle.
   second: Comparison?,
 
   // How many of its samples in the first channel were filled in.
@@ -77,14 +76,14 @@ pub data Lead {
 // Why a gap isn't a cycle. If a signal is lost in both ways, the first is given.
 // - partial: the samples began or ended partway through a cycle.
 // - stopped: no cycle finished in time. If the signal stuck high, the gap has the cycle before too.
-// - unreadable: a sample was a NaN, an infinity, or beyond `max_magnitude`.
+// - unreadable: a sample was a NaN, an infinity, or beyond `max_magnitude`, and wasn't filled.
 pub type GapReason = partial | stopped | unreadable
 
 // The samples `start.sample..end.sample`, which belong to no cycle.
 pub data Gap { start: Boundary, end: Boundary, reason: GapReason }
 
 // `lost` has the time at which a loss was noticed. It comes at once, unless samples are being held
-// to find the center. The gap that covers the loss follows when its end is known.
+// to find the center or the end of a hole. The gap that covers it follows when its end is known.
 pub type Event = cycle(Cycle) | gap(Gap) | lost(F64)
 
 // The cycles and gaps lead from one boundary to the other. Each has at least one sample, and starts
