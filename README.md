@@ -106,25 +106,32 @@ At the start, and after the signal stops, a meter holds up to three times `lost_
 
 ## What's proved
 
-These hold of `measure`, `measure_pair` and a `Meter`, for any samples, on calls that return. `lost_after` is counted in whole samples. A deadline is `lost_after`, unless a `stall_ratio` and a pace shorten it. With a `stall_ratio`, a report doesn't give a gap's deadline, so its claims only hold the gap to some deadline from two samples to `lost_after`. The exact one is in the claims of the step that cuts each sample.
+These hold of `measure`, `measure_pair` and a `Meter`, for any samples, on calls that return. They're about the first channel. A crest is any sample above the dead band, and a trough is any below it. A deadline is `lost_after` in whole samples, unless a `stall_ratio` and a pace shorten it.
 
-With a `bridge_samples`, the rules after the first three are about the samples once they've been filled, so a filled one counts as readable.
+Several of the rules share two limits:
 
-With any center:
+- With a tracked center, which is the default, it isn't proved that crossings are found. A deadline runs from the last one that was, so a "stopped" signal may be one whose center is wrong.
+- With a `stall_ratio`, the exact deadline is only proved of the step that cuts each sample. For a gap in a report, "its deadline" is only proved to be from two samples to `lost_after`.
 
-- A readable sample is never changed. A hole is filled just if it has at most `bridge_samples`, a readable sample on each side, and no `finish` between those two. So by default, none is.
+Filling holes, with any center:
+
+- A readable sample is never changed. A hole is filled if, and only if, it has at most `bridge_samples`, a readable sample on each side, and no `finish` between those two. So by default, none is.
 - Filled samples are evenly spaced on the line between those two, up to rounding, and are never outside their range.
 - No reported cycle has a sample from a first-channel hole that's longer than `bridge_samples`.
-- Just the invalid settings, and channels of unequal sizes, are refused.
+
+In the rest, a filled sample counts as readable. With any center:
+
+- Invalid settings, and channels of unequal sizes, are refused. Nothing else is.
 - Each cycle or gap has at least one sample, and starts at exactly the sample and time where the one before it ended. In a report, or after `finish`, every sample is in exactly one of them.
 - A cycle's samples are readable, `low` and `high` are their extremes, and `is_weak` follows from those. It ends in a rise through the dead band around its `center`. If each step of that goes up, it ends between the two samples that pass the center. Otherwise it ends within a sample of the rise's middle.
-- A cycle has samples below and above the dead band around its `center`, so a ripple is never a cycle.
+- A cycle has a trough and a crest about its `center`, so a ripple is never a cycle.
 - No cycle or partial gap has more samples than `lost_after`, so a longer silence is never a cycle.
 - With a `stall_ratio`, no cycle has more samples than its `pace` allows.
-- A cycle's pace is the longest period among the `pace_cycles` cycles before it, if there are that many since the last gap. No signal is lost as stopped before the deadline that this sets. These two are proved of the step that cuts each sample, and not restated for a whole report.
+- A cycle's pace is the longest period among the `pace_cycles` cycles before it, if there are that many since the last gap. No signal is lost as stopped before its deadline. Both are proved of the step that cuts each sample, and not of a whole report.
 - A stopped gap outlasts its deadline, and an unreadable one has an unreadable sample. A partial gap has none, and borders on the start of the stream or a `finish`.
 - A cycle is only dropped into a stopped gap if the signal stayed above its band from its last rise to the deadline.
-- One loss is announced for each stopped or unreadable gap. A meter that's four times `lost_after`, plus `bridge_samples`, behind its input has announced one, and it never stores more samples than that between calls.
+- One loss is announced for each stopped or unreadable gap.
+- Between calls, a meter stores at most four times `lost_after`, plus `bridge_samples`, of samples. If that many are still unreported, it has announced a loss.
 - The counts of cycles, weak cycles, gaps, losses, and samples in cycles and in gaps match what was reported, and the total `bridged` is the sum of the cycles' own.
 - No index is out of range. Apart from running out of memory, a call can only panic if a count outgrows its 56 bits, or if you give `Totals.add` an event that ends before it starts.
 
@@ -132,14 +139,14 @@ With a fixed center only:
 
 - With no `stall_ratio`, no reported cycle ends at a rise after which the signal stayed above the band until it was lost as stopped.
 - Crossings aren't missed. There's no rise through the dead band within a cycle or a partial gap. Nor is there one in a stopped gap before its loss, except for the rise that ended a dropped cycle. After a loss, any readable swing from crest to trough to crest that fits in `lost_after` ends the gap.
-- A gap ends with the samples, or at a rise's crossing, as a cycle does. That crossing comes within `lost_after` of a crest, the start of the stream or a `finish`, so the jump out of a longer outage ends no gap.
-- With no `stall_ratio`, a readable recording that has a rise in every stretch of `lost_after` is never called lost, and is all in cycles, except for at most `lost_after` at each end.
+- A gap ends with the samples, or at a rise's crossing, as a cycle does. That crossing comes within `lost_after` of a crest, the start of the stream or a `finish`. So the jump out of an outage ends no gap if there was no crest in its last `lost_after`. But a signal that's stuck high counts as a crest. If it then drops below the band and soon jumps back, a cycle starts at the jump, and its period is wrong.
+- With no `stall_ratio`, a readable recording that has a whole rise in every stretch of `lost_after` is never called lost, and is all in cycles, except for at most `lost_after` at each end.
 
 [src/history.stet](src/history.stet), [src/holes.stet](src/holes.stet), [src/report.stet](src/report.stet) and [proved.stet](proved.stet) state most of these, and `Cutter.push` in [src/cutter.stet](src/cutter.stet) has the rules of the pace.
 
 ## What's only tested
 
-- **Finding and tracking a center.** No proof says that a tracked center, which is the default, lies within the wave. So with one, it's only tested that a healthy signal isn't called lost and has all its cycles found, and that a gap ends at a real crossing. The tests use generated waves of five shapes, waves that rest or stick, bursts and outages at any level, and a slow model of the search, the tracking, the cuts and the losses. It's also only tested that a brief stall starts no search, and that a stall is left out of the center.
+- **Finding and tracking a center.** No proof says that a tracked center lies within the wave. So with one, it's only tested that a healthy signal isn't called lost and has all its cycles found, and that a gap ends at a real crossing. The tests use generated waves of five shapes, waves that rest or stick, bursts, outages that stay at any one level, and a slow model of the search, the tracking, the cuts and the losses. It's also only tested that a brief stall starts no search, and that a stall is left out of the center.
 - **A signal that sticks high.** With a tracked center or a `stall_ratio`, it's only tested that the cycle before it is dropped. With any center, it's only tested that a cycle is reported as soon as the signal comes down.
 - **Times and measured values:** a crossing's exact time, which for a rise that pauses depends on the band's edges alone, the time of a loss and of the last gap's end, `period`, `mean`, `rms`, `ac_rms`, `duty`, all that's said of the second channel, and `slowdown`, `regularity()`, `phase()` and `mean_product()`. They're compared with slow models and with waves whose answers are known, and tried on extreme values.
 - **Holes.** A cycle's own `bridged` is only tested. The second channel is filled by the same proved code as the first, but it's only tested that its filled samples are the ones compared. So is how long a hole makes an event wait.
