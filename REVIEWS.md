@@ -41,3 +41,46 @@ README.md or NOTES.md names each of these, except as said. Each was tried, and c
 7. **A switch-on** from -325 at 0.028 s, with a fixed center, gave a first cycle of 11.8 ms.
 8. **The search finds one level.** With `lost_after` 10, mains that steps up by 400 at 10 s was lost for 20 s, which is 1000 cycles.
 9. **Narrow pulses** (5 for 2 samples in 100, with a dead band of 0.5) give no cycle with the default center, and are called stopped.
+
+## 2027-01-08, second review, at 3e1af44
+
+It found three more bugs, through a caller that isn't committed. The code is the same as in the review above, whose bugs and gaps are still open. **Mains** and **T** are as they are there.
+
+**Pulse(h, d)** is a 1-second beat with a second hump, like blood pressure's: 80 + 40 exp(-((u - 0.2) / 0.1)²) + h exp(-((u - 0.2 - d) / 0.1)²), where u is t mod 1. It has 100 samples a second, a dead band of 1, `lost_after` 1.5 and the default center.
+
+### What was tried
+
+- Waves with more than one hump: 400 mixes of a second and a third harmonic, and pulses, from several starting phases and after outages. Eighteen hours of irregular swell were searched for rises inside a cycle.
+- Dimmers and inverters that are filtered, leak, or are off 50 Hz, and a stall that has a NaN in it.
+- These showed nothing wrong: 7,400 short recordings, with tracked centers against a fixed one; `finish` between recordings, including empty ones and ones at another level; amplitudes from 1e-150 to 1e92, and offsets up to 1e15; a second channel that's inverted, offset, rectified, a harmonic or noise, at 10 or more samples a cycle; and the demo.
+- Six two-channel streams of 50 million samples, with stalls, holes and outages. Each took under 4 s and 14 MB.
+
+### Bugs
+
+**1. A tracked center can settle at a wrong level for good, and then doubles the frequency.** Nothing warns of it, and it depends on what came before, and not on the wave.
+
+- Input: an hour of pulse(20, 0.25), which is 0 from 10 to 14 s.
+- Right answer: one loss, and then periods of 1 s about a center of 90.6, as before the outage. That's the wave's mean, and its notch stays above that, at 91.6. A center fixed at 90.62 gives 3593 such cycles, and with no outage the default center gives 3599.
+- What it did: **7179 cycles**. From the outage to the end of the hour, every beat is cut in two, at last into 0.715 s and 0.285 s, and the center stays near 95. `:midrange` gives 7179 too. Of 100 ends for the outage, from 12 to 17 s, 35 did this.
+- It needs no outage. Take 10 s of 100 (sin θ + 0.6 sin 2θ + 0.4 sin(3θ + π/3)), where θ = 2π 50t, with the settings of mains but a dead band of 5. That gives 499 cycles of 20 ms. Begun 12.5 ms later in the wave, it gives **999**, of 7.6 to 12.5 ms, with centers from -17 to -5. Its mean is 0, and a center fixed there gives 499 both times.
+
+**2. With a tracked center, a whole rise is missed after a crest that only just clears the band.** Two waves become one, or a healthy signal is called stopped.
+
+- Input: one sample a second, a dead band of 1, `lost_after` 20 and the default center. T twenty times, then -2, 2, 14, 14, 2, -2, -6, -6, then -2, 1.1, -2, -6, -6, and T four times.
+- Right answer: a boundary near 173.5, where the signal rises from -6 to 6. That's far through the band of any center that it has, and README.md says that a cycle runs from one rise's crossing to the next. A center fixed at 0 has that boundary, and 25 cycles.
+- What it did: one cycle of **12.9 s** from 168.65, about a center of 0.12, with that rise inside it. It's the same with `:midrange`. With `lost_after` 12, it gives a **loss** at 181, a stopped gap from 168.65 to 189.5, and 22 cycles.
+- 100 s of pulse(10, 0.3), which never stops or changes, gets **7 losses**, the first at 1.97 s. A center fixed at its mean, 88.85, gets none.
+- With the README's buoy settings, six hours of irregular 10-second swell had 6 or 7 cycles with a whole rise inside, in each of three seas. One such rise went from 1.08 below the center to 0.79 above it. There were 36 to 53 with a `tracking_cycles` of 4, over 400 with 1, and none with a fixed center.
+
+**3. One NaN at the start of a stall lets the jump out of it invent a period.** This is with any center. A sensor may well drop a sample as it fails.
+
+- Input: 10 s of mains, with `lost_after` 1.5 and `stall_ratio` 2. It's -325 from 6.005 to 6.508 s, and the sample at 6.005 s, or at 6.025 s, is NaN.
+- Right answer: a gap to the first true crossing, at 6.5199 s, and only periods of 20 ms. That's what it gives without the NaN, or with the NaN at 6.05 s. SPEC.md says "no invented period", and NOTES.md says that the jump with which a stopped signal comes back starts no cycle. NOTES.md does let a rise count within `lost_after` of a crest, but README.md's limits don't have this case.
+- What it did: an unreadable gap to the jump, at 6.5079 s, and then a cycle of **12.0 ms** (83 Hz), with a duty of 0.17, which is reported and counted.
+
+### Gaps for the owner to decide
+
+These follow the rules as they're written, and are numbered on from those above.
+
+10. **A smoothed dimmer has its wrong periods again,** with a tracked center. Its rest creeps strictly up, so it's timed at the center, and the least move of that shifts the crossing along the rest. Take mains at 49.7 Hz that's 0 for the first half of each half cycle, and smooth it by y = (y + x) / 2. The periods are from 17.5 to 23.0 ms, and the duties from 0.32 to 0.67. A center fixed at 0 gives 20.0 to 20.25 ms, and noise of ±0.001 cures it too. README.md's limits don't have this one.
+11. **Stalls that recur before there's a pace are never noticed.** This goes beyond gap 6, since each one sets the pace for the next. With `lost_after` 1.5, `stall_ratio` 2 and `pace_cycles` 64, a 50 Hz wave that's 0 for the last quarter of every second had 12,500 stalls, and no loss.
