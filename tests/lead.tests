@@ -85,3 +85,33 @@ test "each channel needs a fundamental of more than 1% of its effective value ab
     each(cycles.measure_pair(plain, faint, settings), cycles.measure_pair(faint, plain, settings))
   expect (report.cycles.size, leads(report).size) == (8, lead_count)
 }
+
+// Measures a sine of this many samples a cycle beside a function of its turns.
+fn coarsely_beside(period: F64, second: fn(F64) -> F64) -> Report {
+  cycles.measure_pair(
+    List.filled_by(600, index => 10.0 * sine(F64(index) / period + 0.013)),
+    List.filled_by(600, index => second(F64(index) / period)),
+    Settings { sample_rate: 1.0, dead_band: 1.0, lost_after: 200.0, center: :fixed(0.0) },
+  )
+}
+
+test "a pure third harmonic has no lead, even with few samples a cycle" {
+  (period, count) = each((9.7, 60), (12.4, 47), (16.3, 35))
+  report = coarsely_beside(period, turns => 10.0 * sine(3.0 * turns + 0.2))
+  expect (report.cycles.size, leads(report).size) == (count, 0)
+  for cycle in report.cycles {
+    second = cycle.second else panic("both channels were given")
+    expect second.rms.is_near(50.0.sqrt(), 0.3) and second.mean_product.is_near(0.0, 1.0)
+  }
+}
+
+test "a fundamental that its samples can show keeps its lead beside a third harmonic" {
+  (period, amplitude, count) = each((9.7, 5.0, 60), (80.5, 0.2, 6))
+  report = coarsely_beside(
+    period,
+    turns => 10.0 * sine(3.0 * turns + 0.2) + amplitude * sine(turns + 0.013 - 1.0 / 12.0),
+  )
+
+  expect report.cycles.size == count
+  expect leads(report).count(lead => lead.degrees.is_near(30.0, 2.0)) == count
+}
