@@ -1,6 +1,7 @@
 // The first channel's lead over the second.
 
 import cycles { Lead, Report, Settings }
+import random
 
 import ./signals { record, sine, usual }
 
@@ -114,4 +115,32 @@ test "a fundamental that its samples can show keeps its lead beside a third harm
 
   expect report.cycles.size == count
   expect leads(report).count(lead => lead.degrees.is_near(30.0, 2.0)) == count
+}
+
+// What's expected here comes from how each channel was made, and not from the rule for a lead.
+test "no harmonic that a cycle's samples can show has a lead by itself" (seed: u64) {
+  var rng = random.stream(seed, each(0..16))
+  harmonic = F64(rng.between(2, each(5, 40)))
+  period = 2.0 * harmonic + 1.0 + each(1.0, 30.0) * rng.float()
+  phase = rng.float()
+  report = coarsely_beside(period, turns => 50.0 + 10.0 * sine(harmonic * turns + phase))
+  expect report.cycles.size >= 4 and leads(report).is_empty()
+}
+
+test "a plain sine has a lead, from 2.5 samples a cycle up" (seed: u64) {
+  var rng = random.new(seed)
+  period = 2.5 + each(0.1, 2.0, 100.0) * rng.float()
+  phase = rng.float()
+  report = coarsely_beside(period, turns => 50.0 + 1000.0 * sine(turns + phase))
+
+  // The two samples of a short cycle may be at one level, which is only a ripple.
+  for cycle in report.cycles {
+    own = List.filled_by(
+      cycle.end.sample - cycle.start.sample,
+      index => 1000.0 * sine(F64(cycle.start.sample + index) / period + phase),
+    )
+
+    is_tall = own.any(high => own.any(low => high - low > 2.0))
+    expect (cycle.second?.lead is not none) == is_tall
+  }
 }
