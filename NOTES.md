@@ -53,5 +53,5 @@ None.
 - If a stream ends after `lost_after` but before its first whole cycle, a tracked center is guessed to be its midrange. It isn't lost if it crossed that in time.
 - The center holds still within a cycle, and moves between cycles. So while it drifts, a cycle starts on the previous cycle's center, and ends on its own.
 - Extremes are actual samples, and aren't interpolated. Averages follow the trapezoid rule between the crossings. `time_above()` is the time before the fall, with any dips into the band.
-- A cycle has no lead if the second channel's height is at most twice its dead band, or if either channel's fundamental has an amplitude of at most 1% of its effective value about its mean.
+- A cycle has no lead if the second channel's height is at most twice its dead band.
 - The total mean product weights cycles by their periods. The total phase is a circular mean that weights them equally. Weak cycles count in every total.

@@ -80,7 +80,7 @@ Times are in seconds from the first sample.
 A rise runs from the last sample below the dead band to the first one above it, and a fall is its mirror image. If each of its steps goes strictly its own way, it crosses where it meets the center. If it pauses or turns back, as a dimmer's or an inverter's wave does, it crosses halfway between entering the band and leaving it. A cycle runs from one rise's crossing to the next, and its `duty` is the share of that before its fall's.
 
 - **A cycle** has `start` and `end` (each an interpolated `time`, and the first `sample` that's strictly later), `period`, `frequency()`, `pace` (in seconds, or none), `center`, `low`, `high`, `height()`, `mean`, `rms` (from zero), `ac_rms` (from its mean), `duty`, `time_above()`, `is_weak` and `bridged` (how many of its samples in the first channel were filled).
-- **With two channels,** `cycle.second` has the second's `rms`, their `mean_product`, and the `lead`, as a `time` and in `degrees`. A lead is between the channels' fundamentals, and is positive if the first is ahead.
+- **With two channels,** `cycle.second` has the second's `rms`, their `mean_product`, and the `lead`, as a `time` and in `degrees`. A lead is between the channels' fundamentals, and is positive if the first is ahead. There's none unless each fundamental's amplitude is more than 1% of its channel's effective value about its mean. In a cycle that's n samples long, with n under 80, it has to be more than 80/n percent.
 - **A gap** has `start`, `end` and a `reason`: `:partial` at either end of the samples, `:stopped`, or `:unreadable`.
 - **Totals,** which a meter has too, count `cycles`, `weak_cycles`, `gaps`, `losses`, `samples_in_cycles` and `samples_in_gaps`, and `bridged` is the sum of the cycles' own. They also give `regularity()`, `phase()` and `mean_product()`, each of which is none until there's something to average, and `slowdown`, which is none until a reported cycle has had a pace.
 
@@ -103,6 +103,7 @@ At the start, and after the signal stops, a meter holds up to three times `lost_
 - **A real slowdown beyond the `stall_ratio`** can't be told from a stall, so it costs a loss, and the cycles until the signal has swung from crest to crest again.
 - **A filled hole** is only a straight line. It can cut off a crest, so that its cycle is too low, and may count as weak. It can also hide a whole swing, so that two cycles are measured as one, with no loss. A cycle's `bridged` shows that it has filled samples, but only in the first channel.
 - **A lead** is between fundamentals. For pulses of different widths, that's middle to middle, and not edge to edge.
+- **Few samples a cycle** cost a faint fundamental its lead: at 10, it has to be over 8%. A plain sine keeps its lead from 2.5 samples up. Harmonic number k can still pass for a fundamental in a cycle of fewer than 2k + 1 samples, and so can several strong ones together.
 
 ## What's proved
 

@@ -10,6 +10,10 @@ import ./trace { Trace }
 // harmonics, and its phase means nothing.
 const faintest_fundamental = 0.01
 
+// A cycle's ends fall between samples, so a harmonic can leak up to this much, divided by the
+// cycle's length in samples.
+const leakage = 0.8
+
 // Returns none if any of the second channel's samples is missing.
 pub fn compare(first: Trace, second_samples: [F64], settings: Settings) -> Comparison? {
   require second_samples.size == first.samples.size
@@ -34,5 +38,6 @@ fn lead(first: Trace, second: Trace, settings: Settings) -> Lead? {
 
 fn phase(wave: Trace) -> F64? {
   (amplitude, radians) = wave.fundamental()
-  if amplitude > faintest_fundamental * wave.rms_about(wave.mean()) { radians } else { none }
+  faintest = max(faintest_fundamental, leakage / wave.length())
+  if amplitude > faintest * wave.rms_about(wave.mean()) { radians } else { none }
 }

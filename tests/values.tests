@@ -33,7 +33,8 @@ fn Stretch.delay(self, samples: [F64]) -> F64? {
   step = tau / (@to - @from)
   cos = @average(List.filled_by(samples.size, at => (samples[at] - mean) * (step * F64(at)).cos()))
   sin = @average(List.filled_by(samples.size, at => (samples[at] - mean) * (step * F64(at)).sin()))
-  if 2.0 * cos.hypot(sin) <= 0.01 * @rms_about(samples, mean) { return none }
+  percent = if @to - @from < 80.0 { 80.0 / (@to - @from) } else { 1.0 }
+  if 2.0 * cos.hypot(sin) <= percent / 100.0 * @rms_about(samples, mean) { return none }
   sin.atan2(cos).to_degrees()
 }
 
