@@ -4,7 +4,7 @@
 import cycles { Center, Meter, Settings }
 import random
 
-import ./signals { record, sine, usual }
+import ./signals { mains, mains_at, record, sine, usual }
 
 type Shape = sine | triangle | sawtooth | square | distorted
 
@@ -81,4 +81,19 @@ test "a center that was guessed for a short recording isn't kept" {
   }
 
   expect (meter.totals.cycles, meter.totals.losses) == (9, 0)
+}
+
+test "a wave that goes missing just before its first whole cycle ends is lost there" {
+  center: Center = each(:mean, :midrange, :fixed(0.0))
+  (size, count) = each((151, 0), (4000, 23))
+  samples = record(1.0, time => if 0.0375 <= time < 0.5 { F64.nan() } else { mains_at(time) })
+  var meter = Meter(Settings { ..mains, center })
+  reported = meter.push(samples[..size]) + meter.finish()
+  [:gap(first), :lost(time), :gap(second), ..] = reported else panic("it begins with two gaps")
+  expect first.reason == :partial and first.end.time.is_near(0.0199, 1e-4)
+  expect time == 0.0375 and second.reason == :unreadable
+  expect (meter.totals.losses, meter.totals.cycles) == (1, count)
+  for event in reported {
+    if event is :cycle(cycle) { expect cycle.period.is_near(0.02, 1e-5) }
+  }
 }

@@ -36,6 +36,8 @@ pub fn record(seconds: F64, signal: fn(F64) -> F64) -> List<F64> {
 // A sine with a period of 1.
 pub fn sine(turns: F64) -> F64 { (tau * turns).sin() }
 
+pub fn mains_at(time: F64) -> F64 { 325.0 * sine(50.0 * time + 0.003) }
+
 // Levels that often tie with a dead band from -1 to 1, with some stalls and NaNs.
 pub fn rough_signal(seed: u64) -> List<F64> {
   var rng = random.new(seed), samples = List<F64>()
