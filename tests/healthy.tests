@@ -4,7 +4,7 @@
 import cycles { Center, Meter, Settings }
 import random
 
-import ./signals { mains, mains_at, record, sine, usual }
+import ./signals { flat, mains, mains_at, record, sine, usual }
 
 type Shape = sine | triangle | sawtooth | square | distorted
 
@@ -95,5 +95,27 @@ test "a wave that goes missing just before its first whole cycle ends is lost th
   expect (meter.totals.losses, meter.totals.cycles) == (1, count)
   for event in reported {
     if event is :cycle(cycle) { expect cycle.period.is_near(0.02, 1e-5) }
+  }
+}
+
+test "a steady wave is only lost where it goes missing, whatever comes after" (seed: u64) {
+  var rng = random.new(seed)
+  center: Center = each(:mean, :midrange, :fixed(7.0))
+  settings = Settings { sample_rate: 1.0, dead_band: 0.2, lost_after: 30.0, center }
+  phase = rng.float()
+  wave = List.filled_by(300, index => {
+    turns = F64(index) / 20.0 + phase
+    7.0 + sine(turns) + 0.3 * sine(2.0 * turns + 0.25)
+  })
+
+  missing = flat(rng.between(1, each(3, 100)), F64.nan())
+  after = each(flat(0, 0.0), flat(100, -1000.0), flat(100, 1000.0), copy wave)
+  for size in 0..100 {
+    var meter = Meter(settings)
+    reported = meter.push(wave[..size] + missing + after) + meter.finish()
+    expect reported.filter(event => event is :lost(_)) == [:lost(F64(size))]
+    for event in reported {
+      if event is :gap(gap) { expect gap.reason != :stopped }
+    }
   }
 }
