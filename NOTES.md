@@ -50,7 +50,7 @@ None.
 - A cycle that's dropped because the signal stuck doesn't move a tracked center. The search leaves it out too, unless it finds no other cycle. But it judges by its own trial level, and takes the end of its samples for the end of the stream.
 - A new search for the center drops the swing that's under way. So a missing sample at a crossing can cost one cycle more than with a fixed center.
 - A center that was found from whole cycles is kept through `finish`. If the next samples are at another level, they're lost until it's found again.
-- If a stream ends after `lost_after` but before its first whole cycle, a tracked center is guessed to be its midrange. It isn't lost if it crossed that in time.
+- If a stream ends or goes missing after `lost_after` but before its first whole cycle, a tracked center is guessed to be its midrange until then. It isn't lost as stopped if it crossed that in time. The guess isn't used for any later samples.
 - The center holds still within a cycle, and moves between cycles. So while it drifts, a cycle starts on the previous cycle's center, and ends on its own.
 - Extremes are actual samples, and aren't interpolated. Averages follow the trapezoid rule between the crossings. `time_above()` is the time before the fall, with any dips into the band.
 - A cycle has no lead if the second channel's height is at most twice its dead band.

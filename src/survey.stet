@@ -47,7 +47,7 @@ pub spec fn may_hold(held: Tape, reporter: Reporter) -> Bool {
 }
 
 // Looks for the center in the held samples. If it's there, they all go to the cutter, and otherwise
-// only the oldest `at_least` do.
+// only the oldest `at_least` do. A guess is only good until the signal is lost.
 pub fn release(
   edit held: Tape,
   edit reporter: Reporter,
@@ -70,11 +70,11 @@ pub fn release(
 
   center = find_center(reporter.cutter, held.first)
   reporter.recenter(center)
-  count = if center is none { at_least } else { held.size() }
-  for index in 0..count {
-    invariant reporter.cutter.has_center() == (center is not none)
-
-    reporter.push(held.first[index], held.second[index], held.is_filled(index), edit reported)
+  var count = 0
+  while count < at_least or (count < held.size() and reporter.cutter.has_center()) {
+    reporter.push(held.first[count], held.second[count], held.is_filled(count), edit reported)
+    if center?.cycle_count == 0 and reporter.cutter.is_lost() { reporter.recenter(none) }
+    count += 1
   }
 
   held.keep_last(held.size() - count)
@@ -99,7 +99,7 @@ fn find_center(cutter: Cutter, samples: [F64]) -> Estimate? {
   cycles = cycles_about(cutter, samples, readable.sum() / F64(readable.size))
     else cycles_about(cutter, samples, (low + high) / 2.0)
     else cycles_from_rises(cutter, samples)
-    else return guess(cutter, samples, (low + high) / 2.0)
+    else return guess(cutter, samples)
   found = average(cycles, cutter.settings.center)
   if cutter.settings.stall_ratio is none { return found }
 
@@ -207,14 +207,17 @@ fn rises(samples: [F64], ripple: F64) -> List<(F64, F64)> {
   found
 }
 
-// A stream may end after its first deadline, but before its first whole cycle. It hasn't stopped if
-// it rose through this level in time.
-fn guess(cutter: Cutter, samples: [F64], level: F64) -> Estimate? {
+// A stream may end or go missing after its first deadline, but before its first whole cycle. It
+// hasn't stopped if it rose in time through the midrange of what it had until then.
+fn guess(cutter: Cutter, samples: [F64]) -> Estimate? {
   proved require cutter.is_valid() and cutter.is_in_gap()
 
-  if cutter.is_lost() or samples.size <= cutter.patience { return none }
+  unbroken = samples[..samples.find_where(sample => not is_readable(sample)) else samples.size]
+  if cutter.is_lost() or unbroken.size <= cutter.patience { return none }
+  (low, high) = extremes(unbroken)
+  level = (low + high) / 2.0
   var trial = cutter.fixed_at(level)
-  for sample in samples {
+  for sample in unbroken {
     _ = trial.push(sample)
     if trial.is_lost() { return none }
   }

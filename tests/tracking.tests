@@ -213,24 +213,30 @@ fn Model.search(self, samples: [F64], from: Int) -> (F64, Int)? {
     if not counted.is_empty() { return @settle(samples, from, counted) }
   }
 
-  guessed = @trial(samples, from, midrange(readable))
+  end = from + (samples[from..].find_where(sample => sample.is_nan()) else samples.size - from)
+  guessed = @trial(samples[..end], from, midrange(samples[from..end]))
   is_alive = not @is_lost() and guessed.marks.all(mark => mark.label != "lost")
-  if is_alive and samples.size - from > @patience { (midrange(readable), 0) } else { none }
+  if is_alive and end - from > @patience { (guessed.center, 0) } else { none }
 }
 
 // Takes the samples that it hasn't reported yet, and then finishes.
 fn Model.run(edit self, samples: [F64]) {
-  var next_search = @from
+  var next_search = @from, is_guess = false
   for at in @from..samples.size {
     if at >= next_search and (@center.is_nan() or at - @from > @patience) {
       end = at + 3 * @patience
       found = @search(samples.first_items(end), at)
       @recenter(at, found?.0 else F64.nan())
       @weight = found?.1 else 0
+      is_guess = found?.1 == 0
       next_search = if found is none and end <= samples.size { at + @patience } else { end }
     }
 
     @step(samples, at, true)
+    if is_guess and @is_lost() {
+      (@center, @weight, is_guess) = (F64.nan(), 0, false)
+      if next_search <= samples.size { next_search = at + 1 }
+    }
   }
 
   if @from == samples.size { return }
