@@ -12,6 +12,9 @@ pub const usual = Settings { sample_rate, dead_band: 0.2, lost_after: 0.035 }
 // For 50 Hz in volts.
 pub const mains = Settings { sample_rate, dead_band: 20.0, lost_after: 0.035 }
 
+// For `beats`.
+pub const pressure = Settings { sample_rate: 100.0, dead_band: 1.0, lost_after: 1.5 }
+
 // For samples that are written out. Each takes a second, and the dead band is from -2 to 2.
 pub const stepwise = Settings {
   sample_rate: 1.0,
@@ -23,6 +26,12 @@ pub const stepwise = Settings {
 // For `stepwise`, this many waves of four samples. Each rises half a sample after its start.
 pub fn strokes(count: Size) -> List<F64> {
   List.filled_by(4 * count, index => if index % 4 is 1 | 2 { 4.0 } else { -4.0 })
+}
+
+// For a dead band from -1 to 1, this many waves of eight samples.
+pub fn waves(count: Size) -> List<F64> {
+  wave = [-2.0, 2.0, 6.0, 6.0, 2.0, -2.0, -6.0, -6.0]
+  List.filled_by(8 * count, index => wave[index % 8])
 }
 
 pub fn flat(size: Size, level: F64) -> List<F64> { List.filled(size, level) }
@@ -37,6 +46,16 @@ pub fn record(seconds: F64, signal: fn(F64) -> F64) -> List<F64> {
 pub fn sine(turns: F64) -> F64 { (tau * turns).sin() }
 
 pub fn mains_at(time: F64) -> F64 { 325.0 * sine(50.0 * time + 0.003) }
+
+// A pulse that beats once a second, and has a second hump this high and this long after its first.
+pub fn beats(seconds: Size, hump: F64, delay: F64) -> List<F64> {
+  List.filled_by(100 * seconds, index => {
+    time = F64(index % 100) / 100.0
+    80.0 + 40.0 * bell(time - 0.2) + hump * bell(time - 0.2 - delay)
+  })
+}
+
+fn bell(time: F64) -> F64 { (-(time / 0.1).powi(2)).exp() }
 
 // Levels that often tie with a dead band from -1 to 1, with some stalls and NaNs.
 pub fn rough_signal(seed: u64) -> List<F64> {
