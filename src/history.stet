@@ -87,8 +87,8 @@ pub spec fn History.confirms_gap(self, gap: Gap, deadline: Int, settings: Settin
 }
 
 // A cycle's samples are readable, its pace allows that many, its extremes are theirs, and it ends
-// at an upward crossing. With a fixed center it has no other rise, so it isn't two cycles taken for
-// one.
+// at an upward crossing. It has no other rise once the signal has come down, so it isn't two cycles
+// taken for one. With a fixed center it has none at all.
 pub spec fn History.confirms_cycle(self, cycle: Cycle, settings: Settings) -> Bool {
   opaque
 
@@ -98,6 +98,7 @@ pub spec fn History.confirms_cycle(self, cycle: Cycle, settings: Settings) -> Bo
     and @is_readable(from, to)
     and @has_extremes(from, to, cycle.low, cycle.high)
     and @crosses_before(to, cycle.center, settings)
+    and not @rises_again(from, to, cycle.center, settings)
     and cycle.is_weak == (cycle.high - cycle.low < settings.weak_below)
     and if settings.center is :fixed(level) {
       cycle.center == level and not @has_rise(from, to, level, settings)
@@ -188,6 +189,21 @@ pub spec fn History.has_rise(self, from: Int, to: Int, center: F64, settings: Se
   0 <= from and to <= @samples.size and any crest in from..to {
     @samples[crest] > center + settings.dead_band and @has_trough(from, crest, center, settings)
   }
+}
+
+// The signal comes down out of the dead band, and later goes above it.
+pub spec fn History.rises_again(self, from: Int, to: Int, center: F64, settings: Settings) -> Bool {
+  0 <= from and to <= @samples.size and any crest in from..to {
+    @samples[crest] > center + settings.dead_band and @comes_below(from, crest, center, settings)
+  }
+}
+
+// One of these samples is below the dead band, and the one before it isn't.
+pub spec fn History.comes_below(self, from: Int, to: Int, center: F64, settings: Settings) -> Bool {
+  bottom = center - settings.dead_band
+  0 < from
+    and to <= @samples.size
+    and any at in from..to { @samples[at] < bottom and not (@samples[at - 1] < bottom) }
 }
 
 pub spec fn History.has_trough(self, from: Int, to: Int, center: F64, settings: Settings) -> Bool {

@@ -1,8 +1,9 @@
 // A center that moves between cycles hides no rise.
 
 import cycles { Center, Settings }
+import random
 
-import ./signals { beats, pressure, waves }
+import ./signals { beats, pressure, sine, waves }
 
 test "the rise after a crest that only just clears the band ends a cycle" {
   center: Center = each(:mean, :midrange, :fixed(0.0))
@@ -16,4 +17,35 @@ test "the rise after a crest that only just clears the band ends a cycle" {
 
 test "a steady pulse whose second hump only just clears the band isn't lost" {
   expect cycles.measure(beats(100, 10.0, 0.3), pressure).totals.losses == 0
+}
+
+// What's expected here comes from the samples, and not from the rules for moving a center.
+test "no cycle of a noisy, irregular swell has a rise after it has come down" (seed: u64) {
+  var rng = random.new(seed)
+  trains = List.filled_by(12, _ => (0.05 + 0.02 * rng.normal(), rng.float()))
+  noise = each(0.0, 0.1)
+  samples = List.filled_by(
+    2000,
+    at => trains.sum(((pace, phase)) => 0.2 * sine(pace * F64(at) + phase)) + noise * rng.float(),
+  )
+
+  center: Center = each(:mean, :midrange)
+  tracking_cycles = each(1, 4, 16)
+  settings = Settings {
+    sample_rate: 1.0,
+    dead_band: 0.05,
+    lost_after: 240.0,
+    center,
+    tracking_cycles,
+  }
+
+  report = cycles.measure(samples, settings)
+  expect report.cycles.size > 20
+  for cycle in report.cycles {
+    var has_come_down = false
+    for at in cycle.start.sample..cycle.end.sample {
+      if samples[at] < min(samples[at - 1], cycle.center - 0.05) { has_come_down = true }
+      expect not (has_come_down and samples[at] > cycle.center + 0.05)
+    }
+  }
 }
