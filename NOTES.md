@@ -17,6 +17,7 @@ None.
 11. No signal is lost as stopped before its deadline.
 12. A readable sample is never changed, and a filled one is never outside the range of the two that it was filled from.
 13. No reported cycle has a sample from a first-channel hole that's longer than `bridge_samples`.
+14. With any center, no reported cycle has a whole rise inside it after the signal has come down below its band.
 
 ## Other rules
 - A switch-on from below the band, within a stream's first `lost_after`, counts as a rise. So it can start a short first cycle.
@@ -51,7 +52,9 @@ None.
 - A new search for the center drops the swing that's under way. So a missing sample at a crossing can cost one cycle more than with a fixed center.
 - A center that was found from whole cycles is kept through `finish`. If the next samples are at another level, they're lost until it's found again.
 - If a stream ends or goes missing after `lost_after` but before its first whole cycle, a tracked center is guessed to be its midrange until then. It isn't lost as stopped if it crossed that in time. The guess isn't used for any later samples.
-- The center holds still within a cycle, and moves between cycles. So while it drifts, a cycle starts on the previous cycle's center, and ends on its own.
+- A tracked center moves at most once in a cycle, at the first sample that's above the band it should have. If the signal falls below the old band first, or is lost, it stays where it is for that cycle. So while it drifts, a cycle starts on the previous cycle's center, and ends on its own.
+- If the signal dipped on its way up to that sample, the center only rises far enough to keep the dip inside the band. If the dip is on the band's edge already, the center goes all the way, unless the signal would then have come down out of the band.
+- If a cycle has no crest about the level that the center should have, as after a spike, tracking starts again from where the center is.
 - Extremes are actual samples, and aren't interpolated. Averages follow the trapezoid rule between the crossings. `time_above()` is the time before the fall, with any dips into the band.
 - A cycle has no lead if the second channel's height is at most twice its dead band.
 - The total mean product weights cycles by their periods. The total phase is a circular mean that weights them equally. Weak cycles count in every total.

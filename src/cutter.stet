@@ -8,14 +8,12 @@ import ./pace { Pace }
 import ./settings { InvalidSetting, Patience, Settings, is_readable }
 import ./tape { Tape }
 import ./trace { Trace }
+import ./tracking { Estimate, moved_toward }
 import ./trigger { Band, Trigger, equal_centers, surrounds_center }
 
 // What the samples since the last boundary amount to so far. A cycle has the fraction of an
 // interval at which its first crossing fell.
 type Span = cycle(F64) | gap(GapReason)
-
-// A center that was averaged over this many cycles. With no cycles, it's a guess.
-pub data Estimate { level: F64, cycle_count: Size }
 
 pub type Cutter {
   pub readonly settings: Settings,
@@ -28,8 +26,11 @@ pub type Cutter {
   // `patience`.
   pub readonly deadline: Size,
 
-  // How many cycles a tracked center stands for. It's none while the center isn't known.
-  cycles_averaged: Size? = none,
+  // Where a tracked center should be. It's none while that isn't known.
+  estimate: Estimate? = none,
+
+  // The level that the center has yet to move to in the open cycle.
+  goal: F64? = none,
 
   // Everything before this has been cut off.
   pub readonly start: Boundary = Boundary { sample: 0, time: 0.0 },
@@ -55,9 +56,7 @@ pub fn Cutter.is_lost(self) -> Bool { @span is :gap(:stopped | :unreadable) }
 // Whether the signal is lost because a cycle outlasted its pace, sooner than `lost_after`.
 pub fn Cutter.has_stalled(self) -> Bool { @span is :gap(:stopped) and @deadline < @patience }
 
-pub fn Cutter.has_center(self) -> Bool {
-  @settings.center is :fixed(_) or @cycles_averaged is not none
-}
+pub fn Cutter.has_center(self) -> Bool { @settings.center is :fixed(_) or @estimate is not none }
 
 // Whether a tracked center has yet to be found, or is out of date because nothing has crossed it
 // for `lost_after`. A stall alone is no reason to doubt it.
@@ -72,7 +71,7 @@ pub fn Cutter.recenter(edit self, estimate: Estimate?) {
   claim @is_valid()
   claim if (old self).fits_history() and @settings.center is not :fixed(_) { @fits_history() }
 
-  @cycles_averaged = estimate?.cycle_count
+  @estimate = estimate
   @trigger.move_to(estimate?.level else F64.nan())
   if @start.sample == @sample_count { @forget() }  // A stream may begin with a rise.
 }
@@ -200,11 +199,13 @@ pub fn Cutter.push(
       }
     }
 
-    if finished is :cycle(cycle) { @track(cycle, sample) }
+    @track(finished)
+    @move_center(sample)
     return finished
   }
 
   event = if @outlasts(@deadline) { @lose(:stopped) } else { none }
+  @move_center(sample)
 
   // A stopped signal may come back with a jump to the middle of a wave. Taking that jump for a
   // crossing would invent a short cycle.
@@ -243,7 +244,7 @@ pub fn Cutter.finish(edit self) -> Event? {
   @pace.clear()
   @deadline = @patience
   @forget()
-  if @cycles_averaged == 0 { @recenter(none) }  // A guess would skew the cycles that follow.
+  if @estimate?.cycle_count == 0 { @recenter(none) }  // A guess would skew the cycles that follow.
   :gap(gap)
 }
 
@@ -324,23 +325,28 @@ fn Cutter.measure(self, wave: Trace, fall: F64, end: Boundary) -> Cycle {
   }
 }
 
-// Moves the center toward that of the cycle which the latest sample finished. It holds still within
-// a cycle, since a center that followed each sample would ripple, and shift the crossings.
-fn Cutter.track(edit self, cycle: Cycle, latest: F64) {
+// Sets the goal for the cycle that starts where this ended.
+fn Cutter.track(edit self, finished: Event) {
   require @settings.tracking_cycles > 0
 
-  claim if @settings.center is :fixed(level)
-      and -1e100 <= level <= 1e100
-      and cycle.center == level {
-    @trigger.band.center == level
-      and if latest > level + @trigger.band.reach { @trigger.since_crest == 0 }
-  }
+  @goal = none
+  if @settings.center is :fixed(_) { return }
+  edit estimate = @estimate else return
+  if finished is :cycle(cycle) { estimate.add(cycle, @settings) }
+  @goal = estimate.level
+}
 
-  count = min((@cycles_averaged else 0) + 1, @settings.tracking_cycles)
-  @cycles_averaged = Size.of(count) else panic("a stream has fewer than 2^56 cycles")
-  target = @settings.center.level_of(cycle)
-  @trigger.move_to(cycle.center + (target - cycle.center) / F64(count))
-  _ = @trigger.step(latest)  // It may be a crest for the new band too.
+// Moves the center once in a cycle, since one that followed each sample would ripple, and shift the
+// crossings. It waits for a crest about the goal. If a trough comes first, the band stays where it
+// is, and so the next rise is never missed.
+fn Cutter.move_center(edit self, latest: F64) {
+  goal = @goal else return
+  if latest <= goal + @settings.dead_band { return }
+  @goal = none
+  if @span is :cycle(_) and moved_toward(@trigger.band, goal, @kept.first) is some(band) {
+    @trigger.move_to(band.center)
+    _ = @trigger.step(latest)
+  }
 }
 
 // Takes back the center's last move, because the loss at the latest sample has dropped its cycle.
@@ -351,6 +357,7 @@ pub fn Cutter.untrack(edit self, cycle: Cycle, latest: F64) {
   claim if (old self).fits_history() { @fits_history() }
 
   if @settings.center is :fixed(_) { return }
+  if edit @estimate is some(estimate) { estimate.level = cycle.center }
   @trigger.move_to(cycle.center)
   _ = @trigger.step(latest)
 }
@@ -443,7 +450,7 @@ pub spec fn Cutter.fits_history(self) -> Bool {
   if not identical(@kept.first, samples[dropped..]) or not @has_true_deadline() { return false }
   if @settings.center is :fixed(level) {
     if not (-1e100 <= level <= 1e100 and @trigger.band.center == level) { return false }
-    if @cycles_averaged == 0 { return false }
+    if @estimate is not none or @goal is not none { return false }
     if not (@misses_no_rise(level) and @misses_no_return(level)) { return false }
     if not @times_silence(level) { return false }
   }

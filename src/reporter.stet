@@ -3,10 +3,11 @@
 // The jump to such a level looks like any other rise. Only what follows tells them apart, so each
 // cycle waits until the signal comes down again.
 
-import ./cutter { Cutter, Estimate, advances, is_genuine }
+import ./cutter { Cutter, advances, is_genuine }
 import ./events { Boundary, Cycle, Event, Gap, tiles }
 import ./history { cycle_stays_confirmed, leaps_between }
 import ./settings { is_readable }
+import ./tracking { Estimate }
 
 pub type Reporter {
   pub readonly cutter: Cutter,

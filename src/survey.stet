@@ -1,11 +1,12 @@
 // Finds the center of a signal that has just begun, or has come back after a loss.
 
-import ./cutter { Cutter, Estimate }
+import ./cutter { Cutter }
 import ./events { Cycle, Event }
 import ./reporter { Reporter }
 import ./settings { Center, is_readable }
 import ./tape { Tape }
 import ./trace { extremes }
+import ./tracking { Estimate }
 
 // Gives a sample to the cutter, or holds it while the center is looked for.
 pub inline fn accept(

@@ -101,11 +101,19 @@ test "the center is found after a long run of missing samples" {
   expect report.gaps[0].end.time.is_near(0.33, 1e-9) and report.cycles.size == 8
 }
 
-test "a spike that pulls the midrange out of the wave is a loss, from which the center recovers" {
+test "a spike that pulls the midrange under the wave is a loss, from which the center recovers" {
   var samples = record(0.5, time => sine(50.0 * time - 0.5))
-  samples[940] = 100.0
+  samples[980] = -100.0
   report = cycles.measure(samples, Settings { ..usual, center: :midrange })
   expect report.gaps.map(gap => gap.reason) == [:partial, :stopped, :partial]
+  expect report.cycles.all(cycle => cycle.period.is_near(0.02, 1e-9))
+}
+
+test "a spike that would pull the midrange above the wave leaves it where it was" {
+  var samples = record(1.0, time => sine(50.0 * time - 0.5))
+  samples[940] = 100.0
+  report = cycles.measure(samples, Settings { ..usual, center: :midrange })
+  expect report.gaps.map(gap => gap.reason) == [:partial, :partial]
   expect report.cycles.all(cycle => cycle.period.is_near(0.02, 1e-9))
 }
 

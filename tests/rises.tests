@@ -3,7 +3,7 @@
 import cycles { Center, Settings }
 import random
 
-import ./signals { beats, pressure, sine, waves }
+import ./signals { beats, flat, pressure, sine, waves }
 
 test "the rise after a crest that only just clears the band ends a cycle" {
   center: Center = each(:mean, :midrange, :fixed(0.0))
@@ -17,6 +17,36 @@ test "the rise after a crest that only just clears the band ends a cycle" {
 
 test "a steady pulse whose second hump only just clears the band isn't lost" {
   expect cycles.measure(beats(100, 10.0, 0.3), pressure).totals.losses == 0
+}
+
+// The centers of the cycles after one whose midrange is 8, if each climbs through these samples.
+fn centers_after_leap(climb: [F64]) -> List<F64> {
+  var samples = waves(10)
+  for _ in 0..5 { samples.append([-2.0] + climb + [22.0] + flat(2, -6.0)) }
+  settings = Settings {
+    sample_rate: 1.0,
+    dead_band: 1.0,
+    lost_after: 11.0,
+    center: :midrange,
+    tracking_cycles: 1,
+  }
+
+  cycles.measure(samples, settings).cycles.last_items(3).map(cycle => cycle.center)
+}
+
+test "a center only leaps far enough to keep a dip in its band, until that would hold it there" {
+  expect centers_after_leap([2.0, 3.0, 4.0]) == [8.0, 8.0, 8.0]
+  expect centers_after_leap([2.0, 4.0, 3.0]) == [4.0.nextafter(0.0), 8.0, 8.0]
+}
+
+test "a center follows a drift through noise that turns every rise back" (seed: u64) {
+  var rng = random.new(seed)
+  samples =
+    List.filled_by(30_000, at => F64(at) / 5000.0 + sine(F64(at) / 500.0 - 0.5) + 0.1 * rng.float())
+  settings = Settings { sample_rate: 1.0, dead_band: 0.2, lost_after: 750.0, tracking_cycles: 2 }
+  report = cycles.measure(samples, settings)
+  expect (report.totals.cycles, report.totals.losses) == (59, 0)
+  expect (report.cycles[58].mean - report.cycles[58].center).is_near(0.2, 0.02)
 }
 
 // What's expected here comes from the samples, and not from the rules for moving a center.

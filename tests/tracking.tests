@@ -19,6 +19,10 @@ data Model {
   center: F64 = F64.nan(),
   weight: Int = 0,
 
+  // Where the center should be, and whether the open cycle may still move it there.
+  goal: F64 = F64.nan(),
+  may_move: Bool = false,
+
   // The open piece, which is a cycle if it has no reason.
   from: Int = 0,
   from_time: F64 = 0.0,
@@ -136,6 +140,27 @@ fn Model.cut(edit self, samples: [F64], to: Int, time: F64) {
   @close(to, time, none)
 }
 
+// Counts the cycle that has just been cut toward the goal.
+fn Model.track(edit self, samples: [F64]) {
+  cycle = @cycles[@cycles.size - 1]
+  is_in_reach = samples[cycle.from..cycle.to].any(sample => sample > @goal + @settings.dead_band)
+  earlier = if is_in_reach { @goal } else { @center }
+  @weight = min(@weight + 1, @settings.tracking_cycles)
+  @goal = (earlier * F64(@weight - 1) + cycle.level) / F64(@weight)
+}
+
+// Moves the center toward its goal, whose band this sample is the first of the cycle to be above.
+fn Model.move(edit self, samples: [F64], at: Int) {
+  @may_move = false
+  var level = @goal
+  for step in @from..at {
+    if samples[step] < samples[step - 1] { level = min(level, samples[step] + @settings.dead_band) }
+  }
+
+  @center = level
+  @watch(at, true)
+}
+
 fn Model.step(edit self, samples: [F64], at: Int, is_tracking: Bool) {
   if samples[at].is_nan() {
     @lose(at, :unreadable)
@@ -147,17 +172,14 @@ fn Model.step(edit self, samples: [F64], at: Int, is_tracking: Bool) {
     is_cycle = @reason is none
     @cut(samples, to, time)
     @silence = 0
-    if is_cycle and is_tracking {
-      @weight = min(@weight + 1, @settings.tracking_cycles)
-      @center = (@center * F64(@weight - 1) + @cycles[@cycles.size - 1].level) / F64(@weight)
-      @watch(at, true)
-    }
+    @may_move = is_tracking
+    if is_cycle and is_tracking { @track(samples) }
   } else if at - @from >= deadline_after(@periods, @settings) and not @is_lost() {
     if @last_cycle is some((from, center))
         and is_stuck(samples[@from..at + 1], center + @settings.dead_band) {
       _ = @marks.pop()
       @joined_from = from
-      @center = center
+      (@center, @goal) = (center, center)
       @dropped = @cycles.pop()
     }
 
@@ -166,11 +188,15 @@ fn Model.step(edit self, samples: [F64], at: Int, is_tracking: Bool) {
     @watch(at, true)
   }
 
+  if @reason is none and @may_move and samples[at] > @goal + @settings.dead_band {
+    @move(samples, at)
+  }
+
   @silence = if samples[at] > @center + @settings.dead_band { 0 } else { @silence + 1 }
 }
 
 fn Model.recenter(edit self, at: Int, center: F64) {
-  @center = center
+  (@center, @goal) = (center, center)
   @watch(at, at > @from)
   if at == @from { @silence = 0 }
 }
@@ -242,7 +268,9 @@ fn Model.run(edit self, samples: [F64]) {
   if @from == samples.size { return }
   @reason = @reason else :partial
   @close(samples.size, F64(samples.size), :partial)
-  @recenter(samples.size, if @weight == 0 { F64.nan() } else { @center })
+  if @weight == 0 { @center = F64.nan() }
+  @watch(samples.size, false)
+  @silence = 0
 }
 
 fn Mark.of(event: Event) -> Mark {
