@@ -23,6 +23,8 @@ None.
 - A switch-on from below the band, within a stream's first `lost_after`, counts as a rise. So it can start a short first cycle.
 - A spike counts like any other sample.
 - The default center follows the cycles' means, and never changes to the midrange unasked. Narrow pulses need `:midrange`.
+- A tracked center moves toward each cycle's own mean or midrange, unless the last twelve cycles since a gap differ. They do if the height changes by more than the dead band from one to the next, or if the troughs go both up and down by more than that. It then moves toward their mean over time, or their joint midrange. The search reads its cycles in the same way, twelve at a time.
+- Among cycles that are read together, a period only counts for as much as the second longest. Another cycle's crest or trough only counts as far as two of them reach. So one spike or pause doesn't count again and again.
 - The search for a center takes three times `lost_after`, and finds one level for all of that time.
 - A cycle is weak if its height is under the caller's threshold. That isn't relative to earlier cycles, so a long sag never comes to count as normal.
 - A signal has stopped when a cycle stays unfinished for longer than its deadline. A shorter pause is measured as a slow cycle.
@@ -54,7 +56,7 @@ None.
 - If a stream ends or goes missing after `lost_after` but before its first whole cycle, a tracked center is guessed to be its midrange until then. It isn't lost as stopped if it crossed that in time. The guess isn't used for any later samples.
 - A tracked center moves at most once in a cycle, at the first sample that's above the band it should have. If the signal falls below the old band first, or is lost, it stays where it is for that cycle. So while it drifts, a cycle starts on the previous cycle's center, and ends on its own.
 - If the signal dipped on its way up to that sample, the center only rises far enough to keep the dip inside the band. If the dip is on the band's edge already, the center goes all the way, unless the signal would then have come down out of the band.
-- If a cycle has no crest about the level that the center should have, as after a spike, tracking starts again from where the center is.
+- If the wave has no crest about the level that the center should have, as after a spike, tracking starts again from where the center is.
 - Extremes are actual samples, and aren't interpolated. Averages follow the trapezoid rule between the crossings. `time_above()` is the time before the fall, with any dips into the band.
 - A cycle has no lead if the second channel's height is at most twice its dead band.
 - The total mean product weights cycles by their periods. The total phase is a circular mean that weights them equally. Weak cycles count in every total.

@@ -95,6 +95,8 @@ At the start, and after the signal stops, a meter holds up to three times `lost_
 - **A signal that sticks while the center is looked for** can skew that center, and so the cycles before it. In tests, a 20 ms wave's periods were up to about 0.1 ms off.
 - **A switch-on** from below the band, within a stream's first `lost_after`, can start a short first cycle. Drop that cycle if your signal can begin so.
 - **A spike** counts like any other sample. One in a trough splits a cycle in two. A large one can pull a tracked center out of the wave, above all with `:midrange`, and the signal is then lost for a few cycles.
+- **A second hump** that crosses the dead band around the wave's own mean or midrange, or nearly does, can count as a cycle. Any other hump can too for a while, at the start or after an outage, until a tracked center has come back to that level. For a pulse, that took up to 12 beats. A wave that's cut into more than six pieces may not come back.
+- **Cycles that differ in height** are read twelve at a time, so a tracked center follows their drift about five cycles later than `tracking_cycles` says. Where noise turns each rise back, it rises by at most about a dead band in a cycle.
 - **Narrow pulses** need `:midrange`. If their mean is within the dead band of their base, the default center finds no cycles, and calls them lost.
 - **The search for a center** finds one level for three times `lost_after`, so cycles at another level end up in a gap. With a `lost_after` of 10 s, a drifting 50 Hz wave had its first 170 in a partial gap, with no loss.
 - **Weak and stopped** are only what your settings say. A sag above `weak_below` isn't weak, and a pause that ends within the deadline is a slow cycle. For a wave that rests, the deadline has to cover a period and half of the rest.

@@ -83,7 +83,7 @@ pub fn Cutter.fixed_at(self, level: F64) -> Cutter {
   claim result.is_valid()
 
   var trial = copy self
-  trial.recenter(Estimate { level, cycle_count: 1 })
+  trial.recenter(Estimate(level, cycle_count: 1))
   trial.settings.center = :fixed(level)
   trial
 }
@@ -332,7 +332,7 @@ fn Cutter.track(edit self, finished: Event) {
   @goal = none
   if @settings.center is :fixed(_) { return }
   edit estimate = @estimate else return
-  if finished is :cycle(cycle) { estimate.add(cycle, @settings) }
+  if finished is :cycle(cycle) { estimate.add(cycle, @settings) } else { estimate.skip_gap() }
   @goal = estimate.level
 }
 
@@ -357,7 +357,7 @@ pub fn Cutter.untrack(edit self, cycle: Cycle, latest: F64) {
   claim if (old self).fits_history() { @fits_history() }
 
   if @settings.center is :fixed(_) { return }
-  if edit @estimate is some(estimate) { estimate.level = cycle.center }
+  if edit @estimate is some(estimate) { estimate = Estimate(cycle.center, estimate.cycle_count) }
   @trigger.move_to(cycle.center)
   _ = @trigger.step(latest)
 }

@@ -22,7 +22,7 @@ pub data Settings {
 
   center: Center = :mean,
 
-  // After each cycle, a tracked center moves toward that cycle's own by one part in this many.
+  // After each cycle, a tracked center moves toward the wave's own by one part in this many.
   tracking_cycles: Int = 16,
 
   // A cycle has no lead unless the second channel's height is more than twice this. It defaults to
@@ -43,15 +43,6 @@ pub data Settings {
 // What the center line follows. `midrange` is halfway between a cycle's extremes. It suits narrow
 // pulses, whose mean is so near to their base that the dead band would cover it.
 pub type Center = mean | midrange | fixed(F64)
-
-// Where the center would be if every cycle were like this one.
-internal fn Center.level_of(self, cycle: Cycle) -> F64 {
-  match self {
-    :mean => cycle.mean
-    :midrange => (cycle.low + cycle.high) / 2.0
-    :fixed(level) => level
-  }
-}
 
 // Names the setting that was refused.
 pub type InvalidSetting =

@@ -3,7 +3,7 @@
 import ./cutter { Cutter }
 import ./events { Cycle, Event }
 import ./reporter { Reporter }
-import ./settings { Center, is_readable }
+import ./settings { is_readable }
 import ./tape { Tape }
 import ./trace { extremes }
 import ./tracking { Estimate }
@@ -101,18 +101,13 @@ fn find_center(cutter: Cutter, samples: [F64]) -> Estimate? {
     else cycles_about(cutter, samples, (low + high) / 2.0)
     else cycles_from_rises(cutter, samples)
     else return guess(cutter, samples)
-  found = average(cycles, cutter.settings.center)
+  found = Estimate.of(cycles, cutter.settings)
   if cutter.settings.stall_ratio is none { return found }
 
   // A rough level may cut one cycle fewer before a stall, and so have no pace to notice it by.
   stalls = stalls_about(cutter, samples, found)
   healthy = cycles.filter(cycle => not is_in_stall(cycle, stalls))
-  if healthy.is_empty() { found } else { average(healthy, cutter.settings.center) }
-}
-
-fn average(cycles: [Cycle], center: Center) -> Estimate {
-  total = cycles.sum(cycle => center.level_of(cycle))
-  Estimate { level: total / F64(cycles.size), cycle_count: cycles.size }
+  if healthy.is_empty() { found } else { Estimate.of(healthy, cutter.settings) }
 }
 
 // The whole cycles that this level cuts, if there are any.
@@ -166,7 +161,7 @@ fn cycles_from_rises(cutter: Cutter, samples: [F64]) -> List<Cycle>? {
   proved require cutter.is_valid() and cutter.is_in_gap()
 
   level = try busiest_level(samples.filter(is_readable), cutter.settings.dead_band)
-  rough = average(try cycles_about(cutter, samples, level), cutter.settings.center)
+  rough = Estimate.of(try cycles_about(cutter, samples, level), cutter.settings)
 
   // That level may be at the wave's edge, or its cycles may have a spike. A center that cuts no
   // cycle itself would waste the held samples.
@@ -223,5 +218,5 @@ fn guess(cutter: Cutter, samples: [F64]) -> Estimate? {
     if trial.is_lost() { return none }
   }
 
-  Estimate { level, cycle_count: 0 }
+  Estimate(level, cycle_count: 0)
 }

@@ -52,11 +52,39 @@ data Model {
   has_stalled: Bool = false,
 }
 
-// A cycle's samples, and its own mean or midrange.
-data Counted { from: Int, to: Int, level: F64 }
+// A cycle's samples, and its own values.
+data Counted { from: Int, to: Int, period: F64, mean: F64, low: F64, high: F64 }
 
-fn center_of(counted: [Counted]) -> (F64, Int) {
-  (mean(counted.map(cycle => cycle.level)), counted.size)
+// The second largest, unless there's only one.
+fn runner_up(values: [F64]) -> F64 { values.sorted()[max(values.size - 2, 0)] }
+
+// The level and the crest of the wave that one of a group of cycles is a part of.
+fn Model.read(self, own: Counted, group: [Counted]) -> (F64, F64) {
+  var wave = copy group
+  reach = @settings.dead_band
+  steps = List.filled_by(
+    wave.size - 1,
+    at => (wave[at + 1].low - wave[at].low, wave[at + 1].high - wave[at].high),
+  )
+
+  differ = steps.any(((low, high)) => (high - low).abs() > reach)
+    or (steps.any(step => step.0 > reach) and steps.any(step => step.0 < -reach))
+  if not differ { wave = [own] }
+  high = max(own.high, runner_up(wave.map(cycle => cycle.high)))
+  low = min(own.low, -runner_up(wave.map(cycle => -cycle.low)))
+  if @settings.center is :midrange { return (midrange([low, high]), high) }
+  longest = runner_up(wave.map(cycle => cycle.period))
+  area = wave.sum(cycle => min(cycle.period, longest) * cycle.mean)
+  (area / wave.sum(cycle => min(cycle.period, longest)), high)
+}
+
+fn Model.center_of(self, counted: [Counted]) -> (F64, Int) {
+  levels = List.filled_by(
+    counted.size,
+    at => @read(counted[at], counted[at - at % 12..].first_items(12)).0,
+  )
+
+  (mean(levels), counted.size)
 }
 
 fn mean(values: [F64]) -> F64 { values.sum() / F64(values.size) }
@@ -129,24 +157,26 @@ fn Model.crossing(self, samples: [F64], at: Int) -> (Int, F64)? {
 
 fn Model.cut(edit self, samples: [F64], to: Int, time: F64) {
   if @reason is none {
-    level = match @settings.center {
-      :midrange => midrange(samples[@from..to])
-      else => Stretch { from: @from_time, to: time }.average(samples)
-    }
-
-    @cycles.push(Counted { from: @from, to, level })
+    own = samples[@from..to].sorted()
+    @cycles.push(Counted {
+      from: @from,
+      to,
+      period: time - @from_time,
+      mean: Stretch { from: @from_time, to: time }.average(samples),
+      low: own[0],
+      high: own[own.size - 1],
+    })
   }
 
   @close(to, time, none)
 }
 
 // Counts the cycle that has just been cut toward the goal.
-fn Model.track(edit self, samples: [F64]) {
-  cycle = @cycles[@cycles.size - 1]
-  is_in_reach = samples[cycle.from..cycle.to].any(sample => sample > @goal + @settings.dead_band)
-  earlier = if is_in_reach { @goal } else { @center }
+fn Model.track(edit self) {
+  (level, crest) = @read(@cycles[@cycles.size - 1], @cycles.last_items(min(@periods.size, 12)))
+  earlier = if crest > @goal + @settings.dead_band { @goal } else { @center }
   @weight = min(@weight + 1, @settings.tracking_cycles)
-  @goal = (earlier * F64(@weight - 1) + cycle.level) / F64(@weight)
+  @goal = (earlier * F64(@weight - 1) + level) / F64(@weight)
 }
 
 // Moves the center toward its goal, whose band this sample is the first of the cycle to be above.
@@ -173,7 +203,7 @@ fn Model.step(edit self, samples: [F64], at: Int, is_tracking: Bool) {
     @cut(samples, to, time)
     @silence = 0
     @may_move = is_tracking
-    if is_cycle and is_tracking { @track(samples) }
+    if is_cycle and is_tracking { @track() }
   } else if at - @from >= deadline_after(@periods, @settings) and not @is_lost() {
     if @last_cycle is some((from, center))
         and is_stuck(samples[@from..at + 1], center + @settings.dead_band) {
@@ -212,7 +242,7 @@ fn Model.trial(self, samples: [F64], from: Int, level: F64) -> Model {
 
 // The center of these cycles, without any that tracking from it would put in a stall.
 fn Model.settle(self, samples: [F64], from: Int, counted: [Counted]) -> (F64, Int) {
-  (level, weight) = center_of(counted)
+  (level, weight) = @center_of(counted)
   var tracked = Model { ..self, weight }, healthy = copy counted
   tracked.recenter(from, level)
   for at in from..samples.size {
@@ -222,7 +252,7 @@ fn Model.settle(self, samples: [F64], from: Int, counted: [Counted]) -> (F64, In
     healthy.retain(cycle => not (first <= (cycle.from + cycle.to) / 2 <= at))
   }
 
-  center_of(if healthy.is_empty() { counted } else { healthy })
+  @center_of(if healthy.is_empty() { counted } else { healthy })
 }
 
 // The center of the samples from here on, and how many cycles it stands for.
@@ -234,7 +264,7 @@ fn Model.search(self, samples: [F64], from: Int) -> (F64, Int)? {
   }
 
   if busiest_level(readable, @settings.dead_band) is some(level) {
-    (rough, _) = center_of(@trial(samples, from, level).cycles)
+    (rough, _) = @center_of(@trial(samples, from, level).cycles)
     counted = @trial(samples, from, rough).cycles
     if not counted.is_empty() { return @settle(samples, from, counted) }
   }
