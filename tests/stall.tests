@@ -23,7 +23,7 @@ fn events_of(samples: [F64], settings: Settings) -> List<Event> {
   reported + meter.finish()
 }
 
-fn outline(samples: [F64], settings: Settings = paced) -> List<Text> {
+pub fn outline(samples: [F64], settings: Settings = paced) -> List<Text> {
   events_of(samples, settings).map(describe)
 }
 
