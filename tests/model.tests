@@ -7,8 +7,8 @@ import random
 import ./signals { rough_signal, with_holes }
 
 // A rise crosses at `time`, and leaves the band at the sample `confirmed`. Its swing began at
-// `crest`, the last sample before it that was above the band.
-data Rise { crest: Int, time: F64, confirmed: Int }
+// `crest`, the last sample before it at which the signal came up above the band.
+data Rise { crest: Int?, time: F64, confirmed: Int }
 
 // A cycle if it has no reason, and otherwise a gap.
 data Piece { from: Int, to: Int, reason: GapReason? }
@@ -81,7 +81,7 @@ fn rises(samples: [F64]) -> List<Rise> {
   for confirmed, sample in samples {
     earlier = samples[..confirmed]
     outside = earlier.find_last_where(value => not (value.abs() <= 1.0)) else continue
-    crest = earlier.find_last_where(value => value > 1.0) else -1
+    crest = last_crest(earlier)
     if samples[outside] < -1.0 and sample > 1.0 {
       found.push(Rise { crest, time: rise_time(samples, outside, confirmed, 0.0, 1.0), confirmed })
     }
@@ -118,10 +118,11 @@ fn loss(samples: [F64], from: Int, to: Int, deadline: Int) -> (Int, GapReason)? 
   none
 }
 
-// How many samples follow the last one that's above the band.
-fn silence(samples: [F64]) -> Int {
-  crest = samples.find_last_where(value => value > 1.0) else -1
-  samples.size - (crest + 1)
+// The first sample of the last run that's above the band. An unreadable sample doesn't end a run.
+fn last_crest(samples: [F64]) -> Int? {
+  high = try samples.find_last_where(value => value > 1.0)
+  lower = samples[..high].find_last_where(value => value <= 1.0) else 0
+  lower + try samples[lower..].find_where(value => value > 1.0)
 }
 
 // Also returns the samples at which the signal is lost.
@@ -129,10 +130,11 @@ fn pieces(samples: [F64], patience: Int, settings: Settings) -> (List<Piece>, Li
   var found = List<Piece>(), from = 0, from_time = 0.0
   var periods = List<F64>(), deadline = patience, losses = List<Int>()
   for rise in rises(samples) {
-    if silence(samples[..rise.confirmed]) >= patience { continue }
+    // With none, it's a switch-on.
+    if rise.confirmed - (rise.crest else -1) > patience { continue }
     var reason: GapReason? = if from == 0 { :partial } else { none }
     if loss(samples, from, rise.confirmed, deadline) is some((moment, cause)) {
-      if cause == :stopped and moment > rise.crest { continue }
+      if (rise.crest else -1) < moment and rise.confirmed > from + deadline { continue }
       reason = cause
       losses.push(moment)
     }

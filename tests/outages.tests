@@ -44,6 +44,29 @@ test "every cycle around an outage has the wave's period" (seed: u64) {
   expect report.cycles.any(cycle => cycle.start.sample > samples.size - after.size)
 }
 
+test "an outage that hangs high and then low invents no period" (seed: u64) {
+  var rng = random.stream(seed, each(0..16))
+  center: Center = each(:mean, :midrange, :fixed(0.0))
+
+  // Either way, a cycle may have `deadline` samples.
+  unpaced = Settings { sample_rate: 1.0, dead_band: 0.2, lost_after: F64(deadline), center }
+  settings = each(unpaced, Settings { ..unpaced, lost_after: 200.0, stall_ratio: 1.5 })
+
+  size = rng.between(deadline, each(2, 30) * deadline)
+  hung = rng.between(0, size)
+  level = each(1.0, 10.0)
+  var silence = List.filled(hung, level) + List.filled(size - hung, -level)
+  for _ in 0..each(0, 1, 10) { silence[rng.below(size)] = F64.nan() }
+
+  before = wave(period * rng.between(7, 40) + rng.between(3, 8), 0.0, 0.01)
+  after = wave(12 * period, 0.0, rng.float())
+  report = cycles.measure(before + silence + after, settings)
+  for cycle in report.cycles { expect cycle.period.is_near(F64(period), 1e-6) }
+  expect report.totals.losses == 1
+  expect report.cycles.count(cycle => cycle.start.sample > before.size)
+    >= if center is :fixed(_) { 10 } else { 9 }
+}
+
 test "a wave that sticks anywhere above the band keeps just its true cycles" (seed: u64) {
   var rng = random.stream(seed, each(0..4))
   center: Center = each(:mean, :midrange, :fixed(0.0))
