@@ -18,6 +18,7 @@ None.
 12. A readable sample is never changed, and a filled one is never outside the range of the two that it was filled from.
 13. No reported cycle has a sample from a first-channel hole that's longer than `bridge_samples`.
 14. With any center, no reported cycle has a whole rise inside it after the signal has come down below its band.
+15. No lost gap ends at a rise whose crest no longer counts, except at a switch-on.
 
 ## Other rules
 - A switch-on from below the band, within a stream's first `lost_after`, counts as a rise. So it can start a short first cycle.
@@ -37,7 +38,8 @@ None.
 - A stuck signal has to stay above the band that its rise went through, around the cycle's own `center`, and not above the band that tracking has moved since.
 - A lead is between the two channels' fundamentals over the cycle, and not between their crossings.
 - A sample on an edge of the dead band is inside it.
-- A rise counts only within `lost_after` of the last crest or the start of the stream. Unreadable samples count toward that time. After a stop, the signal has to swing from crest to crest first, so the jump with which it comes back starts no cycle.
+- A rise ends a lost gap only after a crest that still counts. A crest is dated from the sample at which the signal came up above the band. Staying there doesn't renew it, and nor do unreadable samples.
+- A crest counts for `lost_after`, and unreadable samples count toward that time. But one that came up before the loss only counts until the deadline that was running then, even if the loss was for an unreadable sample. One that comes up at the very sample of the loss isn't before it.
 - If a tracked center leaps so far that the next cycle ends without coming down to a cycle's band, the signal hasn't stuck, and that cycle is reported then.
 - `lost_after` is rounded to whole samples, and has to be at least two.
 - A NaN, an infinity or a sample beyond ±1e100 is unreadable. Unless it's filled, in the first channel it's a loss at that sample, and the open cycle becomes a gap. In the second, a cycle that has it or borders on it only loses its comparison.
@@ -51,7 +53,7 @@ None.
 - A gap has at most one `:lost` event, and keeps the reason for its first loss. Two gaps can be adjacent, if a signal comes back for less than a cycle.
 - A tracked center is looked for in three times `lost_after` of samples, by cutting them at their mean. If that gives no whole cycle, they're cut at their midrange, and then at the level that they rise through most often.
 - A cycle that's dropped because the signal stuck doesn't move a tracked center. The search leaves it out too, unless it finds no other cycle. But it judges by its own trial level, and takes the end of its samples for the end of the stream.
-- A new search for the center drops the swing that's under way. So a missing sample at a crossing can cost one cycle more than with a fixed center.
+- A new search for the center drops the swing that's under way, even on its crest. So a missing sample at a crossing can cost one cycle more than with a fixed center.
 - A center that was found from whole cycles is kept through `finish`. If the next samples are at another level, they're lost until it's found again.
 - If a stream ends or goes missing after `lost_after` but before its first whole cycle, a tracked center is guessed to be its midrange until then. It isn't lost as stopped if it crossed that in time. The guess isn't used for any later samples.
 - A tracked center moves at most once in a cycle, at the first sample that's above the band it should have. If the signal falls below the old band first, or is lost, it stays where it is for that cycle. So while it drifts, a cycle starts on the previous cycle's center, and ends on its own.

@@ -86,12 +86,16 @@ A rise runs from the last sample below the dead band to the first one above it, 
 
 A meter reports a cycle about half a period after its end, at the first sample that's no longer above the dead band. If the signal stays above the band until it's lost as stopped, that cycle isn't reported or counted, and the stopped gap starts where it started. If an unreadable sample that isn't filled, or `finish`, comes first, it's kept.
 
+Once the signal is lost, a rise only ends the gap after a crest that still counts. A crest is dated from the sample at which the signal came up above the band, and counts for `lost_after`. If it came up before the loss, it only counts until the deadline that was running then.
+
 At the start, and after the signal stops, a meter holds up to three times `lost_after` of samples while it finds the center, so those first cycles come late, and so does a loss among them. After a stall, that only begins if the signal is still lost `lost_after` after the stalled cycle's first sample. Its memory depends on `lost_after`, and not on the length of the stream. On one core, 100 million samples of a sine took about 2 seconds, or 4 with two channels.
 
 ## Limits
 
 - **A jump up through the dead band** is still taken for a crossing if the signal comes down, goes missing or ends before it's lost as stopped. The cycle before it is then too short.
 - **A wave that freezes at a true crest** can't be told from one that jumped there, so it loses its last true cycle.
+- **An outage that itself swings** up and down within `lost_after` can't be told from a slow wave, so the jump out of it can still start a cycle.
+- **A wave that comes back on a crest,** after hanging high, has to come up again before a rise counts. That costs one more true cycle.
 - **A signal that sticks while the center is looked for** can skew that center, and so the cycles before it. In tests, a 20 ms wave's periods were up to about 0.1 ms off.
 - **A switch-on** from below the band, within a stream's first `lost_after`, can start a short first cycle. Drop that cycle if your signal can begin so.
 - **A spike** counts like any other sample. One in a trough splits a cycle in two. A large one can pull a tracked center out of the wave, above all with `:midrange`, and the signal is then lost for a few cycles.

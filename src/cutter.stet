@@ -26,6 +26,9 @@ pub type Cutter {
   // `patience`.
   pub readonly deadline: Size,
 
+  // The sample at which the signal was last lost.
+  lost_at: Int = 0,
+
   // Where a tracked center should be. It's none while that isn't known.
   estimate: Estimate? = none,
 
@@ -206,11 +209,11 @@ pub fn Cutter.push(
 
   event = if @outlasts(@deadline) { @lose(:stopped) } else { none }
   @move_center(sample)
+  if @span is :gap(_) {
+    if not @crest_counts() { @trigger.disarm() }
+    @kept.keep_last(@trigger.climbed() + 1)
+  }
 
-  // A stopped signal may come back with a jump to the middle of a wave. Taking that jump for a
-  // crossing would invent a short cycle.
-  if event is not none or @trigger.since_crest >= @patience { @trigger.disarm() }
-  if @span is :gap(_) { @kept.keep_last(@trigger.climbed() + 1) }
   event
 }
 
@@ -250,6 +253,13 @@ pub fn Cutter.finish(edit self) -> Event? {
 
 // Whether the open span has more than this many samples.
 fn Cutter.outlasts(self, limit: Int) -> Bool { @sample_count - @start.sample > limit }
+
+// Whether a rise that the next sample completes would follow the last crest soon enough. A lost
+// signal may come back with a jump to the middle of a wave, which would invent a short cycle.
+fn Cutter.crest_counts(self) -> Bool {
+  is_before_loss = @sample_count - @trigger.since_crest <= @lost_at
+  @trigger.since_crest < @patience and not (is_before_loss and @outlasts(@deadline))
+}
 
 // Ends the open span where the rise of the last `climbed` steps crosses, and starts a cycle there.
 fn Cutter.cut(edit self, climbed: Size) -> Event {
@@ -344,13 +354,12 @@ fn Cutter.move_center(edit self, latest: F64) {
   if latest <= goal + @settings.dead_band { return }
   @goal = none
   if @span is :cycle(_) and moved_toward(@trigger.band, goal, @kept.first) is some(band) {
-    @trigger.move_to(band.center)
-    _ = @trigger.step(latest)
+    @trigger.move_under_crest(band.center)
   }
 }
 
 // Takes back the center's last move, because the loss at the latest sample has dropped its cycle.
-pub fn Cutter.untrack(edit self, cycle: Cycle, latest: F64) {
+pub fn Cutter.untrack(edit self, cycle: Cycle) {
   proved require @is_valid() and @is_lost() and @has_center()
 
   claim @is_valid()
@@ -359,13 +368,13 @@ pub fn Cutter.untrack(edit self, cycle: Cycle, latest: F64) {
   if @settings.center is :fixed(_) { return }
   if edit @estimate is some(estimate) { estimate = Estimate(cycle.center, estimate.cycle_count) }
   @trigger.move_to(cycle.center)
-  _ = @trigger.step(latest)
 }
 
 // Turns the open span into a gap, and announces the loss, unless that's been done already.
 fn Cutter.lose(edit self, reason: GapReason) -> Event? {
   if @is_lost() { return none }
   @span = :gap(reason)
+  @lost_at = @sample_count - 1
   @pace.clear()
   :lost(@seconds(F64(@sample_count - 1)))
 }

@@ -55,7 +55,7 @@ pub fn Reporter.push(
   spec (middle, so_far) = (@start(), reported)
 
   if @cutter.push(sample, second, is_filled) is some(found) {
-    if found is :lost(_) and @pending is some(dropped) { @cutter.untrack(dropped, sample) }
+    if found is :lost(_) and @pending is some(dropped) { @cutter.untrack(dropped) }
     if @pass_on(found) is some(event) { reported.push(event) }
   }
 

@@ -19,8 +19,11 @@ pub type Trigger {
   pub readonly band: Band,
   pub readonly stage: Stage = :awaiting_trough,
 
-  // How many samples have followed the last one that was above the band.
+  // How many samples have followed the last one at which the signal came up above the band.
   pub readonly since_crest: Size = 0,
+
+  // The last readable sample, if there has been one.
+  pub readonly latest: F64 = F64.nan(),
 }
 
 pub fn Trigger.new(band: Band) -> Trigger { Trigger { band } }
@@ -31,9 +34,7 @@ pub fn Trigger.climbed(self) -> Size {
 }
 
 // Abandons the swing that's under way. No crossing counts until the signal has made a whole one.
-pub fn Trigger.disarm(edit self) {
-  if @since_crest > 0 { @stage = :awaiting_crest }
-}
+pub fn Trigger.disarm(edit self) { @stage = :awaiting_crest }
 
 // Passes over an unreadable sample. No rise spans it, and it's no sign of life.
 pub fn Trigger.skip(edit self) {
@@ -41,11 +42,17 @@ pub fn Trigger.skip(edit self) {
   if @stage is :awaiting_rise(_) { @stage = :awaiting_trough }
 }
 
-// Moves the band. It then awaits a crest, or else raising the band past a climbing signal would
-// look like a trough.
+// Moves the band. It then awaits a new crest, since there's no telling how long the signal has been
+// above this band, or whether it's climbing from below.
 pub fn Trigger.move_to(edit self, center: F64) {
   @band.center = center
   @stage = :awaiting_crest
+}
+
+// Moves the band under a crest, which goes on counting.
+pub fn Trigger.move_under_crest(edit self, center: F64) {
+  @band.center = center
+  @stage = :awaiting_trough
 }
 
 // If this sample completes a rise, returns how many steps that took.
@@ -56,7 +63,13 @@ pub fn Trigger.step(edit self, sample: F64) -> Size? {
     old @stage is :awaiting_rise(_) or sample < @band.bottom()
   }
 
+  was_high = replace(edit @latest, sample) > @band.top()
   if sample > @band.top() {
+    if was_high and @stage is not :awaiting_rise(_) {
+      @since_crest += 1
+      return none
+    }
+
     @since_crest = 0
     :awaiting_rise(count) = replace(edit @stage, :awaiting_trough) else return none
     return one_more(count)

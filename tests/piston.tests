@@ -25,9 +25,13 @@ test "a seizure is one loss, and invents no period, wherever in a stroke it come
   // The earlier one is among the samples that are held while the center is looked for.
   seizure = each(6.0, 1.0)
   var meter = Meter(engine(center))
-  reported = meter.push(seizing(each(0..80), seizure))
+  phase = each(0..80)
+  reported = meter.push(seizing(phase, seizure))
   _ = meter.finish()
-  expect meter.totals.losses == 1 and meter.totals.cycles >= 371
+
+  // A crest on which it has stood still doesn't count, which costs a cycle.
+  is_high = position(F64(phase) / 80.0 + 0.003) > 42.0
+  expect meter.totals.losses == 1 and meter.totals.cycles >= if is_high { 370 } else { 371 }
   for event in reported {
     if event is :lost(time) { expect seizure <= time <= seizure + 0.041 }
     if event is :cycle(cycle) {

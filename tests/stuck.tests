@@ -91,7 +91,7 @@ test "a cycle that's dropped doesn't move the center for those after it" {
 
   // All of this is held for one search, so the center isn't looked for again after the loss.
   report = cycles.measure(samples, Settings { ..mains, lost_after: 0.2 })
-  expect (report.totals.cycles, report.totals.losses) == (8 + 9, 1)
+  expect (report.totals.cycles, report.totals.losses) == (8 + 8, 1)
   for cycle in report.cycles { expect cycle.center.is_near(0.0, 1e-6) }
 }
 

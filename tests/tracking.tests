@@ -35,8 +35,9 @@ data Model {
   watched_from: Int = 0,
   needs_crest: Bool = false,
 
-  // How many samples have followed the last crest.
-  silence: Int = 0,
+  // Where the stream began, and where the signal was last lost.
+  stream_from: Int = 0,
+  lost_at: Int = 0,
   marks: List<Mark> = [],
 
   // If the last piece was a cycle, its first sample and its center.
@@ -137,17 +138,30 @@ fn Model.close(edit self, to: Int, time: F64, next: GapReason?) {
 
 fn Model.lose(edit self, at: Int, reason: GapReason) {
   if @is_lost() { return }
-  @reason = reason
+  (@reason, @lost_at) = (reason, at)
   @marks.push(Mark { label: "lost", time: F64(at) })
+}
+
+// Whether a rise that this sample completes follows a crest that still counts, or is a switch-on.
+fn Model.is_armed(self, samples: [F64], at: Int) -> Bool {
+  top = @center + @settings.dead_band
+  is_in_time = at - @from <= deadline_after(@periods, @settings)
+  for crest in reverse @watched_from..at {
+    before = samples[@stream_from..crest].last_where(sample => not sample.is_nan())
+    if samples[crest] > top and not (before is some(sample) and sample > top) {
+      return if is_in_time { true } else { crest >= @lost_at and at - crest <= @patience }
+    }
+  }
+
+  not @needs_crest and if @from == @stream_from { at - @from < @patience } else { is_in_time }
 }
 
 // If this sample completes a rise, returns the first sample after its crossing, and the time.
 fn Model.crossing(self, samples: [F64], at: Int) -> (Int, F64)? {
   (bottom, top) = (@center - @settings.dead_band, @center + @settings.dead_band)
-  if not (samples[at] > top) or @silence >= @patience { return none }
+  if not (samples[at] > top) or not @is_armed(samples, at) { return none }
   watched = samples[@watched_from..at]
   crest = watched.find_last_where(sample => sample > top)
-  if @needs_crest and crest is none { return none }
   trough = try watched.find_last_where(sample => sample < bottom)
   if trough < (crest else 0) or watched[trough..].any(sample => sample.is_nan()) { return none }
   first = @watched_from + trough
@@ -188,20 +202,19 @@ fn Model.move(edit self, samples: [F64], at: Int) {
   }
 
   @center = level
-  @watch(at, true)
+  @watch(at, false)
 }
 
 fn Model.step(edit self, samples: [F64], at: Int, is_tracking: Bool) {
   if samples[at].is_nan() {
     @lose(at, :unreadable)
-    @silence += 1
     return
   }
 
   if @crossing(samples, at) is some((to, time)) {
     is_cycle = @reason is none
     @cut(samples, to, time)
-    @silence = 0
+    @watch(at, false)
     @may_move = is_tracking
     if is_cycle and is_tracking { @track() }
   } else if at - @from >= deadline_after(@periods, @settings) and not @is_lost() {
@@ -211,24 +224,21 @@ fn Model.step(edit self, samples: [F64], at: Int, is_tracking: Bool) {
       @joined_from = from
       (@center, @goal) = (center, center)
       @dropped = @cycles.pop()
+      @watch(at + 1, true)
     }
 
     @has_stalled = at - @from < @patience
     @lose(at, :stopped)
-    @watch(at, true)
   }
 
   if @reason is none and @may_move and samples[at] > @goal + @settings.dead_band {
     @move(samples, at)
   }
-
-  @silence = if samples[at] > @center + @settings.dead_band { 0 } else { @silence + 1 }
 }
 
 fn Model.recenter(edit self, at: Int, center: F64) {
   (@center, @goal) = (center, center)
   @watch(at, at > @from)
-  if at == @from { @silence = 0 }
 }
 
 // What would happen from here to the end of these samples, if the center stayed at this level.
@@ -300,7 +310,7 @@ fn Model.run(edit self, samples: [F64]) {
   @close(samples.size, F64(samples.size), :partial)
   if @weight == 0 { @center = F64.nan() }
   @watch(samples.size, false)
-  @silence = 0
+  @stream_from = samples.size
 }
 
 fn Mark.of(event: Event) -> Mark {

@@ -74,7 +74,10 @@ test "no period is invented, wherever in a wave the signal freezes and comes bac
   report = cycles.measure(samples, usual)
   expect report.gaps.map(gap => gap.reason) == [:partial, :stopped, :partial]
   expect report.cycles.count(cycle => cycle.end.time < back) >= 4
-  expect report.gaps[1].end.time < back + 0.032
+
+  // If it comes back on the crest where it froze, it has to come up again.
+  is_still_high = min(frozen, sine(50.0 * back - 0.4)) > 0.2
+  expect report.gaps[1].end.time < back + if is_still_high { 0.04 } else { 0.032 }
   expect report.cycles.all(cycle => cycle.period.is_near(0.02, 1e-6))
 }
 
