@@ -6,9 +6,9 @@ import random
 
 import ./signals { rough_signal, with_holes }
 
-// A rise crosses at `time`, and leaves the band at the sample `confirmed`. Its swing began at
-// `crest`, the last sample before it at which the signal came up above the band.
-data Rise { crest: Int?, time: F64, confirmed: Int }
+// A rise crosses at `time`, just before the sample `next`, and leaves the band at `confirmed`. Its
+// swing began at `crest`, the last sample before it at which the signal came up above the band.
+data Rise { crest: Int?, time: F64, next: Int, confirmed: Int }
 
 // A cycle if it has no reason, and otherwise a gap.
 data Piece { from: Int, to: Int, reason: GapReason? }
@@ -46,12 +46,14 @@ pub fn rise_time(samples: [F64], first: Int, last: Int, center: F64, dead_band: 
   (enters + leaves) / 2.0
 }
 
-// The first sample after that crossing. A filled sample can be within a hair of the center, so a
-// steady rise goes by its samples, and not by its time.
+// The first sample after that crossing. With filled samples, it can be within a hair of a sample's
+// time, so this goes by the samples, and not by the time.
 pub fn rise_boundary(samples: [F64], first: Int, last: Int, center: F64, dead_band: F64) -> Int {
   rise = samples[first..last + 1]
   if is_steady(rise) { return first + rise.count(value => value <= center) }
-  first_sample_after(rise_time(samples, first, last, center, dead_band))
+  below = (center - dead_band - samples[first]) / (samples[first + 1] - samples[first])
+  above = (samples[last] - (center + dead_band)) / (samples[last] - samples[last - 1])
+  (first + last + if below < above { 1 } else { 2 }) / 2
 }
 
 fn is_steady(rise: [F64]) -> Bool {
@@ -71,11 +73,6 @@ pub fn fall_time(samples: [F64], from: Int, center: F64, dead_band: F64) -> F64 
   panic("a cycle has a fall")
 }
 
-// The margin is for a time that's on a sample, but was rounded to just before it.
-fn first_sample_after(time: F64) -> Int {
-  (time + 1.0 + 1e-12).floor().to_int() else panic("a time is finite")
-}
-
 fn rises(samples: [F64]) -> List<Rise> {
   var found = List<Rise>()
   for confirmed, sample in samples {
@@ -83,7 +80,9 @@ fn rises(samples: [F64]) -> List<Rise> {
     outside = earlier.find_last_where(value => not (value.abs() <= 1.0)) else continue
     crest = last_crest(earlier)
     if samples[outside] < -1.0 and sample > 1.0 {
-      found.push(Rise { crest, time: rise_time(samples, outside, confirmed, 0.0, 1.0), confirmed })
+      time = rise_time(samples, outside, confirmed, 0.0, 1.0)
+      next = rise_boundary(samples, outside, confirmed, 0.0, 1.0)
+      found.push(Rise { crest, time, next, confirmed })
     }
   }
 
@@ -139,7 +138,7 @@ fn pieces(samples: [F64], patience: Int, settings: Settings) -> (List<Piece>, Li
       losses.push(moment)
     }
 
-    to = first_sample_after(rise.time)
+    to = rise.next
     found.push(Piece { from, to, reason })
     if reason is none { periods.push(rise.time - from_time) } else { periods.clear() }
     (from, from_time) = (to, rise.time)
@@ -173,7 +172,7 @@ pub fn is_stuck(samples: [F64], top: F64) -> Bool {
 }
 
 fn crossing_time(samples: [F64], after: Int) -> F64 {
-  rises(samples).first_where(rise => first_sample_after(rise.time) == after)?.time else F64.nan()
+  rises(samples).first_where(rise => rise.next == after)?.time else F64.nan()
 }
 
 // Many evenly spaced points on the lines that join these values.
@@ -192,6 +191,14 @@ fn Piece.new(start: Boundary, end: Boundary, reason: GapReason?) -> Piece {
 type Patience = Int where 2 <= it <= 24
 
 test "cuts, gaps and measurements agree with the model" (seed: u64, patience: Patience) {
+  expect_agreement(seed, patience)
+}
+
+test "they agree where filled samples put a crossing a hair before a sample" {
+  expect_agreement(60820712437471781, 6)
+}
+
+fn expect_agreement(seed: u64, patience: Patience) {
   var rng = random.stream(seed, 1)
   bridge_samples = each(0, rng.between(1, patience - 1))
   given = if bridge_samples > 0 {
