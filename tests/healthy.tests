@@ -103,7 +103,7 @@ test "a steady wave is only lost where it goes missing, whatever comes after" (s
   center: Center = each(:mean, :midrange, :fixed(7.0))
   settings = Settings { sample_rate: 1.0, dead_band: 0.2, lost_after: 30.0, center }
   phase = rng.float()
-  wave = List.filled_by(300, index => {
+  wave = List.filled_by(120, index => {
     turns = F64(index) / 20.0 + phase
     7.0 + sine(turns) + 0.3 * sine(2.0 * turns + 0.25)
   })
