@@ -132,10 +132,12 @@ In the rest, a filled sample counts as readable. With any center:
 - Each cycle or gap has at least one sample, and starts at exactly the sample and time where the one before it ended. In a report, or after `finish`, every sample is in exactly one of them.
 - A cycle's samples are readable, `low` and `high` are their extremes, and `is_weak` follows from those. It ends in a rise through the dead band around its `center`. If each step of that goes up, it ends between the two samples that pass the center. Otherwise it ends within a sample of the rise's middle.
 - A cycle has a trough and a crest about its `center`, so a ripple is never a cycle.
+- Once the signal has come down out of a cycle's band, from inside it or above it, no later sample of that cycle is above the band.
 - No cycle or partial gap has more samples than `lost_after`, so a longer silence is never a cycle.
 - With a `stall_ratio`, no cycle has more samples than its `pace` allows.
 - A cycle's pace is the longest period among the `pace_cycles` cycles before it, if there are that many since the last gap. No signal is lost as stopped before its deadline. Both are proved of the step that cuts each sample, and not of a whole report.
 - A stopped gap outlasts its deadline, and an unreadable one has an unreadable sample. A partial gap has none, and borders on the start of the stream or a `finish`.
+- A gap ends with the samples, or in a rise through the dead band. If that rise ends after the gap's deadline, it's within `lost_after` of a sample at which the signal came up above the band, and that sample isn't before the loss. A gap doesn't give its center, so with a tracked one, a report is only proved to have some level of which that's true. That it's the center of the time is proved of the step that cuts each sample.
 - A cycle is only dropped into a stopped gap if the signal stayed above its band from its last rise to the deadline.
 - One loss is announced for each stopped or unreadable gap.
 - Between calls, a meter stores at most four times `lost_after`, plus `bridge_samples`, of samples. If that many are still unreported, it has announced a loss.
@@ -145,15 +147,15 @@ In the rest, a filled sample counts as readable. With any center:
 With a fixed center only:
 
 - With no `stall_ratio`, no reported cycle ends at a rise after which the signal stayed above the band until it was lost as stopped.
-- Crossings aren't missed. There's no rise through the dead band within a cycle or a partial gap. Nor is there one in a stopped gap before its loss, except for the rise that ended a dropped cycle. After a loss, any readable swing from crest to trough to crest that fits in `lost_after` ends the gap.
-- A gap ends with the samples, or at a rise's crossing, as a cycle does. That crossing comes within `lost_after` of a crest, the start of the stream or a `finish`. So the jump out of an outage ends no gap if there was no crest in its last `lost_after`. But a signal that's stuck high counts as a crest. If it then drops below the band and soon jumps back, a cycle starts at the jump, and its period is wrong.
+- Crossings aren't missed. There's no rise through the dead band within a cycle or a partial gap. Nor is there one in a stopped gap before its loss, except for the rise that ended a dropped cycle. After a loss, any readable swing ends the gap if it comes up to a crest, and goes through a trough to another within `lost_after`. So does any readable rise before an unreadable gap's deadline.
+- A gap ends with the samples, or at a rise's crossing, as a cycle does. That crossing comes within `lost_after` of a crest, the start of the stream or a `finish`.
 - With no `stall_ratio`, a readable recording that has a whole rise in every stretch of `lost_after` is never called lost, and is all in cycles, except for at most `lost_after` at each end.
 
 [src/history.stet](src/history.stet), [src/holes.stet](src/holes.stet), [src/report.stet](src/report.stet) and [proved.stet](proved.stet) state most of these, and `Cutter.push` in [src/cutter.stet](src/cutter.stet) has the rules of the pace.
 
 ## What's only tested
 
-- **Finding and tracking a center.** No proof says that a tracked center lies within the wave. So with one, it's only tested that a healthy signal isn't called lost and has all its cycles found, and that a gap ends at a real crossing. The tests use generated waves of five shapes, waves that rest or stick, bursts, outages that stay at any one level, and a slow model of the search, the tracking, the cuts and the losses. It's also only tested that a brief stall starts no search, and that a stall is left out of the center.
+- **Finding and tracking a center.** No proof says that a tracked center lies within the wave. So with one, it's only tested that a healthy signal isn't called lost and has all its cycles found, that a gap ends at a real crossing, and that the center comes back to a humped wave's own level. So is that no rise is missed after a crest that stays under the band which the center was moving to. The tests use generated waves of five shapes, waves with harmonics, swell, waves that rest or stick, bursts, outages that stay at one level or go from high to low, and a slow model of the search, the tracking, the cuts and the losses. It's also only tested that a brief stall starts no search, and that a stall is left out of the center.
 - **A signal that sticks high.** With a tracked center or a `stall_ratio`, it's only tested that the cycle before it is dropped. With any center, it's only tested that a cycle is reported as soon as the signal comes down.
 - **Times and measured values:** a crossing's exact time, which for a rise that pauses depends on the band's edges alone, the time of a loss and of the last gap's end, `period`, `mean`, `rms`, `ac_rms`, `duty`, all that's said of the second channel, and `slowdown`, `regularity()`, `phase()` and `mean_product()`. They're compared with slow models and with waves whose answers are known, and tried on extreme values.
 - **Holes.** A cycle's own `bridged` is only tested. The second channel is filled by the same proved code as the first, but it's only tested that its filled samples are the ones compared. So is how long a hole makes an event wait.

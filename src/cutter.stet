@@ -3,13 +3,13 @@
 import ./comparison { compare }
 import ./crossing { crossing, last_fall }
 import ./events { Boundary, Cycle, Event, Gap, GapReason }
-import ./history { History }
+import ./history { History, keeps_last_readable }
 import ./pace { Pace }
 import ./settings { InvalidSetting, Patience, Settings, is_readable }
 import ./tape { Tape }
 import ./trace { Trace }
 import ./tracking { Estimate, moved_toward }
-import ./trigger { Band, Trigger, equal_centers, surrounds_center }
+import ./trigger { Band, Trigger, surrounds_center }
 
 // What the samples since the last boundary amount to so far. A cycle has the fraction of an
 // interval at which its first crossing fell.
@@ -155,7 +155,7 @@ pub fn Cutter.push(
   claim identical(@history, (old @history).with_samples([sample]))
     and @history.extends(old @history)
   claim if (old self).fits_history() and @settings.center is :fixed(level) {
-    @trigger.band.center == level
+    identical(@trigger.band.center, level)
   }
 
   claim if (old self).fits_history() and @settings.center is :fixed(level) {
@@ -166,11 +166,28 @@ pub fn Cutter.push(
     @misses_no_return(level)
   }
 
+  claim if (old self).fits_history() and @settings.center is :fixed(level) {
+    @misses_no_early_return(level)
+  }
+
   claim if (old self).fits_history() and @settings.center is :fixed(level) { @times_silence(level) }
 
+  claim if (old self).fits_history() { @keeps_latest() }
+  claim if (old self).fits_history() { @dates_crest() }
+  claim if (old self).fits_history() { @hides_no_rise() }
   claim if (old self).fits_history() { @fits_history() }
   claim if (old self).fits_history() and result is some(:cycle(cycle)) {
     @history.confirms_cycle(cycle, @settings)
+  }
+
+  claim if (old self).fits_history() and result is some(:gap(gap)) {
+    @history.follows_crest(
+      gap.start.sample,
+      gap.end.sample,
+      old @deadline,
+      @trigger.band.center,
+      @settings,
+    )
   }
 
   claim if (old self).fits_history() and result is some(:gap(gap)) {
@@ -179,6 +196,8 @@ pub fn Cutter.push(
 
   @history = proof_only(@history.with_samples([sample]))
   proof rise_may_end_gap(old self, @history)
+  proof rise_follows_crest(old self, @history)
+  proof keeps_last_readable(old @history, @history, @sample_count)
   @sample_count += 1
   if not is_readable(sample) {
     @kept.keep_last(0)
@@ -187,11 +206,6 @@ pub fn Cutter.push(
   }
 
   proof surrounds_center(@trigger.band, sample)
-  proof {
-    if @settings.center is :fixed(level) and @trigger.band.center == level {
-      equal_centers(@trigger.band, level, sample)
-    }
-  }
 
   @kept.push(sample, second, is_filled)
   if @trigger.step(sample) is some(climbed) {
@@ -203,12 +217,10 @@ pub fn Cutter.push(
     }
 
     @track(finished)
-    @move_center(sample)
     return finished
   }
 
   event = if @outlasts(@deadline) { @lose(:stopped) } else { none }
-  @move_center(sample)
   if @span is :gap(_) {
     if not @crest_counts() { @trigger.disarm() }
     @kept.keep_last(@trigger.climbed() + 1)
@@ -346,12 +358,17 @@ fn Cutter.track(edit self, finished: Event) {
   @goal = estimate.level
 }
 
-// Moves the center once in a cycle, since one that followed each sample would ripple, and shift the
-// crossings. It waits for a crest about the goal. If a trough comes first, the band stays where it
-// is, and so the next rise is never missed.
-fn Cutter.move_center(edit self, latest: F64) {
+// Moves a tracked center to its goal, if the latest sample is the first crest about that. If a
+// trough comes first, the band stays where it is, so that the next rise isn't missed. It moves only
+// once in a cycle, since a center that followed each sample would ripple, and shift the crossings.
+pub fn Cutter.move_center(edit self) {
+  proved require @is_valid()
+
+  claim @is_valid()
+  claim if (old self).fits_history() { @fits_history() }
+
   goal = @goal else return
-  if latest <= goal + @settings.dead_band { return }
+  if not (@trigger.latest > goal + @settings.dead_band) { return }
   @goal = none
   if @span is :cycle(_) and moved_toward(@trigger.band, goal, @kept.first) is some(band) {
     @trigger.move_under_crest(band.center)
@@ -412,11 +429,12 @@ pub spec fn Cutter.is_valid(self) -> Bool {
   if rise > 0 and not (rise <= @trigger.since_crest < @patience) { return false }
 
   if @is_in_gap() { return true }
+  if @trigger.since_crest >= open { return false }
   if rise >= open or @kept.size() != open + 1 or @needs_center() { return false }
 
   // The open cycle has the crest and the trough that the trigger has seen.
   match @trigger.stage {
-    :awaiting_crest => true
+    :awaiting_crest => false
     :awaiting_trough => @has_crest_before(@kept.size())
     :awaiting_rise(climbed) => @has_swung(@kept.size() - climbed - 1)
   }
@@ -457,11 +475,12 @@ pub spec fn Cutter.fits_history(self) -> Bool {
   dropped = to - @kept.size()
   if samples.size != to or dropped < 0 or @patience != @settings.deadline() { return false }
   if not identical(@kept.first, samples[dropped..]) or not @has_true_deadline() { return false }
+  if not (@keeps_latest() and @dates_crest() and @hides_no_rise()) { return false }
   if @settings.center is :fixed(level) {
-    if not (-1e100 <= level <= 1e100 and @trigger.band.center == level) { return false }
+    if not (-1e100 <= level <= 1e100 and identical(@trigger.band.center, level)) { return false }
     if @estimate is not none or @goal is not none { return false }
     if not (@misses_no_rise(level) and @misses_no_return(level)) { return false }
-    if not @times_silence(level) { return false }
+    if not (@misses_no_early_return(level) and @times_silence(level)) { return false }
   }
 
   if @trigger.stage is :awaiting_rise(climbed) {
@@ -489,6 +508,45 @@ spec fn Cutter.has_true_deadline(self) -> Bool {
       or @deadline == paced
       or (paced < @deadline == @sample_count - @start.sample
         and @trigger.stage is not :awaiting_rise(_)))
+}
+
+spec fn Cutter.keeps_latest(self) -> Bool {
+  identical(@trigger.latest, @history.last_readable(@sample_count))
+    and every position in @history.breaks { position <= @sample_count }
+}
+
+// A loss is dated truly, and so is a crest since then. After the deadline, no other leads to a
+// rise.
+spec fn Cutter.dates_crest(self) -> Bool {
+  opaque
+
+  if not @is_lost() { return true }
+  (from, crest) = (@start.sample, @sample_count - 1 - @trigger.since_crest)
+  from <= @lost_at < @sample_count
+    and @history.is_readable(from, @lost_at)
+    and (if @has_stopped() {
+      @lost_at == from + @deadline
+    } else {
+      not @history.is_readable(@lost_at, @lost_at + 1)
+    })
+    and if crest >= @lost_at {
+      @trigger.stage is :awaiting_crest or @history.comes_up(crest, @trigger.band.center, @settings)
+    } else {
+      @trigger.stage is not :awaiting_rise(_) or not @outlasts(@deadline)
+    }
+}
+
+// With any center, once the open cycle has come down below its band, the trigger awaits a rise.
+spec fn Cutter.hides_no_rise(self) -> Bool {
+  opaque
+
+  (from, to, center) = (@start.sample, @sample_count, @trigger.band.center)
+  @is_in_gap()
+    or if @trigger.stage is :awaiting_rise(_) {
+      not @history.rises_again(from, to, center, @settings)
+    } else {
+      not @history.comes_below(from, to, center, @settings)
+    }
 }
 
 // Until the signal is lost, the open span has no rise, and after a trough the trigger awaits one.
@@ -527,6 +585,21 @@ spec fn Cutter.misses_no_return(self, level: F64) -> Bool {
   }
 }
 
+// Until its deadline, an unreadable gap needs no new crest, so it has no readable rise.
+spec fn Cutter.misses_no_early_return(self, level: F64) -> Bool {
+  opaque
+
+  if @span is not :gap(:unreadable) { return true }
+  (from, to) = (@start.sample, @sample_count)
+  if @history.has_readable_rise(from, min(to, from + @deadline), level, @settings) { return false }
+  to - from >= @deadline
+    or (@trigger.since_crest <= to - from and match @trigger.stage {
+      :awaiting_crest => false
+      :awaiting_trough => not @history.climbs_from_trough(from, to, level, @settings)
+      :awaiting_rise(_) => true
+    })
+}
+
 // The trigger doesn't take a silence for shorter than it is.
 spec fn Cutter.times_silence(self, level: F64) -> Bool {
   opaque
@@ -550,6 +623,21 @@ proof fn rise_may_end_gap(cutter: Cutter, later: History) {
 
   if cutter.fits_history() and cutter.settings.center is :fixed(level) {
     prove later.was_alive(now - cutter.trigger.since_crest, level, cutter.settings)
+  }
+}
+
+// The rise that the trigger awaits follows a crest that still counts.
+proof fn rise_follows_crest(cutter: Cutter, later: History) {
+  spec (now, center) = (cutter.sample_count, cutter.trigger.band.center)
+
+  require cutter.is_valid(), later.extends(cutter.history)
+
+  claim if cutter.fits_history()
+      and cutter.trigger.stage is :awaiting_rise(climbed)
+      and later.is_rise(now - climbed - 1, now, center, cutter.settings) {
+    every at in now - climbed..=now {
+      later.follows_crest(cutter.start.sample, at, cutter.deadline, center, cutter.settings)
+    }
   }
 }
 

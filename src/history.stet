@@ -19,6 +19,9 @@ pub spec fn History.extends(self, earlier: History) -> Bool {
   earlier.samples.size <= @samples.size
     and (every at in 0..earlier.samples.size { identical(@samples[at], earlier.samples[at]) })
     and (every position in earlier.breaks { @breaks.has(position) })
+    and (every position in @breaks {
+      position >= earlier.samples.size or earlier.breaks.has(position)
+    })
 }
 
 // The samples bear this event out. A stopped gap may begin with a cycle, if the signal stuck high
@@ -84,6 +87,10 @@ pub spec fn History.confirms_gap(self, gap: Gap, deadline: Int, settings: Settin
   @confirms_reason(gap, deadline)
     and not @hides_crossing(gap, deadline, settings)
     and @may_end_gap(gap.end.sample, settings)
+    and (@breaks.has(gap.end.sample) or any center: F64 {
+      (settings.center is not :fixed(_) or identical(settings.center, :fixed(center)))
+        and @follows_crest(gap.start.sample, gap.end.sample, deadline, center, settings)
+    })
 }
 
 // A cycle's samples are readable, its pace allows that many, its extremes are theirs, and it ends
@@ -126,7 +133,8 @@ spec fn History.hides_crossing(self, gap: Gap, deadline: Int, settings: Settings
   match gap.reason {
     :partial => @has_rise(from, to, level, settings)
     :stopped => @has_rise(from, loss, level, settings) or @has_swing(loss, to, level, settings)
-    :unreadable => @has_swing(from, to, level, settings)
+    :unreadable => @has_readable_rise(from, min(to, loss), level, settings)
+      or @has_swing(from, to, level, settings)
   }
 }
 
@@ -140,6 +148,44 @@ pub spec fn History.may_end_gap(self, at: Int, settings: Settings) -> Bool {
   @crosses_before(at, level, settings) and any since in 0..at {
     at - since < settings.deadline() and @was_alive(since, level, settings)
   }
+}
+
+// The gap `from..to` ends in a rise whose crest still counts. Until the deadline, any crest does,
+// and a switch-on needs none. After that, it has to have come up since the loss.
+pub spec fn History.follows_crest(
+  self,
+  from: Int,
+  to: Int,
+  deadline: Int,
+  center: F64,
+  settings: Settings,
+) -> Bool {
+  opaque
+
+  any trough in 0..to {
+    any last in to..@samples.size {
+      @is_rise(trough, last, center, settings)
+        and (last <= from + deadline or any crest in from..trough {
+          @comes_up(crest, center, settings)
+            and last <= crest + settings.deadline()
+            and (crest >= from + deadline or not @is_readable(from, crest))
+        })
+    }
+  }
+}
+
+// This sample is above the dead band, and the last readable one before it wasn't.
+pub spec fn History.comes_up(self, at: Int, center: F64, settings: Settings) -> Bool {
+  top = center + settings.dead_band
+  @is_readable(at, at + 1) and @samples[at] > top and not (@last_readable(at) > top)
+}
+
+// The last readable sample before this position, or a NaN if its stream has had none.
+pub spec fn History.last_readable(self, at: Int) -> F64 {
+  decreases at
+
+  if at <= 0 or at > @samples.size or @breaks.has(at) { return F64.nan() }
+  if -1e100 <= @samples[at - 1] <= 1e100 { @samples[at - 1] } else { @last_readable(at - 1) }
 }
 
 // A rise through the dead band crosses between this sample and the one before it.
@@ -191,6 +237,32 @@ pub spec fn History.has_rise(self, from: Int, to: Int, center: F64, settings: Se
   }
 }
 
+pub spec fn History.has_readable_rise(
+  self,
+  from: Int,
+  to: Int,
+  center: F64,
+  settings: Settings,
+) -> Bool {
+  0 <= from and to <= @samples.size and any crest in from..to {
+    center + settings.dead_band < @samples[crest] <= 1e100
+      and @climbs_from_trough(from, crest, center, settings)
+  }
+}
+
+// One of these samples is a trough, and they're readable from there on.
+pub spec fn History.climbs_from_trough(
+  self,
+  from: Int,
+  to: Int,
+  center: F64,
+  settings: Settings,
+) -> Bool {
+  0 <= from and to <= @samples.size and any at in from..to {
+    @samples[at] < center - settings.dead_band and @is_readable(at, to)
+  }
+}
+
 // The signal comes down out of the dead band, and later goes above it.
 pub spec fn History.rises_again(self, from: Int, to: Int, center: F64, settings: Settings) -> Bool {
   0 <= from and to <= @samples.size and any crest in from..to {
@@ -212,7 +284,7 @@ pub spec fn History.has_trough(self, from: Int, to: Int, center: F64, settings: 
     and any at in from..to { @samples[at] < center - settings.dead_band }
 }
 
-// Readable samples go from a crest, through a trough, to another crest, within `lost_after`.
+// Readable samples come up to a crest, and go through a trough to another, within `lost_after`.
 pub spec fn History.has_swing(self, from: Int, to: Int, center: F64, settings: Settings) -> Bool {
   0 <= from and to <= @samples.size and any last in from..to {
     center + settings.dead_band < @samples[last]
@@ -232,9 +304,7 @@ pub spec fn History.is_recent_crest(
   center: F64,
   settings: Settings,
 ) -> Bool {
-  at < now <= at + settings.deadline()
-    and @is_readable(at, now)
-    and @samples[at] > center + settings.dead_band
+  at < now <= at + settings.deadline() and @is_readable(at, now) and @comes_up(at, center, settings)
 }
 
 pub spec fn History.has_extremes(self, from: Int, to: Int, low: F64, high: F64) -> Bool {
@@ -247,6 +317,36 @@ pub spec fn History.has_extremes(self, from: Int, to: Int, low: F64, high: F64) 
 
 pub spec fn History.is_readable(self, from: Int, to: Int) -> Bool {
   0 <= from and to <= @samples.size and every at in from..to { -1e100 <= @samples[at] <= 1e100 }
+}
+
+pub proof fn keeps_last_readable(earlier: History, later: History, at: Int) {
+  about later.extends(earlier), later.last_readable(at)
+
+  require later.extends(earlier)
+  decreases at
+
+  claim if at < earlier.samples.size
+      or (at == earlier.samples.size and later.breaks.has(at) == earlier.breaks.has(at)) {
+    identical(later.last_readable(at), earlier.last_readable(at))
+  }
+
+  if at > 0 { keeps_last_readable(earlier, later, at - 1) }
+}
+
+proof fn still_follows_crest(
+  earlier: History,
+  later: History,
+  from: Int,
+  to: Int,
+  deadline: Int,
+  center: F64,
+  settings: Settings,
+) {
+  about later.extends(earlier), earlier.follows_crest(from, to, deadline, center, settings)
+
+  require later.extends(earlier), earlier.follows_crest(from, to, deadline, center, settings)
+
+  claim later.follows_crest(from, to, deadline, center, settings)
 }
 
 pub proof fn cycle_stays_confirmed(

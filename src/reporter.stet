@@ -59,6 +59,8 @@ pub fn Reporter.push(
     if @pass_on(found) is some(event) { reported.push(event) }
   }
 
+  @cutter.move_center()
+
   spec kept = so_far.get((old reported).size)
   spec passed = reported.get(so_far.size)
   proof {
