@@ -424,6 +424,18 @@ pub proof fn leaps_between(
   }
 }
 
+pub proof fn still_stays_high(
+  earlier: History,
+  later: History,
+  cycle: Cycle,
+  to: Int,
+  settings: Settings,
+) {
+  require later.extends(earlier), earlier.stays_high(cycle, to, settings)
+
+  claim later.stays_high(cycle, to, settings)
+}
+
 proof fn still_crosses(earlier: History, later: History, at: Int, center: F64, settings: Settings) {
   require later.extends(earlier)
 

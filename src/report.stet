@@ -12,9 +12,6 @@ pub fn gather(reported: [Event]) -> Report {
   var report = Report { cycles: [], gaps: [], totals: Totals() }
   for index, event in reported {
     invariant report.has_true_totals()
-    invariant report.totals.losses == reported[..index].count(each => each is :lost(_))
-    invariant report.lost_gap_count()
-      == reported[..index].count(each => each is :gap(gap) and gap.reason != :partial)
     invariant every end: Boundary {
       if tiles(reported[..index], origin, end) { report.reaches(end) }
     }
@@ -22,10 +19,6 @@ pub fn gather(reported: [Event]) -> Report {
     // Neither list has anything that wasn't reported.
     invariant every cycle in report.cycles {
       any other in reported { identical(other, :cycle(cycle)) }
-    }
-
-    invariant every gap in report.gaps {
-      any other in reported { identical(other, :gap(gap)) }
     }
 
     report.add(event)

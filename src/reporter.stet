@@ -5,7 +5,7 @@
 
 import ./cutter { Cutter, advances, is_genuine }
 import ./events { Boundary, Cycle, Event, Gap, tiles }
-import ./history { cycle_stays_confirmed, leaps_between }
+import ./history { cycle_stays_confirmed, leaps_between, still_stays_high }
 import ./settings { is_readable }
 import ./tracking { Estimate }
 
@@ -69,6 +69,14 @@ pub fn Reporter.push(
         cycle_stays_confirmed(old @cutter.history, @cutter.history, cycle, @cutter.settings)
         if kept is not none { prove @cutter.history.comes_down(cycle, @cutter.settings) }
         if passed is some(:cycle(_)) and @pending is some(next) {
+          // Without this step, the proof needs a long search.
+          still_stays_high(
+            old @cutter.history,
+            @cutter.history,
+            cycle,
+            old @cutter.sample_count,
+            @cutter.settings,
+          )
           leaps_between(@cutter.history, cycle, next, old @cutter.sample_count, @cutter.settings)
         }
 
