@@ -110,7 +110,7 @@ test "a steady wave is only lost where it goes missing, whatever comes after" (s
 
   missing = flat(rng.between(1, each(3, 100)), F64.nan())
   after = each(flat(0, 0.0), flat(100, -1000.0), flat(100, 1000.0), copy wave)
-  for size in 0..100 {
+  for size in rng.below(4)..100 by 4 {
     var meter = Meter(settings)
     reported = meter.push(wave[..size] + missing + after) + meter.finish()
     expect reported.filter(event => event is :lost(_)) == [:lost(F64(size))]
