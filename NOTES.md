@@ -1,7 +1,7 @@
 # Notes
 
 ## Open questions
-None.
+- Rule 14 can keep a tracked center from coming back to its wave's own level. That happens if a hump just before the crest reaches that level's band and falls out of it again, and the center is below the hump's dip. Moving would put a rise inside the cycle, so the rule wins, and the center may stay low. The periods are still right. Should the center move anyway?
 
 ## Rules that always hold
 1. Each cycle or gap starts exactly where the one before it ended.

@@ -98,8 +98,8 @@ At the start, and after the signal stops, a meter holds up to three times `lost_
 - **A wave that comes back on a crest,** after hanging high, has to come up again before a rise counts. That costs one more true cycle.
 - **A signal that sticks while the center is looked for** can skew that center, and so the cycles before it. In tests, a 20 ms wave's periods were up to about 0.1 ms off.
 - **A switch-on** from below the band, within a stream's first `lost_after`, can start a short first cycle. Drop that cycle if your signal can begin so.
-- **A spike** counts like any other sample. One in a trough splits a cycle in two. A large one can pull a tracked center out of the wave, above all with `:midrange`, and the signal is then lost for a few cycles.
-- **A second hump** that crosses the dead band around the wave's own mean or midrange, or nearly does, can count as a cycle. Any other hump can too for a while, at the start or after an outage, until a tracked center has come back to that level. For a pulse, that took up to 12 beats. A wave that's cut into more than six pieces may not come back.
+- **A spike** counts like any other sample. One in a trough splits a cycle in two. A large one pulls a tracked center, above all with `:midrange`. If that takes it under the wave, or out of it while the center is looked for, the signal is lost until it's found again.
+- **A second hump** that crosses the dead band around the wave's own mean or midrange, or nearly does, can count as a cycle, or keep a tracked center below that level. Any other hump can count for a while, at the start or after an outage, until the center has come back. For a pulse, that took up to about 12 beats. A wave that's cut into more than six pieces may not come back.
 - **Cycles that differ in height** are read twelve at a time, so a tracked center follows their drift about five cycles later than `tracking_cycles` says. Where noise turns each rise back, it rises by at most about a dead band in a cycle.
 - **Narrow pulses** need `:midrange`. If their mean is within the dead band of their base, the default center finds no cycles, and calls them lost.
 - **The search for a center** finds one level for three times `lost_after`, so cycles at another level end up in a gap. With a `lost_after` of 10 s, a drifting 50 Hz wave had its first 170 in a partial gap, with no loss.
@@ -132,7 +132,7 @@ In the rest, a filled sample counts as readable. With any center:
 - Each cycle or gap has at least one sample, and starts at exactly the sample and time where the one before it ended. In a report, or after `finish`, every sample is in exactly one of them.
 - A cycle's samples are readable, `low` and `high` are their extremes, and `is_weak` follows from those. It ends in a rise through the dead band around its `center`. If each step of that goes up, it ends between the two samples that pass the center. Otherwise it ends within a sample of the rise's middle.
 - A cycle has a trough and a crest about its `center`, so a ripple is never a cycle.
-- Once the signal has come down out of a cycle's band, from inside it or above it, no later sample of that cycle is above the band.
+- Once the signal has come down out of a cycle's band, from inside it or above it, no later sample of that cycle is above the band. That a tracked center doesn't hide a rise by leaping over a whole small wave is only tested.
 - No cycle or partial gap has more samples than `lost_after`, so a longer silence is never a cycle.
 - With a `stall_ratio`, no cycle has more samples than its `pace` allows.
 - A cycle's pace is the longest period among the `pace_cycles` cycles before it, if there are that many since the last gap. No signal is lost as stopped before its deadline. Both are proved of the step that cuts each sample, and not of a whole report.
@@ -155,7 +155,7 @@ With a fixed center only:
 
 ## What's only tested
 
-- **Finding and tracking a center.** No proof says that a tracked center lies within the wave. So with one, it's only tested that a healthy signal isn't called lost and has all its cycles found, that a gap ends at a real crossing, and that the center comes back to a humped wave's own level. So is that no rise is missed after a crest that stays under the band which the center was moving to. The tests use generated waves of five shapes, waves with harmonics, swell, waves that rest or stick, bursts, outages that stay at one level or go from high to low, and a slow model of the search, the tracking, the cuts and the losses. It's also only tested that a brief stall starts no search, and that a stall is left out of the center.
+- **Finding and tracking a center.** No proof says that a tracked center lies within the wave. So with one, it's only tested that a healthy signal isn't called lost and has all its cycles found, that a gap ends at a real crossing, and that the center comes back to a humped wave's own level. The tests use generated waves of five shapes, waves with harmonics, swell, waves that rest or stick, bursts, outages that stay at one level or go from high to low, and a slow model of the search, the tracking, the cuts and the losses. It's also only tested that a brief stall starts no search, and that a stall is left out of the center.
 - **A signal that sticks high.** With a tracked center or a `stall_ratio`, it's only tested that the cycle before it is dropped. With any center, it's only tested that a cycle is reported as soon as the signal comes down.
 - **Times and measured values:** a crossing's exact time, which for a rise that pauses depends on the band's edges alone, the time of a loss and of the last gap's end, `period`, `mean`, `rms`, `ac_rms`, `duty`, all that's said of the second channel, and `slowdown`, `regularity()`, `phase()` and `mean_product()`. They're compared with slow models and with waves whose answers are known, and tried on extreme values.
 - **Holes.** A cycle's own `bridged` is only tested. The second channel is filled by the same proved code as the first, but it's only tested that its filled samples are the ones compared. So is how long a hole makes an event wait.

@@ -510,6 +510,7 @@ spec fn Cutter.has_true_deadline(self) -> Bool {
         and @trigger.stage is not :awaiting_rise(_)))
 }
 
+// The trigger has the stream's last readable sample.
 spec fn Cutter.keeps_latest(self) -> Bool {
   identical(@trigger.latest, @history.last_readable(@sample_count))
     and every position in @history.breaks { position <= @sample_count }

@@ -116,8 +116,8 @@ fn recurring(group: [Piece], value_of: fn(Piece) -> F64) -> F64 {
   second
 }
 
-// Where the band goes, once a cycle has climbed above the goal's. Those samples then mustn't have a
-// trough after coming down, or the cycle would have a rise inside it.
+// Where the band goes, once a cycle has climbed above the goal's. It's none if the climb would have
+// come down out of the moved band, since the cycle would then have a rise inside it.
 pub fn moved_toward(band: Band, goal: F64, climb: [F64]) -> Band? {
   require climb.size > 0
 
