@@ -48,6 +48,11 @@ pub fn Reporter.push(
   claim if (old self).fits_history() { @fits_history() }
   claim if (old self).fits_history() { @carries_on(old self, old reported, reported) }
 
+  // Without this step, the proof needs a long search.
+  prove if @fits_history() and not @cutter.is_lost() and @pending is some(cycle) {
+    @cutter.history.stays_high(cycle, @cutter.sample_count, @cutter.settings)
+  }
+
   // A tracked center has moved since the cycle's rise, perhaps past the level where it has stuck.
   is_down = @pending is some(cycle)
     and not (is_readable(sample) and sample > cycle.center + @cutter.settings.dead_band)
@@ -55,6 +60,11 @@ pub fn Reporter.push(
   spec (middle, so_far) = (@start(), reported)
 
   if @cutter.push(sample, second, is_filled) is some(found) {
+    // Without this step, the proof needs a long search.
+    prove if (old self).fits_history() and found is :cycle(next) {
+      @cutter.history.confirms_cycle(next, @cutter.settings)
+    }
+
     if found is :lost(_) and @pending is some(dropped) { @cutter.untrack(dropped) }
     if @pass_on(found) is some(event) { reported.push(event) }
   }
