@@ -1,8 +1,5 @@
 # Notes
 
-## Open questions
-- Rule 14 can keep a tracked center from coming back to its wave's own level. That happens if a hump just before the crest reaches that level's band and falls out of it again, and the center is below the hump's dip. Moving would put a rise inside the cycle, so the rule wins, and the center may stay low. The periods are still right. Should the center move anyway?
-
 ## Rules that always hold
 1. Each cycle or gap starts exactly where the one before it ended.
 2. Every sample belongs to exactly one cycle or one reported gap.
@@ -17,7 +14,7 @@
 11. No signal is lost as stopped before its deadline.
 12. A readable sample is never changed, and a filled one is never outside the range of the two that it was filled from.
 13. No reported cycle has a sample from a first-channel hole that's longer than `bridge_samples`.
-14. With any center, no reported cycle has a whole rise inside it after the signal has come down below its band.
+14. With any center, no reported cycle has a whole rise inside it after the signal has come down below its band. That holds even where it keeps a tracked center below the wave's own level.
 15. No lost gap ends at a rise whose crest no longer counts, except at a switch-on.
 
 ## Other rules
