@@ -1,53 +1,61 @@
+import /tests/support/outline { describe }
+
 // The dead band is from -1 to 1, and a cycle may have six samples.
 const brief = Settings { sample_rate: 1.0, dead_band: 1.0, lost_after: 6.0, center: :fixed(0.0) }
 
-fn outline(samples: [F64]) -> Text {
+// What a cutter finds by itself, with no meter around it.
+fn cuts(samples: [F64]) -> Text {
   var cutter = Cutter(brief)
-  var reported = samples.filter_map(sample => cutter.push(sample))
-  if cutter.finish() is some(event) { reported.push(event) }
-  reported.map(describe).join(", ")
+  var found = samples.filter_map(sample => cutter.push(sample))
+  if cutter.finish() is some(event) { found.push(event) }
+  for event in found { expect_true_to_times(event, samples.size) }
+  found.map(describe).join(", ")
 }
 
-fn describe(event: Event) -> Text {
-  match event {
-    :cycle(cycle) => "cycle {cycle.start.sample}..{cycle.end.sample} of {cycle.period}"
-    :gap(gap) => "{gap.reason.name} {gap.start.sample}..{gap.end.sample}"
-    :lost(time) => "lost at {time}"
+// A description only has the times, so this checks the sample numbers and the period by them.
+fn expect_true_to_times(event: Event, size: Int) {
+  if event is :cycle(cycle) { expect cycle.period == cycle.end.time - cycle.start.time }
+  if event is :cycle(Cycle { start, end, .. }) | :gap(Gap { start, end, .. }) {
+    for boundary in [start, end] {
+      is_outer = boundary.time == 0.0 or boundary.time == F64(size)
+      expect F64(boundary.sample)
+        == if is_outer { boundary.time } else { boundary.time.floor() + 1.0 }
+    }
   }
 }
 
 test "the samples before the first crossing and after the last are gaps" {
-  expect outline([]) == ""
-  expect outline([5.0]) == "partial 0..1"
-  expect outline([-2.0, 2.0, -2.0, 6.0, -6.0, 2.0])
-    == "partial 0..1, cycle 1..3 of 1.75, cycle 3..5 of 2.5, partial 5..6"
+  expect cuts([]) == ""
+  expect cuts([5.0]) == "partial 0 to 1"
+  expect cuts([-2.0, 2.0, -2.0, 6.0, -6.0, 2.0])
+    == "partial 0 to 0.5, cycle 0.5 to 2.25, cycle 2.25 to 4.75, partial 4.75 to 6"
 }
 
 test "samples between a crossing and the top of the band go to the new cycle" {
-  expect outline([-2.0, 2.0, -2.0, -0.5, 0.5, 0.7, 2.0])
-    == "partial 0..1, cycle 1..4 of 3, partial 4..7"
+  expect cuts([-2.0, 2.0, -2.0, -0.5, 0.5, 0.7, 2.0])
+    == "partial 0 to 0.5, cycle 0.5 to 3.5, partial 3.5 to 7"
 }
 
 test "a cycle may last until the deadline, and no longer" {
-  expect outline([-2.0, 2.0, 2.0, 2.0, 2.0, 2.0, -2.0, 2.0])
-    == "partial 0..1, cycle 1..7 of 6, partial 7..8"
-  expect outline([-2.0, 2.0, 2.0, 2.0, 2.0, 2.0, 2.0, -2.0, 2.0, -2.0, 2.0])
-    == "partial 0..1, lost at 7, stopped 1..10, partial 10..11"
+  expect cuts([-2.0, 2.0, 2.0, 2.0, 2.0, 2.0, -2.0, 2.0])
+    == "partial 0 to 0.5, cycle 0.5 to 6.5, partial 6.5 to 8"
+  expect cuts([-2.0, 2.0, 2.0, 2.0, 2.0, 2.0, 2.0, -2.0, 2.0, -2.0, 2.0])
+    == "partial 0 to 0.5, lost at 7, stopped 0.5 to 9.5, partial 9.5 to 11"
 }
 
 test "a long silence is one loss and one gap" {
-  expect outline(List.filled(100, 0.0)) == "lost at 6, stopped 0..100"
+  expect cuts(List.filled(100, 0.0)) == "lost at 6, stopped 0 to 100"
 }
 
 test "no cycle starts from a crossing after which the signal stalled" {
-  expect outline([-2.0, 0.5, 0.5, 0.5, 0.5, 0.5, 0.5, 2.0, -2.0, 2.0])
-    == "lost at 6, stopped 0..9, partial 9..10"
+  expect cuts([-2.0, 0.5, 0.5, 0.5, 0.5, 0.5, 0.5, 2.0, -2.0, 2.0])
+    == "lost at 6, stopped 0 to 8.5, partial 8.5 to 10"
 }
 
 test "the jump with which a stopped signal comes back isn't a crossing" {
   silence = List.filled(8, each(-2.0, 0.0, 0.5))
-  expect outline([-2.0, 2.0, -2.0] + silence + [2.0, -2.0, 2.0])
-    == "partial 0..1, lost at 7, stopped 1..13, partial 13..14"
+  expect cuts([-2.0, 2.0, -2.0] + silence + [2.0, -2.0, 2.0])
+    == "partial 0 to 0.5, lost at 7, stopped 0.5 to 12.5, partial 12.5 to 14"
 }
 
 test "an unreadable sample in the silence doesn't make that jump a crossing" {
@@ -55,23 +63,23 @@ test "an unreadable sample in the silence doesn't make that jump a crossing" {
   missing = each(0..8)
   silence[missing] = F64.nan()
   loss = if missing <= 4 { "lost at {missing + 3}, unreadable" } else { "lost at 7, stopped" }
-  expect outline([-2.0, 2.0, each(-2.0, 2.0)] + silence + [2.0, -2.0, 2.0])
-    == "partial 0..1, {loss} 1..13, partial 13..14"
+  expect cuts([-2.0, 2.0, each(-2.0, 2.0)] + silence + [2.0, -2.0, 2.0])
+    == "partial 0 to 0.5, {loss} 0.5 to 12.5, partial 12.5 to 14"
 
   // Here the last crest is recent, but the signal has stopped since.
-  expect outline([-2.0] + List.filled(6, 2.0) + [-2.0, F64.nan(), -2.0, 2.0])
-    == "partial 0..1, lost at 7, stopped 1..11"
+  expect cuts([-2.0] + List.filled(6, 2.0) + [-2.0, F64.nan(), -2.0, 2.0])
+    == "partial 0 to 0.5, lost at 7, stopped 0.5 to 11"
 }
 
 test "no cycle spans the moment at which the signal was lost" {
-  expect outline([-2.0, 2.0, 2.0, -2.0, -2.0, 0.5, 0.5, 0.5, 2.0, -2.0, 2.0])
-    == "partial 0..1, lost at 7, stopped 1..10, partial 10..11"
+  expect cuts([-2.0, 2.0, 2.0, -2.0, -2.0, 0.5, 0.5, 0.5, 2.0, -2.0, 2.0])
+    == "partial 0 to 0.5, lost at 7, stopped 0.5 to 9.5, partial 9.5 to 11"
 }
 
 test "no cycle or crossing spans an unreadable sample" {
   bad = each(F64.nan(), F64.infinity(), -1e101)
-  expect outline([-2.0, 2.0, -2.0, bad, 2.0, -2.0, 2.0, -2.0, 2.0])
-    == "partial 0..1, lost at 3, unreadable 1..6, cycle 6..8 of 2, partial 8..9"
+  expect cuts([-2.0, 2.0, -2.0, bad, 2.0, -2.0, 2.0, -2.0, 2.0])
+    == "partial 0 to 0.5, lost at 3, unreadable 0.5 to 5.5, cycle 5.5 to 7.5, partial 7.5 to 9"
 }
 
 test "a signal that stops at any level takes no more memory as time passes" {

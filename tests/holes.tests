@@ -5,6 +5,7 @@ import random
 
 import ./model { filled_in, missing_count }
 import ./signals { flat, mains, record, rough_signal, second_channel, sine, with_holes }
+import ./support/outline { describe, outline }
 
 const bridging = Settings {
   sample_rate: 1.0,
@@ -22,20 +23,6 @@ fn wave(missing: [Int], bad: F64 = F64.nan()) -> List<F64> {
   List.filled_by(32, index => if missing.has(index) { bad } else { turn[index % 8] })
 }
 
-fn describe(event: Event) -> Text {
-  match event {
-    :cycle(cycle) => "cycle {cycle.start.time} to {cycle.end.time}"
-    :gap(gap) => "{gap.reason.name} {gap.start.time} to {gap.end.time}"
-    :lost(time) => "lost at {time}"
-  }
-}
-
-fn outline(samples: [F64], settings: Settings = bridging) -> List<Text> {
-  var meter = Meter(settings)
-  reported = meter.push(samples)
-  (reported + meter.finish()).map(describe)
-}
-
 // Each cycle's `bridged`, and the total.
 fn bridged(report: Report) -> (List<Size>, Size) {
   (report.cycles.map(cycle => cycle.bridged), report.totals.bridged)
@@ -51,7 +38,7 @@ const whole: List<Text> = [
 
 test "one missing sample costs nothing" {
   samples = wave([9], each(F64.nan(), F64.infinity(), 1e101))
-  expect outline(wave([])) == whole and outline(samples) == whole
+  expect outline(wave([]), bridging) == whole and outline(samples, bridging) == whole
   report = cycles.measure(samples, bridging)
   expect bridged(report) == ([0, 1, 0], 1)
   expect report.cycles.map(cycle => Cycle { ..cycle, bridged: 0 })
@@ -65,7 +52,7 @@ test "by default no hole is filled" {
 }
 
 test "a line can cut off a crest" {
-  expect outline(wave([10, 11])) == whole
+  expect outline(wave([10, 11]), bridging) == whole
   report = cycles.measure(wave([10, 11]), bridging)
   expect report.cycles.map(cycle => (cycle.high, cycle.is_weak))
     == [(6.0, false), (2.0, true), (6.0, false)]
@@ -73,13 +60,13 @@ test "a line can cut off a crest" {
 }
 
 test "a longer hole is lost at its first sample" {
-  expect outline(wave([10, 11, 12]))
+  expect outline(wave([10, 11, 12]), bridging)
     == whole[..2] + ["lost at 10", "unreadable 8.5 to 16.5"] + whole[3..]
   expect bridged(cycles.measure(wave([10, 11, 12]), bridging)) == ([0, 0], 0)
 }
 
 test "a crossing may be next to a filled sample" {
-  expect outline(wave([15, 16]))
+  expect outline(wave([15, 16]), bridging)
     == whole[..2] + ["cycle 8.5 to 16.25", "cycle 16.25 to 24.5"] + whole[4..]
   expect bridged(cycles.measure(wave([15, 16]), bridging)) == ([0, 2, 0], 2)
 }
@@ -91,9 +78,9 @@ test "a filled sample counts in its own cycle, and not in the one that it border
 }
 
 test "a hole at either end of the samples isn't filled, but one in a partial gap is" {
-  expect outline(wave([0])) == ["lost at 0", "unreadable 0 to 8.5"] + whole[2..]
-  expect outline(wave([31])) == whole[..4] + ["lost at 31", "unreadable 24.5 to 32"]
-  expect outline(wave([28])) == whole
+  expect outline(wave([0]), bridging) == ["lost at 0", "unreadable 0 to 8.5"] + whole[2..]
+  expect outline(wave([31]), bridging) == whole[..4] + ["lost at 31", "unreadable 24.5 to 32"]
+  expect outline(wave([28]), bridging) == whole
   expect bridged(cycles.measure(wave([28]), bridging)) == ([0, 0, 0], 0)
 }
 
@@ -116,7 +103,7 @@ test "two channels' holes don't add up to a longer one" {
 test "filled samples count toward a deadline" {
   var samples = turn + turn
   for _ in 0..15 { samples.extend([F64.nan(), -6.0]) }
-  expect outline(samples) == whole[..2] + ["lost at 29", "stopped 8.5 to 46"]
+  expect outline(samples, bridging) == whole[..2] + ["lost at 29", "stopped 8.5 to 46"]
 }
 
 test "a hole may be one sample shorter than lost_after" {

@@ -4,6 +4,7 @@ import cycles { Center, Cycle, Event, Meter, Settings }
 import random
 
 import ./signals { flat, rough_signal, stepwise, strokes }
+import ./support/outline { cycles_in }
 
 const patient = Settings { ..stepwise, lost_after: 100.0, pace_cycles: 2 }
 
@@ -49,10 +50,6 @@ test "a gap or a finish clears the pace" {
   }
 
   expect cycles_in(meter.push(strokes(4))).map(cycle => cycle.pace) == [none, none, 4.0]
-}
-
-fn cycles_in(reported: [Event]) -> List<Cycle> {
-  reported.filter_map(event => if event is :cycle(cycle) { cycle } else { none })
 }
 
 test "a pace is the longest period among the cycles that lead up to it" (seed: u64) {

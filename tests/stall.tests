@@ -3,32 +3,12 @@
 import cycles { Center, Event, Meter, Settings }
 
 import ./signals { flat, stepwise, strokes }
+import ./support/outline { describe, events_of, loss_times, outline }
 
 const paced = Settings { ..stepwise, lost_after: 100.0, stall_ratio: 2.0, pace_cycles: 2 }
 
-fn describe(event: Event) -> Text {
-  match event {
-    :cycle(cycle) => {
-      pace = if cycle.pace is some(seconds) { " at {seconds}" } else { "" }
-      "cycle {cycle.start.time} to {cycle.end.time}{pace}"
-    }
-    :gap(gap) => "{gap.reason.name} {gap.start.time} to {gap.end.time}"
-    :lost(time) => "lost at {time}"
-  }
-}
-
-fn events_of(samples: [F64], settings: Settings) -> List<Event> {
-  var meter = Meter(settings)
-  reported = meter.push(samples)
-  reported + meter.finish()
-}
-
-pub fn outline(samples: [F64], settings: Settings = paced) -> List<Text> {
-  events_of(samples, settings).map(describe)
-}
-
 fn losses(samples: [F64], settings: Settings = paced) -> List<F64> {
-  events_of(samples, settings).filter_map(event => if event is :lost(time) { time } else { none })
+  loss_times(events_of(samples, settings))
 }
 
 const first_cycles: List<Text> = [
@@ -41,7 +21,7 @@ const first_cycles: List<Text> = [
 fn paused() -> List<F64> { strokes(4) + flat(20, -4.0) + strokes(4) }
 
 test "a pause of more than the ratio times the pace is a loss" {
-  expect outline(paused())
+  expect outline(paused(), paced)
     == first_cycles + [
       "lost at 21",
       "stopped 12.5 to 40.5",
@@ -76,13 +56,13 @@ test "a pause before there's a pace is a slow cycle" {
 
   var samples = paused()
   samples[11] = F64.nan()
-  expect losses(samples) == [11.0] and outline(samples).has(slow)
+  expect losses(samples) == [11.0] and outline(samples, paced).has(slow)
 }
 
 test "a cycle that just meets its deadline sets the pace, until it's too old" {
   slowed = strokes(4) + flat(4, -4.0)
   samples = slowed + strokes(2) + flat(20, -4.0)
-  expect outline(samples)
+  expect outline(samples, paced)
     == first_cycles
       + ["cycle 12.5 to 20.5 at 4", "cycle 20.5 to 24.5 at 8", "lost at 41", "stopped 24.5 to 48"]
   expect cycles.measure(samples, paced).totals.slowdown == 2.0
@@ -90,13 +70,13 @@ test "a cycle that just meets its deadline sets the pace, until it's too old" {
 }
 
 test "a cycle that just misses its deadline is lost, and its rise starts no other" {
-  expect outline(strokes(4) + flat(5, -4.0) + strokes(2))
+  expect outline(strokes(4) + flat(5, -4.0) + strokes(2), paced)
     == first_cycles + ["lost at 21", "stopped 12.5 to 25.5", "partial 25.5 to 29"]
 }
 
 test "a stall above the band drops the cycle before it" {
   samples = strokes(4) + [-4.0] + flat(20, 4.0)
-  expect outline(samples) == first_cycles + ["lost at 25", "stopped 12.5 to 37"]
+  expect outline(samples, paced) == first_cycles + ["lost at 25", "stopped 12.5 to 37"]
   totals = cycles.measure(samples, paced).totals
   expect (totals.cycles, totals.samples_in_cycles, totals.samples_in_gaps) == (3, 12, 25)
 }
@@ -104,7 +84,7 @@ test "a stall above the band drops the cycle before it" {
 test "a signal that comes back at another speed isn't judged by its old one" {
   var samples = strokes(4)
   for _ in 0..6 { samples.append([-4.0] + flat(6, 4.0) + flat(5, -4.0)) }
-  expect outline(samples)
+  expect outline(samples, paced)
     == first_cycles + [
       "cycle 12.5 to 16.5 at 4",
       "lost at 25",

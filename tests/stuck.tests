@@ -3,6 +3,7 @@
 import cycles { Center, Event, Meter, Settings }
 
 import ./signals { mains, record, sine, stepwise }
+import ./support/outline { arrivals }
 
 fn stuck_from(failure: Int) -> List<F64> {
   var samples = record(0.6, time => 325.0 * sine(50.0 * time + 0.003))
@@ -23,32 +24,18 @@ fn jumping() -> List<F64> {
   cycle + cycle + cycle[..6] + List.filled(20, 9.0)
 }
 
-fn describe(event: Event) -> Text {
-  match event {
-    :cycle(cycle) => "cycle {cycle.start.time.to_fixed(3)} to {cycle.end.time.to_fixed(3)}"
-    :gap(gap) => "{gap.reason.name} {gap.start.time.to_fixed(3)} to {gap.end.time.to_fixed(3)}"
-    :lost(time) => "lost at {time}"
-  }
-}
-
-// Each event, after the number of the sample that brought it.
-fn outline(samples: [F64], settings: Settings = stepwise) -> List<Text> {
-  var meter = Meter(settings), lines = List<Text>()
-  for index, sample in samples {
-    for event in meter.push([sample]) { lines.push("{index}: {describe(event)}") }
-  }
-
-  lines + meter.finish().map(event => "end: {describe(event)}")
-}
+// When that jump crosses the center.
+const jump = 21.0 + 4.0 / 13.0
 
 const first_cycles: List<Text> = [
-  "1: partial 0.000 to 0.500",
-  "13: cycle 0.500 to 8.500",
-  "21: cycle 8.500 to 16.500",
+  "1: partial 0 to 0.5",
+  "13: cycle 0.5 to 8.5",
+  "21: cycle 8.5 to 16.5",
 ]
 
 test "the cycle before a signal sticks joins the stopped gap" {
-  expect outline(jumping()) == first_cycles + ["38: lost at 38", "end: stopped 16.500 to 42.000"]
+  expect arrivals(jumping(), stepwise)
+    == first_cycles + ["38: lost at 38", "end: stopped 16.5 to 42"]
 
   report = cycles.measure(jumping(), stepwise)
   expect report.gaps.map(gap => (gap.start.sample, gap.end.sample)) == [(0, 1), (17, 42)]
@@ -59,30 +46,32 @@ test "the cycle before a signal sticks joins the stopped gap" {
 test "that cycle is kept if the signal comes down at the sample where it's lost" {
   var samples = jumping()
   samples[38] = 2.0
-  expect outline(samples)
-    == first_cycles
-      + ["38: cycle 16.500 to 21.308", "38: lost at 38", "end: stopped 21.308 to 42.000"]
+  expect arrivals(samples, stepwise)
+    == first_cycles + ["38: cycle 16.5 to {jump}", "38: lost at 38", "end: stopped {jump} to 42"]
 }
 
 test "that cycle is kept if a sample is unreadable first" {
   var samples = jumping()
   samples[25] = each(F64.nan(), F64.infinity(), 1e101)
-  expect outline(samples)
-    == first_cycles
-      + ["25: cycle 16.500 to 21.308", "25: lost at 25", "end: unreadable 21.308 to 42.000"]
+  expect arrivals(samples, stepwise)
+    == first_cycles + ["25: cycle 16.5 to {jump}", "25: lost at 25", "end: unreadable {jump} to 42"]
 }
 
 test "that cycle is kept if the stream ends first" {
-  expect outline(jumping()[..26])
-    == first_cycles + ["end: cycle 16.500 to 21.308", "end: partial 21.308 to 26.000"]
+  expect arrivals(jumping()[..26], stepwise)
+    == first_cycles + ["end: cycle 16.5 to {jump}", "end: partial {jump} to 26"]
 }
 
 test "a cycle is reported when the next one ends, if the center has leapt above its band" {
   settings = Settings { ..stepwise, center: :midrange, tracking_cycles: 1 }
   var samples = List.filled_by(50, index => if index % 2 == 0 { -4.0 } else { 4.0 })
   samples.extend([44.0, -4.0, 40.0, 10.0, 40.0, 10.0])
-  expect outline(samples, settings).last_items(3)
-    == ["54: cycle 48.500 to 51.091", "55: cycle 51.091 to 53.333", "end: partial 53.333 to 56.000"]
+  (first, second) = (51.0 + 1.0 / 11.0, 53.0 + 1.0 / 3.0)
+  expect arrivals(samples, settings).last_items(3) == [
+    "54: cycle 48.5 to {first} at 2",
+    "55: cycle {first} to {second} at {2.5 + 1.0 / 11.0}",
+    "end: partial {second} to 56",
+  ]
 }
 
 test "a cycle that's dropped doesn't move the center for those after it" {
@@ -98,8 +87,8 @@ test "a cycle that's dropped doesn't move the center for those after it" {
 test "a stream's only cycle still sets the time of the loss when it's dropped" {
   center: Center = each(:mean, :midrange, :fixed(0.0))
   samples = [-8.0, 8.0, 8.0, -8.0, -8.0] + List.filled(20, 8.0)
-  expect outline(samples, Settings { ..stepwise, center }).map(line => line.cut(':').1 else "")
-    == [" partial 0.000 to 0.500", " lost at 21", " stopped 0.500 to 25.000"]
+  expect arrivals(samples, Settings { ..stepwise, center }).map(line => line.cut(':').1 else "")
+    == [" partial 0 to 0.5", " lost at 21", " stopped 0.5 to 25"]
 }
 
 test "a cycle that's dropped doesn't skew the center that's found for those before it" {
