@@ -3,7 +3,7 @@
 import cycles { Meter, Settings }
 import random
 
-import ./signals { record, sine, usual }
+import ./support/signals { record, sine, usual }
 
 fn pulse(turns: F64, duty: F64) -> F64 {
   if turns.floor_mod(1.0) < duty { 1.0 } else { 0.0 }

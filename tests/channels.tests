@@ -2,7 +2,7 @@
 
 import cycles { Comparison, Cycle, Event, Meter, Settings, UnequalChannels }
 
-import ./signals { record, sine, usual }
+import ./support/signals { record, sine, usual }
 
 fn second_of(cycle: Cycle) -> Comparison { cycle.second else panic("both channels were given") }
 

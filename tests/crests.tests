@@ -2,10 +2,9 @@
 
 import cycles { Center, Settings }
 
-import ./signals { flat, mains, mains_at, record, waves }
+import ./support/signals { flat, mains, mains_at, plain, record, waves }
 import ./support/outline { outline }
 
-const plain = Settings { sample_rate: 1.0, dead_band: 1.0, lost_after: 20.0, center: :fixed(0.0) }
 const paced = Settings { ..plain, lost_after: 100.0, stall_ratio: 2.0 }
 
 // Some waves and a rise, an outage, and then a jump to the middle of a wave, and three more.

@@ -4,7 +4,7 @@
 import cycles { Center, Meter, Settings }
 import random
 
-import ./signals { flat, mains, mains_at, record, sine, usual }
+import ./support/signals { flat, mains, mains_at, record, sine, usual }
 
 type Shape = sine | triangle | sawtooth | square | distorted
 

@@ -4,23 +4,19 @@ import cycles { Center, Cycle, Event, Meter, Report, Settings }
 import random
 
 import ./model { filled_in, missing_count }
-import ./signals { flat, mains, record, rough_signal, second_channel, sine, with_holes }
+import ./support/signals {
+  Sea, buoy, flat, mains, mains_at, plain, record, rough_signal, second_channel, swell, waves,
+  with_holes,
+}
 import ./support/outline { describe, outline }
 
-const bridging = Settings {
-  sample_rate: 1.0,
-  dead_band: 1.0,
-  lost_after: 20.0,
-  weak_below: 10.0,
-  center: :fixed(0.0),
-  bridge_samples: 2,
-}
+const bridging = Settings { ..plain, weak_below: 10.0, bridge_samples: 2 }
 
-const turn: List<F64> = [-2.0, 2.0, 6.0, 6.0, 2.0, -2.0, -6.0, -6.0]
-
-// Four turns, with these samples missing.
+// Four waves, with these samples missing.
 fn wave(missing: [Int], bad: F64 = F64.nan()) -> List<F64> {
-  List.filled_by(32, index => if missing.has(index) { bad } else { turn[index % 8] })
+  var samples = waves(4)
+  for index in missing { samples[index] = bad }
+  samples
 }
 
 // Each cycle's `bridged`, and the total.
@@ -101,7 +97,7 @@ test "two channels' holes don't add up to a longer one" {
 }
 
 test "filled samples count toward a deadline" {
-  var samples = turn + turn
+  var samples = waves(2)
   for _ in 0..15 { samples.extend([F64.nan(), -6.0]) }
   expect outline(samples, bridging) == whole[..2] + ["lost at 29", "stopped 8.5 to 46"]
 }
@@ -113,7 +109,7 @@ test "a hole may be one sample shorter than lost_after" {
 }
 
 test "mains that drops one sample in 97 keeps all of its cycles" {
-  var samples = record(2.0, time => 325.0 * sine(50.0 * time + 0.003))
+  var samples = record(2.0, mains_at)
   for index in 50..samples.size by 97 { samples[index] = F64.nan() }
   center: Center = each(:mean, :midrange, :fixed(0.0))
   report = cycles.measure(samples, Settings { ..mains, center, bridge_samples: 2 })
@@ -173,8 +169,7 @@ test "two channels with holes give the report of the same two, filled in beforeh
 
 test "holes that overlap forever hold a meter back by no more than bridge_samples" {
   var meter = Meter(bridging)
-  for index in 0..400 {
-    sample = turn[index % 8]
+  for index, sample in waves(50) {
     (first, second) = (
       if index % 3 == 0 { sample } else { F64.nan() },
       if index % 3 == 1 { sample } else { F64.nan() },
@@ -190,20 +185,15 @@ test "holes that overlap forever hold a meter back by no more than bridge_sample
 
 test "a buoy that drops one sample in a hundred keeps all of its waves" {
   var rng = random.new(4)
-  trains = List.filled_by(40, _ => (0.1 + 0.02 * rng.normal(), rng.float()))
-  swell = List.filled_by(
-    3600,
-    index => trains.sum(((pace, phase)) => 0.11 * sine(pace * F64(index) / 2.0 + phase)),
-  )
-  var received = copy swell
+  sent = swell(Sea { trains: 40, amplitude: 0.11 }, 3600, buoy.sample_rate, edit rng)
+  var received = copy sent
   for edit sample in received {
     if rng.chance(0.01) { sample = F64.nan() }
   }
 
-  settings = Settings { sample_rate: 2.0, dead_band: 0.05, lost_after: 120.0 }
-  totals = cycles.measure(received, Settings { ..settings, bridge_samples: 2 }).totals
-  expect cycles.measure(received, settings).totals.losses > 20
-  expect (totals.cycles, totals.losses) == (cycles.measure(swell, settings).totals.cycles, 0)
+  totals = cycles.measure(received, Settings { ..buoy, bridge_samples: 2 }).totals
+  expect cycles.measure(received, buoy).totals.losses > 20
+  expect (totals.cycles, totals.losses) == (cycles.measure(sent, buoy).totals.cycles, 0)
 }
 
 test "a line can hide a whole swing" {

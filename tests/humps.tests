@@ -4,7 +4,7 @@
 import cycles { Center, Settings }
 import random
 
-import ./signals { beats, flat, mains, pressure, record, sine }
+import ./support/signals { beats, flat, mains, pressure, record, sine }
 
 test "a pulse with a second hump has its own rate again after an outage" {
   var samples = beats(3600, 20.0, 0.25)

@@ -3,7 +3,7 @@
 import cycles { Lead, Report, Settings }
 import random
 
-import ./signals { record, sine, usual }
+import ./support/signals { record, sine, usual }
 
 // Measures 20 cycles of a sine beside a second channel, which is a function of the sine's turns.
 fn beside(second: fn(F64) -> F64, settings: Settings = usual) -> Report {

@@ -4,7 +4,7 @@
 import cycles { Boundary, Cycle, Event, GapReason, Meter, Settings }
 import random
 
-import ./signals { rough_signal, with_holes }
+import ./support/signals { rough_signal, with_holes }
 
 // A rise crosses at `time`, just before the sample `next`, and leaves the band at `confirmed`. Its
 // swing began at `crest`, the last sample before it at which the signal came up above the band.

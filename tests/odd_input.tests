@@ -3,7 +3,7 @@
 import cycles { Center, Meter, Report, Settings }
 import random
 
-import ./signals { record, sine, usual }
+import ./support/signals { Sea, buoy, record, sine, swell, usual }
 
 const awkward = [0.0, 5e-324, 1e-200, 1e-16, 1.0, 1.0000000000000002, 1e16, 1e100, 1e308]
 
@@ -63,41 +63,26 @@ test "a tracked center doesn't turn noise on a slope into cycles" (seed: u64) {
 
 test "six hours of irregular swell have as many waves with a tide as without" {
   var rng = random.new(1)
-  trains = List.filled_by(12, _ => (0.1 + 0.02 * rng.normal(), rng.float()))
-  swell = List.filled_by(
-    21_600,
-    time => trains.sum(((pace, phase)) => 0.2 * sine(pace * F64(time) + phase)),
-  )
-  tidal = List.filled_by(swell.size, time => swell[time] + 2.0 * sine(F64(time) / 44_700.0))
+  level = swell(Sea { trains: 12, amplitude: 0.2 }, 21_600, 1.0, edit rng)
+  tidal = List.filled_by(level.size, time => level[time] + 2.0 * sine(F64(time) / 44_700.0))
 
   settings = Settings { sample_rate: 1.0, dead_band: 0.03, lost_after: 60.0 }
-  expected = cycles.measure(swell, Settings { ..settings, center: :fixed(0.0) }).totals.cycles
+  expected = cycles.measure(level, Settings { ..settings, center: :fixed(0.0) }).totals.cycles
   totals = cycles.measure(tidal, settings).totals
   expect totals.losses == 0 and (totals.cycles - expected).abs() < expected / 100
 }
 
 test "the README's settings for a sea lose none of six hours of swell, and notice a dead buoy" {
   var rng = random.new(4)
-  trains = List.filled_by(40, _ => (0.1 + 0.035 * rng.normal(), rng.float()))
-  var swell = List.filled_by(
-    43_200,
-    index => trains.sum(((pace, phase)) => 0.11 * sine(pace * F64(index) / 2.0 + phase)),
-  )
-
-  settings = Settings {
-    sample_rate: 2.0,
-    dead_band: 0.05,
-    lost_after: 120.0,
-    stall_ratio: 3.0,
-    pace_cycles: 32,
-  }
-
-  totals = cycles.measure(swell, settings).totals
+  sea = Sea { trains: 40, amplitude: 0.11, spread: 0.035 }
+  var samples = swell(sea, 43_200, buoy.sample_rate, edit rng)
+  settings = Settings { ..buoy, stall_ratio: 3.0, pace_cycles: 32 }
+  totals = cycles.measure(samples, settings).totals
   expect totals.losses == 0 and totals.slowdown is some(slowdown) and slowdown < 1.8
 
-  for index in 20_000..20_160 { swell[index] = 0.0 }
-  expect cycles.measure(swell, settings).totals.losses == 1
-  expect cycles.measure(swell, Settings { ..settings, stall_ratio: none }).totals.losses == 0
+  for index in 20_000..20_160 { samples[index] = 0.0 }
+  expect cycles.measure(samples, settings).totals.losses == 1
+  expect cycles.measure(samples, Settings { ..settings, stall_ratio: none }).totals.losses == 0
 }
 
 test "periods are as exact after a million samples as at the start" {

@@ -4,7 +4,7 @@
 import cycles { Center, Settings }
 import random
 
-import ./signals { sine }
+import ./support/signals { sine }
 
 const period = 20
 const deadline = 30

@@ -3,12 +3,10 @@
 import cycles { Center, Cycle, Event, Meter, Settings }
 import random
 
-import ./signals { flat, rough_signal, stepwise, strokes }
+import ./support/signals { flat, paused, rough_signal, stepwise, strokes }
 import ./support/outline { cycles_in }
 
 const patient = Settings { ..stepwise, lost_after: 100.0, pace_cycles: 2 }
-
-fn paused() -> List<F64> { strokes(4) + flat(20, -4.0) + strokes(4) }
 
 test "a pause is a slow cycle, which sets the pace of the two after it" {
   report = cycles.measure(paused(), patient)

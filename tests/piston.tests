@@ -3,7 +3,7 @@
 import cycles { Center, Event, Meter, Settings }
 import math { pi }
 
-import ./signals { record, sample_rate, sine }
+import ./support/signals { record, sample_rate, sine }
 
 fn engine(center: Center) -> Settings {
   Settings { sample_rate, dead_band: 2.0, lost_after: 1.5, center, stall_ratio: 2.0 }

@@ -3,7 +3,7 @@
 import cycles { Center, Report, Settings }
 import random
 
-import ./signals { mains, record, sine, stepwise }
+import ./support/signals { mains, mains_at, record, stepwise }
 
 test "a dimmer's wave has a steady period and duty" (seed: u64) {
   var rng = random.new(seed)
@@ -11,7 +11,7 @@ test "a dimmer's wave has a steady period and duty" (seed: u64) {
   noise = each(0.0, 2.0)
   samples = record(2.0, time => {
     turns = 50.0 * time + 0.003
-    volts = if turns.floor_mod(0.5) >= 0.25 { 325.0 * sine(turns) } else { 0.0 }
+    volts = if turns.floor_mod(0.5) >= 0.25 { mains_at(time) } else { 0.0 }
     volts + noise * (2.0 * rng.float() - 1.0)
   })
 

@@ -3,7 +3,7 @@
 import cycles { Center, Settings }
 import random
 
-import ./signals { beats, flat, pressure, sine, waves }
+import ./support/signals { Sea, beats, flat, pressure, sine, swell, waves }
 
 test "the rise after a crest that only just clears the band ends a cycle" {
   center: Center = each(:mean, :midrange, :fixed(0.0))
@@ -52,12 +52,9 @@ test "a center follows a drift through noise that turns every rise back" (seed: 
 // What's expected here comes from the samples, and not from the rules for moving a center.
 test "no cycle of a noisy, irregular swell has a rise after it has come down" (seed: u64) {
   var rng = random.new(seed)
-  trains = List.filled_by(12, _ => (0.05 + 0.02 * rng.normal(), rng.float()))
   noise = each(0.0, 0.1)
-  samples = List.filled_by(
-    2000,
-    at => trains.sum(((pace, phase)) => 0.2 * sine(pace * F64(at) + phase)) + noise * rng.float(),
-  )
+  var samples = swell(Sea { trains: 12, amplitude: 0.2, frequency: 0.05 }, 2000, 1.0, edit rng)
+  for edit sample in samples { sample += noise * rng.float() }
 
   center: Center = each(:mean, :midrange)
   tracking_cycles = each(1, 4, 16)

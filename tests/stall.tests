@@ -2,7 +2,7 @@
 
 import cycles { Center, Event, Meter, Settings }
 
-import ./signals { flat, stepwise, strokes }
+import ./support/signals { flat, paused, stepwise, strokes }
 import ./support/outline { describe, events_of, loss_times, outline }
 
 const paced = Settings { ..stepwise, lost_after: 100.0, stall_ratio: 2.0, pace_cycles: 2 }
@@ -17,8 +17,6 @@ const first_cycles: List<Text> = [
   "cycle 4.5 to 8.5",
   "cycle 8.5 to 12.5 at 4",
 ]
-
-fn paused() -> List<F64> { strokes(4) + flat(20, -4.0) + strokes(4) }
 
 test "a pause of more than the ratio times the pace is a loss" {
   expect outline(paused(), paced)

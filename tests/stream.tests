@@ -3,7 +3,7 @@
 import cycles { Center, Event, Meter, Settings }
 import random
 
-import ./signals { record, rough_signal, second_channel, sine, usual }
+import ./support/signals { record, rough_signal, second_channel, sine, usual }
 
 type BatchSize = Int where 1 <= it <= 30
 

@@ -2,11 +2,11 @@
 
 import cycles { Center, Event, Meter, Settings }
 
-import ./signals { mains, record, sine, stepwise }
+import ./support/signals { mains, mains_at, record, sine, stepwise }
 import ./support/outline { arrivals }
 
 fn stuck_from(failure: Int) -> List<F64> {
-  var samples = record(0.6, time => 325.0 * sine(50.0 * time + 0.003))
+  var samples = record(0.6, mains_at)
   for index in failure..samples.size { samples[index] = 400.0 }
   samples
 }

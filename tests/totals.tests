@@ -1,6 +1,6 @@
 import cycles { Settings }
 
-import ./signals { record, sine, usual }
+import ./support/signals { record, sine, usual }
 
 test "regularity describes the cycles, and leaves out the gaps" {
   settings = Settings { sample_rate: 1.0, dead_band: 1.0, lost_after: 6.0, center: :fixed(0.0) }

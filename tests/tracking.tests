@@ -7,7 +7,7 @@ import random
 import ./model {
   deadline_after, filled_in, is_stuck, missing_count, rise_boundary, rise_time, with_drawn_pace,
 }
-import ./signals { with_holes }
+import ./support/signals { with_holes }
 import ./values { Stretch }
 
 // An event, without the values that values.tests checks. Its time is that of its end.

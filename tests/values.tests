@@ -5,7 +5,7 @@ import cycles { Center, Cycle, Report, Settings }
 import math { tau }
 
 import ./model { fall_time }
-import ./signals { rough_signal, second_channel }
+import ./support/signals { rough_signal, second_channel }
 
 // The time between two crossings, in sample intervals.
 pub data Stretch { from: F64, to: F64 }

@@ -3,7 +3,7 @@
 import cycles { Center, Settings }
 import random
 
-import ./signals { record, sine, usual }
+import ./support/signals { record, sine, usual }
 
 test "a sine on an offset" {
   samples = record(0.2, time => 4.0 + 3.0 * sine(49.7 * time - 0.3))

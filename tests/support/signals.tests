@@ -12,6 +12,9 @@ pub const usual = Settings { sample_rate, dead_band: 0.2, lost_after: 0.035 }
 // For 50 Hz in volts.
 pub const mains = Settings { sample_rate, dead_band: 20.0, lost_after: 0.035 }
 
+// For `swell`, as README.md has it.
+pub const buoy = Settings { sample_rate: 2.0, dead_band: 0.05, lost_after: 120.0 }
+
 // For `beats`.
 pub const pressure = Settings { sample_rate: 100.0, dead_band: 1.0, lost_after: 1.5 }
 
@@ -28,7 +31,18 @@ pub fn strokes(count: Size) -> List<F64> {
   List.filled_by(4 * count, index => if index % 4 is 1 | 2 { 4.0 } else { -4.0 })
 }
 
-// For a dead band from -1 to 1, this many waves of eight samples.
+// Four strokes on each side of a pause of 20 samples.
+pub fn paused() -> List<F64> { strokes(4) + flat(20, -4.0) + strokes(4) }
+
+// For `waves`. Each sample takes a second, and the dead band is from -1 to 1.
+pub const plain = Settings {
+  sample_rate: 1.0,
+  dead_band: 1.0,
+  lost_after: 20.0,
+  center: :fixed(0.0),
+}
+
+// This many waves of eight samples. Each rises half a sample after its start.
 pub fn waves(count: Size) -> List<F64> {
   wave = [-2.0, 2.0, 6.0, 6.0, 2.0, -2.0, -6.0, -6.0]
   List.filled_by(8 * count, index => wave[index % 8])
@@ -56,6 +70,17 @@ pub fn beats(seconds: Size, hump: F64, delay: F64) -> List<F64> {
 }
 
 fn bell(time: F64) -> F64 { (-(time / 0.1).powi(2)).exp() }
+
+// Trains of waves that each have this amplitude, and whose frequencies are spread about a mean.
+pub data Sea { trains: Size, amplitude: F64, frequency: F64 = 0.1, spread: F64 = 0.02 }
+
+// Samples an irregular sea, this many times a second.
+pub fn swell(sea: Sea, size: Size, rate: F64, edit rng: random.Rng) -> List<F64> {
+  trains = List.filled_by(sea.trains, _ => (sea.frequency + sea.spread * rng.normal(), rng.float()))
+  List.filled_by(size, index => {
+    trains.sum(((frequency, phase)) => sea.amplitude * sine(frequency * F64(index) / rate + phase))
+  })
+}
 
 // Levels that often tie with a dead band from -1 to 1, with some stalls and NaNs.
 pub fn rough_signal(seed: u64) -> List<F64> {
