@@ -3,7 +3,7 @@
 import cycles { Center, Cycle, Event, Meter, Report, Settings }
 import random
 
-import ./model { filled_in, missing_count }
+import ./models/parts { filled_in, missing_count }
 import ./support/signals {
   Sea, buoy, flat, mains, mains_at, plain, record, rough_signal, second_channel, swell, waves,
   with_holes,

@@ -4,24 +4,8 @@
 import cycles { Center, Cycle, Report, Settings }
 import math { tau }
 
-import ./model { fall_time }
-import ./support/signals { rough_signal, second_channel }
-
-// The time between two crossings, in sample intervals.
-pub data Stretch { from: F64, to: F64 }
-
-// The average height of the lines that join these values.
-pub fn Stretch.average(self, values: [F64]) -> F64 {
-  var area = 0.0
-  for index in 0..values.size - 1 {
-    (left, right) = (max(F64(index), @from), min(F64(index + 1), @to))
-    if left >= right { continue }
-    slope = values[index + 1] - values[index]
-    area += (right - left) * (values[index] + slope * ((left + right) / 2.0 - F64(index)))
-  }
-
-  area / (@to - @from)
-}
+import ../support/signals { rough_signal, second_channel }
+import ./parts { Stretch, fall_time }
 
 fn Stretch.rms_about(self, samples: [F64], level: F64) -> F64 {
   @average(samples.map(sample => (sample - level).powi(2))).sqrt()

@@ -4,11 +4,11 @@
 import cycles { Center, Event, GapReason, Meter, Settings }
 import random
 
-import ./model {
-  deadline_after, filled_in, is_stuck, missing_count, rise_boundary, rise_time, with_drawn_pace,
+import ../support/signals { with_holes }
+import ./parts {
+  Stretch, deadline_after, filled_in, is_stuck, missing_count, rise_boundary, rise_time,
+  with_drawn_pace,
 }
-import ./support/signals { with_holes }
-import ./values { Stretch }
 
 // An event, without the values that values.tests checks. Its time is that of its end.
 data Mark { label: Text, time: F64, center: F64 = 0.0 }
