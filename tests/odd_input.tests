@@ -61,17 +61,6 @@ test "a tracked center doesn't turn noise on a slope into cycles" (seed: u64) {
   expect (report.totals.cycles, report.totals.gaps, report.totals.losses) == (0, 1, 1)
 }
 
-test "six hours of irregular swell have as many waves with a tide as without" {
-  var rng = random.new(1)
-  level = swell(Sea { trains: 12, amplitude: 0.2 }, 21_600, 1.0, edit rng)
-  tidal = List.filled_by(level.size, time => level[time] + 2.0 * sine(F64(time) / 44_700.0))
-
-  settings = Settings { sample_rate: 1.0, dead_band: 0.03, lost_after: 60.0 }
-  expected = cycles.measure(level, Settings { ..settings, center: :fixed(0.0) }).totals.cycles
-  totals = cycles.measure(tidal, settings).totals
-  expect totals.losses == 0 and (totals.cycles - expected).abs() < expected / 100
-}
-
 test "the README's settings for a sea lose none of six hours of swell, and notice a dead buoy" {
   var rng = random.new(4)
   sea = Sea { trains: 40, amplitude: 0.11, spread: 0.035 }

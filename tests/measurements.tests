@@ -109,3 +109,34 @@ test "a silence whose middle is missing doesn't let its end invent a period" {
   for cycle in report.cycles { expect cycle.period.is_near(0.02, 1e-6) }
   expect report.cycles.size == 9 + 18
 }
+
+fn pulse(turns: F64, duty: F64) -> F64 {
+  if turns.floor_mod(1.0) < duty { 1.0 } else { 0.0 }
+}
+
+test "the midrange gives the duty of pulses of any width" {
+  duty = each(0.025, 0.5, 0.975)
+  samples = record(0.5, time => pulse(50.0 * time - 0.506, duty))
+  report = cycles.measure(samples, Settings { ..usual, center: :midrange })
+  expect report.cycles.size == 24
+  expect report.cycles.all(cycle => cycle.center == 0.5 and cycle.duty.is_near(duty, 1e-12))
+}
+
+test "a wave's rest counts toward its duty only if it's inside the dead band" (seed: u64) {
+  var rng = random.new(seed)
+
+  // With the higher center, the rest at the start is a trough, so there's one more cycle.
+  (level, duty, count) = each((0.1, 0.4975, 8), (0.5, 0.25, 9))
+
+  // An inverter's stepped wave, which rests at 0 for half of the time.
+  samples = record(0.2, time => {
+    turns = 50.0 * time + 0.006
+    pulse(turns - 0.125, 0.25) - pulse(turns - 0.625, 0.25) + 0.05 * (rng.float() - 0.5)
+  })
+
+  report = cycles.measure(samples, Settings { ..usual, center: :fixed(level) })
+  expect report.cycles.size == count
+  for cycle in report.cycles {
+    expect cycle.period.is_near(0.02, 2e-5) and cycle.duty.is_near(duty, 0.002)
+  }
+}

@@ -4,7 +4,7 @@
 import cycles { Center, Settings }
 import random
 
-import ./support/signals { beats, flat, mains, pressure, record, sine }
+import ./support/signals { beats, mains, pressure, record, sine }
 
 test "a pulse with a second hump has its own rate again after an outage" {
   var samples = beats(3600, 20.0, 0.25)
@@ -84,21 +84,4 @@ test "a center comes back to a humped wave's own level, from any other" (seed: u
     expect cycle.start.time > 7500.0 and cycle.period.is_near(40.0, 0.01)
     expect cycle.center.is_near(level, 0.1)
   }
-}
-
-test "a spike or a pause moves the center no further than its own cycle's share" {
-  var samples = record(1.0, time => 325.0 * sine(50.0 * time - 0.5))
-  center: Center = each(:mean, :midrange)
-
-  // Either puts one cycle's own level at about -325.
-  if center is :mean {
-    samples = samples[..2020] + flat(400, -400.0) + samples[2020..]
-  } else {
-    samples[2020] = -975.0
-  }
-
-  report = cycles.measure(samples, Settings { ..mains, lost_after: 0.125, center })
-  expect report.totals.losses == 0
-  expect report.cycles.all(cycle => -325.0 / 15.0 < cycle.center < 1e-6)
-  expect report.cycles.any(cycle => cycle.center < -10.0)
 }

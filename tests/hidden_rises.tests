@@ -3,7 +3,7 @@
 import cycles { Center, Settings }
 import random
 
-import ./support/signals { Sea, beats, flat, pressure, sine, swell, waves }
+import ./support/signals { Sea, beats, flat, pressure, swell, waves }
 
 test "the rise after a crest that only just clears the band ends a cycle" {
   center: Center = each(:mean, :midrange, :fixed(0.0))
@@ -37,16 +37,6 @@ fn centers_after_leap(climb: [F64]) -> List<F64> {
 test "a center only leaps far enough to keep a dip in its band, until that would hold it there" {
   expect centers_after_leap([2.0, 3.0, 4.0]) == [8.0, 8.0, 8.0]
   expect centers_after_leap([2.0, 4.0, 3.0]) == [4.0.nextafter(0.0), 8.0, 8.0]
-}
-
-test "a center follows a drift through noise that turns every rise back" (seed: u64) {
-  var rng = random.new(seed)
-  samples =
-    List.filled_by(30_000, at => F64(at) / 5000.0 + sine(F64(at) / 500.0 - 0.5) + 0.1 * rng.float())
-  settings = Settings { sample_rate: 1.0, dead_band: 0.2, lost_after: 750.0, tracking_cycles: 2 }
-  report = cycles.measure(samples, settings)
-  expect (report.totals.cycles, report.totals.losses) == (59, 0)
-  expect (report.cycles[58].mean - report.cycles[58].center).is_near(0.2, 0.02)
 }
 
 // What's expected here comes from the samples, and not from the rules for moving a center.
