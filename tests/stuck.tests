@@ -1,9 +1,10 @@
 // A signal that fails by sticking above the dead band. Its jump there ends no cycle.
 
-import cycles { Center, Event, Meter, Settings }
+import cycles { Center, Settings }
+import random
 
-import ./support/signals { mains, mains_at, record, sine, stepwise }
 import ./support/outline { arrivals }
+import ./support/signals { mains, mains_at, patience, period, record, sine, sine_wave, stepwise }
 
 fn stuck_from(failure: Int) -> List<F64> {
   var samples = record(0.6, mains_at)
@@ -96,4 +97,58 @@ test "a cycle that's dropped doesn't skew the center that's found for those befo
   report = cycles.measure(stuck_from(each(210..280)), Settings { ..mains, center })
   expect report.totals.losses == 1 and report.cycles.size == 1
   expect report.cycles[0].duty.is_near(0.5, 1e-6) and report.cycles[0].center.is_near(0.0, 1e-6)
+}
+
+test "a wave that sticks anywhere above the band keeps just its true cycles" (seed: u64) {
+  var rng = random.stream(seed, each(0..4))
+  center: Center = each(:mean, :midrange, :fixed(0.0))
+  failure = rng.between(5 * period, 8 * period)
+
+  // With the longer `lost_after`, it fails and is lost while the center is first looked for.
+  lost_after = each(patience, 4 * patience)
+
+  // A level just above the band is under it if the short cycle moves a tracked center.
+  level = each(0.201, 0.3, 10.0)
+  wobble = each(0.0, 0.1)
+  stuck =
+    List.filled_by(rng.between(lost_after + 1, 5 * lost_after), _ => level + wobble * rng.float())
+  after = sine_wave(each(0, 6 * period), 0.0, 0.26)
+  samples = sine_wave(failure, 0.0, 0.01) + stuck + after
+
+  settings = Settings {
+    sample_rate: 1.0,
+    dead_band: 0.2,
+    lost_after: F64(lost_after),
+    center,
+    tracking_cycles: rng.between(1, 16),
+  }
+
+  report = cycles.measure(samples, settings)
+
+  // The search cuts at a rough level. A wobble that dips into that level's band can put the center
+  // a little off, and then the signal may really come down into the band.
+  if center is not :fixed(_) and lost_after > patience and wobble > 0.0 and level < 1.0 {
+    for cycle in report.cycles {
+      expect cycle.period.is_near(F64(period), 0.5)
+        or stuck.any(sample => sample <= cycle.center + 0.2)
+    }
+
+    return
+  }
+
+  for cycle in report.cycles { expect cycle.period.is_near(F64(period), 1e-6) }
+  expect report.gaps.count(gap => gap.reason == :stopped) == report.totals.losses == 1
+
+  // The first cycle starts after a period, and the wave is back in the band half a period after
+  // one.
+  expect report.cycles.count(cycle => cycle.start.sample < failure)
+    == (failure - 1 - period / 2) / period - 1
+
+  // It comes back on a crest, which doesn't count since it has been high all along. A second search
+  // for the center drops the next swing too, if that's under way.
+  back = samples.size - after.size
+  is_interrupted = center is not :fixed(_) and back + 16 < 3 * lost_after <= back + period + 16
+  from = back + if is_interrupted { 2 * period } else { period }
+  expect report.cycles.count(cycle => cycle.start.sample >= from)
+    == max((samples.size - from) / period - 1, 0)
 }

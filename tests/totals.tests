@@ -1,3 +1,5 @@
+// The totals count exactly what was reported.
+
 import cycles { Settings }
 
 import ./support/signals { record, sine, usual }

@@ -59,6 +59,14 @@ pub fn record(seconds: F64, signal: fn(F64) -> F64) -> List<F64> {
 // A sine with a period of 1.
 pub fn sine(turns: F64) -> F64 { (tau * turns).sin() }
 
+// The period of `sine_wave`, and a `lost_after` that suits it, both in samples.
+pub const period = 20
+pub const patience = 30
+
+pub fn sine_wave(size: Size, level: F64, phase: F64) -> List<F64> {
+  List.filled_by(size, index => level + sine(phase + F64(index) / F64(period)))
+}
+
 pub fn mains_at(time: F64) -> F64 { 325.0 * sine(50.0 * time + 0.003) }
 
 // A pulse that beats once a second, and has a second hump this high and this long after its first.

@@ -1,9 +1,10 @@
 // With a `stall_ratio`, a cycle's deadline follows its pace.
 
-import cycles { Center, Event, Meter, Settings }
+import cycles { Center, Meter, Settings }
+import random
 
-import ./support/signals { flat, paused, stepwise, strokes }
 import ./support/outline { describe, events_of, loss_times, outline }
+import ./support/signals { Sea, buoy, flat, paused, period, sine_wave, stepwise, strokes, swell }
 
 const paced = Settings { ..stepwise, lost_after: 100.0, stall_ratio: 2.0, pace_cycles: 2 }
 
@@ -125,4 +126,55 @@ test "a meter holds no samples after a stall, until it has been lost for lost_af
     is_prompt = meter.push(strokes(4) + flat(6, -4.0)).last() == :lost(F64(320 + pause + 21))
     expect is_prompt == (pause < 100)
   }
+}
+
+// A wave that stands still for a few periods, after this many samples.
+fn seized(phase: F64, failure: Int, pause: Int) -> List<F64> {
+  before = sine_wave(failure, 0.0, phase)
+  resumed = sine_wave(8 * period, 0.0, phase + F64(failure) / F64(period))
+  before + List.filled(pause, resumed[0]) + resumed
+}
+
+test "a stall invents no period and moves no center, wherever the signal rests" (seed: u64) {
+  var rng = random.stream(seed, each(0..4))
+  center: Center = each(:mean, :midrange, :fixed(0.0))
+  failure = rng.between(7 * period, 40 * period)
+  pause = rng.between(2 * period, 4 * period)
+  var samples = seized(0.01, failure, pause)
+  level = each(samples[failure], -10.0, 0.0, 10.0)
+  for at in failure..failure + pause { samples[at] = level }
+
+  // With the longer `lost_after`, it stalls while the center is looked for.
+  lost_after = F64(each(2 * period + 5, 20 * period))
+  settings = Settings { sample_rate: 1.0, dead_band: 0.2, lost_after, center, stall_ratio: 1.5 }
+  report = cycles.measure_pair(samples, samples.map(sample => -sample), settings)
+  expect report.totals.losses == 1
+  expect report.cycles.count(cycle => cycle.start.sample > failure) >= 5
+  for cycle in report.cycles {
+    expect cycle.period.is_near(F64(period), 1e-6) and cycle.center.is_near(0.0, 1e-6)
+    expect cycle.second?.lead is some(lead) and lead.degrees.abs().is_near(180.0, 1e-6)
+  }
+}
+
+test "a stall just after there's a pace doesn't skew the center that's found" {
+  samples = seized(F64(each(0..20)) / 20.0 + 0.01, each(4 * period..6 * period), 8 * period)
+  settings = Settings { sample_rate: 1.0, dead_band: 0.2, lost_after: 400.0, stall_ratio: 2.0 }
+  report = cycles.measure(samples, settings)
+
+  // Any sooner, it's a slow cycle, which does count.
+  if report.totals.losses == 0 { return }
+  for cycle in report.cycles { expect cycle.center.is_near(0.0, 1e-6) }
+}
+
+test "the README's settings for a sea lose none of six hours of swell, and notice a dead buoy" {
+  var rng = random.new(4)
+  sea = Sea { trains: 40, amplitude: 0.11, spread: 0.035 }
+  var samples = swell(sea, 43_200, buoy.sample_rate, edit rng)
+  settings = Settings { ..buoy, stall_ratio: 3.0, pace_cycles: 32 }
+  totals = cycles.measure(samples, settings).totals
+  expect totals.losses == 0 and totals.slowdown is some(slowdown) and slowdown < 1.8
+
+  for index in 20_000..20_160 { samples[index] = 0.0 }
+  expect cycles.measure(samples, settings).totals.losses == 1
+  expect cycles.measure(samples, Settings { ..settings, stall_ratio: none }).totals.losses == 0
 }

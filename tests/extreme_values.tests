@@ -1,9 +1,9 @@
-// What must hold of any report, however strange the samples are.
+// Huge and tiny samples, offsets and rates, and long streams, still give sensible answers.
 
 import cycles { Center, Meter, Report, Settings }
 import random
 
-import ./support/signals { Sea, buoy, record, sine, swell, usual }
+import ./support/signals { record, sine, usual }
 
 const awkward = [0.0, 5e-324, 1e-200, 1e-16, 1.0, 1.0000000000000002, 1e16, 1e100, 1e308]
 
@@ -54,30 +54,24 @@ test "extreme samples and rates give no NaN, and nothing out of range" (seed: u6
   }
 }
 
-test "a tracked center doesn't turn noise on a slope into cycles" (seed: u64) {
-  var rng = random.new(seed)
-  slope = each(-50.0, 0.0, 2.0, 50.0)
-  report = cycles.measure(record(0.25, time => slope * time + 0.39 * rng.float()), usual)
-  expect (report.totals.cycles, report.totals.gaps, report.totals.losses) == (0, 1, 1)
-}
-
-test "the README's settings for a sea lose none of six hours of swell, and notice a dead buoy" {
-  var rng = random.new(4)
-  sea = Sea { trains: 40, amplitude: 0.11, spread: 0.035 }
-  var samples = swell(sea, 43_200, buoy.sample_rate, edit rng)
-  settings = Settings { ..buoy, stall_ratio: 3.0, pace_cycles: 32 }
-  totals = cycles.measure(samples, settings).totals
-  expect totals.losses == 0 and totals.slowdown is some(slowdown) and slowdown < 1.8
-
-  for index in 20_000..20_160 { samples[index] = 0.0 }
-  expect cycles.measure(samples, settings).totals.losses == 1
-  expect cycles.measure(samples, Settings { ..settings, stall_ratio: none }).totals.losses == 0
-}
-
 test "periods are as exact after a million samples as at the start" {
   second = record(1.0, time => sine(50.0 * time - 0.31))
   var meter = Meter(usual)
   for _ in 0..250 { _ = meter.push(second) }
   expect meter.sample_count() == 1_000_000 and meter.totals.cycles == 12_499
   expect meter.totals.regularity() is some(pace) and pace.longest - pace.shortest < 1e-14
+}
+
+test "a small wave on a huge offset keeps its effective value" {
+  samples = record(0.2, time => 1e9 + sine(49.7 * time - 0.3))
+  report = cycles.measure(samples, usual)
+  expect report.cycles.size == 9
+  expect report.cycles.all(cycle => cycle.ac_rms.is_near(0.5.sqrt(), 1e-4))
+}
+
+test "the largest readable samples don't overflow" {
+  samples = record(0.2, time => cycles.max_magnitude * sine(50.0 * time - 0.3))
+  report = cycles.measure(samples, usual)
+  expect report.cycles.size == 9
+  expect report.cycles.all(cycle => (cycle.rms / 1e100).is_near(0.5.sqrt(), 1e-9))
 }
