@@ -1,9 +1,11 @@
 // Following the center from one cycle to the next.
 
 import cycles { Center, Settings }
+import math { tau }
 import random
 
-import ./support/signals { Sea, flat, mains, record, sine, swell, usual }
+import ./support/outline { events_of, loss_times }
+import ./support/signals { Sea, buoy, flat, mains, record, sine, swell, usual }
 
 test "the center follows a drift that ends far beyond the wave's height" {
   report = cycles.measure(record(10.0, time => 0.5 * time + sine(50.0 * time - 0.5)), usual)
@@ -35,6 +37,22 @@ test "a spike that pulls the midrange under the wave is a loss, from which the c
   report = cycles.measure(samples, Settings { ..usual, center: :midrange })
   expect report.gaps.map(gap => gap.reason) == [:partial, :stopped, :partial]
   expect report.cycles.all(cycle => cycle.period.is_near(0.02, 1e-9))
+}
+
+test "one large spike costs a tracked center a whole lost_after, and a fixed one no loss" {
+  var samples = List.filled_by(7200, index => sine(F64(index) / 20.0 + 0.1 / tau))
+  samples[3000] = -9999.0
+  settings = Settings { ..buoy, center: each(:mean, :midrange) }
+  report = cycles.measure(samples, settings)
+  expect report.totals.cycles == 344
+  expect loss_times(events_of(samples, settings)) is [time] and time.is_near(1620.5, 0.01)
+  expect report.gaps is [_, gap, _]
+    and gap.reason == :stopped
+    and gap.start.time.is_near(1500.5, 0.01)
+    and gap.end.time.is_near(1639.84, 0.01)
+
+  fixed = cycles.measure(samples, Settings { ..buoy, center: :fixed(0.0) }).totals
+  expect (fixed.cycles, fixed.losses) == (358, 0)
 }
 
 test "a spike that would pull the midrange above the wave leaves it where it was" {

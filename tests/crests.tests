@@ -49,6 +49,18 @@ test "a missing sample in a healthy wave costs no more with a stall ratio" {
     == ["lost at {missing}", "unreadable 48.5 to {end}"]
 }
 
+// A wave and a rise, a rest of this many samples, and then three quick swings.
+fn resting_for(size: Size) -> List<F64> {
+  waves(1) + [-2.0, 2.0] + flat(size, 0.0) + [6.0, -6.0, 6.0, -6.0, 6.0, -6.0]
+}
+
+test "a crest at the very sample of a loss counts, and one just before it doesn't" {
+  expect outline(resting_for(19), plain)[2..]
+    == ["lost at 29", "stopped 8.5 to 30.5", "cycle 30.5 to 32.5", "partial 32.5 to 35"]
+  expect outline(resting_for(18), plain)[2..]
+    == ["lost at 29", "stopped 8.5 to 31.5", "partial 31.5 to 34"]
+}
+
 // The samples are of mains about this level, with one outage.
 fn expect_gap_until(end: F64, samples: [F64], level: F64, settings: Settings) {
   center: Center = each(:mean, :midrange, :fixed(level))

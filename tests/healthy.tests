@@ -4,7 +4,7 @@
 import cycles { Center, Settings }
 import random
 
-import ./support/signals { sine }
+import ./support/signals { mains, mains_at, record, sine }
 
 type Shape = sine | triangle | sawtooth | square | distorted
 
@@ -54,4 +54,13 @@ test "every turn of a noisy, wandering, drifting wave is a cycle" (seed: u64, sh
     expect turns[cycle.start.sample].is_near(F64(index + 1), 0.25)
     expect cycle.second?.lead is some(lead) and lead.degrees.abs().is_near(180.0, 1e-6)
   }
+}
+
+test "a deep sag that still leaves the dead band is no loss" {
+  center: Center = each(:mean, :midrange, :fixed(0.0))
+  var samples = record(1.0, mains_at)
+  for index in 2040..samples.size { samples[index] *= 0.07 }
+  report = cycles.measure(samples, Settings { ..mains, center })
+  expect (report.totals.cycles, report.totals.losses) == (48, 0)
+  for cycle in report.cycles { expect cycle.period.is_near(0.02, 1e-4) }
 }

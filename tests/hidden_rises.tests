@@ -3,7 +3,7 @@
 import cycles { Center, Settings }
 import random
 
-import ./support/signals { Sea, beats, flat, pressure, swell, waves }
+import ./support/signals { Sea, beats, flat, plain, pressure, swell, waves }
 
 test "the rise after a crest that only just clears the band ends a cycle" {
   center: Center = each(:mean, :midrange, :fixed(0.0))
@@ -37,6 +37,18 @@ fn centers_after_leap(climb: [F64]) -> List<F64> {
 test "a center only leaps far enough to keep a dip in its band, until that would hold it there" {
   expect centers_after_leap([2.0, 3.0, 4.0]) == [8.0, 8.0, 8.0]
   expect centers_after_leap([2.0, 4.0, 3.0]) == [4.0.nextafter(0.0), 8.0, 8.0]
+}
+
+test "a center stays under the wave's own level, if going there would hide a rise" {
+  var samples = waves(10)
+  for _ in 0..20 { samples.extend([-6.0, 2.0, 8.0, 3.0, 22.0, 2.0, -6.0, -6.0]) }
+  settings = Settings { ..plain, lost_after: 12.0, center: :midrange, tracking_cycles: 1 }
+  report = cycles.measure(samples, settings)
+  expect (report.totals.cycles, report.totals.losses) == (29, 0)
+  for cycle in report.cycles.last_items(17) {
+    expect cycle.period.is_near(8.0, 1e-9) and cycle.center.is_near(4.0, 0.001)
+    expect (cycle.low + cycle.high) / 2.0 == 8.0
+  }
 }
 
 // What's expected here comes from the samples, and not from the rules for moving a center.

@@ -4,7 +4,9 @@ import cycles { Center, Meter, Settings }
 import random
 
 import ./support/outline { describe, events_of, loss_times, outline }
-import ./support/signals { Sea, buoy, flat, paused, period, sine_wave, stepwise, strokes, swell }
+import ./support/signals {
+  Sea, buoy, flat, mains, mains_at, paused, period, record, sine_wave, stepwise, strokes, swell,
+}
 
 const paced = Settings { ..stepwise, lost_after: 100.0, stall_ratio: 2.0, pace_cycles: 2 }
 
@@ -56,6 +58,23 @@ test "a pause before there's a pace is a slow cycle" {
   var samples = paused()
   samples[11] = F64.nan()
   expect losses(samples) == [11.0] and outline(samples, paced).has(slow)
+}
+
+test "stalls that recur before there's a pace are never noticed" {
+  center: Center = each(:mean, :midrange, :fixed(0.0))
+  var samples = record(10.0, mains_at)
+  for index, edit sample in samples {
+    if index % 4000 >= 3000 { sample = 0.0 }
+  }
+
+  settings = Settings { ..mains, lost_after: 1.5, stall_ratio: 2.0, center }
+  noticed = cycles.measure(samples, Settings { ..settings, pace_cycles: 4 })
+  expect (noticed.totals.cycles, noticed.totals.losses) == (360, 10)
+  for cycle in noticed.cycles { expect cycle.period.is_near(0.02, 1e-6) }
+
+  missed = cycles.measure(samples, Settings { ..settings, pace_cycles: 64 }).totals
+  expect (missed.cycles, missed.losses) == (369, 0)
+  expect missed.regularity() is some(regularity) and regularity.longest.is_near(0.28, 1e-6)
 }
 
 test "a cycle that just meets its deadline sets the pace, until it's too old" {
