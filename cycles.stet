@@ -115,7 +115,7 @@ proof fn gathers_truly(
   require identical(last.cutter.history, History { samples, breaks: [0, samples.size] })
   require last.start().sample == samples.size,
     not last.cutter.is_lost(),
-    last.cutter.patience == last.cutter.settings.deadline()
+    last.cutter.patience == last.cutter.settings.patience()
 
   claim is_true_report(report, samples, last.cutter.settings)
 
@@ -150,11 +150,11 @@ pub spec fn is_true_report(report: Report, samples: [F64], settings: Settings) -
     and report.totals.losses == report.lost_gap_count()
     and report.totals.samples_in_cycles + report.totals.samples_in_gaps == samples.size
     and (every cycle in report.cycles {
-      is_genuine(:cycle(cycle), settings.dead_band, settings.deadline())
+      is_genuine(:cycle(cycle), settings.dead_band, settings.patience())
         and recording.confirms(:cycle(cycle), settings)
     })
     and (every gap in report.gaps {
-      is_genuine(:gap(gap), settings.dead_band, settings.deadline())
+      is_genuine(:gap(gap), settings.dead_band, settings.patience())
         and recording.confirms(:gap(gap), settings)
     })
 }

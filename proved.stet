@@ -9,28 +9,28 @@ import ./src/holes { has_long_hole, is_between, is_filling, is_short_hole }
 // readable.
 pub proof fn healthy_is_never_lost(report: Report, samples: [F64], settings: Settings, level: F64) {
   spec recording = History { samples, breaks: [0, samples.size] }
-  spec deadline = settings.deadline()
+  spec patience = settings.patience()
 
   require settings.is_valid(),
     identical(settings.center, :fixed(level)),
     settings.stall_ratio is none
   require is_true_report(report, samples, settings)
   require recording.is_readable(0, samples.size)
-  require every from in 0..samples.size - deadline {
-    recording.has_rise(from, from + deadline, level, settings)
+  require every from in 0..samples.size - patience {
+    recording.has_rise(from, from + patience, level, settings)
   }
 
   claim report.totals.losses == 0
-  claim every sample in deadline..samples.size - deadline {
+  claim every sample in patience..samples.size - patience {
     any cycle in report.cycles { cycle.start.sample <= sample < cycle.end.sample }
   }
 
   prove every gap in report.gaps {
     gap.reason == :partial
-      and (gap.end.sample <= deadline or gap.start.sample >= samples.size - deadline)
+      and (gap.end.sample <= patience or gap.start.sample >= samples.size - patience)
   }
 
-  prove every sample in deadline..samples.size - deadline {
+  prove every sample in patience..samples.size - patience {
     any cycle in report.cycles { cycle.start.sample <= sample < cycle.end.sample }
   } by {
     prove report.owner_count(sample) == 1

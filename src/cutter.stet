@@ -50,7 +50,7 @@ pub fn Cutter.new(settings: Settings) -> Cutter fails InvalidSetting {
   settings.validate()
   center = if settings.center is :fixed(level) { level } else { F64.nan() }
   trigger = Trigger(Band { center, reach: settings.dead_band })
-  patience = settings.patience()
+  patience = settings.checked_patience()
   Cutter { settings, patience, trigger, deadline: patience }
 }
 
@@ -124,7 +124,7 @@ pub fn Cutter.push(
 
   // No signal is lost as stopped before the deadline that its pace sets.
   claim if (old self).fits_history() and result is some(:lost(_)) and is_sound {
-    @sample_count - @start.sample > @settings.deadline_at(old @pace.longest)
+    @sample_count - @start.sample > @settings.deadline(old @pace.longest)
   }
 
   // Each cycle has the pace so far, and then counts toward it. Nothing else does.
@@ -290,7 +290,7 @@ fn Cutter.cut(edit self, climbed: Size) -> Event {
 
   claim if result is :cycle(cycle) { @pace.follows(old @pace, cycle, @settings) }
   claim if result is :cycle(cycle)
-      and @sample_count - 1 - old @start.sample <= @settings.deadline_at(old @pace.longest) {
+      and @sample_count - 1 - old @start.sample <= @settings.deadline(old @pace.longest) {
     @settings.allows(cycle)
   }
 
@@ -312,7 +312,7 @@ fn Cutter.cut(edit self, climbed: Size) -> Event {
   @span = :cycle(fraction)
 
   // If the rise itself took longer than the pace allows, the loss comes at the next sample.
-  @deadline = max(@settings.allowance(@pace.longest, @patience), @sample_count - end.sample)
+  @deadline = max(@pace.deadline(@settings, @patience), @sample_count - end.sample)
   @kept.keep_last(@kept.size() - after + 1)
   event
 }
@@ -473,7 +473,7 @@ pub spec fn Cutter.fits_history(self) -> Bool {
   samples = @history.samples
   (from, to) = (@start.sample, @sample_count)
   dropped = to - @kept.size()
-  if samples.size != to or dropped < 0 or @patience != @settings.deadline() { return false }
+  if samples.size != to or dropped < 0 or @patience != @settings.patience() { return false }
   if not identical(@kept.first, samples[dropped..]) or not @has_true_deadline() { return false }
   if not (@keeps_latest() and @dates_crest() and @hides_no_rise()) { return false }
   if @settings.center is :fixed(level) {
@@ -502,7 +502,7 @@ pub spec fn Cutter.fits_history(self) -> Bool {
 // The deadline is the one that the pace sets. It's only later if that passed during the rise which
 // the latest sample completed, and then the next sample can't complete another.
 spec fn Cutter.has_true_deadline(self) -> Bool {
-  paced = @settings.deadline_at(@pace.longest)
+  paced = @settings.deadline(@pace.longest)
   @settings.least_deadline() <= @deadline
     and (@is_lost()
       or @deadline == paced

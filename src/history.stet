@@ -33,7 +33,7 @@ pub spec fn History.confirms(self, event: Event, settings: Settings) -> Bool {
   match event {
     :cycle(cycle) => @confirms_cycle(cycle, settings)
       and (settings.center is not :fixed(_) or @comes_down(cycle, settings))
-    :gap(gap) => any deadline in settings.least_deadline()..=settings.deadline() {
+    :gap(gap) => any deadline in settings.least_deadline()..=settings.patience() {
       @confirms_gap(gap, deadline, settings)
         or any cycle: Cycle { @begins_with_stuck_cycle(gap, cycle, deadline, settings) }
     }
@@ -45,7 +45,7 @@ pub spec fn History.confirms(self, event: Event, settings: Settings) -> Bool {
 // missing, or the stream has been finished.
 pub spec fn History.comes_down(self, cycle: Cycle, settings: Settings) -> Bool {
   top = cycle.center + settings.dead_band
-  any at in cycle.end.sample + 1..=cycle.end.sample + settings.deadline() {
+  any at in cycle.end.sample + 1..=cycle.end.sample + settings.patience() {
     @breaks.has(at)
       or (at < @samples.size and @samples[at - 1] > top and not (top < @samples[at] <= 1e100))
   }
@@ -61,7 +61,7 @@ pub spec fn History.begins_with_stuck_cycle(
 ) -> Bool {
   gap.reason == :stopped
     and identical(gap.start, cycle.start)
-    and cycle.end.sample - cycle.start.sample <= settings.deadline()
+    and cycle.end.sample - cycle.start.sample <= settings.patience()
     and @confirms_cycle(cycle, settings)
     and @confirms_gap(Gap { ..gap, start: cycle.end }, deadline, settings)
     and @stays_high(cycle, cycle.end.sample + deadline + 1, settings)
@@ -146,7 +146,7 @@ pub spec fn History.may_end_gap(self, at: Int, settings: Settings) -> Bool {
   :fixed(level) = settings.center else return true
   if @breaks.has(at) { return true }
   @crosses_before(at, level, settings) and any since in 0..at {
-    at - since < settings.deadline() and @was_alive(since, level, settings)
+    at - since < settings.patience() and @was_alive(since, level, settings)
   }
 }
 
@@ -167,7 +167,7 @@ pub spec fn History.follows_crest(
       @is_rise(trough, last, center, settings)
         and (last <= from + deadline or any crest in from..trough {
           @comes_up(crest, center, settings)
-            and last <= crest + settings.deadline()
+            and last <= crest + settings.patience()
             and (crest >= from + deadline or not @is_readable(from, crest))
         })
     }
@@ -304,7 +304,7 @@ pub spec fn History.is_recent_crest(
   center: F64,
   settings: Settings,
 ) -> Bool {
-  at < now <= at + settings.deadline() and @is_readable(at, now) and @comes_up(at, center, settings)
+  at < now <= at + settings.patience() and @is_readable(at, now) and @comes_up(at, center, settings)
 }
 
 pub spec fn History.has_extremes(self, from: Int, to: Int, low: F64, high: F64) -> Bool {

@@ -1,7 +1,7 @@
 // Remembers how long the latest cycles took. Lengths here are in sample intervals.
 
 import ./events { Cycle }
-import ./settings { Settings }
+import ./settings { Patience, Settings }
 
 pub type Pace {
   // The latest cycles since the last gap, oldest first.
@@ -20,6 +20,21 @@ pub fn Pace.add(edit self, length: F64, count: Int) {
   @lengths.push(length)
   @lengths.remove_range(0, max(@lengths.size - count, 0))
   @longest = if @lengths.size == count { @lengths.max() } else { none }
+}
+
+// How many samples the next cycle may have. It's worked out in samples, since a trip through
+// seconds could round an exact half down.
+pub fn Pace.deadline(self, settings: Settings, patience: Patience) -> Patience {
+  claim result <= patience
+  claim if patience == settings.patience() {
+    settings.least_deadline() <= result == settings.deadline(@longest)
+  }
+
+  if settings.stall_ratio is some(ratio) and @longest is some(length) {
+    (ratio * length).round().to_int_clamped(2, patience)
+  } else {
+    patience
+  }
 }
 
 pub fn Pace.clear(edit self) {

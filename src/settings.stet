@@ -1,4 +1,7 @@
 // What a caller tells a meter about its signal.
+//
+// Two limits are counted in samples. The *patience* is `lost_after`. A cycle's *deadline* is the
+// most samples that it may have, which is the patience unless a stall ratio and a pace shorten it.
 
 import ./events { Cycle }
 
@@ -80,27 +83,14 @@ const max_patience = 1 << 53
 // `lost_after` in whole samples, which is the most that a cycle can hold.
 internal type Patience = Int where 2 <= it <= max_patience
 
-internal fn Settings.patience(self) -> Patience fails InvalidSetting {
+internal fn Settings.checked_patience(self) -> Patience fails InvalidSetting {
   (@lost_after * @sample_rate).round().to_int(2, max_patience) else fail :lost_after
-}
-
-// How many samples a cycle may have. Its pace is in sample intervals, since a trip through seconds
-// could round an exact half down.
-internal fn Settings.allowance(self, pace: F64?, patience: Patience) -> Patience {
-  claim result <= patience
-  claim if patience == @deadline() { @least_deadline() <= result == @deadline_at(pace) }
-
-  if @stall_ratio is some(ratio) and pace is some(length) {
-    (ratio * length).round().to_int_clamped(2, patience)
-  } else {
-    patience
-  }
 }
 
 internal fn Settings.validate(self) fails InvalidSetting {
   if not (1.0 / max_magnitude <= @sample_rate <= max_magnitude) { fail :sample_rate }
   if not (0.0 <= @dead_band <= max_magnitude) { fail :dead_band }
-  patience = @patience()
+  patience = @checked_patience()
   if not (@weak_below >= 0.0) { fail :weak_below }
   if @center is :fixed(level) and not is_readable(level) { fail :center }
   if @tracking_cycles < 1 { fail :tracking_cycles }
@@ -120,31 +110,31 @@ pub fn is_readable(sample: F64) -> Bool { -max_magnitude <= sample <= max_magnit
 pub spec fn Settings.is_valid(self) -> Bool {
   1e-100 <= @sample_rate <= 1e100
     and 0.0 <= @dead_band <= 1e100
-    and 2 <= @deadline() <= 1 << 53
+    and 2 <= @patience() <= 1 << 53
     and @weak_below >= 0.0
     and (if @center is :fixed(level) { -1e100 <= level <= 1e100 } else { true })
     and @tracking_cycles >= 1
     and 0.0 <= (@second_dead_band else 0.0) <= 1e100
     and 1 <= @pace_cycles <= 64
     and (if @stall_ratio is some(ratio) { 1.0 < ratio <= 1000.0 } else { true })
-    and 0 <= @bridge_samples < @deadline()
+    and 0 <= @bridge_samples < @patience()
 }
 
 // `lost_after`, rounded to whole samples.
-pub spec fn Settings.deadline(self) -> Int { (@lost_after * @sample_rate).round().to_int() else 0 }
+pub spec fn Settings.patience(self) -> Int { (@lost_after * @sample_rate).round().to_int() else 0 }
 
-// A cycle's deadline in samples, if its pace is this many sample intervals.
-pub spec fn Settings.deadline_at(self, pace: F64?) -> Int {
+// A cycle's deadline in samples, if its pace is this many sample intervals, or it has none.
+pub spec fn Settings.deadline(self, pace: F64?) -> Int {
   opaque
 
-  ratio = @stall_ratio else return @deadline()
-  length = pace else return @deadline()
-  max(2, min((ratio * length).round().to_int_clamped(), @deadline()))
+  ratio = @stall_ratio else return @patience()
+  length = pace else return @patience()
+  max(2, min((ratio * length).round().to_int_clamped(), @patience()))
 }
 
 // The soonest that any pace could make a deadline.
 pub spec fn Settings.least_deadline(self) -> Int {
-  if @stall_ratio is none { @deadline() } else { 2 }
+  if @stall_ratio is none { @patience() } else { 2 }
 }
 
 // The cycle has no more samples than its pace allows.
@@ -154,6 +144,6 @@ pub spec fn Settings.allows(self, cycle: Cycle) -> Bool {
   pace = cycle.pace else return true
   any length: F64 {
     identical(length / @sample_rate, pace)
-      and cycle.end.sample - cycle.start.sample <= @deadline_at(length)
+      and cycle.end.sample - cycle.start.sample <= @deadline(length)
   }
 }

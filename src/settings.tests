@@ -10,7 +10,7 @@ test "a setting that makes no sense is refused by name" {
 }
 
 test "the edges of each setting's range" {
-  expect mains.patience() == 120
+  expect mains.checked_patience() == 120
   expect Settings { ..mains, sample_rate: 0.0 }.validate() fails :sample_rate
   expect Settings { ..mains, dead_band: 0.0 }.validate() succeeds
   expect Settings { ..mains, lost_after: 0.0005 }.validate() succeeds

@@ -203,7 +203,7 @@ fn rises(samples: [F64], ripple: F64) -> List<(F64, F64)> {
   found
 }
 
-// A stream may end or go missing after its first deadline, but before its first whole cycle. It
+// A stream may end or go missing after `lost_after`, but before its first whole cycle. It
 // hasn't stopped if it rose in time through the midrange of what it had until then.
 fn guess(cutter: Cutter, samples: [F64]) -> Estimate? {
   proved require cutter.is_valid() and cutter.is_in_gap()

@@ -38,7 +38,7 @@ test "every turn of a noisy, wandering, drifting wave is a cycle" (seed: u64, sh
   center: Center = each(:mean, :midrange, :fixed(offset))
   tracking_cycles = each(1, 16)
 
-  // This deadline is the one that the README recommends.
+  // This `lost_after` is the one that the README recommends.
   settings = Settings {
     sample_rate: 1.0,
     dead_band: 0.2,
