@@ -30,9 +30,10 @@ fn print_event(event: Event) {
 
 fn print_totals(totals: Totals) {
   Console.print("{totals.cycles} cycles, {totals.weak_cycles} weak")
-  if totals.regularity() is some(pace) {
-    percent = 100.0 * pace.variation()
-    Console.print("{(1.0 / pace.mean_period).to_fixed(2)} Hz, varying by {percent.to_fixed(2)}%")
+  if totals.regularity() is some(regularity) {
+    hertz = 1.0 / regularity.mean_period
+    percent = 100.0 * regularity.variation()
+    Console.print("{hertz.to_fixed(2)} Hz, varying by {percent.to_fixed(2)}%")
   }
 
   if totals.phase() is some(phase) {

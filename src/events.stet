@@ -61,7 +61,7 @@ pub data Comparison {
   // The average of the two channels' product. For volts and amperes, that's the real power.
   mean_product: F64,
 
-  // It's none if the second channel is only a ripple, or either has next to nothing at this pace.
+  // It's none if the second channel is only a ripple, or either has next to no fundamental.
   lead: Lead?,
 }
 

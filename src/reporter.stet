@@ -66,7 +66,7 @@ pub fn Reporter.push(
     }
 
     if found is :lost(_) and @pending is some(dropped) { @cutter.untrack(dropped) }
-    if @pass_on(found) is some(event) { reported.push(event) }
+    if @report_for(found) is some(event) { reported.push(event) }
   }
 
   @cutter.move_center()
@@ -120,7 +120,7 @@ pub fn Reporter.finish(edit self, edit reported: List<Event>) {
   kept = @keep_pending()
   spec middle = @start()
 
-  passed = if @cutter.finish() is some(found) { @pass_on(found) } else { none }
+  passed = if @cutter.finish() is some(found) { @report_for(found) } else { none }
   proof {
     if (old self).fits_history() {
       if (old self).pending is some(cycle) {
@@ -149,7 +149,7 @@ fn Reporter.keep_pending(edit self) -> Event? {
 }
 
 // What to report now, for what the cutter has found.
-fn Reporter.pass_on(edit self, found: Event) -> Event? {
+fn Reporter.report_for(edit self, found: Event) -> Event? {
   match found {
     :cycle(cycle) => {
       // If a tracked center leaps, a whole cycle may stay above the last one's band.

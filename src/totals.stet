@@ -39,7 +39,7 @@ pub data Regularity {
   deviation: F64,
 }
 
-// The deviation as a share of the mean period. It's 0 for a perfectly steady pace.
+// The deviation as a share of the mean period. It's 0 if every period is the same.
 pub fn Regularity.variation(self) -> F64 { @deviation / @mean_period }
 
 // The first channel's average lead over the second.

@@ -27,7 +27,7 @@ fn expect_sensible(report: Report, sample_rate: F64) {
     if cycle.second?.lead is some(lead) { expect lead.degrees.abs() <= 180.0 }
   }
 
-  if report.totals.regularity() is some(pace) { expect pace.variation().is_finite() }
+  if report.totals.regularity() is some(regularity) { expect regularity.variation().is_finite() }
   if report.totals.slowdown is some(slowdown) { expect slowdown.is_finite() and slowdown > 0.0 }
   if report.totals.mean_product() is some(product) { expect product.is_finite() }
   if report.totals.phase() is some(phase) { expect phase.degrees.abs() <= 180.0 }
@@ -59,7 +59,8 @@ test "periods are as exact after a million samples as at the start" {
   var meter = Meter(usual)
   for _ in 0..250 { _ = meter.push(second) }
   expect meter.sample_count() == 1_000_000 and meter.totals.cycles == 12_499
-  expect meter.totals.regularity() is some(pace) and pace.longest - pace.shortest < 1e-14
+  expect meter.totals.regularity() is some(regularity)
+    and regularity.longest - regularity.shortest < 1e-14
 }
 
 test "a small wave on a huge offset keeps its effective value" {

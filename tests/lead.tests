@@ -42,7 +42,7 @@ test "channels that slip past each other have no steady phase" {
     and phase.steadiness < 0.02
 }
 
-test "there's no lead over a flat channel, a ripple, or a wave at twice the pace" {
+test "there's no lead over a flat channel, a ripple, or a wave at twice the frequency" {
   report = each(
     beside(_ => 0.1, Settings { ..usual, second_dead_band: 0.0 }),
     beside(turns => 0.19 * sine(turns)),

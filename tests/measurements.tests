@@ -22,7 +22,7 @@ test "a sine on an offset" {
   }
 }
 
-test "each period follows a pace that doubles" {
+test "each period follows a frequency that doubles" {
   report = cycles.measure(record(1.0, time => sine(40.0 * time + 20.0 * time * time - 0.5)), usual)
   expect report.cycles.size == 59
   for index, cycle in report.cycles {

@@ -13,14 +13,14 @@ test "regularity describes the cycles, and leaves out the gaps" {
   expect (totals.cycles, totals.weak_cycles, totals.gaps, totals.losses) == (2, 0, 3, 1)
   expect (totals.samples_in_cycles, totals.samples_in_gaps) == (8, 25)
 
-  pace = totals.regularity() else panic("there were cycles")
-  expect (pace.shortest, pace.mean_period, pace.longest) == (2.0, 4.0, 6.0)
-  expect (pace.deviation, pace.variation()) == (2.0, 0.5)
+  regularity = totals.regularity() else panic("there were cycles")
+  expect (regularity.shortest, regularity.mean_period, regularity.longest) == (2.0, 4.0, 6.0)
+  expect (regularity.deviation, regularity.variation()) == (2.0, 0.5)
 }
 
 test "a steady signal has no variation" {
   totals = cycles.measure(record(2.0, time => sine(50.0 * time - 0.3)), usual).totals
-  expect totals.regularity() is some(pace) and pace.variation() < 1e-12
+  expect totals.regularity() is some(regularity) and regularity.variation() < 1e-12
 }
 
 test "a dead signal has no mean period" {

@@ -87,11 +87,12 @@ test "a comparison is that of the two channels between the first's crossings" (s
 fn expect_regularity(report: Report) {
   periods = report.cycles.map(cycle => cycle.period)
   expect (report.totals.regularity() is none) == periods.is_empty()
-  pace = report.totals.regularity() else return
+  regularity = report.totals.regularity() else return
   mean = periods.sum() / F64(periods.size)
   variance = periods.sum(period => (period - mean).powi(2)) / F64(periods.size)
-  expect periods.min() == pace.shortest and periods.max() == pace.longest
-  expect pace.mean_period.is_near(mean, 1e-9) and pace.deviation.is_near(variance.sqrt(), 1e-9)
+  expect periods.min() == regularity.shortest and periods.max() == regularity.longest
+  expect regularity.mean_period.is_near(mean, 1e-9)
+    and regularity.deviation.is_near(variance.sqrt(), 1e-9)
 }
 
 fn expect_mean_product(report: Report) {
