@@ -1,7 +1,7 @@
 // What follows from the package's claims, in a user's terms.
 
 import ./cycles { Event, History, Meter, Report, Settings, is_true_once_filled, is_true_report }
-import ./src/holes { has_long_hole, is_between, is_filling, is_short_hole }
+import ./src/holes { has_long_hole, is_between, is_filling, is_short_hole, nothing_to_fill }
 
 // If a signal rises through the dead band of a fixed center within every stretch of `lost_after`,
 // and there's no stall ratio, it's never lost, and all but its two ends are in cycles. `measure`
@@ -48,6 +48,8 @@ pub proof fn readable_needs_no_filling(report: Report, samples: [F64], settings:
     if is_filling(filled.samples, recording, settings.bridge_samples) {
       identical(filled.samples, samples)
     }
+  } by {
+    nothing_to_fill(filled.samples, recording, settings.bridge_samples)
   }
 }
 

@@ -2,7 +2,6 @@
 
 import ./events { Cycle, Event, Gap }
 import ./settings { Settings }
-import ./trigger { Band, equal_centers }
 
 // Every sample of the first channel, and the positions at which the stream began or was finished.
 pub spec data History { samples: List<F64>, breaks: List<Int> }
@@ -108,7 +107,7 @@ pub spec fn History.confirms_cycle(self, cycle: Cycle, settings: Settings) -> Bo
     and not @rises_again(from, to, cycle.center, settings)
     and cycle.is_weak == (cycle.high - cycle.low < settings.weak_below)
     and if settings.center is :fixed(level) {
-      cycle.center == level and not @has_rise(from, to, level, settings)
+      identical(cycle.center, level) and not @has_rise(from, to, level, settings)
     } else {
       true
     }
@@ -418,10 +417,6 @@ pub proof fn leaps_between(
   require next.low < next.center - settings.dead_band, history.stays_high(cycle, to, settings)
 
   claim settings.center is not :fixed(_)
-
-  if settings.center is :fixed(_) {
-    equal_centers(Band { center: next.center, reach: settings.dead_band }, cycle.center, next.low)
-  }
 }
 
 pub proof fn still_stays_high(

@@ -10,17 +10,6 @@ import math { tau }
 // the first and last intervals the crossings are, from 0 to 1.
 pub data Trace { samples: [F64], start: F64, end: F64 } where samples.size >= 4
 
-// The trace whose first and last intervals both rise through this level.
-pub fn Trace.between_crossings(samples: [F64], level: F64) -> Trace {
-  require samples.size >= 4
-
-  Trace {
-    samples,
-    start: crossing_fraction(samples[0], samples[1], level),
-    end: crossing_fraction(samples[samples.size - 2], samples[samples.size - 1], level),
-  }
-}
-
 // How far along the line between two samples it meets a level that lies between them.
 pub fn crossing_fraction(before: F64, after: F64, level: F64) -> F64 {
   (level - before) / (after - before)

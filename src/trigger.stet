@@ -98,11 +98,3 @@ pub proof fn surrounds_center(band: Band, sample: F64) {
   claim if sample > band.top() { sample > band.center }
   claim if sample < band.bottom() { sample < band.center }
 }
-
-// Tracking may turn a fixed center of -0 into 0, which has the same band.
-pub proof fn equal_centers(band: Band, level: F64, sample: F64) {
-  require band.center == level
-
-  claim (sample > band.top()) == (sample > level + band.reach)
-  claim (sample < band.bottom()) == (sample < level - band.reach)
-}
