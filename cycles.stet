@@ -8,8 +8,8 @@ pub module
 must only panic explicitly
 
 import ./src/bridge { Bridge }
-import ./src/cutter { Cutter, is_genuine }
-import ./src/events
+import ./src/cutter { Cutter }
+import ./src/events { is_genuine }
 import ./src/history
 import ./src/holes { is_filling, nothing_to_fill }
 import ./src/report as reports { gather }

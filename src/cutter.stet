@@ -1,9 +1,9 @@
 // Cuts a stream of samples into cycles and gaps, one sample at a time.
 
-import ./comparison { compare }
 import ./crossing { crossing, last_fall }
-import ./events { Boundary, Cycle, Event, Gap, GapReason }
+import ./events { Boundary, Cycle, Event, Gap, GapReason, advances, is_genuine }
 import ./history { History, keeps_last_readable }
+import ./measurement { Cut, boundary }
 import ./pace { Pace }
 import ./settings { InvalidSetting, Patience, Settings, is_readable }
 import ./tape { Tape }
@@ -251,7 +251,7 @@ pub fn Cutter.finish(edit self) -> Event? {
 
   @history = proof_only(@history.with_break())
   if @start.sample == @sample_count { return none }
-  end = Boundary { sample: @sample_count, time: @seconds(F64(@sample_count)) }
+  end = Boundary { sample: @sample_count, time: @settings.seconds(F64(@sample_count)) }
   reason: GapReason = if @span is :gap(known) { known } else { :partial }
   gap = Gap { start: @start, end, reason }
   @start = end
@@ -297,12 +297,22 @@ fn Cutter.cut(edit self, climbed: Size) -> Event {
   trough = @kept.size() - climbed - 1
   rise = crossing(@kept.first[trough..], @trigger.band, :rise)
   (after, fraction) = (trough + rise.next, rise.fraction)
-  end = @boundary(@sample_count - (@kept.size() - after), fraction)
+  end = boundary(@sample_count - (@kept.size() - after), fraction, @settings)
   event: Event = match @span {
     :gap(reason) => :gap(Gap { start: @start, end, reason })
     :cycle(start) => {
       wave = Trace { samples: @kept.first[..after + 1], start, end: fraction }
-      cycle = @measure(wave, last_fall(@kept.first[..trough + 1], @trigger.band), end)
+      fall = last_fall(@kept.first[..trough + 1], @trigger.band)
+      whole = Cut {
+        start: @start,
+        end,
+        wave,
+        center: @trigger.band.center,
+        fall,
+        pace: @pace.longest,
+      }
+
+      cycle = whole.measure(@kept, @settings)
       @pace.add(wave.length(), @settings.pace_cycles)
       :cycle(cycle)
     }
@@ -315,36 +325,6 @@ fn Cutter.cut(edit self, climbed: Size) -> Event {
   @deadline = max(@pace.deadline(@settings, @patience), @sample_count - end.sample)
   @kept.keep_last(@kept.size() - after + 1)
   event
-}
-
-// The boundary that's this fraction of the way to a sample from the one before it.
-fn Cutter.boundary(self, sample: Size, fraction: F64) -> Boundary {
-  // A crossing that comes a hair before the sample mustn't be rounded up to its time.
-  latest = @seconds(F64(sample)).nextafter(0.0)
-  Boundary { sample, time: min(@seconds(F64(sample - 1) + fraction), latest) }
-}
-
-fn Cutter.measure(self, wave: Trace, fall: F64, end: Boundary) -> Cycle {
-  require wave.samples.size <= @kept.size()
-
-  (low, high) = wave.extremes()
-  mean = wave.mean()
-  Cycle {
-    start: @start,
-    end,
-    period: @seconds(wave.length()),
-    pace: @pace.longest.map(length => @seconds(length)),
-    center: @trigger.band.center,
-    low,
-    high,
-    mean,
-    rms: wave.rms_about(0.0),
-    ac_rms: wave.rms_about(mean),
-    duty: (fall - wave.start) / wave.length(),
-    is_weak: high - low < @settings.weak_below,
-    second: compare(wave, @kept.second[..wave.samples.size], @settings),
-    bridged: @kept.count_filled(1, wave.samples.size - 1),
-  }
 }
 
 // Sets the goal for the cycle that starts where this ended.
@@ -393,7 +373,7 @@ fn Cutter.lose(edit self, reason: GapReason) -> Event? {
   @span = :gap(reason)
   @lost_at = @sample_count - 1
   @pace.clear()
-  :lost(@seconds(F64(@sample_count - 1)))
+  :lost(@settings.seconds(F64(@sample_count - 1)))
 }
 
 // After this, the next crossing is found from later samples alone.
@@ -401,8 +381,6 @@ fn Cutter.forget(edit self) {
   @trigger = Trigger(@trigger.band)
   @kept.keep_last(0)
 }
-
-fn Cutter.seconds(self, intervals: F64) -> F64 { intervals / @settings.sample_rate }
 
 pub spec fn Cutter.is_in_gap(self) -> Bool { @span is :gap(_) }
 
@@ -639,26 +617,5 @@ proof fn rise_follows_crest(cutter: Cutter, later: History) {
     every at in now - climbed..=now {
       later.follows_crest(cutter.start.sample, at, cutter.deadline, center, cutter.settings)
     }
-  }
-}
-
-// A cycle leaves the dead band on both sides, so it's no ripple. Any stretch that outlasts
-// `lost_after` is reported as a loss, and never as a cycle or a part of one.
-pub spec fn is_genuine(event: Event, dead_band: F64, patience: Int) -> Bool {
-  match event {
-    :cycle(Cycle { start, end, center, low, high, .. }) => low < center - dead_band
-      and high > center + dead_band
-      and end.sample - start.sample <= patience
-    :gap(Gap { start, end, reason }) => reason != :partial or end.sample - start.sample <= patience
-    :lost(_) => true
-  }
-}
-
-// The boundary moves only across a cycle or a gap that's returned.
-pub spec fn advances(event: Event?, from: Boundary, to: Boundary) -> Bool {
-  match event {
-    some(:cycle(Cycle { start, end, .. })) | some(:gap(Gap { start, end, .. })) =>
-      identical(start, from) and start.sample < end.sample and identical(end, to)
-    some(:lost(_)) | none => identical(from, to)
   }
 }

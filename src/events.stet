@@ -86,6 +86,27 @@ pub data Gap { start: Boundary, end: Boundary, reason: GapReason }
 // to find the center or the end of a hole. The gap that covers it follows when its end is known.
 pub type Event = cycle(Cycle) | gap(Gap) | lost(F64)
 
+// A cycle leaves the dead band on both sides, so it's no ripple. Any stretch that outlasts
+// `lost_after` is reported as a loss, and never as a cycle or a part of one.
+pub spec fn is_genuine(event: Event, dead_band: F64, patience: Int) -> Bool {
+  match event {
+    :cycle(Cycle { start, end, center, low, high, .. }) => low < center - dead_band
+      and high > center + dead_band
+      and end.sample - start.sample <= patience
+    :gap(Gap { start, end, reason }) => reason != :partial or end.sample - start.sample <= patience
+    :lost(_) => true
+  }
+}
+
+// The boundary moves only across a cycle or a gap that's returned.
+pub spec fn advances(event: Event?, from: Boundary, to: Boundary) -> Bool {
+  match event {
+    some(:cycle(Cycle { start, end, .. })) | some(:gap(Gap { start, end, .. })) =>
+      identical(start, from) and start.sample < end.sample and identical(end, to)
+    some(:lost(_)) | none => identical(from, to)
+  }
+}
+
 // The cycles and gaps lead from one boundary to the other. Each has at least one sample, and starts
 // exactly where the one before it ended, so each sample on the way is in just one of them.
 pub spec fn tiles(reported: [Event], from: Boundary, to: Boundary) -> Bool {

@@ -3,8 +3,8 @@
 // The jump to such a level looks like any other rise. Only what follows tells them apart, so each
 // cycle waits until the signal comes down again.
 
-import ./cutter { Cutter, advances, is_genuine }
-import ./events { Boundary, Cycle, Event, Gap, tiles }
+import ./cutter { Cutter }
+import ./events { Boundary, Cycle, Event, Gap, advances, is_genuine, tiles }
 import ./history { cycle_stays_confirmed, leaps_between, still_stays_high }
 import ./settings { is_readable }
 import ./tracking { Estimate }

@@ -87,6 +87,8 @@ internal fn Settings.checked_patience(self) -> Patience fails InvalidSetting {
   (@lost_after * @sample_rate).round().to_int(2, max_patience) else fail :lost_after
 }
 
+internal fn Settings.seconds(self, intervals: F64) -> F64 { intervals / @sample_rate }
+
 internal fn Settings.validate(self) fails InvalidSetting {
   if not (1.0 / max_magnitude <= @sample_rate <= max_magnitude) { fail :sample_rate }
   if not (0.0 <= @dead_band <= max_magnitude) { fail :dead_band }
