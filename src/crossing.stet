@@ -3,8 +3,8 @@
 // A signal that rests in the band has no one moment at which it meets the center. Noise, or the
 // least move of a tracked center, would shift that moment along the whole rest.
 
+import ./center_line { Band }
 import ./trace { crossing_fraction }
-import ./trigger { Band }
 
 pub type Direction = rise | fall
 

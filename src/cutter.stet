@@ -1,5 +1,6 @@
 // Cuts a stream of samples into cycles and gaps, one sample at a time.
 
+import ./center_line { Basis, CenterLine, surrounds_center }
 import ./crossing { crossing, last_fall }
 import ./events { Boundary, Cycle, Event, Gap, GapReason, advances, is_genuine }
 import ./history { History, keeps_last_readable }
@@ -8,8 +9,7 @@ import ./pace { Pace }
 import ./settings { InvalidSetting, Patience, Settings, is_readable }
 import ./tape { Tape }
 import ./trace { Trace }
-import ./tracking { Estimate, moved_toward }
-import ./trigger { Band, Trigger, surrounds_center }
+import ./trigger { Trigger }
 
 // What the samples since the last boundary amount to so far. A cycle has the fraction of an
 // interval at which its first crossing fell.
@@ -18,7 +18,8 @@ type Span = cycle(F64) | gap(GapReason)
 pub type Cutter {
   pub readonly settings: Settings,
   pub readonly patience: Patience,
-  trigger: Trigger,
+  line: CenterLine,
+  trigger: Trigger = Trigger(),
   span: Span = :gap(:partial),
   pace: Pace = Pace(),
 
@@ -28,12 +29,6 @@ pub type Cutter {
 
   // The sample at which the signal was last lost.
   lost_at: Int = 0,
-
-  // Where a tracked center should be. It's none while that isn't known.
-  estimate: Estimate? = none,
-
-  // The level that the center has yet to move to in the open cycle.
-  goal: F64? = none,
 
   // Everything before this has been cut off.
   pub readonly start: Boundary = Boundary { sample: 0, time: 0.0 },
@@ -48,10 +43,9 @@ pub fn Cutter.new(settings: Settings) -> Cutter fails InvalidSetting {
   claim if succeeds { result.is_valid() and result.fits_history() }
 
   settings.validate()
-  center = if settings.center is :fixed(level) { level } else { F64.nan() }
-  trigger = Trigger(Band { center, reach: settings.dead_band })
+  basis: Basis = if settings.center is :fixed(level) { :fixed(level) } else { :unknown }
   patience = settings.checked_patience()
-  Cutter { settings, patience, trigger, deadline: patience }
+  Cutter { settings, patience, line: CenterLine(basis, settings.dead_band), deadline: patience }
 }
 
 pub fn Cutter.is_lost(self) -> Bool { @span is :gap(:stopped | :unreadable) }
@@ -59,36 +53,26 @@ pub fn Cutter.is_lost(self) -> Bool { @span is :gap(:stopped | :unreadable) }
 // Whether the signal is lost because a cycle outlasted its pace, sooner than `lost_after`.
 pub fn Cutter.has_stalled(self) -> Bool { @span is :gap(:stopped) and @deadline < @patience }
 
-pub fn Cutter.has_center(self) -> Bool { @settings.center is :fixed(_) or @estimate is not none }
+pub fn Cutter.has_center(self) -> Bool { @line.basis is not :unknown }
 
 // Whether a tracked center has yet to be found, or is out of date because nothing has crossed it
 // for `lost_after`. A stall alone is no reason to doubt it.
 pub fn Cutter.needs_center(self) -> Bool {
-  not @has_center() or (@outlasts(@patience) and @settings.center is not :fixed(_))
+  not @has_center() or (@outlasts(@patience) and @line.basis is not :fixed(_))
 }
 
-// Starts tracking from a new center. With none, it's a NaN, which no sample can cross.
-pub fn Cutter.recenter(edit self, estimate: Estimate?) {
+// Starts afresh from another center.
+pub fn Cutter.recenter(edit self, take basis: Basis) {
   proved require @is_valid() and @is_in_gap()
 
   claim @is_valid()
   claim if (old self).fits_history() and @settings.center is not :fixed(_) { @fits_history() }
 
-  @estimate = estimate
-  @trigger.move_to(estimate?.level else F64.nan())
-  if @start.sample == @sample_count { @forget() }  // A stream may begin with a rise.
-}
+  @line = CenterLine(basis, @settings.dead_band)
 
-// A cutter that would carry on from here with a fixed center.
-pub fn Cutter.fixed_at(self, level: F64) -> Cutter {
-  proved require @is_valid() and @is_in_gap()
-
-  claim result.is_valid()
-
-  var trial = copy self
-  trial.recenter(Estimate(level, cycle_count: 1))
-  trial.settings.center = :fixed(level)
-  trial
+  // There's no telling how long the signal has been above this band, or whether it's climbing from
+  // below. But a stream may begin with a rise.
+  if @start.sample == @sample_count { @forget() } else { @trigger.disarm() }
 }
 
 pub fn Cutter.push(
@@ -100,13 +84,15 @@ pub fn Cutter.push(
   proved require @is_valid()
 
   claim @is_valid() and @sample_count == old @sample_count + 1
-  claim @has_center() == (old self).has_center()
+  claim @has_center()
+    == ((old self).has_center()
+      and not (old @line.basis is :guessed(_) and result is some(:lost(_))))
   claim advances(result, old @start, @start)
   claim identical(@settings, old @settings) and @patience == old @patience
   claim if result is some(event) { is_genuine(event, @settings.dead_band, @patience) }
 
   // A sample inside the dead band never starts a cycle.
-  claim if (old @trigger.band).bottom() <= sample <= (old @trigger.band).top() {
+  claim if (old @line.band).bottom() <= sample <= (old @line.band).top() {
     identical(@start, old @start)
   }
 
@@ -114,7 +100,7 @@ pub fn Cutter.push(
   // exactly the first unreadable sample or the deadline.
   spec is_sound = -1e100 <= sample <= 1e100
   spec rises =
-    is_sound and old @trigger.stage is :awaiting_rise(_) and sample > (old @trigger.band).top()
+    is_sound and old @trigger.stage is :awaiting_rise(_) and sample > (old @line.band).top()
   claim (result is some(:cycle(_) | :gap(_))) == rises
   claim @is_lost()
     == (not rises
@@ -155,7 +141,7 @@ pub fn Cutter.push(
   claim identical(@history, (old @history).with_samples([sample]))
     and @history.extends(old @history)
   claim if (old self).fits_history() and @settings.center is :fixed(level) {
-    identical(@trigger.band.center, level)
+    identical(@line.band.center, level)
   }
 
   claim if (old self).fits_history() and @settings.center is :fixed(level) {
@@ -185,7 +171,7 @@ pub fn Cutter.push(
       gap.start.sample,
       gap.end.sample,
       old @deadline,
-      @trigger.band.center,
+      old @line.band.center,
       @settings,
     )
   }
@@ -194,6 +180,13 @@ pub fn Cutter.push(
     @history.confirms_gap(gap, old @deadline, @settings)
   }
 
+  event = @step(sample, second, is_filled)
+  if @span is :cycle(_) and @line.follow(@kept.first) { @trigger.keep_crest() }
+  event
+}
+
+// Takes a sample, with the center where it is.
+fn Cutter.step(edit self, sample: F64, second: F64, is_filled: Bool) -> Event? {
   @history = proof_only(@history.with_samples([sample]))
   proof rise_may_end_gap(old self, @history)
   proof rise_follows_crest(old self, @history)
@@ -205,10 +198,10 @@ pub fn Cutter.push(
     return @lose(:unreadable)
   }
 
-  proof surrounds_center(@trigger.band, sample)
+  proof surrounds_center(@line.band, sample)
 
   @kept.push(sample, second, is_filled)
-  if @trigger.step(sample) is some(climbed) {
+  if @trigger.step(sample, @line.band) is some(climbed) {
     finished = @cut(climbed)
     proof {
       if (old self).fits_history() and @settings.center is :fixed(level) {
@@ -216,7 +209,7 @@ pub fn Cutter.push(
       }
     }
 
-    @track(finished)
+    @line.aim(finished, @settings)
     return finished
   }
 
@@ -258,8 +251,8 @@ pub fn Cutter.finish(edit self) -> Event? {
   @span = :gap(:partial)
   @pace.clear()
   @deadline = @patience
+  @drop_guess()
   @forget()
-  if @estimate?.cycle_count == 0 { @recenter(none) }  // A guess would skew the cycles that follow.
   :gap(gap)
 }
 
@@ -281,7 +274,7 @@ fn Cutter.cut(edit self, climbed: Size) -> Event {
   proved require @is_in_gap() or @has_swung(@kept.size() - climbed - 1)
 
   claim if (old self).keeps_rise(climbed) {
-    @history.crosses_before(@start.sample, @trigger.band.center, @settings)
+    @history.crosses_before(@start.sample, @line.band.center, @settings)
   }
 
   claim if result is :cycle(cycle) and (old self).keeps_open_span() {
@@ -295,22 +288,15 @@ fn Cutter.cut(edit self, climbed: Size) -> Event {
   }
 
   trough = @kept.size() - climbed - 1
-  rise = crossing(@kept.first[trough..], @trigger.band, :rise)
+  rise = crossing(@kept.first[trough..], @line.band, :rise)
   (after, fraction) = (trough + rise.next, rise.fraction)
   end = boundary(@sample_count - (@kept.size() - after), fraction, @settings)
   event: Event = match @span {
     :gap(reason) => :gap(Gap { start: @start, end, reason })
     :cycle(start) => {
       wave = Trace { samples: @kept.first[..after + 1], start, end: fraction }
-      fall = last_fall(@kept.first[..trough + 1], @trigger.band)
-      whole = Cut {
-        start: @start,
-        end,
-        wave,
-        center: @trigger.band.center,
-        fall,
-        pace: @pace.longest,
-      }
+      fall = last_fall(@kept.first[..trough + 1], @line.band)
+      whole = Cut { start: @start, end, wave, center: @line.band.center, fall, pace: @pace.longest }
 
       cycle = whole.measure(@kept, @settings)
       @pace.add(wave.length(), @settings.pace_cycles)
@@ -327,44 +313,22 @@ fn Cutter.cut(edit self, climbed: Size) -> Event {
   event
 }
 
-// Sets the goal for the cycle that starts where this ended.
-fn Cutter.track(edit self, finished: Event) {
-  require @settings.tracking_cycles > 0
-
-  @goal = none
-  if @settings.center is :fixed(_) { return }
-  edit estimate = @estimate else return
-  if finished is :cycle(cycle) { estimate.add(cycle, @settings) } else { estimate.skip_gap() }
-  @goal = estimate.level
-}
-
-// Moves a tracked center to its goal, if the latest sample is the first crest about that. If a
-// trough comes first, the band stays where it is, so that the next rise isn't missed. It moves only
-// once in a cycle, since a center that followed each sample would ripple, and shift the crossings.
-pub fn Cutter.move_center(edit self) {
-  proved require @is_valid()
-
-  claim @is_valid()
-  claim if (old self).fits_history() { @fits_history() }
-
-  goal = @goal else return
-  if not (@trigger.latest > goal + @settings.dead_band) { return }
-  @goal = none
-  if @span is :cycle(_) and moved_toward(@trigger.band, goal, @kept.first) is some(band) {
-    @trigger.move_under_crest(band.center)
-  }
-}
-
 // Takes back the center's last move, because the loss at the latest sample has dropped its cycle.
-pub fn Cutter.untrack(edit self, cycle: Cycle) {
-  proved require @is_valid() and @is_lost() and @has_center()
+pub fn Cutter.untrack(edit self, dropped: Cycle) {
+  proved require @is_valid() and @is_lost()
 
   claim @is_valid()
   claim if (old self).fits_history() { @fits_history() }
 
-  if @settings.center is :fixed(_) { return }
-  if edit @estimate is some(estimate) { estimate = Estimate(cycle.center, estimate.cycle_count) }
-  @trigger.move_to(cycle.center)
+  if @line.take_back(dropped) { @trigger.disarm() }
+}
+
+// A guess would skew the cycles of whatever comes next.
+fn Cutter.drop_guess(edit self) {
+  if @line.basis is :guessed(_) {
+    @line = CenterLine(:unknown, @settings.dead_band)
+    @trigger.disarm()
+  }
 }
 
 // Turns the open span into a gap, and announces the loss, unless that's been done already.
@@ -373,12 +337,13 @@ fn Cutter.lose(edit self, reason: GapReason) -> Event? {
   @span = :gap(reason)
   @lost_at = @sample_count - 1
   @pace.clear()
+  @drop_guess()
   :lost(@settings.seconds(F64(@sample_count - 1)))
 }
 
 // After this, the next crossing is found from later samples alone.
 fn Cutter.forget(edit self) {
-  @trigger = Trigger(@trigger.band)
+  @trigger = Trigger()
   @kept.keep_last(0)
 }
 
@@ -393,13 +358,10 @@ pub spec fn Cutter.is_valid(self) -> Bool {
   if @settings.tracking_cycles < 1 or not (0.0 <= @settings.dead_band <= 1e100) { return false }
   if @settings.pace_cycles < 1 or not (2 <= @deadline <= @patience) { return false }
   if @is_in_gap() and not @pace.is_clear() { return false }
-  if not identical(@trigger.band.reach, @settings.dead_band) { return false }
+  if not identical(@line.band.reach, @settings.dead_band) { return false }
 
   // Memory doesn't grow with the stream.
   if @kept.size() > @patience + 1 or @pace.lengths.size > @settings.pace_cycles { return false }
-
-  // A center that isn't known can't be crossed.
-  if not @has_center() and not @trigger.band.center.is_nan() { return false }
 
   // A rise has a sample before its crossing, and all of it is kept.
   rise = if @trigger.stage is :awaiting_rise(climbed) { climbed + 1 } else { 0 }
@@ -419,14 +381,14 @@ pub spec fn Cutter.is_valid(self) -> Bool {
 }
 
 spec fn Cutter.has_crest_before(self, end: Int) -> Bool {
-  end <= @kept.size() and any index in 1..end { @kept.first[index] > @trigger.band.top() }
+  end <= @kept.size() and any index in 1..end { @kept.first[index] > @line.band.top() }
 }
 
 // The kept samples have a crest, and then this trough.
 spec fn Cutter.has_swung(self, trough: Int) -> Bool {
   0 <= trough < @kept.size()
     and @has_crest_before(trough)
-    and @kept.first[trough] < @trigger.band.bottom()
+    and @kept.first[trough] < @line.band.bottom()
 }
 
 // The last `climbed` steps are a rise, and are kept.
@@ -434,8 +396,8 @@ spec fn Cutter.keeps_rise(self, climbed: Int) -> Bool {
   last = @sample_count - 1
   @kept.size() <= @sample_count == @history.samples.size
     and identical(@kept.first, @history.samples[@sample_count - @kept.size()..])
-    and @history.is_rise(last - climbed, last, @trigger.band.center, @settings)
-    and @history.samples[last - climbed] < @trigger.band.center < @history.samples[last]
+    and @history.is_rise(last - climbed, last, @line.band.center, @settings)
+    and @history.samples[last - climbed] < @line.band.center < @history.samples[last]
 }
 
 spec fn Cutter.keeps_open_span(self) -> Bool {
@@ -455,17 +417,16 @@ pub spec fn Cutter.fits_history(self) -> Bool {
   if not identical(@kept.first, samples[dropped..]) or not @has_true_deadline() { return false }
   if not (@keeps_latest() and @dates_crest() and @hides_no_rise()) { return false }
   if @settings.center is :fixed(level) {
-    if not (-1e100 <= level <= 1e100 and identical(@trigger.band.center, level)) { return false }
-    if @estimate is not none or @goal is not none { return false }
+    if not (-1e100 <= level <= 1e100 and identical(@line.basis, :fixed(level))) { return false }
     if not (@misses_no_rise(level) and @misses_no_return(level)) { return false }
     if not (@misses_no_early_return(level) and @times_silence(level)) { return false }
   }
 
   if @trigger.stage is :awaiting_rise(climbed) {
-    if climbed >= to or not (samples[to - climbed - 1] < @trigger.band.bottom()) { return false }
-    if not (samples[to - climbed - 1] < @trigger.band.center) { return false }
+    if climbed >= to or not (samples[to - climbed - 1] < @line.band.bottom()) { return false }
+    if not (samples[to - climbed - 1] < @line.band.center) { return false }
     if not @history.is_readable(to - climbed, to) { return false }
-    if any at in to - climbed..to { not @trigger.band.has(samples[at]) } { return false }
+    if any at in to - climbed..to { not @line.band.has(samples[at]) } { return false }
   }
 
   match @span {
@@ -509,7 +470,7 @@ spec fn Cutter.dates_crest(self) -> Bool {
       not @history.is_readable(@lost_at, @lost_at + 1)
     })
     and if crest >= @lost_at {
-      @trigger.stage is :awaiting_crest or @history.comes_up(crest, @trigger.band.center, @settings)
+      @trigger.stage is :awaiting_crest or @history.comes_up(crest, @line.band.center, @settings)
     } else {
       @trigger.stage is not :awaiting_rise(_) or not @outlasts(@deadline)
     }
@@ -519,7 +480,7 @@ spec fn Cutter.dates_crest(self) -> Bool {
 spec fn Cutter.hides_no_rise(self) -> Bool {
   opaque
 
-  (from, to, center) = (@start.sample, @sample_count, @trigger.band.center)
+  (from, to, center) = (@start.sample, @sample_count, @line.band.center)
   @is_in_gap()
     or if @trigger.stage is :awaiting_rise(_) {
       not @history.rises_again(from, to, center, @settings)
@@ -594,7 +555,7 @@ proof fn rise_may_end_gap(cutter: Cutter, later: History) {
 
   claim if cutter.fits_history() and cutter.trigger.stage is :awaiting_rise(climbed) {
     every at in now - climbed..=now {
-      if later.crosses_before(at, cutter.trigger.band.center, cutter.settings) {
+      if later.crosses_before(at, cutter.line.band.center, cutter.settings) {
         later.may_end_gap(at, cutter.settings)
       }
     }
@@ -607,7 +568,7 @@ proof fn rise_may_end_gap(cutter: Cutter, later: History) {
 
 // The rise that the trigger awaits follows a crest that still counts.
 proof fn rise_follows_crest(cutter: Cutter, later: History) {
-  spec (now, center) = (cutter.sample_count, cutter.trigger.band.center)
+  spec (now, center) = (cutter.sample_count, cutter.line.band.center)
 
   require cutter.is_valid(), later.extends(cutter.history)
 

@@ -3,11 +3,11 @@
 // The jump to such a level looks like any other rise. Only what follows tells them apart, so each
 // cycle waits until the signal comes down again.
 
+import ./center_line { Basis }
 import ./cutter { Cutter }
 import ./events { Boundary, Cycle, Event, Gap, advances, is_genuine, tiles }
 import ./history { cycle_stays_confirmed, leaps_between, still_stays_high }
 import ./settings { is_readable }
-import ./tracking { Estimate }
 
 pub type Reporter {
   pub readonly cutter: Cutter,
@@ -22,7 +22,7 @@ pub fn Reporter.new(take cutter: Cutter) -> Reporter { Reporter { cutter } }
 // Everything before this has been reported.
 pub fn Reporter.start(self) -> Boundary { @pending?.start else @cutter.start }
 
-pub fn Reporter.recenter(edit self, estimate: Estimate?) {
+pub fn Reporter.recenter(edit self, take basis: Basis) {
   proved require @is_valid() and @cutter.is_in_gap()
 
   claim @is_valid()
@@ -30,7 +30,7 @@ pub fn Reporter.recenter(edit self, estimate: Estimate?) {
     @fits_history()
   }
 
-  @cutter.recenter(estimate)
+  @cutter.recenter(basis)
 }
 
 pub fn Reporter.push(
@@ -43,7 +43,7 @@ pub fn Reporter.push(
   proved require @is_valid()
 
   claim @is_valid() and @cutter.sample_count == old @cutter.sample_count + 1
-  claim @cutter.has_center() == (old @cutter).has_center()
+  claim if not @cutter.is_lost() { @cutter.has_center() == (old @cutter).has_center() }
   claim identical(@cutter.history, (old @cutter.history).with_samples([sample]))
   claim if (old self).fits_history() { @fits_history() }
   claim if (old self).fits_history() { @carries_on(old self, old reported, reported) }
@@ -68,8 +68,6 @@ pub fn Reporter.push(
     if found is :lost(_) and @pending is some(dropped) { @cutter.untrack(dropped) }
     if @report_for(found) is some(event) { reported.push(event) }
   }
-
-  @cutter.move_center()
 
   spec kept = so_far.get((old reported).size)
   spec passed = reported.get(so_far.size)

@@ -1,12 +1,13 @@
 // Finds the center of a signal that has just begun, or has come back after a loss.
 
+import ./center_line { Basis }
 import ./cutter { Cutter }
 import ./events { Cycle, Event }
 import ./reporter { Reporter }
 import ./settings { is_readable }
 import ./tape { Tape }
 import ./trace { extremes }
-import ./tracking { Estimate }
+import ./estimate { Estimate }
 
 // Gives a sample to the cutter, or holds it while the center is looked for.
 pub inline fn accept(
@@ -48,7 +49,7 @@ pub spec fn may_hold(held: Tape, reporter: Reporter) -> Bool {
 }
 
 // Looks for the center in the held samples. If it's there, they all go to the cutter, and otherwise
-// only the oldest `at_least` do. A guess is only good until the signal is lost.
+// only the oldest `at_least` do.
 pub fn release(
   edit held: Tape,
   edit reporter: Reporter,
@@ -69,12 +70,10 @@ pub fn release(
   )
   claim reporter.carries_on(old reporter, old reported, reported)
 
-  center = find_center(reporter.cutter, held.first)
-  reporter.recenter(center)
+  reporter.recenter(find_center(reporter.cutter, held.first))
   var count = 0
   while count < at_least or (count < held.size() and reporter.cutter.has_center()) {
     reporter.push(held.first[count], held.second[count], held.is_filled(count), edit reported)
-    if center?.cycle_count == 0 and reporter.cutter.is_lost() { reporter.recenter(none) }
     count += 1
   }
 
@@ -85,15 +84,15 @@ pub fn release(
 //
 // The samples' own mean is skewed by the partial cycles at their ends. But any level that the wave
 // passes through cuts it into whole cycles, and those give the true center.
-fn find_center(cutter: Cutter, samples: [F64]) -> Estimate? {
+fn find_center(cutter: Cutter, samples: [F64]) -> Basis {
   proved require cutter.is_valid() and cutter.is_in_gap()
 
   readable = samples.filter(is_readable)
-  if readable.is_empty() { return none }
+  if readable.is_empty() { return :unknown }
   (low, high) = extremes(readable)
 
   // This saves two trial runs over a silence, which has no cycles about any center.
-  if high - low <= 2.0 * cutter.settings.dead_band { return none }
+  if high - low <= 2.0 * cutter.settings.dead_band { return :unknown }
 
   // The mean comes first, since a spike hardly moves it. Narrow pulses may only cross the midrange.
   // A silence at another level can pull both of them out of the wave.
@@ -101,20 +100,21 @@ fn find_center(cutter: Cutter, samples: [F64]) -> Estimate? {
     else cycles_about(cutter, samples, (low + high) / 2.0)
     else cycles_from_rises(cutter, samples)
     else return guess(cutter, samples)
-  found = Estimate.of(cycles, cutter.settings)
-  if cutter.settings.stall_ratio is none { return found }
+  estimate = Estimate.of(cycles, cutter.settings)
+  if cutter.settings.stall_ratio is none { return :found(estimate) }
 
   // A rough level may cut one cycle fewer before a stall, and so have no pace to notice it by.
-  stalls = stalls_about(cutter, samples, found)
+  stalls = stalls_about(cutter, samples, estimate)
   healthy = cycles.filter(cycle => not is_in_stall(cycle, stalls))
-  if healthy.is_empty() { found } else { Estimate.of(healthy, cutter.settings) }
+  :found(if healthy.is_empty() { estimate } else { Estimate.of(healthy, cutter.settings) })
 }
 
 // The whole cycles that this level cuts, if there are any.
 fn cycles_about(cutter: Cutter, samples: [F64], rough_center: F64) -> List<Cycle>? {
   proved require cutter.is_valid() and cutter.is_in_gap()
 
-  var trial = Reporter(cutter.fixed_at(rough_center)), reported = List<Event>(), last: Cycle? = none
+  var trial = Reporter(cutter), reported = List<Event>(), last: Cycle? = none
+  trial.recenter(:fixed(rough_center))
   for sample in samples {
     trial.push(sample, F64.nan(), is_filled: false, edit reported)
     if trial.pending is some(cycle) { last = cycle }
@@ -137,7 +137,7 @@ fn stalls_about(cutter: Cutter, samples: [F64], center: Estimate) -> List<Stall>
   proved require cutter.is_valid() and cutter.is_in_gap()
 
   var trial = Reporter(cutter), reported = List<Event>(), stalls = List<Stall>()
-  trial.recenter(center)
+  trial.recenter(:found(center))
   for sample in samples {
     trial.push(sample, F64.nan(), is_filled: false, edit reported)
     reported.clear()
@@ -205,18 +205,19 @@ fn rises(samples: [F64], ripple: F64) -> List<(F64, F64)> {
 
 // A stream may end or go missing after `lost_after`, but before its first whole cycle. It
 // hasn't stopped if it rose in time through the midrange of what it had until then.
-fn guess(cutter: Cutter, samples: [F64]) -> Estimate? {
+fn guess(cutter: Cutter, samples: [F64]) -> Basis {
   proved require cutter.is_valid() and cutter.is_in_gap()
 
   unbroken = samples[..samples.find_where(sample => not is_readable(sample)) else samples.size]
-  if cutter.is_lost() or unbroken.size <= cutter.patience { return none }
+  if cutter.is_lost() or unbroken.size <= cutter.patience { return :unknown }
   (low, high) = extremes(unbroken)
   level = (low + high) / 2.0
-  var trial = cutter.fixed_at(level)
+  var trial = copy cutter
+  trial.recenter(:fixed(level))
   for sample in unbroken {
     _ = trial.push(sample)
-    if trial.is_lost() { return none }
+    if trial.is_lost() { return :unknown }
   }
 
-  Estimate(level, cycle_count: 0)
+  :guessed(Estimate(level, cycle_count: 0))
 }

@@ -3,20 +3,12 @@
 // A crossing counts only if the signal comes from below the dead band and goes on to leave it at
 // the top. A rise runs from the last sample below the band to the first one above it.
 
-// The dead band, which includes its edges.
-pub data Band { center: F64, reach: F64 }
-
-pub fn Band.top(self) -> F64 { @center + @reach }
-
-pub fn Band.bottom(self) -> F64 { @center - @reach }
-
-pub spec fn Band.has(self, sample: F64) -> Bool { @bottom() <= sample <= @top() }
+import ./center_line { Band }
 
 // While it awaits a rise, the trigger counts the samples since the last one below the band.
 pub type Stage = awaiting_crest | awaiting_trough | awaiting_rise(Size)
 
 pub type Trigger {
-  pub readonly band: Band,
   pub readonly stage: Stage = :awaiting_trough,
 
   // How many samples have followed the last one at which the signal came up above the band.
@@ -26,7 +18,7 @@ pub type Trigger {
   pub readonly latest: F64 = F64.nan(),
 }
 
-pub fn Trigger.new(band: Band) -> Trigger { Trigger { band } }
+pub fn Trigger.new() -> Trigger { Trigger {} }
 
 // How many samples have followed the first of a rise that's under way, or 0 if there's none.
 pub fn Trigger.climbed(self) -> Size {
@@ -42,29 +34,16 @@ pub fn Trigger.skip(edit self) {
   if @stage is :awaiting_rise(_) { @stage = :awaiting_trough }
 }
 
-// Moves the band. It then awaits a new crest, since there's no telling how long the signal has been
-// above this band, or whether it's climbing from below.
-pub fn Trigger.move_to(edit self, center: F64) {
-  @band.center = center
-  @stage = :awaiting_crest
-}
-
-// Moves the band under a crest, which goes on counting.
-pub fn Trigger.move_under_crest(edit self, center: F64) {
-  @band.center = center
-  @stage = :awaiting_trough
-}
+// Carries on from the latest sample, which is still a crest now that the band has moved.
+pub fn Trigger.keep_crest(edit self) { @stage = :awaiting_trough }
 
 // If this sample completes a rise, returns how many steps that took.
-pub fn Trigger.step(edit self, sample: F64) -> Size? {
-  claim identical(@band, old @band)
-  claim (result is not none) == (old @stage is :awaiting_rise(_) and sample > @band.top())
-  claim if @stage is :awaiting_rise(_) {
-    old @stage is :awaiting_rise(_) or sample < @band.bottom()
-  }
+pub fn Trigger.step(edit self, sample: F64, band: Band) -> Size? {
+  claim (result is not none) == (old @stage is :awaiting_rise(_) and sample > band.top())
+  claim if @stage is :awaiting_rise(_) { old @stage is :awaiting_rise(_) or sample < band.bottom() }
 
-  was_high = replace(edit @latest, sample) > @band.top()
-  if sample > @band.top() {
+  was_high = replace(edit @latest, sample) > band.top()
+  if sample > band.top() {
     if was_high and @stage is not :awaiting_rise(_) {
       @since_crest += 1
       return none
@@ -78,9 +57,9 @@ pub fn Trigger.step(edit self, sample: F64) -> Size? {
   @since_crest += 1
   match @stage {
     :awaiting_crest => {}
-    :awaiting_trough => if sample < @band.bottom() { @stage = :awaiting_rise(0) }
+    :awaiting_trough => if sample < band.bottom() { @stage = :awaiting_rise(0) }
     :awaiting_rise(count) => {
-      @stage = :awaiting_rise(if sample < @band.bottom() { 0 } else { one_more(count) })
+      @stage = :awaiting_rise(if sample < band.bottom() { 0 } else { one_more(count) })
     }
   }
 
@@ -89,12 +68,4 @@ pub fn Trigger.step(edit self, sample: F64) -> Size? {
 
 fn one_more(count: Size) -> Size {
   Size.of(count + 1) else panic("a stream has fewer than 2^56 samples")
-}
-
-// Rounding can't put an edge of the band on the wrong side of its center.
-pub proof fn surrounds_center(band: Band, sample: F64) {
-  require 0.0 <= band.reach <= 1e100
-
-  claim if sample > band.top() { sample > band.center }
-  claim if sample < band.bottom() { sample < band.center }
 }

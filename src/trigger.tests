@@ -1,8 +1,9 @@
 // The first and last samples of each rise, for a dead band from 9 to 11.
 fn rises(samples: [F64]) -> List<(Int, Int)> {
-  var trigger = Trigger(Band { center: 10.0, reach: 1.0 }), found = List<(Int, Int)>()
+  band = Band { center: 10.0, reach: 1.0 }
+  var trigger = Trigger(), found = List<(Int, Int)>()
   for index, sample in samples {
-    if trigger.step(sample) is some(climbed) { found.push((index - climbed, index)) }
+    if trigger.step(sample, band) is some(climbed) { found.push((index - climbed, index)) }
   }
 
   found

@@ -1,4 +1,4 @@
-// Decides where a tracked center should be, and how much of the way there a cycle lets it go.
+// Decides where a tracked center should be, from the cycles that it has cut.
 //
 // At the wrong level, a wave with several humps is cut into pieces. Their own means or midranges
 // don't average to the wave's, and could hold the center at that level for good. So cycles that
@@ -6,7 +6,6 @@
 
 import ./events { Cycle }
 import ./settings { Settings }
-import ./trigger { Band }
 
 // This many pieces make whole waves, if each wave has two, three, four or six.
 const max_pieces = 12
@@ -18,7 +17,7 @@ fn Piece.new(cycle: Cycle) -> Piece {
   Piece { period: cycle.period, low: cycle.low, high: cycle.high, mean: cycle.mean }
 }
 
-// A center that was averaged over this many cycles. With no cycles, it's a guess.
+// A center that was averaged over this many cycles.
 pub type Estimate {
   pub readonly level: F64,
   pub readonly cycle_count: Size,
@@ -114,38 +113,4 @@ fn recurring(group: [Piece], value_of: fn(Piece) -> F64) -> F64 {
   }
 
   second
-}
-
-// Where the band goes, once a cycle has climbed above the goal's. It's none if the climb would have
-// come down out of the moved band, since the cycle would then have a rise inside it.
-pub fn moved_toward(band: Band, goal: F64, climb: [F64]) -> Band? {
-  require climb.size > 0
-
-  claim if result is some(moved) {
-    identical(moved.reach, band.reach)
-      and climb[climb.size - 1] > moved.top()
-      and every at in 1..climb.size {
-        if climb[at] < moved.bottom() { climb[at - 1] < moved.bottom() }
-      }
-  }
-
-  // It stops short to keep any dip in the band. But a dip that's already on the edge would hold it
-  // there for good, so it may pass that one.
-  limit = (lowest_dip(climb) + band.reach).nextafter(-F64.infinity())
-  moved = Band { ..band, center: if band.center < limit < goal { limit } else { goal } }
-  for at in 1..climb.size {
-    if climb[at] < moved.bottom() and not (climb[at - 1] < moved.bottom()) { return none }
-  }
-
-  if climb[climb.size - 1] > moved.top() { moved } else { none }
-}
-
-// The lowest sample that's under the one before it, or infinity if there's none.
-fn lowest_dip(samples: [F64]) -> F64 {
-  var lowest = F64.infinity()
-  for at in 1..samples.size {
-    if samples[at] < min(samples[at - 1], lowest) { lowest = samples[at] }
-  }
-
-  lowest
 }
