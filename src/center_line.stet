@@ -58,10 +58,8 @@ pub fn CenterLine.aim(edit self, finished: Event, settings: Settings) {
 // isn't missed. It moves only once in a cycle, since a center that followed each sample would
 // ripple, and shift the crossings.
 pub fn CenterLine.follow(edit self, samples: [F64]) -> Bool {
-  require samples.size > 0
-
   goal = @goal else return false
-  if not (samples[samples.size - 1] > goal + @band.reach) { return false }
+  if not (samples.last() is some(latest) and latest > goal + @band.reach) { return false }
   @goal = none
   @band = moved_toward(@band, goal, samples) else return false
   true

@@ -180,13 +180,6 @@ pub fn Cutter.push(
     @history.confirms_gap(gap, old @deadline, @settings)
   }
 
-  event = @step(sample, second, is_filled)
-  if @span is :cycle(_) and @line.follow(@kept.first) { @trigger.keep_crest() }
-  event
-}
-
-// Takes a sample, with the center where it is.
-fn Cutter.step(edit self, sample: F64, second: F64, is_filled: Bool) -> Event? {
   @history = proof_only(@history.with_samples([sample]))
   proof rise_may_end_gap(old self, @history)
   proof rise_follows_crest(old self, @history)
@@ -210,6 +203,7 @@ fn Cutter.step(edit self, sample: F64, second: F64, is_filled: Bool) -> Event? {
     }
 
     @line.aim(finished, @settings)
+    @move_center()
     return finished
   }
 
@@ -217,6 +211,8 @@ fn Cutter.step(edit self, sample: F64, second: F64, is_filled: Bool) -> Event? {
   if @span is :gap(_) {
     if not @crest_counts() { @trigger.disarm() }
     @kept.keep_last(@trigger.climbed() + 1)
+  } else {
+    @move_center()
   }
 
   event
@@ -321,6 +317,16 @@ pub fn Cutter.untrack(edit self, dropped: Cycle) {
   claim if (old self).fits_history() { @fits_history() }
 
   if @line.take_back(dropped) { @trigger.disarm() }
+}
+
+// Lets a tracked center move, if the open cycle's latest sample is the one that it's waiting for.
+fn Cutter.move_center(edit self) {
+  proved require @is_valid() and not @is_in_gap()
+
+  claim @is_valid()
+  claim if (old self).fits_history() { @fits_history() }
+
+  if @line.follow(@kept.first) { @trigger.keep_crest() }
 }
 
 // A guess would skew the cycles of whatever comes next.

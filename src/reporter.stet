@@ -33,7 +33,8 @@ pub fn Reporter.recenter(edit self, take basis: Basis) {
   @cutter.recenter(basis)
 }
 
-pub fn Reporter.push(
+// It runs for each sample, and a call would cost a tenth of the time.
+pub inline fn Reporter.push(
   edit self,
   sample: F64,
   second: F64,
