@@ -156,8 +156,6 @@ pub fn Cutter.push(
     @misses_no_early_return(level)
   }
 
-  claim if (old self).fits_history() and @settings.center is :fixed(level) { @times_silence(level) }
-
   claim if (old self).fits_history() { @keeps_latest() }
   claim if (old self).fits_history() { @dates_crest() }
   claim if (old self).fits_history() { @hides_no_rise() }
@@ -181,7 +179,6 @@ pub fn Cutter.push(
   }
 
   @history = proof_only(@history.with_samples([sample]))
-  proof rise_may_end_gap(old self, @history)
   proof rise_follows_crest(old self, @history)
   proof keeps_last_readable(old @history, @history, @sample_count)
   @sample_count += 1
@@ -425,7 +422,7 @@ pub spec fn Cutter.fits_history(self) -> Bool {
   if @settings.center is :fixed(level) {
     if not (-1e100 <= level <= 1e100 and identical(@line.basis, :fixed(level))) { return false }
     if not (@misses_no_rise(level) and @misses_no_return(level)) { return false }
-    if not (@misses_no_early_return(level) and @times_silence(level)) { return false }
+    if not @misses_no_early_return(level) { return false }
   }
 
   if @trigger.stage is :awaiting_rise(climbed) {
@@ -461,13 +458,17 @@ spec fn Cutter.keeps_latest(self) -> Bool {
     and every position in @history.breaks { position <= @sample_count }
 }
 
-// A loss is dated truly, and so is a crest since then. After the deadline, no other leads to a
-// rise.
+// A loss is dated truly, and so is a crest since then, or any crest about a fixed center. After the
+// deadline, only one since the loss leads to a rise.
 spec fn Cutter.dates_crest(self) -> Bool {
   opaque
 
-  if not @is_lost() { return true }
   (from, crest) = (@start.sample, @sample_count - 1 - @trigger.since_crest)
+  if @settings.center is :fixed(level) and not @history.starts_swing(crest, level, @settings) {
+    return false
+  }
+
+  if not @is_lost() { return true }
   from <= @lost_at < @sample_count
     and @history.is_readable(from, @lost_at)
     and (if @has_stopped() {
@@ -544,32 +545,6 @@ spec fn Cutter.misses_no_early_return(self, level: F64) -> Bool {
       :awaiting_trough => not @history.climbs_from_trough(from, to, level, @settings)
       :awaiting_rise(_) => true
     })
-}
-
-// The trigger doesn't take a silence for shorter than it is.
-spec fn Cutter.times_silence(self, level: F64) -> Bool {
-  opaque
-
-  @history.was_alive(@sample_count - @trigger.since_crest, level, @settings)
-}
-
-// The rise that the trigger awaits doesn't come out of an outage.
-proof fn rise_may_end_gap(cutter: Cutter, later: History) {
-  spec now = cutter.sample_count
-
-  require cutter.is_valid(), later.extends(cutter.history)
-
-  claim if cutter.fits_history() and cutter.trigger.stage is :awaiting_rise(climbed) {
-    every at in now - climbed..=now {
-      if later.crosses_before(at, cutter.line.band.center, cutter.settings) {
-        later.may_end_gap(at, cutter.settings)
-      }
-    }
-  }
-
-  if cutter.fits_history() and cutter.settings.center is :fixed(level) {
-    prove later.was_alive(now - cutter.trigger.since_crest, level, cutter.settings)
-  }
 }
 
 // The rise that the trigger awaits follows a crest that still counts.

@@ -85,11 +85,7 @@ pub spec fn History.confirms_gap(self, gap: Gap, deadline: Int, settings: Settin
 
   @confirms_reason(gap, deadline)
     and not @hides_crossing(gap, deadline, settings)
-    and @may_end_gap(gap.end.sample, settings)
-    and (@breaks.has(gap.end.sample) or any center: F64 {
-      (settings.center is not :fixed(_) or identical(settings.center, :fixed(center)))
-        and @follows_crest(gap.start.sample, gap.end.sample, deadline, center, settings)
-    })
+    and (@breaks.has(gap.end.sample) or @ends_in_rise(gap, deadline, settings))
 }
 
 // A cycle's samples are readable, its pace allows that many, its extremes are theirs, and it ends
@@ -137,20 +133,20 @@ spec fn History.hides_crossing(self, gap: Gap, deadline: Int, settings: Settings
   }
 }
 
-// A gap ends at a break, or else a cycle starts there. With a fixed center, that has to be at an
-// upward crossing, and not at the jump out of an outage that lasted `lost_after`.
-pub spec fn History.may_end_gap(self, at: Int, settings: Settings) -> Bool {
-  opaque
-
-  :fixed(level) = settings.center else return true
-  if @breaks.has(at) { return true }
-  @crosses_before(at, level, settings) and any since in 0..at {
-    at - since < settings.patience() and @was_alive(since, level, settings)
+// The gap ends in a rise whose crest still counts. A gap doesn't give its center, so only a fixed
+// one is known here, and `Cutter.push` claims what a tracked one is.
+spec fn History.ends_in_rise(self, gap: Gap, deadline: Int, settings: Settings) -> Bool {
+  (from, to) = (gap.start.sample, gap.end.sample)
+  if settings.center is :fixed(level) {
+    @crosses_before(to, level, settings) and @follows_crest(from, to, deadline, level, settings)
+  } else {
+    any center: F64 { @follows_crest(from, to, deadline, center, settings) }
   }
 }
 
-// The gap `from..to` ends in a rise whose crest still counts. Until the deadline, any crest does,
-// and a switch-on needs none. After that, it has to have come up since the loss.
+// The gap `from..to` ends in a rise whose crest still counts. After the deadline, that has to have
+// come up since the loss. Until then it may be an earlier one, which may have been about another
+// band if the center is tracked.
 pub spec fn History.follows_crest(
   self,
   from: Int,
@@ -164,13 +160,25 @@ pub spec fn History.follows_crest(
   any trough in 0..to {
     any last in to..@samples.size {
       @is_rise(trough, last, center, settings)
-        and (last <= from + deadline or any crest in from..trough {
-          @comes_up(crest, center, settings)
-            and last <= crest + settings.patience()
-            and (crest >= from + deadline or not @is_readable(from, crest))
-        })
+        and if last > from + deadline {
+          any crest in from..trough {
+            @comes_up(crest, center, settings)
+              and last <= crest + settings.patience()
+              and (crest >= from + deadline or not @is_readable(from, crest))
+          }
+        } else {
+          settings.center is not :fixed(_) or any crest in last - settings.patience()..trough {
+            @starts_swing(crest, center, settings)
+          }
+        }
     }
   }
+}
+
+// The signal comes up at this sample. A switch-on needs no crest, so a stream begins as if it had
+// just had one.
+pub spec fn History.starts_swing(self, at: Int, center: F64, settings: Settings) -> Bool {
+  @comes_up(at, center, settings) or (at >= -1 and @breaks.has(at + 1))
 }
 
 // This sample is above the dead band, and the last readable one before it wasn't.
@@ -221,12 +229,6 @@ pub spec fn History.is_cut_at(self, trough: Int, crest: Int, at: Int, center: F6
   } else {
     2 * (at - 1) <= trough + crest <= 2 * at
   }
-}
-
-// The stream began at this position, or it follows a crest.
-pub spec fn History.was_alive(self, at: Int, center: F64, settings: Settings) -> Bool {
-  0 <= at <= @samples.size
-    and (@breaks.has(at) or (at > 0 and center + settings.dead_band < @samples[at - 1] <= 1e100))
 }
 
 // A sample below the dead band is followed by one above it.
@@ -380,7 +382,6 @@ proof fn gap_stays_confirmed(
     still_crosses(earlier, later, gap.end.sample, level, settings)
   }
 
-  prove later.may_end_gap(gap.end.sample, settings)
   prove later.confirms_reason(gap, deadline)
   prove not later.hides_crossing(gap, deadline, settings)
 }
