@@ -172,7 +172,6 @@ pub type Meter {
   bridge: Bridge,
 }
   claim @reporter.is_valid() and (@held.size() == 0 or @reporter.cutter.needs_center())
-  claim @reporter.fits_history()
   claim @held.size() < 3 * @reporter.cutter.patience
   claim @bridge.ready() == 0 and @bridge.size() <= @bridge_samples() == @bridge.first.limit
   claim @bridge_samples() < @reporter.cutter.patience
@@ -306,9 +305,9 @@ fn pass_on(
   edit reporter: Reporter,
   edit reported: List<Event>,
 ) {
-  proved require reporter.is_valid() and reporter.fits_history() and survey.may_hold(held, reporter)
+  proved require reporter.is_valid() and survey.may_hold(held, reporter)
 
-  claim reporter.is_valid() and reporter.fits_history() and survey.may_hold(held, reporter)
+  claim reporter.is_valid() and survey.may_hold(held, reporter)
   claim identical(
     reporter.cutter.history.with_samples(held.first),
     (old reporter.cutter.history)

@@ -40,7 +40,7 @@ pub type Cutter {
 }
 
 pub fn Cutter.new(settings: Settings) -> Cutter fails InvalidSetting {
-  claim if succeeds { result.is_valid() and result.fits_history() }
+  claim if succeeds { result.is_valid() }
 
   settings.validate()
   basis: Basis = if settings.center is :fixed(level) { :fixed(level) } else { :unknown }
@@ -63,10 +63,9 @@ pub fn Cutter.needs_center(self) -> Bool {
 
 // Starts afresh from another center.
 pub fn Cutter.recenter(edit self, take basis: Basis) {
-  proved require @is_valid() and @is_in_gap()
+  proved require @is_valid() and @needs_center()
 
   claim @is_valid()
-  claim if (old self).fits_history() and @settings.center is not :fixed(_) { @fits_history() }
 
   @line = CenterLine(basis, @settings.dead_band)
 
@@ -109,7 +108,7 @@ pub fn Cutter.push(
         or @sample_count - old @start.sample > old @deadline))
 
   // No signal is lost as stopped before the deadline that its pace sets.
-  claim if (old self).fits_history() and result is some(:lost(_)) and is_sound {
+  claim if result is some(:lost(_)) and is_sound {
     @sample_count - @start.sample > @settings.deadline(old @pace.longest)
   }
 
@@ -132,39 +131,26 @@ pub fn Cutter.push(
     @has_stopped() == if (old self).is_lost() { (old self).has_stopped() } else { is_sound }
   }
 
-  claim if (old self).fits_history() and result is some(:cycle(cycle)) {
-    @history.stays_high(cycle, @sample_count, @settings)
-  }
+  claim if result is some(:cycle(cycle)) { @history.stays_high(cycle, @sample_count, @settings) }
 
   // The state and the event are true of the samples. The rules of a fixed center come singly first,
   // which keeps their proofs short.
   claim identical(@history, (old @history).with_samples([sample]))
     and @history.extends(old @history)
-  claim if (old self).fits_history() and @settings.center is :fixed(level) {
-    identical(@line.band.center, level)
-  }
+  claim if @settings.center is :fixed(level) { identical(@line.band.center, level) }
 
-  claim if (old self).fits_history() and @settings.center is :fixed(level) {
-    @misses_no_rise(level)
-  }
+  claim if @settings.center is :fixed(level) { @misses_no_rise(level) }
 
-  claim if (old self).fits_history() and @settings.center is :fixed(level) {
-    @misses_no_return(level)
-  }
+  claim if @settings.center is :fixed(level) { @misses_no_return(level) }
 
-  claim if (old self).fits_history() and @settings.center is :fixed(level) {
-    @misses_no_early_return(level)
-  }
+  claim if @settings.center is :fixed(level) { @misses_no_early_return(level) }
 
-  claim if (old self).fits_history() { @keeps_latest() }
-  claim if (old self).fits_history() { @dates_crest() }
-  claim if (old self).fits_history() { @hides_no_rise() }
-  claim if (old self).fits_history() { @fits_history() }
-  claim if (old self).fits_history() and result is some(:cycle(cycle)) {
-    @history.confirms_cycle(cycle, @settings)
-  }
+  claim @keeps_latest()
+  claim @dates_crest()
+  claim @hides_no_rise()
+  claim if result is some(:cycle(cycle)) { @history.confirms_cycle(cycle, @settings) }
 
-  claim if (old self).fits_history() and result is some(:gap(gap)) {
+  claim if result is some(:gap(gap)) {
     @history.follows_crest(
       gap.start.sample,
       gap.end.sample,
@@ -174,9 +160,7 @@ pub fn Cutter.push(
     )
   }
 
-  claim if (old self).fits_history() and result is some(:gap(gap)) {
-    @history.confirms_gap(gap, old @deadline, @settings)
-  }
+  claim if result is some(:gap(gap)) { @history.confirms_gap(gap, old @deadline, @settings) }
 
   @history = proof_only(@history.with_samples([sample]))
   proof rise_follows_crest(old self, @history)
@@ -194,7 +178,7 @@ pub fn Cutter.push(
   if @trigger.step(sample, @line.band) is some(climbed) {
     finished = @cut(climbed)
     proof {
-      if (old self).fits_history() and @settings.center is :fixed(level) {
+      if @settings.center is :fixed(level) {
         prove not @history.has_trough(@start.sample, @sample_count, level, @settings)
       }
     }
@@ -223,17 +207,12 @@ pub fn Cutter.finish(edit self) -> Event? {
   claim advances(result, old @start, @start)
   claim if result is some(event) { is_genuine(event, @settings.dead_band, @patience) }
   claim identical(@history, (old @history).with_break()) and @history.extends(old @history)
-  claim if (old self).fits_history() { @fits_history() }
   claim result is none or result is some(:gap(_))
-  claim if (old self).fits_history() and result is some(:gap(gap)) {
-    @history.confirms_gap(gap, old @deadline, @settings)
-  }
+  claim if result is some(:gap(gap)) { @history.confirms_gap(gap, old @deadline, @settings) }
 
   // A loss ends with its gap.
-  claim if (old self).fits_history() {
-    not @is_lost()
-      and (result is some(:gap(gap)) and gap.reason != :partial) == (old self).is_lost()
-  }
+  claim not @is_lost()
+    and (result is some(:gap(gap)) and gap.reason != :partial) == (old self).is_lost()
 
   @history = proof_only(@history.with_break())
   if @start.sample == @sample_count { return none }
@@ -311,7 +290,6 @@ pub fn Cutter.untrack(edit self, dropped: Cycle) {
   proved require @is_valid() and @is_lost()
 
   claim @is_valid()
-  claim if (old self).fits_history() { @fits_history() }
 
   if @line.take_back(dropped) { @trigger.disarm() }
 }
@@ -321,7 +299,6 @@ fn Cutter.move_center(edit self) {
   proved require @is_valid() and not @is_in_gap()
 
   claim @is_valid()
-  claim if (old self).fits_history() { @fits_history() }
 
   if @line.follow(@kept.first) { @trigger.keep_crest() }
 }
@@ -355,7 +332,10 @@ pub spec fn Cutter.is_in_gap(self) -> Bool { @span is :gap(_) }
 pub spec fn Cutter.has_stopped(self) -> Bool { @span is :gap(:stopped) }
 
 // What holds between calls.
-pub spec fn Cutter.is_valid(self) -> Bool {
+pub spec fn Cutter.is_valid(self) -> Bool { @is_consistent() and @fits_history() }
+
+// The fields agree with each other.
+spec fn Cutter.is_consistent(self) -> Bool {
   open = @sample_count - @start.sample
   if open < 0 or (@outlasts(@deadline) and not @is_lost()) { return false }
   if @settings.tracking_cycles < 1 or not (0.0 <= @settings.dead_band <= 1e100) { return false }
@@ -410,7 +390,7 @@ spec fn Cutter.keeps_open_span(self) -> Bool {
 }
 
 // The state is true of the samples that have been pushed.
-pub spec fn Cutter.fits_history(self) -> Bool {
+spec fn Cutter.fits_history(self) -> Bool {
   opaque
 
   samples = @history.samples
@@ -553,8 +533,7 @@ proof fn rise_follows_crest(cutter: Cutter, later: History) {
 
   require cutter.is_valid(), later.extends(cutter.history)
 
-  claim if cutter.fits_history()
-      and cutter.trigger.stage is :awaiting_rise(climbed)
+  claim if cutter.trigger.stage is :awaiting_rise(climbed)
       and later.is_rise(now - climbed - 1, now, center, cutter.settings) {
     every at in now - climbed..=now {
       later.follows_crest(cutter.start.sample, at, cutter.deadline, center, cutter.settings)

@@ -23,12 +23,9 @@ pub fn Reporter.new(take cutter: Cutter) -> Reporter { Reporter { cutter } }
 pub fn Reporter.start(self) -> Boundary { @pending?.start else @cutter.start }
 
 pub fn Reporter.recenter(edit self, take basis: Basis) {
-  proved require @is_valid() and @cutter.is_in_gap()
+  proved require @is_valid() and @cutter.needs_center()
 
   claim @is_valid()
-  claim if (old self).fits_history() and @cutter.settings.center is not :fixed(_) {
-    @fits_history()
-  }
 
   @cutter.recenter(basis)
 }
@@ -46,11 +43,10 @@ pub inline fn Reporter.push(
   claim @is_valid() and @cutter.sample_count == old @cutter.sample_count + 1
   claim if not @cutter.is_lost() { @cutter.has_center() == (old @cutter).has_center() }
   claim identical(@cutter.history, (old @cutter.history).with_samples([sample]))
-  claim if (old self).fits_history() { @fits_history() }
-  claim if (old self).fits_history() { @carries_on(old self, old reported, reported) }
+  claim @carries_on(old self, old reported, reported)
 
   // Without this step, the proof needs a long search.
-  prove if @fits_history() and not @cutter.is_lost() and @pending is some(cycle) {
+  prove if not @cutter.is_lost() and @pending is some(cycle) {
     @cutter.history.stays_high(cycle, @cutter.sample_count, @cutter.settings)
   }
 
@@ -62,9 +58,7 @@ pub inline fn Reporter.push(
 
   if @cutter.push(sample, second, is_filled) is some(found) {
     // Without this step, the proof needs a long search.
-    prove if (old self).fits_history() and found is :cycle(next) {
-      @cutter.history.confirms_cycle(next, @cutter.settings)
-    }
+    prove if found is :cycle(next) { @cutter.history.confirms_cycle(next, @cutter.settings) }
 
     if found is :lost(_) and @pending is some(dropped) { @cutter.untrack(dropped) }
     if @report_for(found) is some(event) { reported.push(event) }
@@ -73,34 +67,32 @@ pub inline fn Reporter.push(
   spec kept = so_far.get((old reported).size)
   spec passed = reported.get(so_far.size)
   proof {
-    if (old self).fits_history() {
-      if (old self).pending is some(cycle) {
-        cycle_stays_confirmed(old @cutter.history, @cutter.history, cycle, @cutter.settings)
-        if kept is not none { prove @cutter.history.comes_down(cycle, @cutter.settings) }
-        if passed is some(:cycle(_)) and @pending is some(next) {
-          // Without this step, the proof needs a long search.
-          still_stays_high(
-            old @cutter.history,
-            @cutter.history,
-            cycle,
-            old @cutter.sample_count,
-            @cutter.settings,
-          )
-          leaps_between(@cutter.history, cycle, next, old @cutter.sample_count, @cutter.settings)
-        }
-
-        if kept is none and passed is some(:gap(gap)) {
-          prove @cutter.history.begins_with_stuck_cycle(
-            gap,
-            cycle,
-            old @cutter.deadline,
-            @cutter.settings,
-          )
-        }
+    if (old self).pending is some(cycle) {
+      cycle_stays_confirmed(old @cutter.history, @cutter.history, cycle, @cutter.settings)
+      if kept is not none { prove @cutter.history.comes_down(cycle, @cutter.settings) }
+      if passed is some(:cycle(_)) and @pending is some(next) {
+        // Without this step, the proof needs a long search.
+        still_stays_high(
+          old @cutter.history,
+          @cutter.history,
+          cycle,
+          old @cutter.sample_count,
+          @cutter.settings,
+        )
+        leaps_between(@cutter.history, cycle, next, old @cutter.sample_count, @cutter.settings)
       }
 
-      follows_on(old self, self, old reported, kept, middle, passed)
+      if kept is none and passed is some(:gap(gap)) {
+        prove @cutter.history.begins_with_stuck_cycle(
+          gap,
+          cycle,
+          old @cutter.deadline,
+          @cutter.settings,
+        )
+      }
     }
+
+    follows_on(old self, self, old reported, kept, middle, passed)
   }
 }
 
@@ -110,32 +102,28 @@ pub fn Reporter.finish(edit self, edit reported: List<Event>) {
 
   claim @is_valid() and @cutter.sample_count == old @cutter.sample_count
   claim identical(@cutter.history, (old @cutter.history).with_break())
-  claim if (old self).fits_history() {
-    @fits_history() and not @cutter.is_lost() and @start().sample == @cutter.sample_count
-  }
+  claim not @cutter.is_lost() and @start().sample == @cutter.sample_count
 
-  claim if (old self).fits_history() { @carries_on(old self, old reported, reported) }
+  claim @carries_on(old self, old reported, reported)
 
   kept = @keep_pending()
   spec middle = @start()
 
   passed = if @cutter.finish() is some(found) { @report_for(found) } else { none }
   proof {
-    if (old self).fits_history() {
-      if (old self).pending is some(cycle) {
-        cycle_stays_confirmed(old @cutter.history, @cutter.history, cycle, @cutter.settings)
-        if kept is none and passed is some(:gap(gap)) {
-          prove @cutter.history.begins_with_stuck_cycle(
-            gap,
-            cycle,
-            old @cutter.deadline,
-            @cutter.settings,
-          )
-        }
+    if (old self).pending is some(cycle) {
+      cycle_stays_confirmed(old @cutter.history, @cutter.history, cycle, @cutter.settings)
+      if kept is none and passed is some(:gap(gap)) {
+        prove @cutter.history.begins_with_stuck_cycle(
+          gap,
+          cycle,
+          old @cutter.deadline,
+          @cutter.settings,
+        )
       }
-
-      follows_on(old self, self, reported, kept, middle, passed)
     }
+
+    follows_on(old self, self, reported, kept, middle, passed)
   }
 
   if kept is some(event) { reported.push(event) }
@@ -165,23 +153,17 @@ fn Reporter.report_for(edit self, found: Event) -> Event? {
 pub spec fn Reporter.is_valid(self) -> Bool {
   if not @cutter.is_valid() { return false }
   cycle = @pending else return true
-  identical(cycle.end, @cutter.start)
-    and cycle.start.sample < cycle.end.sample
-    and is_genuine(:cycle(cycle), @cutter.settings.dead_band, @cutter.patience)
-    and (@cutter.has_stopped() or not @cutter.is_in_gap())
-}
-
-// The state is true of the samples that have been pushed.
-pub spec fn Reporter.fits_history(self) -> Bool {
-  if not @cutter.fits_history() { return false }
-  cycle = @pending else return true
   until = if @cutter.is_lost() {
     cycle.end.sample + @cutter.deadline + 1
   } else {
     @cutter.sample_count
   }
 
-  @cutter.history.confirms_cycle(cycle, @cutter.settings)
+  identical(cycle.end, @cutter.start)
+    and cycle.start.sample < cycle.end.sample
+    and is_genuine(:cycle(cycle), @cutter.settings.dead_band, @cutter.patience)
+    and (@cutter.has_stopped() or not @cutter.is_in_gap())
+    and @cutter.history.confirms_cycle(cycle, @cutter.settings)
     and @cutter.history.stays_high(cycle, until, @cutter.settings)
 }
 

@@ -18,9 +18,9 @@ pub inline fn accept(
   is_filled: Bool,
   edit reported: List<Event>,
 ) {
-  proved require reporter.is_valid() and reporter.fits_history() and may_hold(held, reporter)
+  proved require reporter.is_valid() and may_hold(held, reporter)
 
-  claim reporter.is_valid() and reporter.fits_history() and may_hold(held, reporter)
+  claim reporter.is_valid() and may_hold(held, reporter)
   claim reporter.cutter.sample_count + held.size()
     == old reporter.cutter.sample_count + old held.size() + 1
   claim identical(
@@ -57,13 +57,12 @@ pub fn release(
   edit reported: List<Event>,
 ) {
   proved require 0 < at_least <= held.size()
-  proved require reporter.is_valid() and reporter.fits_history() and reporter.cutter.needs_center()
+  proved require reporter.is_valid() and reporter.cutter.needs_center()
 
   claim reporter.is_valid() and (held.size() == 0 or reporter.cutter.needs_center())
   claim reporter.cutter.sample_count + held.size()
     == old reporter.cutter.sample_count + old held.size()
   claim held.size() <= old held.size() - at_least
-  claim reporter.fits_history()
   claim identical(
     reporter.cutter.history.with_samples(held.first),
     (old reporter.cutter.history).with_samples(old held.first),
@@ -85,7 +84,7 @@ pub fn release(
 // The samples' own mean is skewed by the partial cycles at their ends. But any level that the wave
 // passes through cuts it into whole cycles, and those give the true center.
 fn find_center(cutter: Cutter, samples: [F64]) -> Basis {
-  proved require cutter.is_valid() and cutter.is_in_gap()
+  proved require cutter.is_valid() and cutter.needs_center()
 
   readable = samples.filter(is_readable)
   if readable.is_empty() { return :unknown }
@@ -111,7 +110,7 @@ fn find_center(cutter: Cutter, samples: [F64]) -> Basis {
 
 // The whole cycles that this level cuts, if there are any.
 fn cycles_about(cutter: Cutter, samples: [F64], rough_center: F64) -> List<Cycle>? {
-  proved require cutter.is_valid() and cutter.is_in_gap()
+  proved require cutter.is_valid() and cutter.needs_center()
 
   var trial = Reporter(cutter), reported = List<Event>(), last: Cycle? = none
   trial.recenter(:fixed(rough_center))
@@ -134,7 +133,7 @@ data Stall { from: Size, to: Size }
 
 // The stalls that the cutter would find, in order, if it tracked from this center.
 fn stalls_about(cutter: Cutter, samples: [F64], center: Estimate) -> List<Stall> {
-  proved require cutter.is_valid() and cutter.is_in_gap()
+  proved require cutter.is_valid() and cutter.needs_center()
 
   var trial = Reporter(cutter), reported = List<Event>(), stalls = List<Stall>()
   trial.recenter(:found(center))
@@ -158,7 +157,7 @@ fn is_in_stall(cycle: Cycle, stalls: [Stall]) -> Bool {
 }
 
 fn cycles_from_rises(cutter: Cutter, samples: [F64]) -> List<Cycle>? {
-  proved require cutter.is_valid() and cutter.is_in_gap()
+  proved require cutter.is_valid() and cutter.needs_center()
 
   level = try busiest_level(samples.filter(is_readable), cutter.settings.dead_band)
   rough = Estimate.of(try cycles_about(cutter, samples, level), cutter.settings)
@@ -206,7 +205,7 @@ fn rises(samples: [F64], ripple: F64) -> List<(F64, F64)> {
 // A stream may end or go missing after `lost_after`, but before its first whole cycle. It
 // hasn't stopped if it rose in time through the midrange of what it had until then.
 fn guess(cutter: Cutter, samples: [F64]) -> Basis {
-  proved require cutter.is_valid() and cutter.is_in_gap()
+  proved require cutter.is_valid() and cutter.needs_center()
 
   unbroken = samples[..samples.find_where(sample => not is_readable(sample)) else samples.size]
   if cutter.is_lost() or unbroken.size <= cutter.patience { return :unknown }
