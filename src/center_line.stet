@@ -47,6 +47,13 @@ pub fn CenterLine.new(take basis: Basis, dead_band: F64) -> CenterLine {
 pub fn CenterLine.aim(edit self, finished: Event, settings: Settings) {
   require settings.tracking_cycles > 0
 
+  claim identical(@band, old @band)
+  claim match old @basis {
+    :guessed(_) => @basis is :guessed(_)
+    :found(_) => @basis is :found(_)
+    :unknown | :fixed(_) => identical(@basis, old @basis)
+  }
+
   if edit @basis is :guessed(estimate) | :found(estimate) {
     if finished is :cycle(cycle) { estimate.add(cycle, settings) } else { estimate.skip_gap() }
     @goal = estimate.level
