@@ -43,6 +43,8 @@ pub fn CenterLine.new(take basis: Basis, dead_band: F64) -> CenterLine {
   CenterLine { band: Band { center, reach: dead_band }, basis }
 }
 
+pub fn CenterLine.reset(edit self, take basis: Basis) { self = CenterLine(basis, @band.reach) }
+
 // Sets the goal for the cycle that starts where this cycle or gap ended.
 pub fn CenterLine.aim(edit self, finished: Event, settings: Settings) {
   require settings.tracking_cycles > 0
@@ -72,11 +74,19 @@ pub fn CenterLine.follow(edit self, samples: [F64]) -> Bool {
   true
 }
 
-// Goes back to where it was during the last cycle, because that has been dropped. Returns false if
-// it isn't being tracked.
+// Goes back to where it was during the last cycle, because that has been dropped. Returns false,
+// and stays where it is, unless it was found from whole cycles.
 pub fn CenterLine.take_back(edit self, dropped: Cycle) -> Bool {
   :found(estimate) = @basis else return false
-  self = CenterLine(:found(Estimate(dropped.center, estimate.cycle_count)), @band.reach)
+  @reset(:found(Estimate(dropped.center, estimate.cycle_count)))
+  true
+}
+
+// Forgets a guess, which would skew the cycles of whatever comes next. Returns false if it wasn't
+// one.
+pub fn CenterLine.drop_guess(edit self) -> Bool {
+  if @basis is not :guessed(_) { return false }
+  @reset(:unknown)
   true
 }
 

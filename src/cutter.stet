@@ -1,6 +1,7 @@
 // Cuts a stream of samples into cycles and gaps, one sample at a time.
 //
-// cutter_rules.stet spells out the rules that are claimed here, and proofs/cutter.stet proves them.
+// The claims on `push` and `finish` are the rules that users rely on, and cutter_rules.stet spells
+// them out. Those on private functions are only steps of the proof, which is in proofs/cutter.stet.
 
 part cutter_rules, proofs/cutter
 
@@ -71,11 +72,20 @@ pub fn Cutter.recenter(edit self, take basis: Basis) {
 
   claim @is_valid()
 
-  @line = CenterLine(basis, @settings.dead_band)
+  @line.reset(basis)
 
   // There's no telling how long the signal has been above this band, or whether it's climbing from
   // below. But a stream may begin with a rise.
   if @start.sample == @sample_count { @forget() } else { @trigger.disarm() }
+}
+
+// Takes back the center's last move, because the loss at the latest sample has dropped its cycle.
+pub fn Cutter.untrack(edit self, dropped: Cycle) {
+  proved require @is_valid() and @is_lost()
+
+  claim @is_valid() and @has_center() == (old self).has_center()
+
+  if @line.take_back(dropped) { @trigger.disarm() }
 }
 
 // Takes the next sample, and returns the cycle or gap that it ends, or the loss that it brings.
@@ -162,9 +172,18 @@ pub fn Cutter.finish(edit self) -> Event? {
   @span = :gap(:partial)
   @pace.clear()
   @deadline = @patience
-  @drop_guess()
+  _ = @line.drop_guess()
   @forget()
   :gap(gap)
+}
+
+// Lets a tracked center move, if the open cycle's latest sample is the one that it's waiting for.
+fn Cutter.move_center(edit self) {
+  proved require @is_valid() and not @is_in_gap()
+
+  claim @is_valid()
+
+  if @line.follow(@kept.first) { @trigger.keep_crest() }
 }
 
 // Whether the open span has more than this many samples.
@@ -223,39 +242,13 @@ fn Cutter.cut(edit self, climbed: Size) -> Event {
   event
 }
 
-// Takes back the center's last move, because the loss at the latest sample has dropped its cycle.
-pub fn Cutter.untrack(edit self, dropped: Cycle) {
-  proved require @is_valid() and @is_lost()
-
-  claim @is_valid() and @has_center() == (old self).has_center()
-
-  if @line.take_back(dropped) { @trigger.disarm() }
-}
-
-// Lets a tracked center move, if the open cycle's latest sample is the one that it's waiting for.
-fn Cutter.move_center(edit self) {
-  proved require @is_valid() and not @is_in_gap()
-
-  claim @is_valid()
-
-  if @line.follow(@kept.first) { @trigger.keep_crest() }
-}
-
-// A guess would skew the cycles of whatever comes next.
-fn Cutter.drop_guess(edit self) {
-  if @line.basis is :guessed(_) {
-    @line = CenterLine(:unknown, @settings.dead_band)
-    @trigger.disarm()
-  }
-}
-
 // Turns the open span into a gap, and announces the loss, unless that's been done already.
 fn Cutter.lose(edit self, reason: GapReason) -> Event? {
   if @is_lost() { return none }
   @span = :gap(reason)
   @lost_at = @sample_count - 1
   @pace.clear()
-  @drop_guess()
+  if @line.drop_guess() { @trigger.disarm() }
   :lost(@settings.seconds(F64(@sample_count - 1)))
 }
 

@@ -32,7 +32,7 @@ pub fn Reporter.recenter(edit self, take basis: Basis) {
   @cutter.recenter(basis)
 }
 
-// It runs for each sample, and a call would cost a tenth of the time.
+// Takes the next sample, and adds what it completes to `reported`. It's inline for speed.
 pub inline fn Reporter.push(
   edit self,
   sample: F64,
@@ -67,7 +67,6 @@ pub fn Reporter.finish(edit self, edit reported: List<Event>) {
   claim @is_valid() and @cutter.sample_count == old @cutter.sample_count
   claim identical(@cutter.history, (old @cutter.history).with_break())
   claim not @cutter.is_lost() and @start().sample == @cutter.sample_count
-
   claim @carries_on(old self, old reported, reported)
 
   kept = @keep_pending()
