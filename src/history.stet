@@ -1,5 +1,7 @@
 // Judges events by the samples that they're about. Only claims use this, and it calls no code.
 
+part history_rises, proofs/history
+
 import ./events { Cycle, Event, Gap }
 import ./settings { Settings }
 
@@ -128,8 +130,8 @@ spec fn History.hides_crossing(self, gap: Gap, deadline: Int, settings: Settings
   match gap.reason {
     :partial => @has_rise(from, to, level, settings)
     :stopped => @has_rise(from, loss, level, settings) or @has_swing(loss, to, level, settings)
-    :unreadable => @has_readable_rise(from, min(to, loss), level, settings)
-      or @has_swing(from, to, level, settings)
+    :unreadable =>
+      @has_rise(from, min(to, loss), level, settings) or @has_swing(from, to, level, settings)
   }
 }
 
@@ -231,83 +233,6 @@ pub spec fn History.is_cut_at(self, trough: Int, crest: Int, at: Int, center: F6
   }
 }
 
-// A sample below the dead band is followed by one above it.
-pub spec fn History.has_rise(self, from: Int, to: Int, center: F64, settings: Settings) -> Bool {
-  0 <= from and to <= @samples.size and any crest in from..to {
-    @samples[crest] > center + settings.dead_band and @has_trough(from, crest, center, settings)
-  }
-}
-
-pub spec fn History.has_readable_rise(
-  self,
-  from: Int,
-  to: Int,
-  center: F64,
-  settings: Settings,
-) -> Bool {
-  0 <= from and to <= @samples.size and any crest in from..to {
-    center + settings.dead_band < @samples[crest] <= 1e100
-      and @climbs_from_trough(from, crest, center, settings)
-  }
-}
-
-// One of these samples is a trough, and they're readable from there on.
-pub spec fn History.climbs_from_trough(
-  self,
-  from: Int,
-  to: Int,
-  center: F64,
-  settings: Settings,
-) -> Bool {
-  0 <= from and to <= @samples.size and any at in from..to {
-    @samples[at] < center - settings.dead_band and @is_readable(at, to)
-  }
-}
-
-// The signal comes down out of the dead band, and later goes above it.
-pub spec fn History.rises_again(self, from: Int, to: Int, center: F64, settings: Settings) -> Bool {
-  0 <= from and to <= @samples.size and any crest in from..to {
-    @samples[crest] > center + settings.dead_band and @comes_below(from, crest, center, settings)
-  }
-}
-
-// One of these samples is below the dead band, and the one before it isn't.
-pub spec fn History.comes_below(self, from: Int, to: Int, center: F64, settings: Settings) -> Bool {
-  bottom = center - settings.dead_band
-  0 < from
-    and to <= @samples.size
-    and any at in from..to { @samples[at] < bottom and not (@samples[at - 1] < bottom) }
-}
-
-pub spec fn History.has_trough(self, from: Int, to: Int, center: F64, settings: Settings) -> Bool {
-  0 <= from
-    and to <= @samples.size
-    and any at in from..to { @samples[at] < center - settings.dead_band }
-}
-
-// Readable samples come up to a crest, and go through a trough to another, within `lost_after`.
-pub spec fn History.has_swing(self, from: Int, to: Int, center: F64, settings: Settings) -> Bool {
-  0 <= from and to <= @samples.size and any last in from..to {
-    center + settings.dead_band < @samples[last]
-      and @is_readable(last, last + 1)
-      and any first in from..last {
-        @is_recent_crest(first, last, center, settings)
-          and @has_trough(first, last, center, settings)
-      }
-  }
-}
-
-// A swing that began at this sample could still end at the sample `now`.
-pub spec fn History.is_recent_crest(
-  self,
-  at: Int,
-  now: Int,
-  center: F64,
-  settings: Settings,
-) -> Bool {
-  at < now <= at + settings.patience() and @is_readable(at, now) and @comes_up(at, center, settings)
-}
-
 pub spec fn History.has_extremes(self, from: Int, to: Int, low: F64, high: F64) -> Bool {
   0 <= from
     and to <= @samples.size
@@ -318,124 +243,4 @@ pub spec fn History.has_extremes(self, from: Int, to: Int, low: F64, high: F64) 
 
 pub spec fn History.is_readable(self, from: Int, to: Int) -> Bool {
   0 <= from and to <= @samples.size and every at in from..to { -1e100 <= @samples[at] <= 1e100 }
-}
-
-pub proof fn keeps_last_readable(earlier: History, later: History, at: Int) {
-  about later.extends(earlier), later.last_readable(at)
-
-  require later.extends(earlier)
-  decreases at
-
-  claim if at < earlier.samples.size
-      or (at == earlier.samples.size and later.breaks.has(at) == earlier.breaks.has(at)) {
-    identical(later.last_readable(at), earlier.last_readable(at))
-  }
-
-  if at > 0 { keeps_last_readable(earlier, later, at - 1) }
-}
-
-proof fn still_follows_crest(
-  earlier: History,
-  later: History,
-  from: Int,
-  to: Int,
-  deadline: Int,
-  center: F64,
-  settings: Settings,
-) {
-  about later.extends(earlier), earlier.follows_crest(from, to, deadline, center, settings)
-
-  require later.extends(earlier), earlier.follows_crest(from, to, deadline, center, settings)
-
-  claim later.follows_crest(from, to, deadline, center, settings)
-}
-
-pub proof fn cycle_stays_confirmed(
-  earlier: History,
-  later: History,
-  cycle: Cycle,
-  settings: Settings,
-) {
-  about later.extends(earlier), earlier.confirms_cycle(cycle, settings)
-
-  require later.extends(earlier), earlier.confirms_cycle(cycle, settings)
-
-  claim later.confirms_cycle(cycle, settings)
-
-  still_crosses(earlier, later, cycle.end.sample, cycle.center, settings)
-}
-
-proof fn gap_stays_confirmed(
-  earlier: History,
-  later: History,
-  gap: Gap,
-  deadline: Int,
-  settings: Settings,
-) {
-  about later.extends(earlier), earlier.confirms_gap(gap, deadline, settings)
-
-  require later.extends(earlier), earlier.confirms_gap(gap, deadline, settings)
-
-  claim later.confirms_gap(gap, deadline, settings)
-
-  if settings.center is :fixed(level) {
-    still_crosses(earlier, later, gap.end.sample, level, settings)
-  }
-
-  prove later.confirms_reason(gap, deadline)
-  prove not later.hides_crossing(gap, deadline, settings)
-}
-
-pub proof fn stays_confirmed(earlier: History, later: History, event: Event, settings: Settings) {
-  about later.extends(earlier), earlier.confirms(event, settings)
-
-  require later.extends(earlier), earlier.confirms(event, settings)
-
-  claim later.confirms(event, settings)
-
-  if event is :cycle(cycle) { cycle_stays_confirmed(earlier, later, cycle, settings) }
-  if event is :gap(gap) {
-    prove every deadline: Int {
-      every cycle: Cycle {
-        if earlier.begins_with_stuck_cycle(gap, cycle, deadline, settings) {
-          later.begins_with_stuck_cycle(gap, cycle, deadline, settings)
-        }
-      }
-    }
-  }
-}
-
-// About one center, the next cycle's trough would be below this one's band.
-pub proof fn leaps_between(
-  history: History,
-  cycle: Cycle,
-  next: Cycle,
-  to: Int,
-  settings: Settings,
-) {
-  require history.confirms_cycle(cycle, settings), history.confirms_cycle(next, settings)
-  require next.start.sample == cycle.end.sample, next.end.sample <= to
-  require next.low < next.center - settings.dead_band, history.stays_high(cycle, to, settings)
-
-  claim settings.center is not :fixed(_)
-}
-
-pub proof fn still_stays_high(
-  earlier: History,
-  later: History,
-  cycle: Cycle,
-  to: Int,
-  settings: Settings,
-) {
-  require later.extends(earlier), earlier.stays_high(cycle, to, settings)
-
-  claim later.stays_high(cycle, to, settings)
-}
-
-proof fn still_crosses(earlier: History, later: History, at: Int, center: F64, settings: Settings) {
-  require later.extends(earlier)
-
-  claim if earlier.crosses_before(at, center, settings) {
-    later.crosses_before(at, center, settings)
-  }
 }

@@ -191,7 +191,7 @@ spec fn Cutter.misses_no_early_return(self, level: F64) -> Bool {
 
   if @span is not :gap(:unreadable) { return true }
   (from, to) = (@start.sample, @sample_count)
-  if @history.has_readable_rise(from, min(to, from + @deadline), level, @settings) { return false }
+  if @history.has_rise(from, min(to, from + @deadline), level, @settings) { return false }
   to - from >= @deadline
     or (@trigger.since_crest <= to - from and match @trigger.stage {
       :awaiting_crest => false
