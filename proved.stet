@@ -37,6 +37,7 @@ pub proof fn healthy_is_never_lost(report: Report, samples: [F64], settings: Set
   }
 }
 
+// If every sample is readable, the report is true of the recording just as it was given.
 pub proof fn readable_needs_no_filling(report: Report, samples: [F64], settings: Settings) {
   spec recording = History { samples, breaks: [0, samples.size] }
 
@@ -44,6 +45,7 @@ pub proof fn readable_needs_no_filling(report: Report, samples: [F64], settings:
 
   claim is_true_report(report, samples, settings)
 
+  // `is_true_once_filled` doesn't name its filling, so the lemma is applied to each one.
   prove every filled: History {
     if is_filling(filled.samples, recording, settings.bridge_samples) {
       identical(filled.samples, samples)
