@@ -51,13 +51,14 @@ pub inline fn Reporter.push(
   claim @carries_on(old self, old reported, reported)
 
   kept = if @stays_high(sample) { none } else { @keep_pending() }
+  if kept is some(event) { reported.push(event) }
+
   found = @cutter.push(sample, second, is_filled)
   proof judges_pending(old self, @cutter, found)
   if found is some(:lost(_)) and @pending is some(dropped) { @cutter.untrack(dropped) }
   next = @report_for(found)
-  proof follows_on(old self, self, reported, kept, next)
-  if kept is some(event) { reported.push(event) }
   if next is some(event) { reported.push(event) }
+  proof follows_on(old self, self, old reported, kept, next)
 }
 
 // Reports all that's left. No cycle will span this point.
@@ -70,12 +71,13 @@ pub fn Reporter.finish(edit self, edit reported: List<Event>) {
   claim @carries_on(old self, old reported, reported)
 
   kept = @keep_pending()
+  if kept is some(event) { reported.push(event) }
+
   found = @cutter.finish()
   proof judges_pending(old self, @cutter, found)
   next = @report_for(found)
-  proof follows_on(old self, self, reported, kept, next)
-  if kept is some(event) { reported.push(event) }
   if next is some(event) { reported.push(event) }
+  proof follows_on(old self, self, old reported, kept, next)
 }
 
 // Whether this sample is above the pending cycle's own band. A tracked center has moved since that
