@@ -76,7 +76,7 @@ stopped gap until 0.150 s
 
 For two channels, use `push_pair`, as [demo/main.stet](demo/main.stet) does for a voltage and a current. You can run that with `stet run demo/main.stet`.
 
-A meter reports a cycle about half a period after its end, once the signal has come down from the next crest. At the start, and after the signal stops, events come later, since it holds up to three times `lost_after` of samples while it looks for the center. Its memory doesn't grow with the stream. On one core, 100 million samples of a sine took about 1 second, or under 2 with two channels.
+A meter reports a cycle about half a period after its end, once the signal has come down from the next crest. At the start, and after the signal stops, events come later, since it holds up to three times `lost_after` of samples while it looks for the center. Its memory doesn't grow with the stream. On one core, 100 million samples of a sine took about 1 second, or 2 with two channels.
 
 ## What you get
 

@@ -2,12 +2,12 @@
 
 import ./center_line { Basis }
 import ./cutter { Cutter }
+import ./estimate { Estimate }
 import ./events { Cycle, Event }
 import ./reporter { Reporter }
 import ./settings { is_readable }
 import ./tape { Tape }
 import ./trace { extremes }
-import ./estimate { Estimate }
 
 // Gives a sample to the cutter, or holds it while the center is looked for.
 pub inline fn accept(
